@@ -1,0 +1,16 @@
+// Languages, and levels of difficulty.
+
+// A tag such as "de" or "pt-br". Tags are compared exactly, so only one spelling is allowed.
+pub type Language = Text where is_tag(it), "must be a lower-case language tag, such as de or pt-br"
+
+// The levels of the Common European Framework, from the easiest to the hardest.
+pub type Level = a1 | a2 | b1 | b2 | c1 | c2
+
+fn is_tag(text: Str) -> Bool {
+  2 <= text.size <= 35
+    and text[0] is 'a'..='z'
+    and text.bytes.all(byte => byte is 'a'..='z' | '0'..='9' | '-')
+}
+
+expect is_tag("de") and is_tag("pt-br") and is_tag("es-419")
+expect not is_tag(each("", "d", "DE", "pt_br", "-de", "dé"))

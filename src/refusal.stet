@@ -1,0 +1,5 @@
+// The reasons that the broker refuses a well-formed request. A refused request changes nothing.
+
+pub table Refusal | message: Str {
+  key_in_use      | "you've published a different notice with this key"
+}
