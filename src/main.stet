@@ -6,21 +6,23 @@ import system
 import tasks
 import server/listener
 import server/saved_state
+import ./people { People }
 import ./state { database }
 import ./talk
 
 data Options is cli.Cli {
   listen: net.Address,  // where clients connect
+  people: cli.File,     // who may sign in, with a name, a role and a token on each line
   data: cli.File,       // the folder that holds the notices and subscriptions
 }
 
-fn serve(address: net.Address) {
+fn serve(address: net.Address, staff: People) {
   has_listened = listener.serve(
     address.host,
     address.port,
     talk.options,
     port => Console.line("listening on {address.line_with_port(port)}"),
-    connection => talk.handle_connection(edit connection),
+    connection => talk.handle_connection(edit connection, staff),
     talk.send_goodbye,
   )
   if not has_listened { tasks.quit(1) }
@@ -29,7 +31,8 @@ fn serve(address: net.Address) {
 fn main() {
   system.private_file_modes()  // so that this machine's other users can't read what it saves
   options = cli.read<Options>("notices")
+  staff = people.load(options.people.path())
   with saved_state.Store = database.open_in(options.data.path()) {
-    database.upkeep().run(() => serve(options.listen))
+    database.upkeep().run(() => serve(options.listen, staff))
   }
 }

@@ -4,13 +4,36 @@ import server/scenarios { power_loss, start, write_bytes }
 
 with scenarios
 
+fn token_of(name: Str) -> Text { "{name}-0123456789abcdef" }
+
+// Ada and Max are authors.
+fn people_file() -> Text {
+  [("ada", 2), ("max", 2), ("bo", 1), ("cy", 1)]
+    .map(((name, role)) => "{name} {role} {token_of(name)}\n")
+    .join("")
+}
+
 fn with_server(scenario: fn()) {
-  scenarios.run(main, settings: ["--listen", "127.0.0.1:8090", "--data", "data"], scenario)
+  scenarios.run(
+    main,
+    settings: ["--listen", "127.0.0.1:8090", "--people", "people.txt", "--data", "data"],
+    files: [("people.txt", people_file().bytes)],
+    scenario,
+  )
 }
 
 // Sends a line on the named connection, which stays open, and returns the lines that arrive.
 fn send(connection: Str, line: Str) -> Text {
   write_bytes(connection, "{line}\n", 5s).bytes().utf8_lossy().trim_end()
+}
+
+fn sign_in_line(token: Str) -> Text { "\{\"type\":\"sign_in\",\"token\":\"{token}\"}" }
+
+// Opens a connection whose name is a person's, or a person's with a suffix, as in "bo-phone".
+fn sign_in(connection: Str) {
+  (name, _) = connection.cut('-')
+  expect send(connection, sign_in_line(token_of(name)))
+    == "\{\"type\":\"signed_in\",\"name\":\"{name}\"}"
 }
 
 fn is_error(reply: Str, code: Str) -> Bool {
@@ -28,24 +51,50 @@ fn publish_line(key: Str, urgent: Bool = false, versions: Str = kitchen) -> Text
 
 fn published(id: Int) -> Text { "\{\"type\":\"published\",\"id\":{id}}" }
 
+// ## Signing in
+
+test "nothing is done for a client that hasn't signed in" {
+  (line, code) = each((publish_line("a"), "bad_request"), (sign_in_line("a guess"), "bad_token"))
+  with_server(() => {
+    reply = write_bytes("stranger", "{line}\n{publish_line("b")}\n", 5s)
+    expect is_error(reply.bytes().utf8_lossy().trim_end(), code)
+    expect reply.is_closed()
+
+    sign_in("ada")
+    expect send("ada", publish_line("c")) == published(1)
+  })
+}
+
+test "only an author can publish, and each has keys of their own" {
+  with_server(() => {
+    for name in ["ada", "max", "bo"] { sign_in(name) }
+    expect is_error(send("bo", publish_line("a")), "not_an_author")
+    expect send("ada", publish_line("a")) == published(1)
+    expect send("max", publish_line("a")) == published(2)
+  })
+}
+
 // ## Publishing
 
 test "publishing a notice again returns its id, even after a power failure" {
   with_server(() => {
-    expect send("before", publish_line("a")) == published(1)
-    expect send("before", publish_line("b")) == published(2)
+    sign_in("ada")
+    expect send("ada", publish_line("a")) == published(1)
+    expect send("ada", publish_line("b")) == published(2)
 
     power_loss()
     start([])
-    expect send("after", publish_line("a")) == published(1)
-    expect is_error(send("after", publish_line("a", urgent: true)), "key_in_use")
-    expect send("after", publish_line("c")) == published(3)
+    sign_in("ada-later")
+    expect send("ada-later", publish_line("a")) == published(1)
+    expect is_error(send("ada-later", publish_line("a", urgent: true)), "key_in_use")
+    expect send("ada-later", publish_line("c")) == published(3)
   })
 }
 
 test "a notice that's published on several connections at once gets one id" {
   with_server(() => {
-    replies = simulate(only: [], () => tasks.map_index(3, i => send("desk-{i}", publish_line("a"))))
+    for i in 0..3 { sign_in("ada-{i}") }
+    replies = simulate(only: [], () => tasks.map_index(3, i => send("ada-{i}", publish_line("a"))))
     expect replies.all(reply => reply == published(1))
   })
 }
@@ -61,9 +110,10 @@ test "a malformed request closes the connection, and the lines after it aren't r
     publish_line("a").replace(`"key"`, `"to":"ann","key"`),
   )
   with_server(() => {
-    reply = write_bytes("first", "{line}\n{publish_line("b")}\n", 5s)
+    for name in ["ada", "max"] { sign_in(name) }
+    reply = write_bytes("ada", "{line}\n{publish_line("b")}\n", 5s)
     expect is_error(reply.bytes().utf8_lossy().trim_end(), "bad_request")
     expect reply.is_closed()
-    expect send("second", publish_line("c")) == published(1)
+    expect send("max", publish_line("c")) == published(1)
   })
 }

@@ -1,5 +1,6 @@
 // Notices, as authors write them and as the broker keeps them.
 import ./language { Language, Level }
+import ./people { Author }
 
 const max_versions = 32
 const max_text_size = 16 << 10
@@ -17,10 +18,10 @@ pub type Versions = List<Version> where 1 <= it.size <= max_versions
 // `urgent` has no default, so that an alarm can't go out as practice by omission.
 pub data Draft { key: NoticeKey, urgent: Bool, versions: Versions }
 
-pub data Notice { key: NoticeKey, urgent: Bool, versions: Versions }
+pub data Notice { author: Text, key: NoticeKey, urgent: Bool, versions: Versions }
 
-pub fn Notice.new(draft: Draft) -> Notice {
-  Notice { key: draft.key, urgent: draft.urgent, versions: draft.versions }
+pub fn Notice.new(author: Author, draft: Draft) -> Notice {
+  Notice { author: author.name, key: draft.key, urgent: draft.urgent, versions: draft.versions }
 }
 
 pub fn Notice.says_the_same_as(self, other: Notice) -> Bool {

@@ -7,10 +7,12 @@ import ./refusal { Refusal }
 // Notices are numbered from 1, with no gaps, in the order that they're published.
 pub type NoticeId = Int
 
-data NoticeIndexes { key: store.Index<Text> }
+data NoticeIndexes { key: store.Index<(Text, Text)> }
 
 NoticeIndexes is store.Indexes<NoticeId, Notice> {
-  fn add_keys(edit self, _id: NoticeId, notice: Notice) { @key.add_unique(notice.key) }
+  fn add_keys(edit self, _id: NoticeId, notice: Notice) {
+    @key.add_unique((notice.author, notice.key))
+  }
 }
 
 pub type State {
@@ -33,7 +35,7 @@ fn State.latest_id(self) -> NoticeId { @notices.size() }
 
 // Publishing the same notice again returns its id, and adds nothing.
 pub fn State.publish(edit self, notice: Notice) -> NoticeId fails Refusal {
-  if @notices.find(it => it.key, notice.key) is some((id, earlier)) {
+  if @notices.find(it => it.key, (notice.author, notice.key)) is some((id, earlier)) {
     if not earlier.says_the_same_as(notice) { fail Refusal.key_in_use }
     return id
   }

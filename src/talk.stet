@@ -6,7 +6,8 @@ import tasks
 import server/listener
 import server/rules
 import ./notice { Notice }
-import ./protocol { NoticeRef, problem, Reply, Request }
+import ./people { People, Person }
+import ./protocol { NoticeRef, problem, Reply, Request, Welcome }
 import ./refusal { Refusal }
 import ./state { database }
 
@@ -18,11 +19,23 @@ pub const options: listener.Options = listener.Options {
   limits: tasks.Limits { cpu: :per_slice(10s), memory: 64 * protocol.max_line_size },
 }
 
-pub fn handle_connection(edit connection: listener.Connection) {
+pub fn handle_connection(edit connection: listener.Connection, people: People) {
+  connection.mark_idle()
+  :sign_in(credentials) = protocol.parse_greeting(connection.read_line(protocol.max_sign_in_size))
+    else return connection.send(problem("bad_request", "begin with a sign_in").line())
+  person = people.sign_in(connection.socket, credentials.token) catch reason {
+    return connection.send(problem(reason.name, reason.message).line())
+  }
+
+  connection.send(Reply.signed_in(Welcome { name: person.name }).line())
+  serve_person(edit connection, person)
+}
+
+fn serve_person(edit connection: listener.Connection, person: Person) {
   loop {
     connection.mark_idle()  // A shutdown doesn't wait for a connection that is between requests.
     line = connection.read_line(protocol.max_line_size)
-    reply = respond(protocol.parse(line)) catch e {
+    reply = respond(person, protocol.parse(line)) catch e {
       match e {
         Refusal(reason) => problem(reason.name, reason.message)
         // The client may be speaking another protocol, so its later lines mustn't run as requests.
@@ -36,10 +49,10 @@ pub fn handle_connection(edit connection: listener.Connection) {
   }
 }
 
-fn respond(request: Request) -> Reply {
+fn respond(person: Person, request: Request) -> Reply {
   match request {
     :publish(draft) => {
-      notice = Notice(draft)
+      notice = Notice(person.as_author() else fail Refusal.not_an_author, draft)
       id = database.change(rules.no_caller(), (state, _) => state.publish(notice))
       :published(NoticeRef { id })
     }
