@@ -1,0 +1,68 @@
+// Turns text into the forms that the word table and learners' lists are looked up by.
+import unicode
+import extra/ucd/breaks
+import ./language { Language }
+
+// Returns a spelling that ignores case, invisible characters, the amount of whitespace, and the
+// different ways to type an accent, an apostrophe or a hyphen. Accents themselves still count.
+pub fn fold(language: Language, text: Str) -> Text {
+  has_dotless_i = language.cut('-').0 is "tr" | "az"
+  var plain = ""
+  for char in unicode.nfc(text).chars {
+    match char {
+      '\u{2019}' | '\u{2bc}' => plain.push('\'')
+      '\u{2010}' | '\u{2011}' => plain.push('-')
+      '\u{200b}' => plain.push(' ')  // A zero-width space separates words.
+      'I' if has_dotless_i => plain.push_char('ı')
+      'İ' => plain.push('i')
+      else => if not unicode.is_default_ignorable(char) { plain.push_char(char) }
+    }
+  }
+
+  unicode.words(unicode.nfc(unicode.fold_simple(plain))).join(" ")
+}
+
+// Splits folded text into forms, leaving out numbers and punctuation.
+//
+// At each point, this takes the longest form that `is_listed` accepts, so a table can list a phrase
+// ("por favor"), an elision ("l'") or a word in a script without spaces ("会议室"). None is longer
+// than `longest` bytes. If there's no such form, it takes the text up to Unicode's next word break.
+pub fn split(folded: Str, longest: Size, is_listed: fn(Str) -> Bool) -> List<Str> {
+  cuts = find_cuts(folded)
+  var forms = List<Str>(), start = 0, next = 0
+  while next < cuts.size {
+    reach = cuts.partition_point(cut => cut.offset - start <= longest)
+    listed = cuts[next..reach].find_last_where(cut => is_listed(folded[start..cut.offset]))
+    taken = next
+      + (listed
+        else cuts[next..].find_where(cut => cut.is_word_break)
+        else panic("a text ends in a word break"))
+    form = folded[start..cuts[taken].offset]
+    if form.chars.any(char => unicode.is_letter(char)) { forms.push(form) }
+    start = cuts[taken].offset
+    next = taken + 1
+  }
+
+  forms
+}
+
+// A place where a form may end. Only a listed form may end at one that isn't a word break.
+data Cut { offset: Size, is_word_break: Bool }
+
+fn find_cuts(text: Str) -> List<Cut> {
+  var cuts = List<Cut>(), start = 0
+  for piece in breaks.split_word_bounds(text) {
+    // Unicode keeps "l'eau" together. It does the same for "Ort:Küche", which is two words here.
+    for at in 1..piece.size {
+      is_word_break = piece[at - 1] is ':' | '.' or piece[at] is ':' | '.'
+      if is_word_break or piece[at - 1] == '\'' {
+        cuts.push(Cut { offset: start + at, is_word_break })
+      }
+    }
+
+    start += piece.size
+    cuts.push(Cut { offset: start, is_word_break: true })
+  }
+
+  cuts
+}

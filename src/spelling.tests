@@ -1,0 +1,31 @@
+expect fold("de", "  Die KÜCHE\n\tist ") == "die küche ist"
+expect fold("de", "Ku\u{308}\u{ad}che") == "küche"
+expect fold("de", "Maße") != fold("de", "Masse")
+expect fold("fr", "L\u{2019}eau") == "l'eau"
+expect fold("tr", "IŞIK İyi") == "ışık iyi"
+expect fold("en", "IT") == "it"
+
+fn forms(text: Str, listed: [Str] = []) -> Text {
+  longest = listed.map(form => form.size).max() else 0
+  split(text, longest, form => listed.has(form)).join("|")
+}
+
+expect forms("") == ""
+expect forms("room 12, at 9:30 – 3.5 € 🎉") == "room|at"
+expect forms("ort:küche.danke") == "ort|küche|danke"
+expect forms("don't use the e-mail") == "don't|use|the|e|mail"
+expect forms("don't use the e-mail", ["e-mail", "do", "don"]) == "don't|use|the|e-mail"
+expect forms("l'eau d'ici", ["l'"]) == "l'|eau|d'ici"
+expect forms("z.b. hier", ["z.b."]) == "z.b.|hier"
+expect forms("por favor, por. favor", ["por", "por favor"]) == "por favor|por|favor"
+expect forms("por favores", ["por favor"]) == "por|favores"
+expect forms("会议室关闭", ["会议", "会议室"]) == "会议室|关|闭"
+
+test "every letter of a text is in exactly one form" (text: Text, listed: List<Text>) {
+  folded = fold("en", text)
+  longest = listed.map(form => form.size).max() else 0
+  found = split(folded, longest, form => listed.has(form))
+  expect letters(found.join("")) == letters(folded)
+}
+
+fn letters(text: Str) -> List<Char> { text.char_list().filter(char => unicode.is_letter(char)) }
