@@ -1,28 +1,38 @@
 // A broker that sends each learner the hardest version of a notice that they can read. README.md
 // describes its protocol.
 import cli
+import io
 import net
 import system
 import tasks
+import server/config
 import server/listener
 import server/saved_state
 import ./people { People }
 import ./state { database }
 import ./talk
+import ./word_table { WordTable }
 
 data Options is cli.Cli {
   listen: net.Address,  // where clients connect
+  words: cli.File,      // the table of word forms, as CSV
   people: cli.File,     // who may sign in, with a name, a role and a token on each line
   data: cli.File,       // the folder that holds the notices and subscriptions
 }
 
-fn serve(address: net.Address, staff: People) {
+fn load_table(file: Path) -> WordTable {
+  word_table.parse(io.read_text(file)) catch word_table.BadTable(fault) {
+    fail config.exit_error(2, "line {fault.line} of the word table: {fault.reason}")
+  }
+}
+
+fn serve(address: net.Address, staff: People, table: WordTable) {
   has_listened = listener.serve(
     address.host,
     address.port,
     talk.options,
     port => Console.line("listening on {address.line_with_port(port)}"),
-    connection => talk.handle_connection(edit connection, staff),
+    connection => talk.handle_connection(edit connection, staff, table),
     talk.send_goodbye,
   )
   if not has_listened { tasks.quit(1) }
@@ -32,7 +42,8 @@ fn main() {
   system.private_file_modes()  // so that this machine's other users can't read what it saves
   options = cli.read<Options>("notices")
   staff = people.load(options.people.path())
+  table = load_table(options.words.path())
   with saved_state.Store = database.open_in(options.data.path()) {
-    database.upkeep().run(() => serve(options.listen, staff))
+    database.upkeep().run(() => serve(options.listen, staff, table))
   }
 }

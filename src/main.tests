@@ -13,11 +13,14 @@ fn people_file() -> Text {
     .join("")
 }
 
+const demo_words: Str = embed "../demo/words.csv"
+const arguments = "--listen 127.0.0.1:8090 --words words.csv --people people.txt --data data"
+
 fn with_server(scenario: fn()) {
   scenarios.run(
     main,
-    settings: ["--listen", "127.0.0.1:8090", "--people", "people.txt", "--data", "data"],
-    files: [("people.txt", people_file().bytes)],
+    settings: arguments.words().list(),
+    files: [("people.txt", people_file().bytes), ("words.csv", demo_words.bytes)],
     scenario,
   )
 }
@@ -50,6 +53,21 @@ fn publish_line(key: Str, urgent: Bool = false, versions: Str = kitchen) -> Text
 }
 
 fn published(id: Int) -> Text { "\{\"type\":\"published\",\"id\":{id}}" }
+
+// ## Starting
+
+test "the broker doesn't start with a bad table, or with a role that's unclear" {
+  (words, staff, complaint) = each(
+    ("language,word,forms\nde,,x\n", people_file(), "line 2 of the word table"),
+    (demo_words, people_file() + "ada 1 {token_of("spare")}\n", "one role"),
+    (demo_words, people_file() + "di 3 {token_of("di")}\n", "one role"),
+  )
+  files = [("words.csv", words.bytes), ("people.txt", staff.bytes)]
+  scenarios.run(main, autostart: false, files: files, () => {
+    result = scenarios.run_command(arguments)
+    expect result.exit_code == 2 and result.stderr.contains(complaint)
+  })
+}
 
 // ## Signing in
 
@@ -96,6 +114,15 @@ test "a notice that's published on several connections at once gets one id" {
     for i in 0..3 { sign_in("ada-{i}") }
     replies = simulate(only: [], () => tasks.map_index(3, i => send("ada-{i}", publish_line("a"))))
     expect replies.all(reply => reply == published(1))
+  })
+}
+
+test "a version needs a word" {
+  with_server(() => {
+    sign_in("ada")
+    line = publish_line("a").replace("Die Küche ist heute zu.", "12:30!")
+    expect is_error(send("ada", line), "no_words")
+    expect send("ada", publish_line("a")) == published(1)
   })
 }
 

@@ -1,6 +1,8 @@
 // Notices, as authors write them and as the broker keeps them.
 import ./language { Language, Level }
 import ./people { Author }
+import ./refusal { Refusal }
+import ./word_table { WordTable }
 
 const max_versions = 32
 const max_text_size = 16 << 10
@@ -18,12 +20,26 @@ pub type Versions = List<Version> where 1 <= it.size <= max_versions
 // `urgent` has no default, so that an alarm can't go out as practice by omission.
 pub data Draft { key: NoticeKey, urgent: Bool, versions: Versions }
 
-pub data Notice { author: Text, key: NoticeKey, urgent: Bool, versions: Versions }
+// A version, with the different words that are in it. They're found once, as it's published.
+pub data IndexedVersion { version: Version, words: List<Text> } where words.size >= 1
 
-pub fn Notice.new(author: Author, draft: Draft) -> Notice {
-  Notice { author: author.name, key: draft.key, urgent: draft.urgent, versions: draft.versions }
+pub data Notice { author: Text, key: NoticeKey, urgent: Bool, versions: List<IndexedVersion> }
+  where versions.size >= 1
+
+pub fn Notice.new(author: Author, draft: Draft, table: WordTable) -> Notice fails Refusal {
+  versions = draft.versions.map(version => {
+    words = table.words_in(version.language, version.text)
+
+    // A version with no words would suit every learner, and tell them nothing.
+    if words.is_empty() { fail Refusal.no_words }
+    IndexedVersion { version, words }
+  })
+
+  Notice { author: author.name, key: draft.key, urgent: draft.urgent, versions }
 }
 
+// This ignores the words, which depend on the table that was in use.
 pub fn Notice.says_the_same_as(self, other: Notice) -> Bool {
-  @urgent == other.urgent and @versions == other.versions
+  @urgent == other.urgent
+    and @versions.map(it => it.version) == other.versions.map(it => it.version)
 }

@@ -10,6 +10,7 @@ import ./people { People, Person }
 import ./protocol { NoticeRef, problem, Reply, Request, Welcome }
 import ./refusal { Refusal }
 import ./state { database }
+import ./word_table { WordTable }
 
 pub const options: listener.Options = listener.Options {
   files_per_connection: 0,
@@ -19,7 +20,7 @@ pub const options: listener.Options = listener.Options {
   limits: tasks.Limits { cpu: :per_slice(10s), memory: 64 * protocol.max_line_size },
 }
 
-pub fn handle_connection(edit connection: listener.Connection, people: People) {
+pub fn handle_connection(edit connection: listener.Connection, people: People, table: WordTable) {
   connection.mark_idle()
   :sign_in(credentials) = protocol.parse_greeting(connection.read_line(protocol.max_sign_in_size))
     else return connection.send(problem("bad_request", "begin with a sign_in").line())
@@ -28,14 +29,14 @@ pub fn handle_connection(edit connection: listener.Connection, people: People) {
   }
 
   connection.send(Reply.signed_in(Welcome { name: person.name }).line())
-  serve_person(edit connection, person)
+  serve_person(edit connection, person, table)
 }
 
-fn serve_person(edit connection: listener.Connection, person: Person) {
+fn serve_person(edit connection: listener.Connection, person: Person, table: WordTable) {
   loop {
     connection.mark_idle()  // A shutdown doesn't wait for a connection that is between requests.
     line = connection.read_line(protocol.max_line_size)
-    reply = respond(person, protocol.parse(line)) catch e {
+    reply = respond(person, table, protocol.parse(line)) catch e {
       match e {
         Refusal(reason) => problem(reason.name, reason.message)
         // The client may be speaking another protocol, so its later lines mustn't run as requests.
@@ -49,10 +50,10 @@ fn serve_person(edit connection: listener.Connection, person: Person) {
   }
 }
 
-fn respond(person: Person, request: Request) -> Reply {
+fn respond(person: Person, table: WordTable, request: Request) -> Reply {
   match request {
     :publish(draft) => {
-      notice = Notice(person.as_author() else fail Refusal.not_an_author, draft)
+      notice = Notice(person.as_author() else fail Refusal.not_an_author, draft, table)
       id = database.change(rules.no_caller(), (state, _) => state.publish(notice))
       :published(NoticeRef { id })
     }
