@@ -54,6 +54,19 @@ fn publish_line(key: Str, urgent: Bool = false, versions: Str = kitchen) -> Text
 
 fn published(id: Int) -> Text { "\{\"type\":\"published\",\"id\":{id}}" }
 
+// A beginner's German, which is enough for the easier version of `kitchen`.
+const beginner = `["der","Küche","sein","heute"]`
+const advanced = `["der","Küche","sein","heute","zu","blieb","wegen","schließen"]`
+
+fn subscribe_line(words: Str, limit: Int = 1) -> Text {
+  `{"type":"subscribe","practice":["de"],"preferred":["fr","en"],`
+    + "\"max_unfamiliar\":{limit},\"words\":\{\"de\":{words}}}"
+}
+
+const subscribed = `{"type":"subscribed","ignored":[]}`
+const unsubscribe = `{"type":"unsubscribe"}`
+const unsubscribed = `{"type":"unsubscribed"}`
+
 // ## Starting
 
 test "the broker doesn't start with a bad table, or with a role that's unclear" {
@@ -142,5 +155,45 @@ test "a malformed request closes the connection, and the lines after it aren't r
     expect is_error(reply.bytes().utf8_lossy().trim_end(), "bad_request")
     expect reply.is_closed()
     expect send("max", publish_line("c")) == published(1)
+  })
+}
+
+// ## Subscribing
+
+test "a subscription belongs to one person, and survives a power failure" {
+  with_server(() => {
+    sign_in("bo")
+    expect send("bo", subscribe_line(advanced)) == subscribed
+
+    power_loss()
+    start([])
+    for name in ["cy", "bo-phone"] { sign_in(name) }
+    expect is_error(send("cy", unsubscribe), "not_subscribed")
+    expect send("bo-phone", unsubscribe) == unsubscribed
+    expect is_error(send("bo-phone", unsubscribe), "not_subscribed")
+  })
+}
+
+test "a learner is told which entries of their list don't count" {
+  with_server(() => {
+    sign_in("bo")
+    expect send("bo", subscribe_line(`["Küche","die Küche","Berlin"]`))
+      == `{"type":"subscribed","ignored":["die küche"]}`
+  })
+}
+
+test "a profile that can't be served is refused" {
+  (part, replacement, code) = each(
+    (`["fr","en"]`, "[]", "no_preferred_language"),
+    (`["fr","en"]`, `["de","en"]`, "practice_is_preferred"),
+    (`{"de":`, `{"en":`, "no_word_list"),
+    (`"de"`, `"sv"`, "unknown_language"),
+    (`:1,`, `:-1,`, "bad_request"),
+    (`{"de":`, `{"EN":[],"de":`, "bad_request"),
+  )
+  with_server(() => {
+    for name in ["bo", "bo-phone"] { sign_in(name) }
+    expect is_error(send("bo", subscribe_line(beginner).replace(part, replacement)), code)
+    expect is_error(send("bo-phone", unsubscribe), "not_subscribed")
   })
 }

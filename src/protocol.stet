@@ -1,6 +1,7 @@
 // The messages on the wire. Each is one line of JSON, whose "type" says which it is.
 import json { Json }
 import ./notice { Draft }
+import ./profile { Preferences }
 
 pub const max_sign_in_size = 1 << 10
 pub const max_line_size = 1 << 20
@@ -11,14 +12,21 @@ pub data Credentials { token: Text }
 pub type Greeting = sign_in(Credentials)
 pub Greeting is Json { tag = :member("type") }
 
-pub type Request = publish(Draft)
+pub type Request = publish(Draft) | subscribe(Preferences) | unsubscribe
 pub Request is Json { tag = :member("type") }
 
 pub data Welcome { name: Text }
 pub data NoticeRef { id: Int }
+pub data Subscribed { ignored: List<Text> }
 pub data Problem { code: Text, message: Text }
 
-pub type Reply = signed_in(Welcome) | published(NoticeRef) | error(Problem)
+pub type Reply =
+  | signed_in(Welcome)
+  | published(NoticeRef)
+  | subscribed(Subscribed)
+  | unsubscribed
+  | error(Problem)
+
 pub Reply is Json { tag = :member("type") }
 
 pub fn parse_greeting(line: [u8]) -> Greeting? {

@@ -2,6 +2,8 @@
 import server/saved_state
 import server/store
 import ./notice { Notice }
+import ./people { Person }
+import ./profile { Profile }
 import ./refusal { Refusal }
 
 // Notices are numbered from 1, with no gaps, in the order that they're published.
@@ -17,6 +19,7 @@ NoticeIndexes is store.Indexes<NoticeId, Notice> {
 
 pub type State {
   notices: store.Table<NoticeId, Notice, store.InMemory, NoticeIndexes> = store.Table(),
+  profiles: store.Table<Text, Profile> = store.Table(),
 }
 
 pub State is store.Tables
@@ -31,6 +34,8 @@ pub State is saved_state.Stored {
   }
 }
 
+// ## Notices
+
 fn State.latest_id(self) -> NoticeId { @notices.size() }
 
 // Publishing the same notice again returns its id, and adds nothing.
@@ -43,4 +48,16 @@ pub fn State.publish(edit self, notice: Notice) -> NoticeId fails Refusal {
   new_id = @latest_id() + 1
   @notices.insert(new_id, notice)
   new_id
+}
+
+// ## Subscriptions
+
+// Subscribing again replaces the profile.
+pub fn State.subscribe(edit self, learner: Person, profile: Profile) {
+  @profiles.put(learner.name, profile)
+}
+
+pub fn State.unsubscribe(edit self, learner: Person) fails Refusal {
+  if not @profiles.has(learner.name) { fail Refusal.not_subscribed }
+  @profiles.remove(learner.name)
 }

@@ -7,7 +7,8 @@ import server/listener
 import server/rules
 import ./notice { Notice }
 import ./people { People, Person }
-import ./protocol { NoticeRef, problem, Reply, Request, Welcome }
+import ./profile { Profile }
+import ./protocol { NoticeRef, problem, Reply, Request, Subscribed, Welcome }
 import ./refusal { Refusal }
 import ./state { database }
 import ./word_table { WordTable }
@@ -56,6 +57,15 @@ fn respond(person: Person, table: WordTable, request: Request) -> Reply {
       notice = Notice(person.as_author() else fail Refusal.not_an_author, draft, table)
       id = database.change(rules.no_caller(), (state, _) => state.publish(notice))
       :published(NoticeRef { id })
+    }
+    :subscribe(preferences) => {
+      profile = Profile(preferences, table)
+      database.change(rules.no_caller(), (state, _) => state.subscribe(person, profile))
+      :subscribed(Subscribed { ignored: profile.ignored_entries(table) })
+    }
+    :unsubscribe => {
+      database.change(rules.no_caller(), (state, _) => state.unsubscribe(person))
+      :unsubscribed
     }
   }
 }
