@@ -1,6 +1,8 @@
 // These tests run the real main on a simulated network, disk and clock.
+import json
 import tasks
-import server/scenarios { power_loss, start, write_bytes }
+import server/scenarios { power_loss, start, wait, write_bytes }
+import ./protocol
 
 with scenarios
 
@@ -66,6 +68,37 @@ fn subscribe_line(words: Str, limit: Int = 1) -> Text {
 const subscribed = `{"type":"subscribed","ignored":[]}`
 const unsubscribe = `{"type":"unsubscribe"}`
 const unsubscribed = `{"type":"unsubscribed"}`
+
+const resume = `{"type":"resume"}`
+
+fn ack(id: Int) -> Text { "\{\"type\":\"ack\",\"id\":{id}}" }
+
+fn receive(connection: Str) -> Text {
+  write_bytes(connection, "", 5s).bytes().utf8_lossy().trim_end()
+}
+
+// Shortens each notice among some lines to the form "1 practice de a1", and leaves out the rest.
+fn notices(lines: Str) -> List<Text> {
+  lines.lines().filter_map(line => {
+    :notice(sent) = try json.try_decode<protocol.Reply>(line) else return none
+    "{sent.id} {sent.reason.name} {sent.language} {sent.level.name}"
+  })
+}
+
+// Ada is signed in, and Bo is subscribed as a beginner.
+fn with_subscriber(scenario: fn()) {
+  with_server(() => {
+    for name in ["ada", "bo"] { sign_in(name) }
+    expect send("bo", subscribe_line(beginner)) == subscribed
+    scenario()
+  })
+}
+
+// Returns the notices that a new connection gets.
+fn come_back(connection: Str) -> List<Text> {
+  sign_in(connection)
+  notices(send(connection, resume))
+}
 
 // ## Starting
 
@@ -195,5 +228,58 @@ test "a profile that can't be served is refused" {
     for name in ["bo", "bo-phone"] { sign_in(name) }
     expect is_error(send("bo", subscribe_line(beginner).replace(part, replacement)), code)
     expect is_error(send("bo-phone", unsubscribe), "not_subscribed")
+  })
+}
+
+// ## Receiving
+
+test "each subscriber gets the version for their level, and an urgent notice in their language" {
+  with_subscriber(() => {
+    for name in ["cy", "max"] { sign_in(name) }
+    expect send("cy", subscribe_line(advanced)) == subscribed
+    expect send("max", subscribe_line("[]")) == subscribed
+
+    // A silent author is disconnected, but a learner who's only listening isn't.
+    wait(10m)
+    expect write_bytes("ada", "", 1s).is_closed()
+
+    sign_in("ada-later")
+    expect send("ada-later", publish_line("a")) == published(1)
+    expect send("ada-later", publish_line("b", urgent: true)) == published(2)
+    expect notices(receive("bo")) == ["1 practice de a1", "2 urgent en b1"]
+    expect notices(receive("cy")) == ["1 practice de b1", "2 urgent en b1"]
+    expect notices(receive("max")) == ["1 fallback en b1", "2 urgent en b1"]
+    expect receive("ada-later") == ""
+  })
+}
+
+test "a notice is sent until it's acknowledged, and a new profile only affects later ones" {
+  with_subscriber(() => {
+    for key in ["a", "b"] { _ = send("ada", publish_line(key)) }
+    expect notices(receive("bo")) == ["1 practice de a1", "2 practice de a1"]
+    expect is_error(send("bo", ack(3)), "not_sent")
+    for id in [1, 1, 0] {
+      expect send("bo", ack(id)) == "\{\"type\":\"acked\",\"id\":{id}}"
+    }
+
+    expect send("bo", subscribe_line(advanced)) == subscribed
+
+    power_loss()
+    start([])
+    sign_in("ada-later")
+    expect send("ada-later", publish_line("c")) == published(3)
+    expect come_back("bo-phone") == ["2 practice de a1", "3 practice de b1"]
+  })
+}
+
+test "a subscription has only the notices that were published during it" {
+  with_subscriber(() => {
+    _ = send("ada", publish_line("a"))
+    expect send("bo", unsubscribe).ends_with(unsubscribed)
+    _ = send("ada", publish_line("b"))
+    expect is_error(send("bo", each(resume, ack(1))), "not_subscribed")
+    expect send("bo", subscribe_line(advanced)) == subscribed
+    _ = send("ada", publish_line("c"))
+    expect notices(receive("bo")) == ["3 practice de b1"]
   })
 }

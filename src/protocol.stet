@@ -1,7 +1,10 @@
 // The messages on the wire. Each is one line of JSON, whose "type" says which it is.
 import json { Json }
+import ./choice { Reason }
+import ./language { Language, Level }
 import ./notice { Draft }
 import ./profile { Preferences }
+import ./state { Outgoing }
 
 pub const max_sign_in_size = 1 << 10
 pub const max_line_size = 1 << 20
@@ -12,18 +15,32 @@ pub data Credentials { token: Text }
 pub type Greeting = sign_in(Credentials)
 pub Greeting is Json { tag = :member("type") }
 
-pub type Request = publish(Draft) | subscribe(Preferences) | unsubscribe
+pub type Request = publish(Draft) | subscribe(Preferences) | resume | ack(NoticeRef) | unsubscribe
 pub Request is Json { tag = :member("type") }
 
 pub data Welcome { name: Text }
-pub data NoticeRef { id: Int }
+pub data NoticeRef { id: Size }
 pub data Subscribed { ignored: List<Text> }
 pub data Problem { code: Text, message: Text }
 
+pub data SentNotice {
+  id: Int,
+  author: Text,
+  reason: Reason,
+  language: Language,
+  level: Level,
+  text: Text,
+  unfamiliar: Size?,
+}
+
+// All but `notice` answer a request.
 pub type Reply =
   | signed_in(Welcome)
   | published(NoticeRef)
   | subscribed(Subscribed)
+  | resumed
+  | notice(SentNotice)
+  | acked(NoticeRef)
   | unsubscribed
   | error(Problem)
 
@@ -37,5 +54,17 @@ pub fn parse_greeting(line: [u8]) -> Greeting? {
 pub fn parse(line: [u8]) -> Request { json.decode_strict<Request>(line) }
 
 pub fn problem(code: Str, message: Str) -> Reply { :error(Problem { code, message }) }
+
+pub fn announce(outgoing: Outgoing) -> Reply {
+  :notice(SentNotice {
+    id: outgoing.id,
+    author: outgoing.author,
+    reason: outgoing.delivery.reason,
+    language: outgoing.version.language,
+    level: outgoing.version.level,
+    text: outgoing.version.text,
+    unfamiliar: outgoing.delivery.unfamiliar,
+  })
+}
 
 pub fn Reply.line(self) -> Text { "{json.encode(self)}\n" }

@@ -9,4 +9,5 @@ pub table Refusal       | message: Str {
   no_word_list          | "each practice language needs a word list, which may be empty"
   unknown_language      | "a word list is for a language that the word table doesn't have"
   not_subscribed        | "you aren't subscribed"
+  not_sent              | "that notice hasn't been sent to you"
 }

@@ -1,13 +1,28 @@
 // The saved state, and the rules that every change to it has to follow.
 import server/saved_state
 import server/store
-import ./notice { Notice }
+import ./delivery { Delivery }
+import ./notice { Notice, Version }
 import ./people { Person }
 import ./profile { Profile }
 import ./refusal { Refusal }
+import ./word_table { WordTable }
+
+// A learner gets nothing more while this many notices are waiting for their `ack`.
+const max_unacked = 1_000
+
+// The most notices that are measured in one change, or sent between two requests.
+const batch_size = 16
 
 // Notices are numbered from 1, with no gaps, in the order that they're published.
 pub type NoticeId = Int
+
+// How far a learner has got. They're owed every notice after `acked`, and there's a Delivery for
+// each of those up to `chosen`.
+data Progress { acked: NoticeId, chosen: NoticeId } where 0 <= acked <= chosen
+
+// A notice that's ready to send to one learner.
+pub data Outgoing { id: NoticeId, author: Text, version: Version, delivery: Delivery }
 
 data NoticeIndexes { key: store.Index<(Text, Text)> }
 
@@ -20,6 +35,8 @@ NoticeIndexes is store.Indexes<NoticeId, Notice> {
 pub type State {
   notices: store.Table<NoticeId, Notice, store.InMemory, NoticeIndexes> = store.Table(),
   profiles: store.Table<Text, Profile> = store.Table(),
+  progress: store.Table<Text, Progress> = store.Table(),
+  deliveries: store.Table<(Text, NoticeId), Delivery> = store.Table(),
 }
 
 pub State is store.Tables
@@ -52,12 +69,77 @@ pub fn State.publish(edit self, notice: Notice) -> NoticeId fails Refusal {
 
 // ## Subscriptions
 
-// Subscribing again replaces the profile.
+pub fn State.is_subscribed(self, learner: Person) -> Bool { @progress.has(learner.name) }
+
+// A subscription begins with the next notice. Subscribing again only replaces the profile.
 pub fn State.subscribe(edit self, learner: Person, profile: Profile) {
   @profiles.put(learner.name, profile)
+  if not @is_subscribed(learner) {
+    @progress.insert(learner.name, Progress { acked: @latest_id(), chosen: @latest_id() })
+  }
 }
 
 pub fn State.unsubscribe(edit self, learner: Person) fails Refusal {
-  if not @profiles.has(learner.name) { fail Refusal.not_subscribed }
+  progress = @progress.get(learner.name) else fail Refusal.not_subscribed
+  @acknowledge(learner, progress.chosen)
+  @progress.remove(learner.name)
   @profiles.remove(learner.name)
+}
+
+// ## Deliveries
+//
+// A version is chosen when the learner is first there to receive it, so publishing costs the same
+// however many learners there are. The choice is saved before it's sent, so that nothing can lead
+// to a second version.
+
+pub fn State.needs_choices(self, learner: Person) -> Bool {
+  progress = @progress.get(learner.name) else return false
+  progress.chosen - progress.acked < max_unacked and @notices.has(progress.chosen + 1)
+}
+
+// Chooses the versions for the learner's next few notices, if any are waiting.
+pub fn State.make_choices(edit self, learner: Person, table: WordTable) {
+  for _ in 0..batch_size {
+    if not @needs_choices(learner) { return }
+    progress = @progress.get(learner.name) else panic("only a subscriber needs choices")
+    id = progress.chosen + 1
+    @deliveries.insert((learner.name, id), @prepare(learner, id, table))
+    @progress.put(learner.name, Progress { ..progress, chosen: id })
+  }
+}
+
+fn State.prepare(self, learner: Person, id: NoticeId, table: WordTable) -> Delivery {
+  @profiles.read(learner.name, profile => {
+    @notices.read(id, notice => delivery.prepare(notice, profile, table))
+      else panic("ids have no gaps")
+  }) else panic("a subscriber has a profile")
+}
+
+// Returns whether there's anything for a connection that has sent the notices up to `sent`.
+pub fn State.has_news(self, learner: Person, sent: NoticeId) -> Bool {
+  progress = @progress.get(learner.name) else return false
+  progress.chosen > max(sent, progress.acked) or @needs_choices(learner)
+}
+
+// Returns the first few notices after `sent` that have been chosen and not acknowledged.
+pub fn State.outgoing(self, learner: Person, sent: NoticeId) -> List<Outgoing> {
+  rows = @deliveries.all().under(learner.name).after((learner.name, sent)).limit(batch_size)
+  rows.to_list().map((((_, id), chosen)) => {
+    @notices.read(id, notice => Outgoing {
+      id,
+      author: notice.author,
+      version: notice.versions[chosen.index].version,
+      delivery: chosen,
+    }) else panic("a notice is never removed")
+  })
+}
+
+// Records that the learner has every notice up to and including `id`.
+pub fn State.acknowledge(edit self, learner: Person, id: NoticeId) fails Refusal {
+  progress = @progress.get(learner.name) else fail Refusal.not_subscribed
+  if id > progress.chosen { fail Refusal.not_sent }
+  if id <= progress.acked { return }
+
+  for received in progress.acked + 1..=id { @deliveries.remove((learner.name, received)) }
+  @progress.put(learner.name, Progress { ..progress, acked: id })
 }

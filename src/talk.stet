@@ -10,15 +10,24 @@ import ./people { People, Person }
 import ./profile { Profile }
 import ./protocol { NoticeRef, problem, Reply, Request, Subscribed, Welcome }
 import ./refusal { Refusal }
-import ./state { database }
+import ./state { database, NoticeId }
 import ./word_table { WordTable }
 
 pub const options: listener.Options = listener.Options {
   files_per_connection: 0,
   memory_per_connection: 128 << 10,
+  idle_timeout: 5m,
   request_read_timeout: 60s,
   shutdown_timeout: 4s,
   limits: tasks.Limits { cpu: :per_slice(10s), memory: 64 * protocol.max_line_size },
+}
+
+// A connection that has signed in.
+type Session {
+  person: Person,
+  table: read WordTable,
+  is_receiving: Bool = false,
+  sent: NoticeId = 0,  // The latest notice that was sent on this connection.
 }
 
 pub fn handle_connection(edit connection: listener.Connection, people: People, table: WordTable) {
@@ -30,49 +39,98 @@ pub fn handle_connection(edit connection: listener.Connection, people: People, t
   }
 
   connection.send(Reply.signed_in(Welcome { name: person.name }).line())
-  serve_person(edit connection, person, table)
+  var session = Session { person, table }
+  session.serve(edit connection)
 }
 
-fn serve_person(edit connection: listener.Connection, person: Person, table: WordTable) {
+fn Session.serve(edit self, edit connection: listener.Connection) fails listener.EndReason {
   loop {
-    connection.mark_idle()  // A shutdown doesn't wait for a connection that is between requests.
-    line = connection.read_line(protocol.max_line_size)
-    reply = respond(person, table, protocol.parse(line)) catch e {
+    @take_turn(edit connection) catch e {
       match e {
-        Refusal(reason) => problem(reason.name, reason.message)
+        listener.EndReason(reason) => fail reason
+        Refusal(reason) => connection.send(problem(reason.name, reason.message).line())
         // The client may be speaking another protocol, so its later lines mustn't run as requests.
         json.Error(fault) =>
           return connection.send(problem("bad_request", fault.public_message()).line())
-        error.Error(failure) => return connection.send(report_unsaved(failure).line())
+        error.Error(failure) => {
+          Log.line("can't save a change: {failure}")
+          reply =
+            problem("unavailable", "the broker can't confirm a save, so connect and try again")
+          return connection.send(reply.line())
+        }
       }
     }
-
-    connection.send(reply.line())
   }
 }
 
-fn respond(person: Person, table: WordTable, request: Request) -> Reply {
+// Sends some of the notices that are due, and answers a request if one comes before more are due.
+fn Session.take_turn(edit self, edit connection: listener.Connection) {
+  if @is_receiving { @send_notices(edit connection) }
+
+  connection.mark_idle()  // A shutdown doesn't wait for a connection that is between requests.
+  line = @next_line(edit connection) else return
+  connection.send(@respond(protocol.parse(line)).line())
+}
+
+fn Session.send_notices(edit self, edit connection: listener.Connection) {
+  if database.state().needs_choices(@person) {
+    database.change(rules.no_caller(), (state, _) => state.make_choices(@person, @table))
+  }
+
+  // This reads only what's on disk, so a crash can't undo a choice that has been sent.
+  for outgoing in database.state().outgoing(@person, @sent) {
+    connection.send(protocol.announce(outgoing).line())
+    connection.mark_idle()
+    @sent = outgoing.id
+  }
+}
+
+// Returns none if a notice is due first.
+fn Session.next_line(self, edit connection: listener.Connection) -> List<u8>? {
+  // A learner may only listen. TCP keepalive drops one that has gone.
+  connection.idle_timeout = if @is_receiving { forever } else { options.idle_timeout }
+  if not @is_receiving { return connection.read_line(protocol.max_line_size) }
+
+  news = database.watch(state => state.has_news(@person, @sent))
+  connection.read_line_or(protocol.max_line_size, news.key, () => news.is_due())
+}
+
+fn Session.respond(edit self, request: Request) -> Reply {
   match request {
     :publish(draft) => {
-      notice = Notice(person.as_author() else fail Refusal.not_an_author, draft, table)
+      notice = Notice(@person.as_author() else fail Refusal.not_an_author, draft, @table)
       id = database.change(rules.no_caller(), (state, _) => state.publish(notice))
       :published(NoticeRef { id })
     }
     :subscribe(preferences) => {
-      profile = Profile(preferences, table)
-      database.change(rules.no_caller(), (state, _) => state.subscribe(person, profile))
-      :subscribed(Subscribed { ignored: profile.ignored_entries(table) })
+      profile = Profile(preferences, @table)
+      database.change(rules.no_caller(), (state, _) => state.subscribe(@person, profile))
+      @is_receiving = true
+      :subscribed(Subscribed { ignored: profile.ignored_entries(@table) })
+    }
+    :resume => {
+      if not database.state().is_subscribed(@person) { fail Refusal.not_subscribed }
+      @is_receiving = true
+      :resumed
+    }
+    :ack(received) => {
+      database.change(rules.no_caller(), (state, tx) => {
+        tx.allow_when_full()
+        state.acknowledge(@person, received.id)
+      })
+
+      :acked(received)
     }
     :unsubscribe => {
-      database.change(rules.no_caller(), (state, _) => state.unsubscribe(person))
+      database.change(rules.no_caller(), (state, tx) => {
+        tx.allow_when_full()
+        state.unsubscribe(@person)
+      })
+
+      @is_receiving = false
       :unsubscribed
     }
   }
-}
-
-fn report_unsaved(failure: error.Error) -> Reply {
-  Log.line("can't save a change: {failure}")
-  problem("unavailable", "the broker can't confirm a save, so connect and try again")
 }
 
 // The listener calls this whenever a connection ends, unless handle_connection returned normally.
