@@ -1,7 +1,9 @@
 // These tests run the real main on a simulated network, disk and clock.
 import json
 import tasks
-import server/scenarios { power_loss, start, wait, write_bytes }
+import server/scenarios {
+  checkpoint, power_loss, send_sigterm, set_disk_fault, start, wait, write_bytes,
+}
 import ./protocol
 
 with scenarios
@@ -281,5 +283,107 @@ test "a subscription has only the notices that were published during it" {
     expect send("bo", subscribe_line(advanced)) == subscribed
     _ = send("ada", publish_line("c"))
     expect notices(receive("bo")) == ["3 practice de b1"]
+  })
+}
+
+test "a learner who doesn't acknowledge is paused after 1,000 notices, and loses none" {
+  set_time_limit(120s)
+  with_subscriber(() => {
+    scenarios.close("bo")
+    for batch in 0..11 {
+      _ = send("ada", List.filled_by(91, i => publish_line("{batch}-{i}")).join("\n"))
+    }
+
+    expect come_back("bo-phone") == List.filled_by(1_000, i => "{i + 1} practice de a1")
+    expect notices(send("bo-phone", ack(1))) == ["1001 practice de a1"]
+  })
+}
+
+// ## Races and failures
+
+test "a learner's connections get the same version, even as their profile changes" {
+  with_subscriber(() => {
+    expect come_back("bo-phone") == []
+    for name in ["bo-laptop", "max"] { sign_in(name) }
+    (_, laptop, _) = simulate(
+      only: [],
+      () => tasks.all(
+        () => send("ada", publish_line("a")),
+        () => send("bo-laptop", subscribe_line(advanced)),
+        () => send("max", publish_line("b")),
+      ),
+    )
+
+    seen = notices(receive("bo"))
+    expect seen.map(line => copy line[..13]) == ["1 practice de", "2 practice de"]
+    expect notices(receive("bo-phone")) == seen
+    expect notices("{laptop}\n{receive("bo-laptop")}") == seen
+  })
+}
+
+// This runs many times, with a crash, a power loss, a full disk or a failed sync at each write.
+test "whatever fails, a confirmed notice reaches its subscriber, and in only one version" {
+  with_subscriber(() => {
+    (reply, seen) = simulate(() => (send("ada", publish_line("a")), notices(receive("bo"))))
+    expect seen == [] or seen == ["1 practice de a1"]
+
+    // If the first choice was lost, this profile would lead to a different one.
+    sign_in("bo-phone")
+    again = notices(send("bo-phone", subscribe_line(advanced)))
+    if not seen.is_empty() { expect again == seen }
+    if reply == published(1) { expect again.size == 1 }
+
+    sign_in("ada-later")
+    expect send("ada-later", publish_line("a")) == published(1)
+    expect (again + notices(receive("bo-phone"))).size == 1
+  })
+}
+
+test "whatever fails, a confirmed ack is kept, and takes no other notice with it" {
+  with_subscriber(() => {
+    for key in ["a", "b"] { _ = send("ada", publish_line(key)) }
+    expect notices(receive("bo")).size == 2
+    was_confirmed = simulate(() => send("bo", ack(1))).contains("acked")
+
+    left = come_back("bo-phone")
+    expect left == ["2 practice de a1"]
+      or (not was_confirmed and left == ["1 practice de a1", "2 practice de a1"])
+  })
+}
+
+test "a choice that can't be saved isn't sent, and the notice comes once it can be" {
+  with_subscriber(() => {
+    scenarios.close("bo")
+    expect send("ada", publish_line("a")) == published(1)
+    set_disk_fault(:full)
+    sign_in("bo-phone")
+    [resumed, refusal] = send("bo-phone", resume).lines() else panic("there should be two lines")
+    expect resumed == `{"type":"resumed"}` and is_error(refusal, "unavailable")
+
+    set_disk_fault(:ok)
+    expect come_back("bo-laptop") == ["1 practice de a1"]
+  })
+}
+
+test "a learner who stops reading holds up nobody else" {
+  with_subscriber(() => {
+    sign_in("cy")
+    expect send("cy", subscribe_line(advanced)) == subscribed
+    long = kitchen.replace("Küche", "Küche ".repeat(2_000))
+    for id in 1..=10 {
+      expect send("ada", publish_line("{id}", versions: long)) == published(id)
+      expect notices(receive("cy")) == ["{id} practice de b1"]
+    }
+
+    expect notices(receive("bo")) == List.filled_by(10, i => "{i + 1} practice de a1")
+  })
+}
+
+test "a shutdown doesn't wait for a learner who's listening" {
+  with_subscriber(() => {
+    since = checkpoint()
+    send_sigterm()
+    expect since.exit_codes() == [0]
+    expect checkpoint().at - since.at < 1_000
   })
 }

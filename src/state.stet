@@ -48,7 +48,35 @@ pub State is saved_state.Stored {
   fn rules(before: State, after: State, edit tx: saved_state.Tx) {
     notices_are_fixed = after.notices.all_old_rows(before.notices, _ => false)
     tx.guard_rule("a notice is never changed or removed", notices_are_fixed)
+
+    // With the next rule, this keeps a second version from ever being chosen.
+    moves_forward = after.progress.all_changes(before.progress, (_, was, now) => match (was, now) {
+      (some(earlier), some(later)) =>
+        later.acked >= earlier.acked and later.chosen >= earlier.chosen
+      (none, some(first)) => first.acked == after.latest_id()
+      (_, none) => true
+    })
+
+    tx.guard_rule("a learner never goes back to an earlier notice", moves_forward)
+
+    are_fixed = after.deliveries.all_changes(before.deliveries, ((name, id), was, now) => {
+      (was is none or now is none) and (now is not none) == after.awaits_ack(name, id)
+    })
+
+    tx.guard_rule("a chosen version stays the same until it's acknowledged", are_fixed)
+
+    none_skipped = after.progress.all_changes(before.progress, (name, was, now) => {
+      later = now else return after.deliveries.count_under(name) == 0
+      after.deliveries.count_under(name) == later.chosen - later.acked
+        and (was is not some(earlier) or later.acked <= earlier.chosen)
+    })
+
+    tx.guard_rule("no notice is skipped", none_skipped)
   }
+}
+
+fn State.awaits_ack(self, name: Str, id: NoticeId) -> Bool {
+  @progress.get(name) is some(progress) and progress.acked < id <= progress.chosen
 }
 
 // ## Notices
