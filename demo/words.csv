@@ -1,15 +1,15 @@
-language,word,forms
-de,der,die|das|den|dem|des
-de,Küche,Küchen
-de,sein,bin|bist|ist|sind|seid|war|waren|gewesen
-de,heute,
-de,zu,
-de,bleiben,bleibe|bleibst|bleibt|blieb|blieben|geblieben
-de,wegen,
-de,Reinigung,Reinigungen
-de,schließen,schließt|schloss|schlossen|geschlossen
-en,the,
-en,kitchen,kitchens
-en,be,am|is|are|was|were|been
-en,close,closes|closed|closing
-en,today,
+language,word,forms,en,fr
+de,der,die|das|den|dem|des,the,le
+de,Küche,Küchen,kitchen,cuisine
+de,sein,bin|bist|ist|sind|seid|war|waren|gewesen,to be,être
+de,heute,,today,aujourd'hui
+de,zu,,shut; to,
+de,bleiben,bleibe|bleibst|bleibt|blieb|blieben|geblieben,to stay,rester
+de,wegen,,because of,à cause de
+de,Reinigung,Reinigungen,cleaning,nettoyage
+de,schließen,schließt|schloss|schlossen|geschlossen,to close,fermer
+en,the,,,le
+en,kitchen,kitchens,,cuisine
+en,be,am|is|are|was|were|been,,être
+en,close,closes|closed|closing,,fermer
+en,today,,,aujourd'hui

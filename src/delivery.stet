@@ -2,13 +2,16 @@
 import ./choice { Measure, Reason }
 import ./notice { IndexedVersion, Notice }
 import ./profile { Profile }
-import ./word_table { WordTable }
+import ./word_table { Gloss, WordTable }
+
+const max_glossary_size = 10
 
 pub data Delivery {
   index: Size,  // The version's position in its notice.
   reason: Reason,
   // This is none if the learner has no word list for the language, as is usual for their own.
   unfamiliar: Size?,
+  glossary: List<Gloss>,
 }
 
 pub fn prepare(item: Notice, learner: Profile, table: WordTable) -> Delivery {
@@ -37,6 +40,7 @@ pub fn prepare(item: Notice, learner: Profile, table: WordTable) -> Delivery {
     index: picked.index,
     reason: picked.reason,
     unfamiliar: if learner.word_lists.has(sent.language) { sent.unfamiliar } else { none },
+    glossary: glossary(item.versions[picked.index], learner, table),
   }
 }
 
@@ -49,6 +53,18 @@ fn measure(indexed: IndexedVersion, learner: Profile, table: WordTable) -> Measu
   }
 
   Measure { language, level: indexed.version.level, words: indexed.words.size, unfamiliar }
+}
+
+// Lists the unfamiliar words in the order that they appear. Those without a meaning, such as names,
+// go last, so that they're the first to be left out.
+fn glossary(indexed: IndexedVersion, learner: Profile, table: WordTable) -> List<Gloss> {
+  language = indexed.version.language
+  list = learner.word_lists.get(language) else return []
+  var glosses = indexed.words
+    .filter(word => not table.dictionary(language).is_known(word, list))
+    .map(word => table.gloss(language, word, learner.preferred))
+  glosses.sort_by(gloss => gloss.meaning is none)
+  copy glosses.first_items(max_glossary_size)
 }
 
 spec fn unfamiliar_count(indexed: IndexedVersion, learner: Profile, table: WordTable) -> Int {

@@ -18,6 +18,14 @@ fn learner_of(table: WordTable, limit: Size, german: List<Text>) -> Profile {
   )
 }
 
+test "a glossary has ten words at most, and prefers those with a meaning" {
+  table = word_table.parse("language,word,forms,en\nde,Haus,Häuser,house\nde,rot,rote,red\n")
+  version = Version { language: "de", level: :a1, text: "a b c d e f g h i j k rote Häuser, Haus" }
+  delivery = prepare(notice_of(table, false, [version]), learner_of(table, 99, ["b"]), table)
+  expect delivery.unfamiliar == 12
+  expect delivery.glossary.map(gloss => gloss.word).join(" ") == "rot Haus a c d e f g h i"
+}
+
 // ## A model, written from the spec
 
 table Form | word: Str {
@@ -91,4 +99,12 @@ test "a delivery agrees with the model, from the text onward" (
 
   sent = samples[delivery.index]
   expect delivery.unfamiliar == if sent.tag is :de { sent.new_words(known) } else { none }
+
+  glossed = Set.of(delivery.glossary.map(gloss => gloss.word.lower_ascii()))
+  expect delivery.glossary.size == (delivery.unfamiliar else 0)
+  for form in Form.all {
+    is_new =
+      sent.forms().any(it => it.word == form.word) and not known.any(it => it.word == form.word)
+    expect glossed.has(form.word) == (sent.tag is :de and is_new)
+  }
 }

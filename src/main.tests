@@ -255,6 +255,25 @@ test "each subscriber gets the version for their level, and an urgent notice in 
   })
 }
 
+test "a notice has a glossary, unless the learner has no word list for its language" {
+  with_subscriber(() => {
+    _ = send("ada", publish_line("a"))
+    practice = `{"type":"notice","id":1,"author":"ada","reason":"practice","language":"de",`
+      + `"level":"a1","text":"Die Küche ist heute zu.","unfamiliar":1,`
+      + `"glossary":[{"word":"zu","meaning":"shut; to"}]}`
+    expect receive("bo") == practice
+
+    _ = send("ada", publish_line("b", urgent: true))
+    urgent = `{"type":"notice","id":2,"author":"ada","reason":"urgent","language":"en",`
+      + `"level":"b1","text":"The kitchen is closed today.","glossary":[]}`
+    expect receive("bo") == urgent
+
+    // Learning the word doesn't change what's sent again.
+    sign_in("bo-phone")
+    expect send("bo-phone", subscribe_line(advanced)).lines() == [subscribed, practice, urgent]
+  })
+}
+
 test "a notice is sent until it's acknowledged, and a new profile only affects later ones" {
   with_subscriber(() => {
     for key in ["a", "b"] { _ = send("ada", publish_line(key)) }

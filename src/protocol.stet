@@ -5,6 +5,7 @@ import ./language { Language, Level }
 import ./notice { Draft }
 import ./profile { Preferences }
 import ./state { Outgoing }
+import ./word_table { Gloss }
 
 pub const max_sign_in_size = 1 << 10
 pub const max_line_size = 1 << 20
@@ -31,6 +32,7 @@ pub data SentNotice {
   level: Level,
   text: Text,
   unfamiliar: Size?,
+  glossary: List<Gloss>,
 }
 
 // All but `notice` answer a request.
@@ -64,6 +66,7 @@ pub fn announce(outgoing: Outgoing) -> Reply {
     level: outgoing.version.level,
     text: outgoing.version.text,
     unfamiliar: outgoing.delivery.unfamiliar,
+    glossary: outgoing.delivery.glossary,
   })
 }
 

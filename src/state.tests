@@ -12,7 +12,7 @@ fn sample_notice(key: notice.NoticeKey) -> Notice {
 }
 
 fn sample_delivery(index: Size) -> Delivery {
-  Delivery { index, reason: :fallback, unfamiliar: none }
+  Delivery { index, reason: :fallback, unfamiliar: none, glossary: [] }
 }
 
 // Returns whether the rules allow an edit. There are three notices, and Bo has acknowledged the

@@ -1,14 +1,23 @@
-// The operator's table of word forms. It's a CSV file with a row for each word:
+// The operator's table of word forms. It's a CSV file with a row for each word. Any columns after
+// the third are named for a language, and give the word's meaning in it:
 //
-//     language,word,forms
-//     de,gehen,geht|ging|gegangen
+//     language,word,forms,en,fr
+//     de,gehen,geht|ging|gegangen,to go,aller
 import csv
+import unicode
 import ./dictionary { Dictionary }
 import ./language { Language }
 import ./spelling
 
+// A word as the table spells it, and its meaning in each language that the table has one for.
+data Entry { headword: Text, meanings: Map<Text, Text> = Map() }
+
+// One line of a glossary.
+pub data Gloss { word: Text, meaning: Text? }
+
 pub type WordTable {
   dictionaries: Map<Text, Dictionary> = Map(),
+  entries: Map<(Text, Text), Entry> = Map(),  // by language and word
   no_words: Dictionary = Dictionary(),
 }
 
@@ -22,8 +31,13 @@ pub fn parse(text: Str) -> WordTable fails BadTable {
 
 fn read_rows(text: Str) -> WordTable {
   var table = WordTable {}, reader = csv.named_reader(text, ',')
-  if reader.names != ["language", "word", "forms"] {
-    fail BadTable { line: 1, reason: "the columns have to be language, word and forms" }
+  if reader.names.first_items(3) != ["language", "word", "forms"] {
+    fail BadTable { line: 1, reason: "the columns have to begin with language, word and forms" }
+  }
+
+  meaning_languages = copy reader.names[3..]
+  if meaning_languages.any(name => Language.of(name) is none) {
+    fail BadTable { line: 1, reason: "each column of meanings has to be named by a lower-case tag" }
   }
 
   while reader.next() {
@@ -38,9 +52,21 @@ fn read_rows(text: Str) -> WordTable {
     folded_forms = forms.split('|').map(form => spelling.fold(language, form))
     edit dictionary = table.dictionaries.get_or_insert(language, Dictionary())
     dictionary.add(word, folded_forms.filter(form => not form.is_empty()))
+
+    edit entry =
+      table.entries.get_or_insert((language, word), Entry { headword: unicode.trim(headword) })
+    for at, name in meaning_languages { entry.add_meaning(name, unicode.trim(reader.row[3 + at])) }
   }
 
   table
+}
+
+// Rows with the same headword are one word, so it may have several meanings.
+fn Entry.add_meaning(edit self, language: Str, meaning: Str) {
+  if meaning.is_empty() { return }
+  edit text = @meanings.get_or_insert(language, "")
+  if text.split_text("; ").has(meaning) { return }
+  text.add(if text.is_empty() { meaning } else { "; {meaning}" })
 }
 
 pub fn WordTable.covers(self, language: Language) -> Bool { @dictionaries.has(language) }
@@ -52,4 +78,14 @@ pub fn WordTable.dictionary(self, language: Language) -> read Dictionary {
 
 pub fn WordTable.words_in(self, language: Language, text: Str) -> List<Text> {
   @dictionary(language).words_in(spelling.fold(language, text))
+}
+
+// Explains a word in the first of `readable` that the table has a meaning in.
+pub fn WordTable.gloss(self, language: Language, word: Text, readable: [Language]) -> Gloss {
+  entry = @entries.get((language, word)) else return Gloss { word, meaning: none }
+  for tag in readable {
+    if entry.meanings.get(tag) is some(meaning) { return Gloss { word: entry.headword, meaning } }
+  }
+
+  Gloss { word: entry.headword, meaning: none }
 }

@@ -8,6 +8,22 @@ test "a table groups forms within each language, whatever their case" {
   expect table.words_in("fr", "Va, va!") == ["va"]
 }
 
+test "a word is explained in the best language that has its meaning" {
+  table = parse("""
+    language,word,forms,en,fr
+    de,Bank,Bänke,bench,
+    de,Bank,Banken,bank,
+    de,Bank,,bank,
+    de,Tag,Tage,day,jour
+    """)
+  expect table.words_in("de", "Bänke, Banken") == ["bank"]
+  expect table.gloss("de", "tag", ["es", "fr", "en"]) == Gloss { word: "Tag", meaning: "jour" }
+  expect table.gloss("de", "bank", ["fr", "en"]) == Gloss { word: "Bank", meaning: "bench; bank" }
+  expect table.gloss("de", "tag", ["es"]) == Gloss { word: "Tag", meaning: none }
+  expect table.gloss("fr", "tag", ["en"]) == Gloss { word: "tag", meaning: none }
+}
+
+expect parse("language,word,forms,English\n") fails BadTable { line: 1, .. }
 expect parse(each("", "word,language,forms\n", "de,gehen,geht\n")) fails BadTable { line: 1, .. }
 
 expect parse(
