@@ -19,6 +19,9 @@ pub const options: listener.Options = listener.Options {
   idle_timeout: 5m,
   request_read_timeout: 60s,
   shutdown_timeout: 4s,
+  // After one large request, the queue let in only 50 clients a second, even on an idle broker. A
+  // new client only signs in, which is cheap, and a whole office may connect at once.
+  queues_new_callers: false,
   limits: tasks.Limits { cpu: :per_slice(10s), memory: 64 * protocol.max_line_size },
 }
 

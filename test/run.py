@@ -1,0 +1,144 @@
+#!/usr/bin/env python3
+"""Runs the built broker with the largest requests, a large table, many learners and a kill.
+
+The test runner sets PROGRAM and PORT. LEARNERS changes the size of the crowd.
+"""
+import contextlib
+import itertools
+import json
+import os
+import socket
+import string
+import subprocess
+import time
+
+PORT = int(os.environ["PORT"])
+LEARNERS = int(os.environ.get("LEARNERS", 300))
+MAX_LINE, MAX_TEXT, MAX_VERSIONS = 1 << 20, 16 << 10, 32
+WORDS = ["".join(letters) for letters in itertools.product(string.ascii_lowercase, repeat=4)]
+LISTED = WORDS[:50_000]
+
+
+def token(name):
+    return f"{name}-0123456789abcdef"
+
+
+def encode(request):
+    return json.dumps(request, separators=(",", ":")).encode()
+
+
+class Client:
+    def __init__(self, name):
+        self.socket = socket.create_connection(("127.0.0.1", PORT), timeout=120)
+        self.lines = self.socket.makefile("rb")
+        assert self.ask(type="sign_in", token=token(name)) == {"type": "signed_in", "name": name}
+
+    def send(self, line):
+        self.socket.sendall(line + b"\n")
+
+    def read(self):
+        return json.loads(self.lines.readline())
+
+    def ask(self, **request):
+        self.send(encode(request))
+        return self.read()
+
+
+@contextlib.contextmanager
+def broker():
+    flags = f"--listen 127.0.0.1:{PORT} --words words.csv --people people.txt --data data"
+    with subprocess.Popen([os.environ["PROGRAM"], *flags.split()], stdout=subprocess.PIPE) as process:
+        try:
+            assert process.stdout.readline().startswith(b"listening on")
+            yield process
+        finally:
+            process.kill()
+
+
+@contextlib.contextmanager
+def timed(what):
+    start = time.monotonic()
+    yield
+    print(f"{what}: {time.monotonic() - start:.2f} s")
+
+
+def write_files():
+    with open("words.csv", "w") as table:
+        table.write("language,word,forms,en\n")
+        for word in LISTED:
+            table.write(f"de,{word},{word}e|{word}en|{word}er|{word}es|{word}st,about {word}\n")
+    with open("people.txt", "w") as people:
+        people.write(f"ada 2 {token('ada')}\n")
+        for name in ["bo", *(f"learner{i}" for i in range(LEARNERS))]:
+            people.write(f"{name} 1 {token(name)}\n")
+
+
+def subscription(words, limit):
+    return dict(type="subscribe", practice=["de"], preferred=["en"], max_unfamiliar=limit, words={"de": words})
+
+
+def version(language, level, words):
+    return {"language": language, "level": level, "text": " ".join(words)}
+
+
+def largest_requests(author):
+    """Returns the notice that Bo was sent, which is left unacknowledged."""
+    bo = Client("bo")
+    with timed("the largest word list"):
+        bo.send(encode(subscription(WORDS[: MAX_LINE // 7 - 30], 0)).ljust(MAX_LINE))
+        assert bo.read() == {"type": "subscribed", "ignored": []}
+
+    count = MAX_TEXT // 5
+    versions = [version("de", "b2", WORDS[i * count : (i + 1) * count]) for i in range(MAX_VERSIONS)]
+    versions[-1]["level"] = "c1"
+    versions[-1]["text"] = versions[-1]["text"].ljust(MAX_TEXT)
+    with timed("the largest notice, published and received"):
+        assert author.ask(type="publish", key="large", urgent=False, versions=versions)["id"] == 1
+        notice = bo.read()
+    assert (notice["reason"], notice["text"]) == ("practice", versions[-1]["text"])
+
+    bo.send(b" " * (MAX_LINE + 1))
+    assert bo.read()["code"] == "too_long"
+    return notice
+
+
+def crowd(author):
+    learners = [Client(f"learner{i}") for i in range(LEARNERS)]
+    with timed(f"{LEARNERS} subscriptions"):
+        for i, learner in enumerate(learners):
+            learner.send(encode(subscription(LISTED[: [0, 1_000, 3_000][i % 3]], 2)))
+        for learner in learners:
+            assert learner.read()["type"] == "subscribed"
+
+    versions = [
+        version("de", "a2", [word + "en" for word in LISTED[900:1_002]]),
+        version("de", "c1", [word + "st" for word in LISTED[2_800:3_001]]),
+        version("en", "b1", ["the", "kitchen", "is", "closed"]),
+    ]
+    expected = [("fallback", "b1", 0), ("practice", "a2", 2), ("practice", "c1", 1)]
+    with timed(f"10 notices to {LEARNERS} learners"):
+        for key in range(10):
+            id = author.ask(type="publish", key=str(key), urgent=False, versions=versions)["id"]
+            for i, learner in enumerate(learners):
+                notice = learner.read()
+                assert notice["id"] == id
+                assert (notice["reason"], notice["level"], len(notice["glossary"])) == expected[i % 3]
+
+
+write_files()
+with broker():
+    ada = Client("ada")
+    large_notice = largest_requests(ada)
+    crowd(ada)
+
+# That ended in a kill, and Bo has been away since the first notice.
+with broker() as restarted:
+    returning = Client("bo")
+    assert returning.ask(type="resume") == {"type": "resumed"}
+    assert returning.read() == large_notice
+    assert [returning.read()["id"] for _ in range(10)] == list(range(2, 12))
+    assert returning.ask(type="ack", id=11) == {"type": "acked", "id": 11}
+    assert returning.ask(type="unsubscribe") == {"type": "unsubscribed"}
+
+    restarted.terminate()
+    assert restarted.wait(20) == 0
