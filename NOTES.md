@@ -17,3 +17,18 @@ The spec is a brief, so these are decisions that its owner may want to change.
 4. If any version suits me for practice, I get the hardest that does. Otherwise I get my best available language.
 5. An urgent notice is never practice. It comes in the language that I understand best.
 6. Only authors publish, and nobody else can read or change my subscription.
+
+## Other rules
+- A subscription begins with the next notice. Unsubscribing drops the notices that are still owed.
+- A version is chosen when the learner is first connected to receive it, by their word lists and limit at that time.
+- A version's words are found as it's published, so a later table doesn't split it again.
+- A word that isn't in the table, such as a name, is unfamiliar unless the learner lists it. Numbers, punctuation and emoji aren't words, and a version with no words is refused.
+- Case doesn't matter, and accents do. Rows whose headwords differ only in case are one word.
+- A learner knows a word if they list its headword, or a form that belongs to no other word.
+- A language can't be both preferred and for practice. There has to be a preferred language, and a word list for each practice language. A word list has to be for a language in the table.
+- Tags match exactly, so a version in `pt-br` isn't in `pt`.
+- The easiest version has the lowest percentage of unfamiliar words, rounded up, and then the lowest level. Without a word list, only the level counts.
+- If no preferred language is available, it's the easiest version in any language that the learner has a word list for, or else the easiest of all.
+- Any remaining tie goes to the version that the author put first.
+- A glossary gives each meaning in the first preferred language that the table has it in. Words come in the order of the text, but those with no meaning go last.
+- Every connection on which a learner has subscribed or resumed gets the same notices, unless another acknowledges them first.

@@ -1,3 +1,77 @@
 # Notices At Your Level
 
-A broker that gives each employee the hardest version of an office notice that their vocabulary supports. SPEC.md has the brief, and NOTES.md the rules.
+A TCP broker that turns office notices into reading practice. Authors publish several versions of a notice. Each subscriber gets the hardest one that their vocabulary supports, with a short glossary, or else one in a language that they prefer. Urgent notices always come in their best language.
+
+## Try it
+Build it, list two people, and start it:
+
+```bash
+stet build
+ada=$(openssl rand -hex 16) bo=$(openssl rand -hex 16)
+printf 'ada 2 %s\nbo 1 %s\n' "$ada" "$bo" > tmp/people.txt
+tmp/main --listen 127.0.0.1:7400 --words demo/words.csv --people tmp/people.txt --data data &
+```
+
+Once it's listening, Bo subscribes and Ada publishes, in the same bash:
+
+```bash
+exec 3<> /dev/tcp/127.0.0.1/7400 4<> /dev/tcp/127.0.0.1/7400
+echo '{"type":"sign_in","token":"'$bo'"}' >&3
+echo '{"type":"subscribe","practice":["de"],"preferred":["en"],"max_unfamiliar":2,"words":{"de":["der","Küche","sein","heute","zu","bleiben","schließen"]}}' >&3
+head -2 <&3
+
+echo '{"type":"sign_in","token":"'$ada'"}' >&4
+echo '{"type":"publish","key":"kitchen","urgent":false,"versions":[
+  {"language":"de","level":"a1","text":"Die Küche ist heute zu."},
+  {"language":"de","level":"b1","text":"Die Küche bleibt wegen Reinigung geschlossen."},
+  {"language":"en","level":"b1","text":"The kitchen is closed today."}]}' | paste -sd ' ' >&4
+head -1 <&3
+```
+
+Bo gets the harder German version. With a limit of 1, it would have been the easier one.
+
+```json
+{"type":"notice","id":1,"author":"ada","reason":"practice","language":"de","level":"b1","text":"Die Küche bleibt wegen Reinigung geschlossen.","unfamiliar":2,"glossary":[{"word":"wegen","meaning":"because of"},{"word":"Reinigung","meaning":"cleaning"}]}
+```
+
+## The operator's files
+Both are read at startup, so restart the broker after an edit.
+
+- **`--words`** is a CSV table, like [demo/words.csv](demo/words.csv). Its columns are `language`, `word` and `forms` (separated by `|`), and then any columns of meanings, each named for its language. A form may be a phrase (`por favor`), an elision (`l'`) or a word in a script without spaces (`会议室`). The longest match wins.
+- **`--people`** has a name, a role and a token on each line. Role 1 may subscribe, and role 2 may also publish.
+
+The connection isn't encrypted, so use a trusted network or a TLS proxy.
+
+## The protocol
+Each message is one line of JSON with a `type`. Requests are answered in order, and a `notice` may come between any two replies.
+
+| Request | Fields | Reply |
+|-|-|-|
+| `sign_in`, which comes first | `token` | `signed_in`, with `name` |
+| `publish` | `key`, `urgent`, and `versions`, each with `language`, `level` and `text` | `published`, with `id` |
+| `subscribe` | `practice`, `preferred`, `max_unfamiliar`, `words` | `subscribed`, with `ignored`, and then notices |
+| `resume` | | `resumed`, and then notices, using the saved subscription |
+| `ack` | `id` | `acked`, with `id` |
+| `unsubscribe` | | `unsubscribed` |
+
+- A language is a lower-case tag, such as `de` or `pt-br`. A level is `a1`, `a2`, `b1`, `b2`, `c1` or `c2`.
+- `key` is the author's own name for a notice. Publishing it again returns the same id, so a retry is safe.
+- `practice` lists the languages being learned, and `preferred` those that the learner reads, best first. `words` maps a language to the words known in it. Subscribing again replaces all four fields. `ignored` lists up to 100 entries that make no word known.
+- **Notices come in order, and again on each new connection until they're acknowledged,** so drop an id that you've seen. An `ack` covers every notice up to its id. After 1,000 unacknowledged notices, no more come until an `ack`, not even urgent ones.
+- A notice's `reason` is `practice`, `fallback` or `urgent`. `unfamiliar` counts different words, and `glossary` has up to ten of them. Without a word list for the notice's language, there's no count and the glossary is empty.
+- An `error` has a `code` and a `message`. Those in [src/refusal.stet](src/refusal.stet) change nothing, and the connection stays open. It closes after `bad_request`, `bad_token`, `try_later`, `too_long` and `unavailable`. After `unavailable` or no reply, the request may or may not have been saved, so send it again.
+
+A line may have 1 MiB (a sign-in 1 KiB), a notice 32 versions, a version 16 KiB, a key 128 bytes, and a list of languages 32 tags. A connection that isn't receiving notices is closed after five silent minutes.
+
+Notices are never removed, and everything is kept in memory as well as on disk. Once either is full, new notices are refused and deliveries wait. In one run, 5,000 learners with 6.7 million listed words between them took about 600 MB (1.1 GB at the peak), and a notice reached them all in about half a second.
+
+## What's proved
+These are about the functions that count words and choose a version.
+- Once a text is split into forms, each word that they may stand for is counted, exactly once.
+- A practice version never has more unfamiliar words than the learner's limit.
+- If a notice isn't urgent and a version in a practice language is within the limit, the learner gets practice, and no such version has a higher level.
+- An urgent notice is never practice. Given the versions' counts, an urgent notice or a fallback is in the first preferred language that's available, and is that language's easiest version.
+
+**Checked on every save:** a notice never changes, a chosen version stays the same until it's acknowledged, and a learner neither skips a notice nor goes back to an acknowledged one.
+
+**Only tested:** reading the table, splitting text into forms, saving each version with its words, whether a list makes a word known, the choice among languages that aren't preferred, glossaries, sign-in, and that what's sent is what was chosen. Delivery is tested through simulated crashes, power failures, full disks and races. test/run.py tries the built broker with the largest requests.
