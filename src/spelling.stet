@@ -1,6 +1,5 @@
 // Turns text into the forms that the word table and learners' lists are looked up by.
 import unicode
-import extra/ucd/breaks
 import ./language { Language }
 
 // Returns a spelling that ignores case, invisible characters, the amount of whitespace, and the
@@ -26,7 +25,7 @@ pub fn fold(language: Language, text: Str) -> Text {
 //
 // At each point, this takes the longest form that `is_listed` accepts, so a table can list a phrase
 // ("por favor"), an elision ("l'") or a word in a script without spaces ("会议室"). None is longer
-// than `longest` bytes. If there's no such form, it takes the text up to Unicode's next word break.
+// than `longest` bytes. If there's no such form, it takes the text up to the next word break.
 pub fn split(folded: Str, longest: Size, is_listed: fn(Str) -> Bool) -> List<Str> {
   cuts = find_cuts(folded)
   var forms = List<Str>(), start = 0, next = 0
@@ -50,19 +49,36 @@ pub fn split(folded: Str, longest: Size, is_listed: fn(Str) -> Bool) -> List<Str
 data Cut { offset: Size, is_word_break: Bool }
 
 fn find_cuts(text: Str) -> List<Cut> {
-  var cuts = List<Cut>(), start = 0
-  for piece in breaks.split_word_bounds(text) {
-    // Unicode keeps "l'eau" together. It does the same for "Ort:Küche", which is two words here.
-    for at in 1..piece.size {
-      is_word_break = piece[at - 1] is ':' | '.' or piece[at] is ':' | '.'
-      if is_word_break or piece[at - 1] == '\'' {
-        cuts.push(Cut { offset: start + at, is_word_break })
-      }
+  graphemes = unicode.graphemes(text).list()
+  kinds = graphemes.map(grapheme => kind_of(grapheme))
+  var cuts = List<Cut>(), offset = 0
+  for at, grapheme in graphemes {
+    offset += grapheme.size
+    match (kinds.get(at - 1), kinds[at], kinds.get(at + 1), kinds.get(at + 2)) {
+      (_, :letter, some(:letter), _) | (_, :katakana, some(:katakana), _) => {}
+      (_, :letter, some(:joiner), some(:letter)) => {}
+      (some(:letter), :joiner, some(:letter), _) => cuts.push(Cut { offset, is_word_break: false })
+      else => cuts.push(Cut { offset, is_word_break: true })
     }
-
-    start += piece.size
-    cuts.push(Cut { offset: start, is_word_break: true })
   }
 
   cuts
+}
+
+// A `letter`, which may be a digit, forms a word with its neighbors, and so does `katakana`. A
+// `joiner` holds two letters together, as in "don't". Anything else stands `alone`, and that
+// includes the letters of scripts that don't put spaces between words.
+type Kind = letter | katakana | joiner | alone
+
+fn kind_of(grapheme: Str) -> Kind {
+  (char, _) = grapheme.decode_char(0) else panic("a grapheme isn't empty")
+  if char is '\'' | '·' | '\u{05f4}' { return :joiner }
+  if not unicode.is_letter(char) and not unicode.is_digit(char) { return :alone }
+  if char == 'ー' { return :katakana }  // Unicode gives this long vowel no script.
+
+  match unicode.script(char) {
+    :katakana => :katakana
+    :han | :hiragana | :thai | :lao | :khmer | :myanmar => :alone
+    else => :letter
+  }
 }

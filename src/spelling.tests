@@ -20,6 +20,10 @@ expect forms("z.b. hier", ["z.b."]) == "z.b.|hier"
 expect forms("por favor, por. favor", ["por", "por favor"]) == "por favor|por|favor"
 expect forms("por favores", ["por favor"]) == "por|favores"
 expect forms("会议室关闭", ["会议", "会议室"]) == "会议室|关|闭"
+expect forms("'zu' rock'n'roll col·legi b12") == "zu|rock'n'roll|col·legi|b12"
+expect forms("コーヒーはwifiです", ["です"]) == "コーヒー|は|wifi|です"
+expect forms("ห้องปิด", ["ห้อง", "ปิด"]) == "ห้อง|ปิด"
+expect forms("रसोई बंद है, 주방 닫힘") == "रसोई|बंद|है|주방|닫힘"
 
 test "every letter of a text is in exactly one form" (text: Text, listed: List<Text>) {
   folded = fold("en", text)
