@@ -8,12 +8,47 @@ pub type Dictionary {
   forms_by_word: Map<Text, List<Text>> = Map(),
   longest_form: Size = 0,
 }
+  // The two maps hold the same pairs, so a text and a word list are read by one table.
+  claim every form, words in @words_by_form {
+    every word in words { @forms_by_word.get(word) is some(forms) and forms.has(form) }
+  }
 
-pub fn Dictionary.new() -> Dictionary { Dictionary {} }
+  claim every word, forms in @forms_by_word {
+    every form in forms { @words_by_form.get(form) is some(words) and words.has(word) }
+  }
+
+  claim every _, words in @words_by_form {
+    words.size >= 1 and every i in 1..words.size { not words[..i].has(words[i]) }
+  }
+
+pub fn Dictionary.new() -> Dictionary {
+  claim every form: Text {
+    every word: Text { not result.is_form_of(form, word) }
+  }
+
+  Dictionary {}
+}
 
 // Adding a word again gives it more forms.
 pub fn Dictionary.add(edit self, word: Text, forms: [Text]) {
-  for form in [word] + forms {
+  claim every form: Text {
+    every other: Text {
+      @is_form_of(form, other)
+        == ((old self).is_form_of(form, other)
+          or (other == word and (form == word or forms.has(form))))
+    }
+  }
+
+  all_forms = [word] + forms
+  for at, form in all_forms {
+    invariant every listed: Text {
+      every other: Text {
+        @is_form_of(listed, other)
+          == ((old self).is_form_of(listed, other)
+            or (other == word and all_forms[..at].has(listed)))
+      }
+    }
+
     edit words = @words_by_form.get_or_insert(form, [])
     if words.has(word) { continue }
     words.push(word)
@@ -35,15 +70,21 @@ fn Dictionary.readings(self, form: Text) -> List<Text> { @words_by_form.get(form
 fn Dictionary.words_for(self, forms: [Text]) -> List<Text> {
   // However an ambiguous form was meant, its word is counted.
   claim every form in forms {
-    every word in @readings(form) { result.has(word) }
+    every word: Text {
+      if @may_stand_for(form, word) { result.has(word) }
+    }
   }
 
   claim every word in result {
-    any form in forms { @readings(form).has(word) }
+    any form in forms { @may_stand_for(form, word) }
   }
 
   // A word is counted once, however many of its forms appear.
   claim every word in result { result.count_of(word) == 1 }
+
+  prove every form in forms {
+    every word: Text { @may_stand_for(form, word) == @readings(form).has(word) }
+  }
 
   var words = Set<Text>()
   for form in forms { words.extend(@readings(form)) }
@@ -53,6 +94,13 @@ fn Dictionary.words_for(self, forms: [Text]) -> List<Text> {
 // Returns whether a learner's list shows that they know a word. It has to have the headword, or a
 // form that can't be any other word's.
 pub fn Dictionary.is_known(self, word: Text, list: Set<Text>) -> Bool {
+  claim result == @is_shown_by(word, list)
+
+  // **The harm:** nobody is taken to know a word that they've listed in no form at all.
+  claim if result {
+    any entry in list { entry == word or @is_form_of(entry, word) }
+  }
+
   if list.has(word) { return true }
   forms = @forms_by_word.get(word) else return false
   forms.any(form => list.has(form) and @readings(form).size == 1)
@@ -61,4 +109,24 @@ pub fn Dictionary.is_known(self, word: Text, list: Set<Text>) -> Bool {
 // Returns whether an entry in a learner's list could make any word known.
 pub fn Dictionary.can_credit(self, entry: Text) -> Bool {
   @forms_by_word.has(entry) or (@forms_in(entry) == [entry] and @readings(entry).size == 1)
+}
+
+// ## The claims' terms, which share no code with the functions above
+
+// Whether the table lists `form` for `word`. A headword is one of its own forms.
+pub spec fn Dictionary.is_form_of(self, form: Text, word: Text) -> Bool {
+  @words_by_form.get(form) is some(words) and words.has(word)
+}
+
+spec fn Dictionary.may_stand_for(self, form: Text, word: Text) -> Bool {
+  @is_form_of(form, word) or (form == word and not @words_by_form.has(form))
+}
+
+// Whether a list has the word itself, or a form that belongs to it and to no other word.
+pub spec fn Dictionary.is_shown_by(self, word: Text, list: Set<Text>) -> Bool {
+  list.has(word) or any entry in list {
+    @is_form_of(entry, word) and every other: Text {
+      if @is_form_of(entry, other) { other == word }
+    }
+  }
 }
