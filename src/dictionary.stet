@@ -108,7 +108,14 @@ pub fn Dictionary.is_known(self, word: Text, list: Set<Text>) -> Bool {
 
 // Returns whether an entry in a learner's list could make any word known.
 pub fn Dictionary.can_credit(self, entry: Text) -> Bool {
-  @forms_by_word.has(entry) or (@forms_in(entry) == [entry] and @readings(entry).size == 1)
+  // A learner is never told that an entry is ignored, if it makes a word of the table known.
+  claim every word: Text {
+    if @is_form_of(entry, entry) or @belongs_only_to(entry, word) { result }
+  }
+
+  if @forms_by_word.has(entry) { return true }
+  words = @words_by_form.get(entry) else return @forms_in(entry) == [entry]
+  words.size == 1
 }
 
 // ## The claims' terms, which share no code with the functions above
@@ -122,11 +129,13 @@ spec fn Dictionary.may_stand_for(self, form: Text, word: Text) -> Bool {
   @is_form_of(form, word) or (form == word and not @words_by_form.has(form))
 }
 
+spec fn Dictionary.belongs_only_to(self, form: Text, word: Text) -> Bool {
+  @is_form_of(form, word) and every other: Text {
+    if @is_form_of(form, other) { other == word }
+  }
+}
+
 // Whether a list has the word itself, or a form that belongs to it and to no other word.
 pub spec fn Dictionary.is_shown_by(self, word: Text, list: Set<Text>) -> Bool {
-  list.has(word) or any entry in list {
-    @is_form_of(entry, word) and every other: Text {
-      if @is_form_of(entry, other) { other == word }
-    }
-  }
+  list.has(word) or any entry in list { @belongs_only_to(entry, word) }
 }

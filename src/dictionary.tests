@@ -34,3 +34,10 @@ test "listing an ambiguous form makes a word known only if it's the headword" {
 
 expect english().can_credit(each("saw", "left", "fire drill", "berlin"))
 expect not english().can_credit(each("leaves", "hot dog", "42", "", "berlin!"))
+
+test "a form with no letters makes its word known, so it isn't reported as ignored" {
+  var dictionary = Dictionary()
+  dictionary.add("euro", ["€"])
+  expect dictionary.is_known("euro", Set.of<Text>(["€"]))
+  expect dictionary.can_credit("€")
+}

@@ -214,6 +214,10 @@ test "a learner is told which entries of their list don't count" {
     sign_in("bo")
     expect send("bo", subscribe_line(`["Küche","die Küche","Berlin"]`))
       == `{"type":"subscribed","ignored":["die küche"]}`
+
+    numbers = List.filled_by(101, i => "\"{i}\"")
+    expect send("bo", subscribe_line("[{numbers.join(",")}]"))
+      == `{"type":"subscribed","ignored":[` + numbers[..100].join(",") + "]}"
   })
 }
 
