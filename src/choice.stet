@@ -27,16 +27,17 @@ pub fn choose(measures: [Measure], is_urgent: Bool, learner: Profile) -> Choice 
     }
   }
 
-  // **Anything else** is in the learner's best language, and is the easiest version in it.
+  // **Anything else** is in the learner's best language, and no version in as good a language is
+  // easier.
   claim if result.reason is not :practice {
     every other in measures {
-      not is_preferred(other.language, measures[result.index].language, learner)
+      not is_better(other.language, measures[result.index].language, learner)
     }
   }
 
   claim if result.reason is not :practice {
     every other in measures {
-      if other.language == measures[result.index].language {
+      if not is_better(measures[result.index].language, other.language, learner) {
         not is_easier(other, measures[result.index])
       }
     }
@@ -98,6 +99,15 @@ spec fn is_easier(a: Measure, b: Measure) -> Bool {
   a_percent = (100 * a.unfamiliar).ceil_div(a.words)
   b_percent = (100 * b.unfamiliar).ceil_div(b.words)
   a_percent < b_percent or (a_percent == b_percent and Int(a.level) < Int(b.level))
+}
+
+// Whether the learner understands `a` better than `b`. If neither is preferred, that's when they
+// have a word list only for `a`.
+pub spec fn is_better(a: Language, b: Language, learner: Profile) -> Bool {
+  is_preferred(a, b, learner)
+    or (not learner.preferred.has(b)
+      and learner.word_lists.has(a)
+      and not learner.word_lists.has(b))
 }
 
 // Whether `a` is one of the preferred languages, and `b` is either listed later or not at all.

@@ -17,20 +17,16 @@ pub data Delivery {
 pub fn prepare(item: Notice, learner: Profile, table: WordTable) -> Delivery {
   claim result.index < item.versions.size
   claim (result.reason is :urgent) == item.urgent
+  claim is_right(result, item, learner, table)
 
-  // **The limit**, in terms of the version's own words.
-  claim if result.reason is :practice {
-    unfamiliar_count(item.versions[result.index], learner, table) <= learner.max_unfamiliar
+  // **The harm:** someone who can read one of the versions never gets an alarm that they can't.
+  claim if item.urgent and any it in item.versions { learner.preferred.has(it.version.language) } {
+    learner.preferred.has(item.versions[result.index].version.language)
   }
 
-  // No version is passed over because it was measured wrongly.
-  claim every other in item.versions {
-    if not item.urgent
-        and learner.practice.has(other.version.language)
-        and unfamiliar_count(other, learner, table) <= learner.max_unfamiliar {
-      result.reason is :practice
-        and Int(other.version.level) <= Int(item.versions[result.index].version.level)
-    }
+  // **The harm:** someone who has listed no words is never sent more words than their limit.
+  claim if result.reason is :practice and every _, list in learner.word_lists { list.is_empty() } {
+    item.versions[result.index].words.size <= learner.max_unfamiliar
   }
 
   measures = item.versions.map(version => measure(version, learner, table))
@@ -45,6 +41,10 @@ pub fn prepare(item: Notice, learner: Profile, table: WordTable) -> Delivery {
 }
 
 fn measure(indexed: IndexedVersion, learner: Profile, table: WordTable) -> Measure {
+  claim result.language == indexed.version.language and result.level == indexed.version.level
+  claim result.words == indexed.words.size
+  claim result.unfamiliar == unfamiliar_count(indexed, learner, table)
+
   language = indexed.version.language
   dictionary = table.dictionary(language)
   unfamiliar = match learner.word_lists.get(language) {
@@ -67,8 +67,70 @@ fn glossary(indexed: IndexedVersion, learner: Profile, table: WordTable) -> List
   copy glosses.first_items(max_glossary_size)
 }
 
+// ## The claims' terms, which are about a notice's own versions and their words
+
+// Whether this is what the learner should get.
+pub spec fn is_right(sent: Delivery, item: Notice, learner: Profile, table: WordTable) -> Bool {
+  picked = item.versions.get(sent.index) else return false
+  has_list = learner.word_lists.has(picked.version.language)
+  is_counted = match sent.unfamiliar {
+    some(count) => has_list and count == unfamiliar_count(picked, learner, table)
+    none => not has_list
+  }
+
+  is_counted and match sent.reason {
+    :practice => not item.urgent and is_hardest_that_suits(picked, item, learner, table)
+    :urgent => item.urgent and is_clearest(picked, item, learner, table)
+    :fallback => not item.urgent
+      and is_clearest(picked, item, learner, table)
+      and every other in item.versions { not suits(other, learner, table) }
+  }
+}
+
+spec fn suits(indexed: IndexedVersion, learner: Profile, table: WordTable) -> Bool {
+  learner.practice.has(indexed.version.language)
+    and unfamiliar_count(indexed, learner, table) <= learner.max_unfamiliar
+}
+
+spec fn is_hardest_that_suits(
+  picked: IndexedVersion,
+  item: Notice,
+  learner: Profile,
+  table: WordTable,
+) -> Bool {
+  suits(picked, learner, table) and every other in item.versions {
+    if suits(other, learner, table) {
+      Int(other.version.level) < Int(picked.version.level)
+        or (other.version.level == picked.version.level
+          and unfamiliar_count(other, learner, table) <= unfamiliar_count(picked, learner, table))
+    }
+  }
+}
+
+// No version is in a better language, or is an easier one in a language that's as good.
+spec fn is_clearest(
+  picked: IndexedVersion,
+  item: Notice,
+  learner: Profile,
+  table: WordTable,
+) -> Bool {
+  share = percent_unfamiliar(picked, learner, table)
+  every other in item.versions {
+    not choice.is_better(other.version.language, picked.version.language, learner)
+      and if not choice.is_better(picked.version.language, other.version.language, learner) {
+        share < percent_unfamiliar(other, learner, table)
+          or (share == percent_unfamiliar(other, learner, table)
+            and Int(picked.version.level) <= Int(other.version.level))
+      }
+  }
+}
+
+spec fn percent_unfamiliar(indexed: IndexedVersion, learner: Profile, table: WordTable) -> Int {
+  (100 * unfamiliar_count(indexed, learner, table)).ceil_div(indexed.words.size)
+}
+
 spec fn unfamiliar_count(indexed: IndexedVersion, learner: Profile, table: WordTable) -> Int {
   language = indexed.version.language
   list = learner.word_lists.get(language) else return indexed.words.size
-  indexed.words.count(word => not table.dictionary(language).is_known(word, list))
+  indexed.words.count(word => not table.dictionary(language).is_shown_by(word, list))
 }
