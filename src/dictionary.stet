@@ -60,7 +60,7 @@ pub fn Dictionary.add(edit self, word: Text, forms: [Text]) {
 // Returns the different words of a folded text, in the order that they first appear.
 pub fn Dictionary.words_in(self, folded: Str) -> List<Text> { @words_for(@forms_in(folded)) }
 
-fn Dictionary.forms_in(self, folded: Str) -> List<Text> {
+pub fn Dictionary.forms_in(self, folded: Str) -> List<Text> {
   spelling.split(folded, @longest_form, form => @words_by_form.has(form)).map(form => copy form)
 }
 
@@ -68,19 +68,7 @@ fn Dictionary.forms_in(self, folded: Str) -> List<Text> {
 fn Dictionary.readings(self, form: Text) -> List<Text> { @words_by_form.get(form) else [form] }
 
 fn Dictionary.words_for(self, forms: [Text]) -> List<Text> {
-  // However an ambiguous form was meant, its word is counted.
-  claim every form in forms {
-    every word: Text {
-      if @may_stand_for(form, word) { result.has(word) }
-    }
-  }
-
-  claim every word in result {
-    any form in forms { @may_stand_for(form, word) }
-  }
-
-  // A word is counted once, however many of its forms appear.
-  claim every word in result { result.count_of(word) == 1 }
+  claim @are_words_for(result, forms)
 
   prove every form in forms {
     every word: Text { @may_stand_for(form, word) == @readings(form).has(word) }
@@ -127,6 +115,19 @@ pub spec fn Dictionary.is_form_of(self, form: Text, word: Text) -> Bool {
 
 spec fn Dictionary.may_stand_for(self, form: Text, word: Text) -> Bool {
   @is_form_of(form, word) or (form == word and not @words_by_form.has(form))
+}
+
+// However an ambiguous form was meant, its word is counted. Nothing else is, and a word is counted
+// once, however many of its forms appear.
+pub spec fn Dictionary.are_words_for(self, words: [Text], forms: [Text]) -> Bool {
+  (every form in forms {
+    every word: Text {
+      if @may_stand_for(form, word) { words.has(word) }
+    }
+  })
+    and every word in words {
+      words.count_of(word) == 1 and any form in forms { @may_stand_for(form, word) }
+    }
 }
 
 spec fn Dictionary.belongs_only_to(self, form: Text, word: Text) -> Bool {

@@ -2,6 +2,7 @@
 import ./language { Language, Level }
 import ./people { Author }
 import ./refusal { Refusal }
+import ./spelling
 import ./word_table { WordTable }
 
 const max_versions = 32
@@ -27,6 +28,23 @@ pub data Notice { author: Text, key: NoticeKey, urgent: Bool, versions: List<Ind
   where versions.size >= 1
 
 pub fn Notice.new(author: Author, draft: Draft, table: WordTable) -> Notice fails Refusal {
+  claim fails == any it in draft.versions { table.words_in(it.language, it.text).is_empty() }
+  claim if succeeds {
+    result.author == author.name
+      and result.key == draft.key
+      and result.urgent == draft.urgent
+      and result.versions.map(it => it.version) == draft.versions
+  }
+
+  // Each version has the words of its own text, by its own language's table.
+  claim if succeeds {
+    every it in result.versions {
+      dictionary = table.dictionary(it.version.language)
+      folded = spelling.fold(it.version.language, it.version.text)
+      dictionary.are_words_for(it.words, dictionary.forms_in(folded))
+    }
+  }
+
   versions = draft.versions.map(version => {
     words = table.words_in(version.language, version.text)
 

@@ -28,6 +28,28 @@ pub data Profile {
 }
 
 pub fn Profile.new(wanted: Preferences, table: WordTable) -> Profile fails Refusal {
+  claim succeeds
+    == (wanted.preferred.size >= 1
+      and (every tag in wanted.practice { wanted.words.has(tag) and not wanted.preferred.has(tag) })
+      and every tag, _ in wanted.words { table.covers(tag) })
+
+  claim if succeeds {
+    result.practice == wanted.practice
+      and result.preferred == wanted.preferred
+      and result.max_unfamiliar == wanted.max_unfamiliar
+  }
+
+  // A word list has each entry that the learner gave for its language, and no other.
+  claim if succeeds {
+    every tag: Language { result.word_lists.has(tag) == wanted.words.has(tag) }
+  }
+
+  claim if succeeds {
+    every tag, entries in wanted.words {
+      result.word_lists[tag] == Set.of(entries.map(entry => spelling.fold(tag, entry)))
+    }
+  }
+
   if wanted.preferred.is_empty() { fail Refusal.no_preferred_language }
 
   // Otherwise a fallback or an urgent notice could come in the language that they're learning,
