@@ -65,17 +65,24 @@ pub fn Dictionary.forms_in(self, folded: Str) -> List<Text> {
 }
 
 // The words that a form may stand for. A form that isn't listed is a word of its own.
-fn Dictionary.readings(self, form: Text) -> List<Text> { @words_by_form.get(form) else [form] }
+fn Dictionary.readings(self, form: Text) -> List<Text> {
+  claim every word: Text { result.has(word) == @may_stand_for(form, word) }
+
+  @words_by_form.get(form) else [form]
+}
 
 fn Dictionary.words_for(self, forms: [Text]) -> List<Text> {
   claim @are_words_for(result, forms)
 
-  prove every form in forms {
-    every word: Text { @may_stand_for(form, word) == @readings(form).has(word) }
+  var words = Set<Text>()
+  for at, form in forms {
+    invariant every word: Text {
+      words.has(word) == any done in forms[..at] { @may_stand_for(done, word) }
+    }
+
+    words.extend(@readings(form))
   }
 
-  var words = Set<Text>()
-  for form in forms { words.extend(@readings(form)) }
   words.keys()
 }
 
