@@ -1,4 +1,6 @@
 // The saved state, and the rules that every change to it has to follow.
+part state_terms
+
 import server/saved_state
 import server/store
 import ./delivery { Delivery }
@@ -47,7 +49,9 @@ pub State is saved_state.Stored {
   // This runs after every change, and nothing is saved if a rule is broken.
   fn rules(before: State, after: State, edit tx: saved_state.Tx) {
     notices_are_fixed = after.notices.all_old_rows(before.notices, _ => false)
-    tx.guard_rule("a notice is never changed or removed", notices_are_fixed)
+    kept_notices_are_fixed =
+      tx.keeps_rule("a notice is never changed or removed", notices_are_fixed)
+    proved require kept_notices_are_fixed
 
     // With the next rule, this keeps a second version from ever being chosen.
     moves_forward = after.progress.all_changes(before.progress, (_, was, now) => match (was, now) {
@@ -57,13 +61,17 @@ pub State is saved_state.Stored {
       (_, none) => true
     })
 
-    tx.guard_rule("a learner never goes back to an earlier notice", moves_forward)
+    kept_moves_forward =
+      tx.keeps_rule("a learner never goes back to an earlier notice", moves_forward)
+    proved require kept_moves_forward
 
     are_fixed = after.deliveries.all_changes(before.deliveries, ((name, id), was, now) => {
       (was is none or now is none) and (now is not none) == after.awaits_ack(name, id)
     })
 
-    tx.guard_rule("a chosen version stays the same until it's acknowledged", are_fixed)
+    kept_are_fixed =
+      tx.keeps_rule("a chosen version stays the same until it's acknowledged", are_fixed)
+    proved require kept_are_fixed
 
     none_skipped = after.progress.all_changes(before.progress, (name, was, now) => {
       later = now else return after.deliveries.count_under(name) == 0
@@ -72,6 +80,13 @@ pub State is saved_state.Stored {
     })
 
     tx.guard_rule("no notice is skipped", none_skipped)
+
+    // The last rule is proved only from a valid state. Only the tests that break a rule on purpose
+    // skip these.
+    if not tx.skips_proof {
+      proved require if before.is_valid() { after.is_valid() }
+      proved require if before.is_valid() { none_skipped }
+    }
   }
 }
 
@@ -127,7 +142,13 @@ pub fn State.needs_choices(self, learner: Person) -> Bool {
 
 // Chooses the versions for the learner's next few notices, if any are waiting.
 pub fn State.make_choices(edit self, learner: Person, table: WordTable) {
+  claim @differs_only_for(old self, learner.name)
+  claim @has_added_choices(old self, learner.name)
+
   for _ in 0..batch_size {
+    invariant @differs_only_for(old self, learner.name)
+    invariant @has_added_choices(old self, learner.name)
+
     if not @needs_choices(learner) { return }
     progress = @progress.get(learner.name) else panic("only a subscriber needs choices")
     id = progress.chosen + 1
@@ -168,6 +189,29 @@ pub fn State.acknowledge(edit self, learner: Person, id: NoticeId) fails Refusal
   if id > progress.chosen { fail Refusal.not_sent }
   if id <= progress.acked { return }
 
-  for received in progress.acked + 1..=id { @deliveries.remove((learner.name, received)) }
+  for done in progress.acked..id {
+    invariant @differs_only_for(old self, learner.name)
+    invariant every other: NoticeId {
+      if progress.acked < other <= done {
+        @deliveries.row((learner.name, other)) is none
+      } else {
+        identical(
+          @deliveries.row((learner.name, other)),
+          (old @deliveries).row((learner.name, other)),
+        )
+      }
+    }
+
+    invariant if (old self).is_valid_for(learner.name) {
+      @delivery_count(learner.name) == progress.chosen - done
+    }
+
+    prove if (old self).is_valid_for(learner.name) {
+      (old @deliveries).row((learner.name, done + 1)) is not none
+    }
+
+    @deliveries.remove((learner.name, done + 1))
+  }
+
   @progress.put(learner.name, Progress { ..progress, acked: id })
 }

@@ -1,0 +1,61 @@
+// The terms that the claims in state.stet are written in. None of this runs.
+part of state
+
+// This is true of a new state, and every change keeps it true.
+pub spec fn State.is_valid(self) -> Bool {
+  (every id: NoticeId {
+    (@notices.row(id) is not none) == (1 <= id <= @notices.size())
+  }) and every name: Text { @is_valid_for(name) }
+}
+
+pub proof fn new_state_is_valid() { claim State {}.is_valid() }
+
+// A learner has a delivery for each notice that's chosen and not acknowledged, and for no other.
+spec fn State.is_valid_for(self, name: Text) -> Bool {
+  progress = @progress.row(name) else Progress { acked: 0, chosen: 0 }
+  (@profiles.row(name) is none) == (@progress.row(name) is none)
+    and progress.chosen <= @notices.size()
+    and @delivery_count(name) == progress.chosen - progress.acked
+    and every id: NoticeId {
+      (@deliveries.row((name, id)) is not none) == (progress.acked < id <= progress.chosen)
+    }
+}
+
+spec fn State.delivery_count(self, name: Text) -> Int { @deliveries.count_in(:under(name)) }
+
+// Whether nothing has changed but the rows of the learner with this name.
+spec fn State.differs_only_for(self, was: State, name: Text) -> Bool {
+  identical(@notices, was.notices)
+    and @profiles.has_same_origin(was.profiles)
+    and @progress.has_same_origin(was.progress)
+    and @deliveries.has_same_origin(was.deliveries)
+    and every other: Text { other == name or @agrees_on(was, other) }
+}
+
+// Whether two states have the same rows for the learner with this name.
+spec fn State.agrees_on(self, other: State, name: Text) -> Bool {
+  identical(@profiles.row(name), other.profiles.row(name))
+    and identical(@progress.row(name), other.progress.row(name))
+    and @delivery_count(name) == other.delivery_count(name)
+    and every id: NoticeId {
+      identical(@deliveries.row((name, id)), other.deliveries.row((name, id)))
+    }
+}
+
+// Whether the learner has deliveries for their next few notices, if any, and has kept all the rest.
+spec fn State.has_added_choices(self, was: State, name: Text) -> Bool {
+  earlier = was.progress.row(name) else return identical(self, was)
+  later = @progress.row(name) else return false
+  identical(@profiles, was.profiles)
+    and later.acked == earlier.acked
+    and later.chosen >= earlier.chosen
+    and @delivery_count(name) == was.delivery_count(name) + later.chosen - earlier.chosen
+    and (later.chosen == earlier.chosen or @notices.row(later.chosen) is not none)
+    and every id: NoticeId {
+      if earlier.chosen < id <= later.chosen {
+        was.deliveries.row((name, id)) is none and @deliveries.row((name, id)) is not none
+      } else {
+        identical(@deliveries.row((name, id)), was.deliveries.row((name, id)))
+      }
+    }
+}
