@@ -18,6 +18,7 @@ pub fn prepare(item: Notice, learner: Profile, table: WordTable) -> Delivery {
   claim result.index < item.versions.size
   claim (result.reason is :urgent) == item.urgent
   claim is_right(result, item, learner, table)
+  claim result.fits(item, learner)
 
   // **The harm:** someone who can read one of the versions never gets an alarm that they can't.
   claim if item.urgent and any it in item.versions { learner.preferred.has(it.version.language) } {
@@ -38,6 +39,21 @@ pub fn prepare(item: Notice, learner: Profile, table: WordTable) -> Delivery {
     unfamiliar: if learner.word_lists.has(sent.language) { sent.unfamiliar } else { none },
     glossary: glossary(item.versions[picked.index], learner, table),
   }
+}
+
+// Tests as much of a choice as can be tested without the word table, so it takes the count of
+// unfamiliar words on trust.
+pub fn Delivery.fits(self, item: Notice, learner: Profile) -> Bool {
+  picked = item.versions.get(@index) else return false
+  language = picked.version.language
+  if (@reason is :urgent) != item.urgent { return false }
+  if @reason is :practice {
+    count = @unfamiliar else picked.words.size
+    return learner.practice.has(language) and count <= learner.max_unfamiliar
+  }
+
+  better = learner.preferred[..learner.preferred.find(language) else learner.preferred.size]
+  not item.versions.any(other => better.has(other.version.language))
 }
 
 fn measure(indexed: IndexedVersion, learner: Profile, table: WordTable) -> Measure {

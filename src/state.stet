@@ -73,6 +73,13 @@ pub State is saved_state.Stored {
       tx.keeps_rule("a chosen version stays the same until it's acknowledged", are_fixed)
     proved require kept_are_fixed
 
+    fit_profiles = after.deliveries.all_changes(before.deliveries, ((name, id), _, now) => {
+      now is not some(chosen) or after.fits_profile(name, id, chosen)
+    })
+
+    kept_fit_profiles = tx.keeps_rule("a chosen version fits the learner's profile", fit_profiles)
+    proved require kept_fit_profiles
+
     none_skipped = after.progress.all_changes(before.progress, (name, was, now) => {
       later = now else return after.deliveries.count_under(name) == 0
       after.deliveries.count_under(name) == later.chosen - later.acked
@@ -92,6 +99,13 @@ pub State is saved_state.Stored {
 
 fn State.awaits_ack(self, name: Str, id: NoticeId) -> Bool {
   @progress.get(name) is some(progress) and progress.acked < id <= progress.chosen
+}
+
+fn State.fits_profile(self, name: Str, id: NoticeId, chosen: Delivery) -> Bool {
+  @profiles.read(
+    name,
+    profile => @notices.read(id, notice => chosen.fits(notice, profile)) else false,
+  ) else false
 }
 
 // ## Notices
@@ -143,11 +157,17 @@ pub fn State.needs_choices(self, learner: Person) -> Bool {
 // Chooses the versions for the learner's next few notices, if any are waiting.
 pub fn State.make_choices(edit self, learner: Person, table: WordTable) {
   claim @differs_only_for(old self, learner.name)
-  claim @has_added_choices(old self, learner.name)
+  claim @has_added_choices(old self, learner.name, table)
 
-  for _ in 0..batch_size {
+  // A notice that's waiting gets its version, unless the learner is behind with their acks.
+  claim if (old self).needs_choices(learner) {
+    @chosen_up_to(learner.name) > (old self).chosen_up_to(learner.name)
+  }
+
+  for done in 0..batch_size {
     invariant @differs_only_for(old self, learner.name)
-    invariant @has_added_choices(old self, learner.name)
+    invariant @has_added_choices(old self, learner.name, table)
+    invariant @chosen_up_to(learner.name) == (old self).chosen_up_to(learner.name) + done
 
     if not @needs_choices(learner) { return }
     progress = @progress.get(learner.name) else panic("only a subscriber needs choices")

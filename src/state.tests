@@ -1,25 +1,36 @@
 // These tests break each rule in `State.rules` on purpose, which no request does.
+import ./choice { Reason }
+import ./language { Language }
 import ./notice { IndexedVersion }
 
-fn sample_notice(key: notice.NoticeKey) -> Notice {
-  version = Version { language: "en", level: :a1, text: "Hello" }
-  Notice {
-    author: "ada",
-    key,
-    urgent: false,
-    versions: [IndexedVersion { version, words: ["hello"] }],
-  }
+// Its versions are in English, English again, French and German, and each has two words.
+fn sample_notice(key: notice.NoticeKey, urgent: Bool = false) -> Notice {
+  versions = ["en", "en", "fr", "de"].map(tag => IndexedVersion {
+    version: Version { language: tag, level: :a1, text: "Hello, Bo" },
+    words: ["hello", "bo"],
+  })
+
+  Notice { author: "ada", key, urgent, versions }
 }
 
-fn sample_delivery(index: Size) -> Delivery {
-  Delivery { index, reason: :fallback, unfamiliar: none, glossary: [] }
+fn sample_delivery(index: Size, reason: Reason = :fallback, unfamiliar: Size? = none) -> Delivery {
+  Delivery { index, reason, unfamiliar, glossary: [] }
+}
+
+fn sample_profile() -> Profile {
+  word_lists = Map.of_pairs<Language, Set<Text>>([("de", Set())])
+  Profile { practice: ["de"], preferred: ["sv", "en", "fr"], max_unfamiliar: 1, word_lists }
 }
 
 // Returns whether the rules allow an edit. There are three notices, and Bo has acknowledged the
 // first and been sent the second.
-fn is_allowed(make_edit: fn(edit State)) -> Bool {
+fn is_allowed(make_edit: fn(edit State), third_is_urgent: Bool = false) -> Bool {
   var before = State {}
-  for id in 1..=3 { before.notices.insert(id, sample_notice("{id}")) }
+  for id in 1..=3 {
+    before.notices.insert(id, sample_notice("{id}", id == 3 and third_is_urgent))
+  }
+
+  before.profiles.insert("bo", sample_profile())
   before.progress.insert("bo", Progress { acked: 1, chosen: 2 })
   before.deliveries.insert(("bo", 2), sample_delivery(0))
 
@@ -64,4 +75,25 @@ test "a learner can't be moved past a notice that has no version" {
     state.deliveries.put(("bo", 3), sample_delivery(0))
     state.progress.put("bo", Progress { acked: 1, chosen: 3 })
   })
+}
+
+fn may_choose(chosen: Delivery, urgent: Bool = false) -> Bool {
+  is_allowed(state => {
+    state.deliveries.put(("bo", 3), chosen)
+    state.progress.put("bo", Progress { acked: 1, chosen: 3 })
+  }, urgent)
+}
+
+test "practice has to be in a practice language, within the limit and not urgent" {
+  expect may_choose(sample_delivery(3, :practice, 1))
+  expect not may_choose(sample_delivery(3, :practice, each<Size?>(2, none)))
+  expect not may_choose(sample_delivery(0, :practice, 1))
+  expect not may_choose(sample_delivery(3, :practice, 1), urgent: true)
+}
+
+test "anything else has to be in the best language that the notice has" {
+  (reason, urgent) = each((Reason.fallback, false), (Reason.urgent, true))
+  expect may_choose(sample_delivery(each(0, 1), reason), urgent)
+  expect not may_choose(sample_delivery(each(2, 3, 4), reason), urgent)
+  expect not may_choose(sample_delivery(0, reason), not urgent)
 }

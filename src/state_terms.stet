@@ -42,8 +42,8 @@ spec fn State.agrees_on(self, other: State, name: Text) -> Bool {
     }
 }
 
-// Whether the learner has deliveries for their next few notices, if any, and has kept all the rest.
-spec fn State.has_added_choices(self, was: State, name: Text) -> Bool {
+// Whether the learner has the right versions of their next few notices, and has kept the rest.
+spec fn State.has_added_choices(self, was: State, name: Text, table: WordTable) -> Bool {
   earlier = was.progress.row(name) else return identical(self, was)
   later = @progress.row(name) else return false
   identical(@profiles, was.profiles)
@@ -53,9 +53,18 @@ spec fn State.has_added_choices(self, was: State, name: Text) -> Bool {
     and (later.chosen == earlier.chosen or @notices.row(later.chosen) is not none)
     and every id: NoticeId {
       if earlier.chosen < id <= later.chosen {
-        was.deliveries.row((name, id)) is none and @deliveries.row((name, id)) is not none
+        was.deliveries.row((name, id)) is none and @has_right_choice(name, id, table)
       } else {
         identical(@deliveries.row((name, id)), was.deliveries.row((name, id)))
       }
     }
 }
+
+spec fn State.has_right_choice(self, name: Text, id: NoticeId, table: WordTable) -> Bool {
+  chosen = @deliveries.row((name, id)) else return false
+  notice = @notices.row(id) else return false
+  profile = @profiles.row(name) else return false
+  delivery.is_right(chosen, notice, profile, table) and chosen.fits(notice, profile)
+}
+
+spec fn State.chosen_up_to(self, name: Text) -> Int { @progress.row(name)?.chosen else 0 }
