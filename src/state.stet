@@ -114,6 +114,22 @@ fn State.latest_id(self) -> NoticeId { @notices.size() }
 
 // Publishing the same notice again returns its id, and adds nothing.
 pub fn State.publish(edit self, notice: Notice) -> NoticeId fails Refusal {
+  claim identical(self, State { ..old self, notices: @notices })
+  claim if succeeds {
+    @notices.row(result) is some(saved)
+      and (saved.author, saved.key, saved.urgent) == (notice.author, notice.key, notice.urgent)
+      and saved.versions.map(it => it.version) == notice.versions.map(it => it.version)
+  }
+
+  // A notice with a new key is accepted, and is saved with its words.
+  claim if every id: NoticeId {
+    (old @notices).row(id) is not some(it) or it.author != notice.author or it.key != notice.key
+  } {
+    succeeds
+      and result == (old @notices).size() + 1
+      and identical(@notices.row(result), some(notice))
+  }
+
   if @notices.find(it => it.key, (notice.author, notice.key)) is some((id, earlier)) {
     if not earlier.says_the_same_as(notice) { fail Refusal.key_in_use }
     return id
@@ -130,6 +146,11 @@ pub fn State.is_subscribed(self, learner: Person) -> Bool { @progress.has(learne
 
 // A subscription begins with the next notice. Subscribing again only replaces the profile.
 pub fn State.subscribe(edit self, learner: Person, profile: Profile) {
+  claim @differs_only_for(old self, learner.name) and identical(@deliveries, old @deliveries)
+  claim identical(@profiles.row(learner.name), some(profile))
+  claim @progress.row(learner.name) == ((old @progress).row(learner.name)
+    else Progress { acked: @notices.size(), chosen: @notices.size() })
+
   @profiles.put(learner.name, profile)
   if not @is_subscribed(learner) {
     @progress.insert(learner.name, Progress { acked: @latest_id(), chosen: @latest_id() })
@@ -137,6 +158,12 @@ pub fn State.subscribe(edit self, learner: Person, profile: Profile) {
 }
 
 pub fn State.unsubscribe(edit self, learner: Person) fails Refusal {
+  claim @differs_only_for(old self, learner.name)
+  claim succeeds == ((old @progress).row(learner.name) is not none)
+  claim if succeeds {
+    @progress.row(learner.name) is none and @profiles.row(learner.name) is none
+  }
+
   progress = @progress.get(learner.name) else fail Refusal.not_subscribed
   @acknowledge(learner, progress.chosen)
   @progress.remove(learner.name)
@@ -186,25 +213,55 @@ fn State.prepare(self, learner: Person, id: NoticeId, table: WordTable) -> Deliv
 
 // Returns whether there's anything for a connection that has sent the notices up to `sent`.
 pub fn State.has_news(self, learner: Person, sent: NoticeId) -> Bool {
+  // **The harm:** a connection never sleeps while a notice that it could send is owed.
+  claim if @is_valid() and @progress.row(learner.name) is some(at) and sent <= at.chosen {
+    next = max(sent, at.acked) + 1
+    result == (next <= @notices.size() and (next <= at.chosen or next <= at.acked + max_unacked))
+  }
+
   progress = @progress.get(learner.name) else return false
   progress.chosen > max(sent, progress.acked) or @needs_choices(learner)
 }
 
 // Returns the first few notices after `sent` that have been chosen and not acknowledged.
 pub fn State.outgoing(self, learner: Person, sent: NoticeId) -> List<Outgoing> {
-  rows = @deliveries.all().under(learner.name).after((learner.name, sent)).limit(batch_size)
-  rows.to_list().map((((_, id), chosen)) => {
-    @notices.read(id, notice => Outgoing {
-      id,
-      author: notice.author,
-      version: notice.versions[chosen.index].version,
-      delivery: chosen,
-    }) else panic("a notice is never removed")
-  })
+  // They're the next ones, in order, and each is the version that was saved for this learner.
+  claim match @progress.row(learner.name) {
+    some(at) => {
+      last_seen = max(sent, at.acked)
+      result.size == (at.chosen - last_seen).clamp(0, batch_size) and every i, it in result {
+        it.id == last_seen + 1 + i and @is_saved_for(learner.name, it)
+      }
+    }
+    none => result.is_empty()
+  }
+
+  progress = @progress.get(learner.name) else return []
+  skipped = max(sent, progress.acked)
+  count = (progress.chosen - skipped).clamp(0, batch_size)
+  List.filled_by(count, i => @chosen_version(learner, skipped + 1 + i))
+}
+
+fn State.chosen_version(self, learner: Person, id: NoticeId) -> Outgoing {
+  chosen = @deliveries.get((learner.name, id)) else panic("a chosen notice has a delivery")
+  @notices.read(id, notice => Outgoing {
+    id,
+    author: notice.author,
+    version: notice.versions[chosen.index].version,
+    delivery: chosen,
+  }) else panic("a notice is never removed")
 }
 
 // Records that the learner has every notice up to and including `id`.
 pub fn State.acknowledge(edit self, learner: Person, id: NoticeId) fails Refusal {
+  claim @differs_only_for(old self, learner.name)
+  claim succeeds == ((old @progress).row(learner.name) is some(was) and id <= was.chosen)
+
+  // **The harm:** an ack never takes a later notice with it.
+  claim if succeeds and (old @progress).row(learner.name) is some(was) {
+    @progress.row(learner.name) == Progress { ..was, acked: max(was.acked, id) }
+  }
+
   progress = @progress.get(learner.name) else fail Refusal.not_subscribed
   if id > progress.chosen { fail Refusal.not_sent }
   if id <= progress.acked { return }

@@ -68,3 +68,11 @@ spec fn State.has_right_choice(self, name: Text, id: NoticeId, table: WordTable)
 }
 
 spec fn State.chosen_up_to(self, name: Text) -> Int { @progress.row(name)?.chosen else 0 }
+
+spec fn State.is_saved_for(self, name: Text, sent: Outgoing) -> Bool {
+  notice = @notices.row(sent.id) else return false
+  identical(@deliveries.row((name, sent.id)), some(sent.delivery))
+    and sent.author == notice.author
+    and notice.versions.get(sent.delivery.index) is some(picked)
+    and sent.version == picked.version
+}
