@@ -1,5 +1,5 @@
 // The saved state, and the rules that every change to it has to follow.
-part state_terms
+part privacy, state_terms
 
 import server/saved_state
 import server/store
@@ -186,15 +186,19 @@ pub fn State.make_choices(edit self, learner: Person, table: WordTable) {
   claim @differs_only_for(old self, learner.name)
   claim @has_added_choices(old self, learner.name, table)
 
-  // A notice that's waiting gets its version, unless the learner is behind with their acks.
-  claim if (old self).needs_choices(learner) {
-    @chosen_up_to(learner.name) > (old self).chosen_up_to(learner.name)
+  // Every notice that's waiting gets its version, up to the two limits.
+  claim if (old self).is_valid() and (old @progress).row(learner.name) is some(was) {
+    last = min(@notices.size(), min(was.chosen + batch_size, was.acked + max_unacked))
+    @chosen_up_to(learner.name) == max(was.chosen, last)
   }
 
   for done in 0..batch_size {
     invariant @differs_only_for(old self, learner.name)
     invariant @has_added_choices(old self, learner.name, table)
     invariant @chosen_up_to(learner.name) == (old self).chosen_up_to(learner.name) + done
+    invariant if done > 0 and @progress.row(learner.name) is some(at) {
+      at.chosen <= at.acked + max_unacked
+    }
 
     if not @needs_choices(learner) { return }
     progress = @progress.get(learner.name) else panic("only a subscriber needs choices")
@@ -255,11 +259,17 @@ fn State.chosen_version(self, learner: Person, id: NoticeId) -> Outgoing {
 // Records that the learner has every notice up to and including `id`.
 pub fn State.acknowledge(edit self, learner: Person, id: NoticeId) fails Refusal {
   claim @differs_only_for(old self, learner.name)
-  claim succeeds == ((old @progress).row(learner.name) is some(was) and id <= was.chosen)
+  claim identical(@profiles, old @profiles)
+  claim if fails { identical(self, old self) }
+  claim match (old @progress).row(learner.name) {
+    some(was) => if id <= was.chosen { succeeds } else { fails Refusal.not_sent }
+    none => fails Refusal.not_subscribed
+  }
 
   // **The harm:** an ack never takes a later notice with it.
   claim if succeeds and (old @progress).row(learner.name) is some(was) {
     @progress.row(learner.name) == Progress { ..was, acked: max(was.acked, id) }
+      and @has_dropped(old self, learner.name, was.acked, id)
   }
 
   progress = @progress.get(learner.name) else fail Refusal.not_subscribed
@@ -268,17 +278,7 @@ pub fn State.acknowledge(edit self, learner: Person, id: NoticeId) fails Refusal
 
   for done in progress.acked..id {
     invariant @differs_only_for(old self, learner.name)
-    invariant every other: NoticeId {
-      if progress.acked < other <= done {
-        @deliveries.row((learner.name, other)) is none
-      } else {
-        identical(
-          @deliveries.row((learner.name, other)),
-          (old @deliveries).row((learner.name, other)),
-        )
-      }
-    }
-
+    invariant @has_dropped(old self, learner.name, progress.acked, done)
     invariant if (old self).is_valid_for(learner.name) {
       @delivery_count(learner.name) == progress.chosen - done
     }

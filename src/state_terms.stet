@@ -29,14 +29,16 @@ spec fn State.differs_only_for(self, was: State, name: Text) -> Bool {
     and @profiles.has_same_origin(was.profiles)
     and @progress.has_same_origin(was.progress)
     and @deliveries.has_same_origin(was.deliveries)
-    and every other: Text { other == name or @agrees_on(was, other) }
+    and every other: Text {
+      other == name
+        or (@agrees_on(was, other) and @delivery_count(other) == was.delivery_count(other))
+    }
 }
 
 // Whether two states have the same rows for the learner with this name.
 spec fn State.agrees_on(self, other: State, name: Text) -> Bool {
   identical(@profiles.row(name), other.profiles.row(name))
     and identical(@progress.row(name), other.progress.row(name))
-    and @delivery_count(name) == other.delivery_count(name)
     and every id: NoticeId {
       identical(@deliveries.row((name, id)), other.deliveries.row((name, id)))
     }
@@ -64,7 +66,9 @@ spec fn State.has_right_choice(self, name: Text, id: NoticeId, table: WordTable)
   chosen = @deliveries.row((name, id)) else return false
   notice = @notices.row(id) else return false
   profile = @profiles.row(name) else return false
-  delivery.is_right(chosen, notice, profile, table) and chosen.fits(notice, profile)
+  delivery.is_right(chosen, notice, profile, table)
+    and chosen.fits(notice, profile)
+    and identical(chosen, delivery.prepare(notice, profile, table))
 }
 
 spec fn State.chosen_up_to(self, name: Text) -> Int { @progress.row(name)?.chosen else 0 }
@@ -75,4 +79,15 @@ spec fn State.is_saved_for(self, name: Text, sent: Outgoing) -> Bool {
     and sent.author == notice.author
     and notice.versions.get(sent.delivery.index) is some(picked)
     and sent.version == picked.version
+}
+
+// Whether the learner's deliveries after `after` and up to `last` are gone, and the rest are kept.
+spec fn State.has_dropped(self, was: State, name: Text, after: NoticeId, last: NoticeId) -> Bool {
+  every id: NoticeId {
+    if after < id <= last {
+      @deliveries.row((name, id)) is none
+    } else {
+      identical(@deliveries.row((name, id)), was.deliveries.row((name, id)))
+    }
+  }
 }
