@@ -9,9 +9,15 @@ import server/config
 import server/listener
 import server/saved_state
 import ./people { People }
-import ./state { database }
+import ./state { database, State }
 import ./talk
 import ./word_table { WordTable }
+
+// The claims on `respond` cover every publication, subscription and ack.
+claim never uses State.publish except [talk.Session.respond]
+claim never uses State.subscribe except [talk.Session.respond]
+claim never uses State.unsubscribe except [talk.Session.respond]
+claim never uses State.acknowledge except [talk.Session.respond]
 
 data Options is cli.Cli {
   listen: net.Address,  // where clients connect

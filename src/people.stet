@@ -9,7 +9,7 @@ const author_role = 2
 pub type People { tokens: config.Tokens, authors: Set<Text> }
 
 // Only this module can make these, so code that takes one can't skip the sign-in.
-pub check Person { pub name: Text, is_author: Bool }
+pub check Person { pub name: Text, pub is_author: Bool }
 pub check Author { pub name: Text }
 
 pub table SignInError | message: Str {

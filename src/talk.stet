@@ -10,7 +10,7 @@ import ./people { People, Person }
 import ./profile { Profile }
 import ./protocol { NoticeRef, problem, Reply, Request, Subscribed, Welcome }
 import ./refusal { Refusal }
-import ./state { database, NoticeId }
+import ./state { database, NoticeId, State }
 import ./word_table { WordTable }
 
 pub const options: listener.Options = listener.Options {
@@ -99,6 +99,29 @@ fn Session.next_line(self, edit connection: listener.Connection) -> List<u8>? {
 }
 
 fn Session.respond(edit self, request: Request) -> Reply {
+  // What's saved is what this request asked for, and it's saved for the person who signed in.
+  claim before State.publish(_, notice) {
+    (old @person).is_author
+      and request is :publish(draft)
+      and any Notice.new(author, from, _) returned made {
+        author.name == (old @person).name and from == draft and identical(made, notice)
+      }
+  }
+
+  claim before State.subscribe(_, learner, profile) {
+    learner == old @person
+      and request is :subscribe(wanted)
+      and any Profile.new(from, _) returned made {
+        identical(from, wanted) and identical(made, profile)
+      }
+  }
+
+  claim before State.unsubscribe(_, learner) { learner == old @person and request is :unsubscribe }
+  claim before State.acknowledge(_, learner, id) {
+    learner == old @person
+      and (request is :unsubscribe or request is :ack(received) and received.id == id)
+  }
+
   match request {
     :publish(draft) => {
       notice = Notice(@person.as_author() else fail Refusal.not_an_author, draft, @table)
