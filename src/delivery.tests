@@ -26,36 +26,78 @@ test "a glossary has ten words at most, and prefers those with a meaning" {
   expect delivery.glossary.map(gloss => gloss.word).join(" ") == "rot Haus a c d e f g h i"
 }
 
-// ## A model, written from the spec
+// ## A model, written from SPEC.md and NOTES.md
+//
+// The table is generated too. With so few forms, one often belongs to two words, or to different
+// words in two languages.
 
-table Form | word: Str {
-  gehen    | "gehen"
-  ging     | "gehen"
-  geht     | "gehen"
-  haus     | "haus"
-  hauses   | "haus"
-  rot      | "rot"
-  berlin   | "berlin"
+table Form | text: Str {
+  red      | "red"
+  tape     | "tape"
+  saw      | "saw"
+  see      | "see"
+  red_tape | "red tape"
 }
 
-const small_table = "language,word,forms\nde,gehen,ging|geht\nde,Haus,Hauses\nde,rot,\n"
+type Tag = de | es | en | fr
 
-type Tag = de | en | fr
-data Sample { tag: Tag, level: Level, first: Form, rest: List<Form> }
+// What a language is to the learner. One that's `listed` has a word list and no other use.
+type Use = practice | preferred | preferred_and_listed | listed | unknown
 
-fn Sample.forms(self) -> List<Form> { [@first] + @rest.first_items(4) }
+type Forms = List<Form> where it.size <= 3
+data Row { word: Form, forms: Forms, has_english: Bool, has_french: Bool }
+type Rows = List<Row> where it.size <= 4
 
-fn Sample.new_words(self, known: [Form]) -> Int {
-  Set.of(@forms().map(form => copy form.word))
-    .count(word => not known.any(form => form.word == word))
+// One language's rows of the table, and the learner's list if `use` gives them one.
+data Tongue { rows: Rows, use: Use, list: Forms }
+
+data Sample { tag: Tag, level: Level, text: Forms } where text.size >= 1
+type Samples = List<Sample> where 1 <= it.size <= 6
+
+type Limit = Int where 0 <= it <= 3
+data World { tongues: [Tongue; 4], prefers_last: Bool, limit: Limit }
+
+fn Tongue.has_list(self) -> Bool { @use is :practice | :preferred_and_listed | :listed }
+
+fn Tongue.owners(self, form: Form) -> List<Form> {
+  Set.of(@rows.filter(row => row.word == form or row.forms.has(form)).map(row => row.word)).keys()
 }
 
-fn expected(samples: [Sample], urgent: Bool, known: [Form], limit: Int) -> (Reason, Int) {
+// "red tape" is one form wherever those two are side by side, but only if the table lists it.
+fn Tongue.words(self, text: [Form]) -> List<Form> {
+  var forms = List<Form>()
+  for part in text.flat_map(it => if it is :red_tape { [Form.red] + [Form.tape] } else { [it] }) {
+    if part is :tape and forms.last() == Form.red and not @owners(:red_tape).is_empty() {
+      forms[forms.size - 1] = :red_tape
+    } else {
+      forms.push(part)
+    }
+  }
+
+  Set.of(forms.flat_map(it => if @owners(it).is_empty() { [it] } else { @owners(it) })).keys()
+}
+
+fn Tongue.new_words(self, text: [Form]) -> List<Form> {
+  @words(text).filter(word => {
+    not (@has_list() and @list.any(entry => entry == word or @owners(entry) == [word]))
+  })
+}
+
+fn World.tongue(self, tag: Tag) -> read Tongue { @tongues[Int(tag)] }
+
+fn World.preferred(self) -> List<Tag> {
+  tags = Tag.all.filter(tag => @tongue(tag).use is :preferred | :preferred_and_listed)
+  if @prefers_last { tags.reversed() } else { tags }
+}
+
+fn World.count(self, sample: Sample) -> Int { @tongue(sample.tag).new_words(sample.text).size }
+
+fn World.expected(self, samples: [Sample], urgent: Bool) -> (Reason, Int) {
   if not urgent {
     for level in reverse Level.all {
-      for count in reverse 0..=limit {
+      for count in reverse 0..=@limit {
         for at, it in samples {
-          if it.tag is :de and it.level == level and it.new_words(known) == count {
+          if @tongue(it.tag).use is :practice and it.level == level and @count(it) == count {
             return (:practice, at)
           }
         }
@@ -63,48 +105,93 @@ fn expected(samples: [Sample], urgent: Bool, known: [Form], limit: Int) -> (Reas
     }
   }
 
-  reason: Reason = if urgent { :urgent } else { :fallback }
-  for tag in [Tag.fr, Tag.en] {
-    for level in Level.all {
-      if samples.find_where(it => it.tag == tag and it.level == level) is some(at) {
-        return (reason, at)
-      }
+  with_lists = Tag.all.filter(tag => @tongue(tag).has_list())
+  for tags in @preferred().map(tag => copy [tag][..]) + [with_lists, copy Tag.all[..]] {
+    // With five words at most, different shares are different percentages.
+    best = range_of(samples.size).filter(at => tags.has(samples[at].tag)).min_by(at => {
+      it = samples[at]
+      (60 * @count(it) / @tongue(it.tag).words(it.text).size, Int(it.level), at)
+    })
+
+    if best is some(at) {
+      return (if urgent { :urgent } else { :fallback }, at)
     }
   }
 
-  // Only German is left. With five words at most, different shares are different percentages.
-  best = samples.find_min_by(it => (60 * it.new_words(known) / it.new_words([]), Int(it.level)))
-  (reason, best else panic("there's a sample"))
+  panic("there's a sample")
 }
 
+fn range_of(size: Size) -> List<Int> { List.filled_by(size, at => at) }
+
+fn World.glossary(self, sample: Sample) -> List<Gloss> {
+  tongue = @tongue(sample.tag)
+  if not tongue.has_list() { return [] }
+
+  glosses = tongue.new_words(sample.text).map(word => {
+    rows = tongue.rows.filter(row => row.word == word)
+    readable = @preferred().first_where(tag => {
+      rows.any(row => (tag is :en and row.has_english) or (tag is :fr and row.has_french))
+    })
+
+    Gloss { word: word.text, meaning: readable.map(tag => meaning(word, sample.tag, tag)) }
+  })
+
+  glosses.filter(it => it.meaning is not none) + glosses.filter(it => it.meaning is none)
+}
+
+fn meaning(word: Form, from: Tag, to: Tag) -> Text { "{from.name} {word.text} in {to.name}" }
+
+// ## The same world, as the broker is given it
+
+fn World.table(self) -> WordTable {
+  var csv = "language,word,forms,en,fr\n"
+  for tag in Tag.all {
+    csv.add("{tag.name},filler,,,\n")  // A word list has to be for a language in the table.
+    for row in @tongue(tag).rows {
+      forms = row.forms.map(form => form.text).join("|")
+      english = if row.has_english { meaning(row.word, tag, :en) } else { "" }
+      french = if row.has_french { meaning(row.word, tag, :fr) } else { "" }
+      csv.add("{tag.name},{row.word.text},{forms},{english},{french}\n")
+    }
+  }
+
+  word_table.parse(csv)
+}
+
+fn World.preferences(self) -> Preferences {
+  var words = Map<Language, List<Text>>()
+  for tag in Tag.all.filter(tag => @tongue(tag).has_list()) {
+    words[tag.name] = @tongue(tag).list.map(form => form.text.upper_ascii())
+  }
+
+  Preferences {
+    practice: Tag.all.filter(tag => @tongue(tag).use is :practice).map(tag => tag.language()),
+    // No version is in Swedish, and with it there's always a preferred language.
+    preferred: ["sv"] + @preferred().map(tag => tag.language()),
+    max_unfamiliar: @limit,
+    words,
+  }
+}
+
+fn Tag.language(self) -> Language { @name }
+
 test "a delivery agrees with the model, from the text onward" (
-  first: Sample,
-  rest: List<Sample>,
+  world: World,
+  samples: Samples,
   urgent: Bool,
-  listed: List<Form>,
-  limit: u8,
 ) {
-  table = word_table.parse(small_table)
-  samples = [first] + rest.first_items(5)
-  known = listed.first_items(3)
+  table = world.table()
   versions = samples.map(it => Version {
     language: it.tag.name,
     level: it.level,
-    text: it.forms().map(form => form.name).join(", ").upper_ascii(),
+    text: it.text.map(form => form.text).join(" ").upper_ascii() + "!",
   })
 
-  learner = learner_of(table, limit % 4, known.map(form => copy form.name))
-  delivery = prepare(notice_of(table, urgent, versions), learner, table)
-  expect (delivery.reason, Int(delivery.index)) == expected(samples, urgent, known, limit % 4)
+  delivery = prepare(notice_of(table, urgent, versions), Profile(world.preferences(), table), table)
+  expect (delivery.reason, Int(delivery.index)) == world.expected(samples, urgent)
 
   sent = samples[delivery.index]
-  expect delivery.unfamiliar == if sent.tag is :de { sent.new_words(known) } else { none }
-
-  glossed = Set.of(delivery.glossary.map(gloss => gloss.word.lower_ascii()))
-  expect delivery.glossary.size == (delivery.unfamiliar else 0)
-  for form in Form.all {
-    is_new =
-      sent.forms().any(it => it.word == form.word) and not known.any(it => it.word == form.word)
-    expect glossed.has(form.word) == (sent.tag is :de and is_new)
-  }
+  expect delivery.unfamiliar
+    == if world.tongue(sent.tag).has_list() { world.count(sent) } else { none }
+  expect delivery.glossary == world.glossary(sent)
 }
