@@ -21,7 +21,7 @@ The spec is a brief, so these are decisions that its owner may want to change.
 ## Other rules
 - A subscription begins with the next notice. Unsubscribing drops the notices that are still owed.
 - A version is chosen when the learner is first connected to receive it, by their word lists and limit at that time.
-- A version's words are found as it's published, so a later table doesn't split it again.
+- A version's words are found as it's published, so a later table doesn't split it again. Word lists and glossaries go by the table that's in use when the version is chosen.
 - A word that isn't in the table, such as a name, is unfamiliar unless the learner lists it. Numbers, punctuation and emoji aren't words, and a version with no words is refused.
 - Case doesn't matter, and accents do. Rows whose headwords differ only in case are one word.
 - A learner knows a word if they list its headword, or a form that belongs to no other word.

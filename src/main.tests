@@ -322,6 +322,67 @@ test "a learner who doesn't acknowledge is paused after 1,000 notices, and loses
   })
 }
 
+// ## A changed word table
+
+fn restart_with(words: Str) {
+  send_sigterm()
+  scenarios.write_file("words.csv", words)
+  start([])
+}
+
+// Here "dicht" is a form of "zu", which has a new meaning, and "ist heute" is one word.
+fn edited_words() -> Text {
+  demo_words.replace("de,zu,,shut; to,", "de,zu,dicht,closed,") + "de,ist heute,,is today,\n"
+}
+
+test "a new table doesn't change a version that has been chosen, or its glossary" {
+  with_subscriber(() => {
+    expect send("ada", publish_line("a")) == published(1)
+    first = receive("bo")
+    expect first.contains("shut; to")
+
+    restart_with(each(edited_words(), "language,word,forms\n"))
+    for name in ["ada-later", "bo-phone"] { sign_in(name) }
+    expect send("ada-later", publish_line("a")) == published(1)
+    expect send("bo-phone", resume).lines() == [`{"type":"resumed"}`, first]
+  })
+}
+
+test "a new table splits only later notices, but it reads the lists and explains the words" {
+  with_subscriber(() => {
+    sign_in("cy")
+    expect send("cy", subscribe_line(beginner.replace("]", `,"dicht"]`), limit: 0)) == subscribed
+    for name in ["bo", "cy"] { scenarios.close(name) }
+    expect send("ada", publish_line("a")) == published(1)
+
+    restart_with(edited_words())
+    for name in ["ada-later", "bo-phone"] { sign_in(name) }
+    expect send("ada-later", publish_line("b")) == published(2)
+
+    // The two have the same text, but only the second has the word "ist heute".
+    lines = send("bo-phone", resume)
+    expect notices(lines) == ["1 practice de a1", "2 fallback en b1"]
+    expect lines.contains(`"unfamiliar":1,"glossary":[{"word":"zu","meaning":"closed"}]`)
+
+    // By the old table, Cy didn't know "zu".
+    expect come_back("cy-phone") == ["1 practice de a1", "2 fallback en b1"]
+  })
+}
+
+test "a learner still gets their notices if the table loses their language" {
+  with_subscriber(() => {
+    scenarios.close("bo")
+    expect send("ada", publish_line("a")) == published(1)
+
+    // Without the table, "die" and "ist" aren't forms of the words that Bo listed.
+    restart_with("language,word,forms\n")
+    sign_in("ada-later")
+    expect send("ada-later", publish_line("b")) == published(2)
+    expect come_back("bo-phone") == ["1 practice de a1", "2 fallback en b1"]
+    expect is_error(send("bo-phone", subscribe_line(beginner)), "unknown_language")
+  })
+}
+
 // ## Races and failures
 
 test "a learner's connections get the same version, even as their profile changes" {
