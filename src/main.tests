@@ -383,6 +383,150 @@ test "a learner still gets their notices if the table loses their language" {
   })
 }
 
+// ## Generated histories
+
+// Each has a word list and a limit, which lead to one version of `kitchen`.
+table Skill | words: Str | limit: Int | gets: Str {
+  novice    | "[]"       | 1          | "fallback en b1"
+  daring    | "[]"       | 6          | "practice de b1"
+  learning  | beginner   | 1          | "practice de a1"
+  careful   | beginner   | 0          | "fallback en b1"
+  fluent    | advanced   | 1          | "practice de b1"
+}
+
+type Learner = bo | cy
+type SmallId = Int where 0 <= it <= 4
+type Deed = subscribe(Skill) | resume | ack(SmallId) | unsubscribe | reconnect
+type Action = publish(urgent: Bool) | act(Learner, Deed) | lose_power
+type Actions = List<Action> where it.size <= 16
+
+// Both learners are subscribed, and are owed one notice. Bo has been sent it, and Cy hasn't.
+const opening: List<Action> = [
+  :act(:bo, :subscribe(:learning)),
+  :act(:cy, :subscribe(:fluent)),
+  :act(:cy, :reconnect),
+  :publish(urgent: false),
+]
+
+const everyone: List<Text> = ["ada", "bo", "cy"]
+
+fn reconnect(name: Str) {
+  scenarios.close(name)
+  sign_in(name)
+}
+
+// Returns the lines that each person is sent as a result, by their name.
+fn perform(action: Action, key: Str) -> Map<Text, List<Text>> {
+  var heard = Map<Text, Text>()
+  match action {
+    :publish(urgent) => heard["ada"] = send("ada", publish_line(key, urgent))
+    :act(who, :subscribe(skill)) =>
+      heard[who.name] = send(who.name, subscribe_line(skill.words, skill.limit))
+    :act(who, :resume) => heard[who.name] = send(who.name, resume)
+    :act(who, :ack(id)) => heard[who.name] = send(who.name, ack(id))
+    :act(who, :unsubscribe) => heard[who.name] = send(who.name, unsubscribe)
+    :act(who, :reconnect) => reconnect(who.name)
+    :lose_power => {
+      power_loss()
+      start([])
+      for name in everyone { reconnect(name) }
+    }
+  }
+
+  Map.of(everyone, name => {
+    later = write_bytes(name, "", 500ms).bytes().utf8_lossy()
+    (copy name, "{heard.get(name) else ""}\n{later}".trim().lines().map(line => copy line))
+  })
+}
+
+// Shortens a notice as `notices` does, an error to its code, and any other reply to its type.
+fn gist(line: Str) -> Text {
+  match json.decode<protocol.Reply>(line) {
+    :notice(_) => notices(line)[0]
+    :error(problem) => problem.code
+    else => line.split('"').get(3) else panic("a reply begins with its type")
+  }
+}
+
+// A notice that a learner hasn't acknowledged. `version` is none until it's first sent.
+data Owed { id: Int, urgent: Bool, version: Text? = none, is_sent: Bool = false }
+
+// A model of one learner, which knows nothing of the others.
+data Inbox { skill: Skill? = none, owed: List<Owed> = [], is_receiving: Bool = false }
+
+// Returns the gist of the reply, if there is one.
+fn Inbox.act(edit self, deed: Deed, latest: Int) -> Text? {
+  match deed {
+    :reconnect => {
+      @is_receiving = false
+      for edit it in @owed { it.is_sent = false }
+      none
+    }
+    :subscribe(skill) => {
+      @skill = skill
+      @is_receiving = true
+      "subscribed"
+    }
+    _ if @skill is none => "not_subscribed"
+    :resume => {
+      @is_receiving = true
+      "resumed"
+    }
+    :ack(id) if id > latest or @owed.any(it => it.id <= id and it.version is none) => "not_sent"
+    :ack(id) => {
+      @owed.retain(it => it.id > id)
+      "acked"
+    }
+    :unsubscribe => {
+      self = Inbox {}
+      "unsubscribed"
+    }
+  }
+}
+
+fn Inbox.deliver(edit self) -> List<Text> {
+  var sent = List<Text>()
+  skill = @skill else return []
+  for edit it in @owed {
+    if it.is_sent or not @is_receiving { continue }
+    version: Text = it.version else if it.urgent { "urgent en b1" } else { skill.gets }
+    sent.push("{it.id} {version}")
+    it.version = version
+    it.is_sent = true
+  }
+
+  sent
+}
+
+test "what each learner is sent agrees with a plain list of what they're owed" (actions: Actions) {
+  set_time_limit(120s)
+  with_server(() => {
+    for name in everyone { sign_in(name) }
+    var inboxes = [Inbox {}, Inbox {}], latest = 0
+    for step, action in opening + actions {
+      heard = perform(action, "{step}")
+      if action is :publish(_) { latest += 1 }
+      expect heard["ada"] == if action is :publish(_) { [published(latest)] } else { List<Text>() }
+
+      for learner in Learner.all {
+        edit inbox = inboxes[Int(learner)]
+        var expected = List<Text>()
+        match action {
+          :publish(urgent) => if inbox.skill is not none {
+            inbox.owed.push(Owed { id: latest, urgent })
+          }
+          :act(who, deed) => if who == learner and inbox.act(deed, latest) is some(reply) {
+            expected.push(reply)
+          }
+          :lose_power => _ = inbox.act(:reconnect, latest)
+        }
+
+        expect heard[learner.name].map(line => gist(line)) == expected + inbox.deliver()
+      }
+    }
+  })
+}
+
 // ## Races and failures
 
 test "a learner's connections get the same version, even as their profile changes" {
