@@ -527,6 +527,47 @@ test "what each learner is sent agrees with a plain list of what they're owed" (
   })
 }
 
+// Returns every line that Ada and Bo are sent, by a broker that starts with a new folder of data.
+fn transcript(actions: [Action], has_cy: Bool) -> List<(List<Text>, List<Text>)> {
+  start(arguments.replace("--data data", "--data data-{has_cy}").words().map(word => copy word))
+  for name in everyone { sign_in(name) }
+
+  var lines = List<(List<Text>, List<Text>)>()
+  for step, action in actions {
+    if action is :act(:cy, _) and not has_cy {
+      lines.push(([], []))
+    } else {
+      heard = perform(action, "{step}")
+      lines.push((heard["ada"], heard["bo"]))
+    }
+  }
+
+  for name in everyone { scenarios.close(name) }
+  lines
+}
+
+test "nobody can tell from their replies what Cy has listed, received or acknowledged" (
+  actions: Actions,
+) {
+  set_time_limit(120s)
+
+  // Whatever happened before, Bo ends by trying each request and each refusal.
+  probes: List<Deed> = [
+    :resume,
+    :ack(4),
+    :ack(1),
+    :unsubscribe,
+    :unsubscribe,
+    :resume,
+    :ack(0),
+    :subscribe(:novice),
+  ]
+  history = opening + actions + probes.map(deed => Action.act(:bo, deed))
+  with_server(() => {
+    expect transcript(history, has_cy: true) == transcript(history, has_cy: false)
+  })
+}
+
 // ## Races and failures
 
 test "a learner's connections get the same version, even as their profile changes" {
