@@ -131,6 +131,14 @@ test "nothing is done for a client that hasn't signed in" {
   })
 }
 
+test "a sign-in may have 1 KiB and no more" {
+  with_server(() => {
+    line = sign_in_line(token_of("bo"))
+    expect send("bo", line.pad_end(1_024)) == `{"type":"signed_in","name":"bo"}`
+    expect is_error(send("bo-phone", line.pad_end(1_025)), "too_long")
+  })
+}
+
 test "only an author can publish, and each has keys of their own" {
   with_server(() => {
     for name in ["ada", "max", "bo"] { sign_in(name) }
@@ -306,6 +314,22 @@ test "a subscription has only the notices that were published during it" {
     expect send("bo", subscribe_line(advanced)) == subscribed
     _ = send("ada", publish_line("c"))
     expect notices(receive("bo")) == ["3 practice de b1"]
+  })
+}
+
+test "unsubscribing stops every connection, and only that one stays quiet afterward" {
+  with_subscriber(() => {
+    expect come_back("bo-phone") == []
+    expect send("bo", unsubscribe) == unsubscribed
+    expect send("ada", publish_line("a")) == published(1)
+    expect receive("bo-phone") == ""
+
+    sign_in("bo-laptop")
+    expect send("bo-laptop", subscribe_line(advanced)) == subscribed
+    expect send("ada", publish_line("b")) == published(2)
+    for name in ["bo-laptop", "bo-phone"] { expect notices(receive(name)) == ["2 practice de b1"] }
+
+    expect receive("bo") == ""
   })
 }
 
@@ -587,6 +611,28 @@ test "a learner's connections get the same version, even as their profile change
     expect seen.map(line => copy line[..13]) == ["1 practice de", "2 practice de"]
     expect notices(receive("bo-phone")) == seen
     expect notices("{laptop}\n{receive("bo-laptop")}") == seen
+  })
+}
+
+test "starting a subscription afresh as a notice arrives never brings a second version" {
+  with_subscriber(() => {
+    sign_in("bo-phone")
+    (reply, phone) = simulate(
+      only: [],
+      () => tasks.all(
+        () => send("ada", publish_line("a")),
+        () => send("bo-phone", "{unsubscribe}\n{subscribe_line(advanced)}"),
+      ),
+    )
+
+    expect reply == published(1)
+    expect phone.lines().first_items(2) == [unsubscribed, subscribed]
+    expect send("ada", publish_line("b")) == published(2)
+
+    // The first notice belongs to the old subscription or to the new one, and never to both.
+    seen = notices(receive("bo"))
+    expect seen.count(line => line.starts_with("1 ")) <= 1 and seen.last() == "2 practice de b1"
+    expect notices("{phone}\n{receive("bo-phone")}") == seen.filter(line => line.ends_with("b1"))
   })
 }
 

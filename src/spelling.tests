@@ -4,6 +4,7 @@ expect fold("de", "Maße") != fold("de", "Masse")
 expect fold("fr", "L\u{2019}eau") == "l'eau"
 expect fold("tr", "IŞIK İyi") == "ışık iyi"
 expect fold("en", "IT") == "it"
+expect fold("en", "fire\u{200b}drill") == "fire drill"
 
 fn forms(text: Str, listed: [Str] = []) -> Text {
   longest = listed.map(form => form.size).max() else 0
