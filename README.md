@@ -40,7 +40,7 @@ Both are read at startup, so restart the broker after an edit.
 - **`--words`** is a CSV table, like [demo/words.csv](demo/words.csv). Its columns are `language`, `word` and `forms` (separated by `|`), and then any columns of meanings, each named for its language. A form may be a phrase (`por favor`), an elision (`l'`) or a word in a script without spaces (`会议室`). The longest match wins.
 - **`--people`** has a name, a role and a token on each line. Role 1 may subscribe, and role 2 may also publish.
 
-The connection isn't encrypted, so use a trusted network or a TLS proxy.
+The connection isn't encrypted, so use a trusted network or a TLS proxy. Wrong tokens from a local or private address aren't slowed down, so make each token long and random.
 
 ## The protocol
 Each message is one line of JSON with a `type`. Requests are answered in order, and a `notice` may come between any two replies.
@@ -66,12 +66,25 @@ A line may have 1 MiB (a sign-in 1 KiB), a notice 32 versions, a version 16 KiB,
 Notices are never removed, and everything is kept in memory as well as on disk. Once either is full, new notices are refused and deliveries wait. In one run, 5,000 learners with 6.7 million listed words between them took about 600 MB (1.1 GB at the peak), and a notice reached them all in about half a second.
 
 ## What's proved
-These are about the functions that count words and choose a version.
-- Once a text is split into forms, each word that they may stand for is counted, exactly once.
-- A practice version never has more unfamiliar words than the learner's limit.
-- If a notice isn't urgent and a version in a practice language is within the limit, the learner gets practice, and no such version has a higher level.
-- An urgent notice is never practice. Given the versions' counts, an urgent notice or a fallback is in the first preferred language that's available, and is that language's easiest version.
+**Words**
+- A learner knows a word exactly when their list has its headword, or a form that belongs to no other word.
+- A published version is saved with each word that its text's forms may stand for, once, and with no others. Reading the table, folding case, and splitting text into forms are only tested.
 
-**Checked on every save:** a notice never changes, a chosen version stays the same until it's acknowledged, and a learner neither skips a notice nor goes back to an acknowledged one.
+**The choice,** for each version that's saved for a learner, by their profile and the table at that time
+- Practice is in a practice language, and never has more unfamiliar words than their limit.
+- If a notice isn't urgent and any version suits, they get the hardest that does.
+- An urgent notice is never practice. It, or a fallback, is the easiest version in the first preferred language that the notice has. If it has none, a language with a word list comes first.
+- The count in `unfamiliar` is right. Glossaries, and that a last tie goes to the author's first version, are only tested.
 
-**Only tested:** reading the table, splitting text into forms, saving each version with its words, whether a list makes a word known, the choice among languages that aren't preferred, glossaries, sign-in, and that what's sent is what was chosen. Delivery is tested through simulated crashes, power failures, full disks and races. test/run.py tries the built broker with the largest requests.
+**Saved state,** for every change that the broker can make
+- A notice never changes, a chosen version stays the same until it's acknowledged, and a learner neither skips a notice nor goes back to an earlier one. So no notice gets a second version.
+- A choice's language, reason and count fit the learner's profile.
+- Those two are also checked on every save. The proofs that no notice is skipped, and that one that's owed is found, assume that only the broker has written its data.
+- The state accepts a notice with a new key, and gives a subscriber their unacknowledged notices in order, each in its saved version. An `ack` drops none after its id.
+- Only an author's request publishes, and what's saved is what the request asked for.
+
+**Privacy**
+- Nobody's request changes another person's profile, progress or deliveries.
+- No answer or refusal from the saved state depends on another person's profile, progress or deliveries. That covers the operations listed in [src/privacy.stet](src/privacy.stet), and a test compares whole replies with and without another learner. It says nothing of timing, or of the disk and memory, which everyone shares.
+
+**Where the proofs stop.** They're about calls that return, and they take the store's word for its tables. Sign-in, JSON, the list of ignored entries, and a connection's loop, which asks for notices and writes them out, are only tested. Choices and glossaries are compared with a model on generated tables and profiles, and the whole broker with another on generated histories. Delivery is also tested through simulated crashes, power failures, full disks, races and restarts with a changed table. test/run.py tries the built broker with the largest requests.
