@@ -20,11 +20,13 @@ fn people_file() -> Text {
 const demo_words: Str = embed "../demo/words.csv"
 const arguments = "--listen 127.0.0.1:8090 --words words.csv --people people.txt --data data"
 
-fn with_server(scenario: fn()) {
+fn with_server(scenario: fn()) { with_people(people_file(), scenario) }
+
+fn with_people(staff: Str, scenario: fn()) {
   scenarios.run(
     main,
     settings: arguments.words().list(),
-    files: [("people.txt", people_file().bytes), ("words.csv", demo_words.bytes)],
+    files: [("people.txt", staff.bytes), ("words.csv", demo_words.bytes)],
     scenario,
   )
 }
@@ -145,6 +147,13 @@ test "only an author can publish, and each has keys of their own" {
     expect is_error(send("bo", publish_line("a")), "not_an_author")
     expect send("ada", publish_line("a")) == published(1)
     expect send("max", publish_line("a")) == published(2)
+  })
+}
+
+test "a token with role 0 doesn't sign in as the author whose name it has" {
+  with_people(people_file() + "ada 0 {token_of("lost")}\n", () => {
+    expect is_error(send("finder", sign_in_line(token_of("lost"))), "bad_token")
+    sign_in("ada")
   })
 }
 
