@@ -157,6 +157,26 @@ test "a token with role 0 doesn't sign in as the author whose name it has" {
   })
 }
 
+type Role = Int where 0 <= it <= 3
+type Roles = List<Role> where it.size <= 3
+
+test "a token may do just what its own line allows" (is_author: Bool, others: Roles) {
+  // The broker doesn't start if a name has both of these roles.
+  (own, clashing) = if is_author { (2, 1) } else { (1, 2) }
+  roles = others.filter(role => role != clashing) + [own]
+  lines = List.filled_by(roles.size, at => "di {roles[at]} {token_of("{at}")}\n")
+  with_people(lines.join(""), () => {
+    for at, role in roles {
+      replies = send("{at}", "{sign_in_line(token_of("{at}"))}\n{publish_line("a")}")
+      expect replies.lines().map(line => gist(line)).join(" ") == match role {
+        1 => "signed_in not_an_author"
+        2 => "signed_in published"
+        else => "bad_token"
+      }
+    }
+  })
+}
+
 // ## Publishing
 
 test "publishing a notice again returns its id, even after a power failure" {
