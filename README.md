@@ -38,7 +38,7 @@ Bo gets the harder German version. With a limit of 1, it would have been the eas
 Both are read at startup, so restart the broker after an edit.
 
 - **`--words`** is a CSV table, like [demo/words.csv](demo/words.csv). Its columns are `language`, `word` and `forms` (separated by `|`), and then any columns of meanings, each named for its language. A form may be a phrase (`por favor`), an elision (`l'`) or a word in a script without spaces (`会议室`). The longest match wins.
-- **`--people`** has a name, a role and a token on each line. Role 1 may subscribe, and role 2 may also publish.
+- **`--people`** has a name, a role and a token on each line. Role 1 may subscribe, and role 2 may also publish. A name may have several tokens, but needs just one of those two roles. A token with any other role can't sign in.
 
 The connection isn't encrypted, so use a trusted network or a TLS proxy. Wrong tokens from a local or private address aren't slowed down, so make each token long and random.
 

@@ -1,12 +1,14 @@
 // Who may sign in, and who may publish. The operator lists them in a file of tokens.
 import net
+import server/auth
 import server/auth_throttle
 import server/config
+import server/credentials
 
 const learner_role = 1
 const author_role = 2
 
-pub type People { tokens: config.Tokens, authors: Set<Text> }
+pub type People { tokens: config.Tokens }
 
 // Only this module can make these, so code that takes one can't skip the sign-in.
 pub check Person { pub name: Text, pub is_author: Bool }
@@ -22,20 +24,32 @@ pub fn load(file: Path) -> People {
   learners = Set.of(tokens.names_with(learner_role))
   authors = Set.of(tokens.names_with(author_role))
 
-  // A sign-in only gives a name, so with two roles a learner's token would be able to publish.
+  // Two people who were given one name by mistake would share a subscription.
   if tokens.names().any(name => learners.has(name) == authors.has(name)) {
     fail config.exit_error(2, "each name in the file of people needs one role, either 1 or 2")
   }
 
-  People { tokens, authors }
+  People { tokens }
 }
 
 pub fn People.sign_in(self, socket: net.Conn, token: Str) -> Person {
   match auth_throttle.verify_token_text(socket, token, @tokens) {
-    :valid(name) => Person { name, is_author: @authors.has(name) }
+    :valid(name) => match @role_of(token) {
+      people.learner_role => Person { name, is_author: false }
+      people.author_role => Person { name, is_author: true }
+      else => fail SignInError.bad_token
+    }
     :invalid => fail SignInError.bad_token
     :try_later => fail SignInError.try_later
   }
+}
+
+// A name may have several tokens, each with a role of its own. Nothing here slows down guesses, so
+// it's only for a token that has been verified.
+fn People.role_of(self, token: Str) -> Int {
+  :known(caller) = auth.by_token(credentials.any_from_text(token), @tokens)
+    else panic("the token has been verified")
+  caller.role
 }
 
 pub fn Person.as_author(self) -> Author? {
