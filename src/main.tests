@@ -296,6 +296,14 @@ test "each subscriber gets the version for their level, and an urgent notice in 
   })
 }
 
+test "an alarm in British English goes to someone who prefers English" {
+  with_subscriber(() => {
+    versions = kitchen.replace(`"en"`, `"en-gb"`)
+    expect send("ada", publish_line("a", urgent: true, versions: versions)) == published(1)
+    expect notices(receive("bo")) == ["1 urgent en-gb b1"]
+  })
+}
+
 test "a notice has a glossary, unless the learner has no word list for its language" {
   with_subscriber(() => {
     _ = send("ada", publish_line("a"))
