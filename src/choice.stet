@@ -1,5 +1,5 @@
 // Decides which version of a notice a learner gets.
-import ./language { Language, Level }
+import ./language { are_related, Language, Level }
 import ./profile { Profile }
 
 // How one version compares with one learner's vocabulary. Both counts are of different words.
@@ -48,6 +48,12 @@ pub fn choose(measures: [Measure], is_urgent: Bool, learner: Profile) -> Choice 
   claim if any other in measures { learner.preferred.has(other.language) } {
     learner.preferred.has(measures[result.index].language)
       or (not is_urgent and measures[result.index].unfamiliar <= learner.max_unfamiliar)
+  }
+
+  // The same goes for a version in another variety of such a language.
+  claim if result.reason is not :practice
+      and any other in measures { reads(other.language, learner) } {
+    reads(measures[result.index].language, learner)
   }
 
   if not is_urgent and hardest_suitable(measures, learner) is some(index) {
@@ -99,6 +105,11 @@ spec fn is_easier(a: Measure, b: Measure) -> Bool {
   a_percent = (100 * a.unfamiliar).ceil_div(a.words)
   b_percent = (100 * b.unfamiliar).ceil_div(b.words)
   a_percent < b_percent or (a_percent == b_percent and Int(a.level) < Int(b.level))
+}
+
+// Whether `tag` is one of the learner's preferred languages, in any variety.
+spec fn reads(tag: Language, learner: Profile) -> Bool {
+  any it in learner.preferred { are_related(it, tag) }
 }
 
 // Whether the learner understands `a` better than `b`. If neither is preferred, that's when they

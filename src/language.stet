@@ -6,6 +6,12 @@ pub type Language = Text where is_tag(it), "must be a lower-case language tag, s
 // The levels of the Common European Framework, from the easiest to the hardest.
 pub type Level = a1 | a2 | b1 | b2 | c1 | c2
 
+// Returns whether two tags are for the same language, even if in different regions or scripts.
+pub fn are_related(a: Language, b: Language) -> Bool { a.cut('-').0 == b.cut('-').0 }
+
+expect are_related("en", each("en", "en-gb")) and are_related("pt-br", each("pt", "pt-pt"))
+expect not are_related("fi", each("fil", "sv-fi"))
+
 fn is_tag(text: Str) -> Bool {
   2 <= text.size <= 35
     and text[0] is 'a'..='z'
