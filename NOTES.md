@@ -26,9 +26,9 @@ The spec is a brief, so these are decisions that its owner may want to change.
 - Case doesn't matter, and accents do. Rows whose headwords differ only in case are one word.
 - A learner knows a word if they list its headword, or a form that belongs to no other word.
 - A language can't be both preferred and for practice. There has to be a preferred language, and a word list for each practice language. A word list has to be for a language in the table.
-- Tags match exactly, so a version in `pt-br` isn't in `pt`.
+- For practice, word lists and glossaries, tags match exactly, so a version in `pt-br` isn't in `pt`.
 - The easiest version has the lowest percentage of unfamiliar words, rounded up, and then the lowest level. Without a word list, only the level counts.
-- If no preferred language is available, it's the easiest version in any language that the learner has a word list for, or else the easiest of all.
+- If no preferred language is available, it's the easiest version in another variety of one, such as `en-gb` for `en`, taking them in the learner's order. Failing that, it's the easiest in any language that they have a word list for, then in another variety of one of those, and last the easiest of all.
 - Any remaining tie goes to the version that the author put first.
 - A glossary gives each meaning in the first preferred language that the table has it in. Words come in the order of the text, but those with no meaning go last.
 - Every connection on which a learner has subscribed or resumed gets the same notices, unless another acknowledges them first.

@@ -79,11 +79,13 @@ fn clearest(measures: [Measure], learner: Profile) -> Size {
     else panic("there's at least one version")
 }
 
-// The preferred languages come first, then any that the learner has a word list for, and then the
-// rest.
-fn rank(tag: Language, learner: Profile) -> Int {
-  learner.preferred.find(tag)
-    else (learner.preferred.size + if learner.word_lists.has(tag) { 0 } else { 1 })
+// The preferred languages come first, and then their other varieties, in the same order. Next is
+// any that the learner has a word list for, then the other varieties of those, and then the rest.
+fn rank(tag: Language, learner: Profile) -> (Int, Int) {
+  if learner.preferred.find(tag) is some(at) { return (0, at) }
+  if learner.preferred.find_where(it => are_related(it, tag)) is some(at) { return (1, at) }
+  if learner.word_lists.has(tag) { return (2, 0) }
+  if learner.word_lists.any((it, _) => are_related(it, tag)) { (3, 0) } else { (4, 0) }
 }
 
 // Comprehension goes by the share of words, or a very short version would beat any long one.
@@ -112,18 +114,30 @@ spec fn reads(tag: Language, learner: Profile) -> Bool {
   any it in learner.preferred { are_related(it, tag) }
 }
 
-// Whether the learner understands `a` better than `b`. If neither is preferred, that's when they
-// have a word list only for `a`.
+// Whether the learner has a word list for `tag`, in any variety.
+spec fn studies(tag: Language, learner: Profile) -> Bool {
+  any it, _ in learner.word_lists { are_related(it, tag) }
+}
+
+// Whether the learner understands `a` better than `b`.
 pub spec fn is_better(a: Language, b: Language, learner: Profile) -> Bool {
   is_preferred(a, b, learner)
-    or (not learner.preferred.has(b)
-      and learner.word_lists.has(a)
-      and not learner.word_lists.has(b))
+    or (not learner.preferred.has(b) and is_variety_preferred(a, b, learner))
+    or (not reads(b, learner) and learner.word_lists.has(a) and not learner.word_lists.has(b))
+    or (not reads(b, learner) and studies(a, learner) and not studies(b, learner))
 }
 
 // Whether `a` is one of the preferred languages, and `b` is either listed later or not at all.
 spec fn is_preferred(a: Language, b: Language, learner: Profile) -> Bool {
   any at in 0..learner.preferred.size {
     learner.preferred[at] == a and not learner.preferred[..at + 1].has(b)
+  }
+}
+
+// The same, but with all the varieties of a language taken as one.
+spec fn is_variety_preferred(a: Language, b: Language, learner: Profile) -> Bool {
+  any at in 0..learner.preferred.size {
+    are_related(learner.preferred[at], a)
+      and every earlier in 0..=at { not are_related(learner.preferred[earlier], b) }
   }
 }

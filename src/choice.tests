@@ -52,3 +52,10 @@ test "without a preferred language, it's the version with the greatest share of 
   expect chosen([version("ja", :a1), version("de", :c2)]) == "fallback 1"
   expect chosen([version("ja", :b1), version("ko", :a2)]) == "fallback 1"
 }
+
+test "another variety of a language comes after every preferred one, but before the rest" {
+  best_last = ["ja", "de-at", "de", "en-gb", "fr-ca", "en"].map(tag => version(tag, :a1))
+  for count in 1..=best_last.size {
+    expect chosen(best_last[..count], is_urgent: true) == "urgent {count - 1}"
+  }
+}

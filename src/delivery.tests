@@ -39,7 +39,14 @@ table Form | text: Str {
   red_tape | "red tape"
 }
 
-type Tag = de | es | en | fr
+table Tag | text: Str | family: Str {
+  de      | "de"      | "German"
+  de_at   | "de-at"   | "German"
+  es      | "es"      | "Spanish"
+  en      | "en"      | "English"
+  en_gb   | "en-gb"   | "English"
+  fr      | "fr"      | "French"
+}
 
 // What a language is to the learner. One that's `listed` has a word list and no other use.
 type Use = practice | preferred | preferred_and_listed | listed | unknown
@@ -55,7 +62,7 @@ data Sample { tag: Tag, level: Level, text: Forms } where text.size >= 1
 type Samples = List<Sample> where 1 <= it.size <= 6
 
 type Limit = Int where 0 <= it <= 3
-data World { tongues: [Tongue; 4], prefers_last: Bool, limit: Limit }
+data World { tongues: [Tongue; 6], prefers_last: Bool, limit: Limit }
 
 fn Tongue.has_list(self) -> Bool { @use is :practice | :preferred_and_listed | :listed }
 
@@ -106,7 +113,10 @@ fn World.expected(self, samples: [Sample], urgent: Bool) -> (Reason, Int) {
   }
 
   with_lists = Tag.all.filter(tag => @tongue(tag).has_list())
-  for tags in @preferred().map(tag => copy [tag][..]) + [with_lists, copy Tag.all[..]] {
+  best_first = @preferred().map(tag => copy [tag][..])
+    + @preferred().map(tag => varieties_of([tag]))
+    + [with_lists, varieties_of(with_lists), copy Tag.all[..]]
+  for tags in best_first {
     // With five words at most, different shares are different percentages.
     best = range_of(samples.size).filter(at => tags.has(samples[at].tag)).min_by(at => {
       it = samples[at]
@@ -119,6 +129,10 @@ fn World.expected(self, samples: [Sample], urgent: Bool) -> (Reason, Int) {
   }
 
   panic("there's a sample")
+}
+
+fn varieties_of(tags: [Tag]) -> List<Tag> {
+  Tag.all.filter(tag => tags.any(other => other.family == tag.family))
 }
 
 fn range_of(size: Size) -> List<Int> { List.filled_by(size, at => at) }
@@ -139,19 +153,19 @@ fn World.glossary(self, sample: Sample) -> List<Gloss> {
   glosses.filter(it => it.meaning is not none) + glosses.filter(it => it.meaning is none)
 }
 
-fn meaning(word: Form, from: Tag, to: Tag) -> Text { "{from.name} {word.text} in {to.name}" }
+fn meaning(word: Form, from: Tag, to: Tag) -> Text { "{from.text} {word.text} in {to.text}" }
 
 // ## The same world, as the broker is given it
 
 fn World.table(self) -> WordTable {
   var csv = "language,word,forms,en,fr\n"
   for tag in Tag.all {
-    csv.add("{tag.name},filler,,,\n")  // A word list has to be for a language in the table.
+    csv.add("{tag.text},filler,,,\n")  // A word list has to be for a language in the table.
     for row in @tongue(tag).rows {
       forms = row.forms.map(form => form.text).join("|")
       english = if row.has_english { meaning(row.word, tag, :en) } else { "" }
       french = if row.has_french { meaning(row.word, tag, :fr) } else { "" }
-      csv.add("{tag.name},{row.word.text},{forms},{english},{french}\n")
+      csv.add("{tag.text},{row.word.text},{forms},{english},{french}\n")
     }
   }
 
@@ -161,7 +175,7 @@ fn World.table(self) -> WordTable {
 fn World.preferences(self) -> Preferences {
   var words = Map<Language, List<Text>>()
   for tag in Tag.all.filter(tag => @tongue(tag).has_list()) {
-    words[tag.name] = @tongue(tag).list.map(form => form.text.upper_ascii())
+    words[tag.text] = @tongue(tag).list.map(form => form.text.upper_ascii())
   }
 
   Preferences {
@@ -173,7 +187,7 @@ fn World.preferences(self) -> Preferences {
   }
 }
 
-fn Tag.language(self) -> Language { @name }
+fn Tag.language(self) -> Language { @text }
 
 test "a delivery agrees with the model, from the text onward" (
   world: World,
@@ -182,7 +196,7 @@ test "a delivery agrees with the model, from the text onward" (
 ) {
   table = world.table()
   versions = samples.map(it => Version {
-    language: it.tag.name,
+    language: it.tag.text,
     level: it.level,
     text: it.text.map(form => form.text).join(" ").upper_ascii() + "!",
   })
