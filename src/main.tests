@@ -717,6 +717,18 @@ test "a choice that can't be saved isn't sent, and the notice comes once it can 
   })
 }
 
+test "an alarm that wasn't acknowledged is sent again, even if the next notice has to wait" {
+  with_subscriber(() => {
+    expect send("ada", publish_line("a", urgent: true)) == published(1)
+    expect notices(receive("bo")) == ["1 urgent en b1"]
+    scenarios.close("bo")
+    expect send("ada", publish_line("b")) == published(2)
+
+    set_disk_fault(:full)
+    expect come_back("bo-phone") == ["1 urgent en b1"]
+  })
+}
+
 test "a learner who stops reading holds up nobody else" {
   with_subscriber(() => {
     sign_in("cy")
