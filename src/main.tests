@@ -729,6 +729,30 @@ test "an alarm that wasn't acknowledged is sent again, even if the next notice h
   })
 }
 
+type Count = Int where 0 <= it <= 40
+
+test "a full disk holds back only the notices that have never been sent" (
+  acked: Count,
+  unacked: Count,
+  later: Count,
+) {
+  set_time_limit(120s)
+  sent = acked + unacked
+  with_subscriber(() => {
+    for id in 1..=sent { expect send("ada", publish_line("{id}")) == published(id) }
+    seen = receive("bo").lines().map(line => copy line)
+    expect seen.size == sent and gist(send("bo", ack(acked))) == "acked"
+    scenarios.close("bo")
+    for id in sent + 1..=sent + later { expect send("ada", publish_line("{id}")) == published(id) }
+
+    set_disk_fault(:full, optional: true)
+    sign_in("bo-phone")
+    lines = send("bo-phone", resume).lines().map(line => copy line)
+    expect lines.filter(line => not notices(line).is_empty()) == seen[acked..]
+    expect lines.any(line => is_error(line, "unavailable")) == (later > 0)
+  })
+}
+
 test "a learner who stops reading holds up nobody else" {
   with_subscriber(() => {
     sign_in("cy")
