@@ -63,7 +63,7 @@ Each message is one line of JSON with a `type`. Requests are answered in order, 
 
 A line may have 1 MiB (a sign-in 1 KiB), a notice 32 versions, a version 16 KiB, a key 128 bytes, and a list of languages 32 tags. A connection that isn't receiving notices is closed after five silent minutes.
 
-Notices are never removed, and everything is kept in memory as well as on disk. Once either is full, new notices are refused and deliveries wait. In one run, 5,000 learners with 6.7 million listed words between them took about 600 MB (1.1 GB at the peak), and a notice reached them all in about half a second.
+Notices are never removed, and everything is kept in memory as well as on disk. Once either is full, new notices are refused, and a learner only gets those that they've been sent before. The rest wait for room, even if they're urgent. In one run, 5,000 learners with 6.7 million listed words between them took about 600 MB (1.1 GB at the peak), and a notice reached them all in about half a second.
 
 ## What's proved
 **Words**

@@ -76,12 +76,16 @@ fn Session.take_turn(edit self, edit connection: listener.Connection) {
 }
 
 fn Session.send_notices(edit self, edit connection: listener.Connection) {
-  if database.state().needs_choices(@person) {
+  // This reads only what's on disk, so a crash can't undo a choice that has been sent.
+  var due = database.state().outgoing(@person, @sent)
+
+  // Saved choices go out first, since there may be no room to save any more.
+  if due.is_empty() and database.state().needs_choices(@person) {
     database.change(rules.no_caller(), (state, _) => state.make_choices(@person, @table))
+    due = database.state().outgoing(@person, @sent)
   }
 
-  // This reads only what's on disk, so a crash can't undo a choice that has been sent.
-  for outgoing in database.state().outgoing(@person, @sent) {
+  for outgoing in due {
     connection.send(protocol.announce(outgoing).line())
     connection.mark_idle()
     @sent = outgoing.id
