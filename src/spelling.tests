@@ -26,6 +26,10 @@ expect forms("コーヒーはwifiです", ["です"]) == "コーヒー|は|wifi|
 expect forms("ห้องปิด", ["ห้อง", "ปิด"]) == "ห้อง|ปิด"
 expect forms("रसोई बंद है, 주방 닫힘") == "रसोई|बंद|है|주방|닫힘"
 
+test "the information sign and a keycap aren't words, or parts of one" {
+  expect forms(fold("de", each("ℹ️ Küche", "ℹ️Küche", "1️⃣Küche"))) == "küche"
+}
+
 test "every letter of a text is in exactly one form" (text: Text, listed: List<Text>) {
   folded = fold("en", text)
   longest = listed.map(form => form.size).max() else 0
