@@ -30,6 +30,27 @@ test "the information sign and a keycap aren't words, or parts of one" {
   expect forms(fold("de", each("ℹ️ Küche", "ℹ️Küche", "1️⃣Küche"))) == "küche"
 }
 
+// Returns each character that Unicode lists as an emoji. "#", "*" and the digits are only emoji
+// as keycaps.
+fn all_emoji() -> List<Text> {
+  ranges = unicode.property_ranges("Emoji") else panic("that's a property")
+  var emoji = List<Text>()
+  for range in ranges.chunks(2) {
+    for code in range[0]..=range[1] {
+      char = Char.of(u32(code)) else panic("an emoji is a character")
+      emoji.push(if code < 128 { "{char}\u{fe0f}\u{20e3}" } else { "{char}\u{fe0f}" })
+    }
+  }
+
+  emoji
+}
+
+test "no emoji is a word, or changes the words beside it" {
+  for it in all_emoji() {
+    expect forms(fold("de", "{it} Küche{it}zu {it}{it}コーヒー{it}")) == "küche|zu|コーヒー"
+  }
+}
+
 test "every letter of a text is in exactly one form" (text: Text, listed: List<Text>) {
   folded = fold("en", text)
   longest = listed.map(form => form.size).max() else 0
