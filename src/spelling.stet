@@ -12,6 +12,8 @@ pub fn fold(language: Language, text: Str) -> Text {
       '\u{2019}' | '\u{2bc}' => plain.push('\'')
       '\u{2010}' | '\u{2011}' => plain.push('-')
       '\u{200b}' => plain.push(' ')  // A zero-width space separates words.
+      // A skin tone would cling to a letter before it.
+      '\u{1f3fb}'..='\u{1f3ff}' => plain.push(' ')
       'I' if has_dotless_i => plain.push_char('ı')
       'İ' => plain.push('i')
       else => if not unicode.is_default_ignorable(char) { plain.push_char(char) }
@@ -37,7 +39,7 @@ pub fn split(folded: Str, longest: Size, is_listed: fn(Str) -> Bool) -> List<Str
         else cuts[next..].find_where(cut => cut.is_word_break)
         else panic("a text ends in a word break"))
     form = folded[start..cuts[taken].offset]
-    if form.chars.any(char => unicode.is_letter(char)) { forms.push(form) }
+    if form.chars.any(char => is_letter(char)) { forms.push(form) }
     start = cuts[taken].offset
     next = taken + 1
   }
@@ -73,8 +75,9 @@ type Kind = letter | katakana | joiner | alone
 fn kind_of(grapheme: Str) -> Kind {
   (char, _) = grapheme.decode_char(0) else panic("a grapheme isn't empty")
   if char is '\'' | '·' | '\u{05f4}' { return :joiner }
-  if not unicode.is_letter(char) and not unicode.is_digit(char) { return :alone }
-  if char == 'ー' { return :katakana }  // Unicode gives this long vowel no script.
+  if not is_letter(char) and not unicode.is_digit(char) { return :alone }
+  if grapheme.ends_with("\u{20e3}") { return :alone }  // This makes a digit into a keycap emoji.
+  if char == 'ー' { return :katakana }                 // Unicode gives this long vowel no script.
 
   match unicode.script(char) {
     :katakana => :katakana
@@ -82,3 +85,6 @@ fn kind_of(grapheme: Str) -> Kind {
     else => :letter
   }
 }
+
+// Unicode counts one emoji, the information sign, as a letter.
+fn is_letter(char: Char) -> Bool { unicode.is_letter(char) and char != '\u{2139}' }

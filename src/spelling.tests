@@ -58,4 +58,7 @@ test "every letter of a text is in exactly one form" (text: Text, listed: List<T
   expect letters(found.join("")) == letters(folded)
 }
 
-fn letters(text: Str) -> List<Char> { text.char_list().filter(char => unicode.is_letter(char)) }
+// The information sign is an emoji, though Unicode also calls it a letter.
+fn letters(text: Str) -> List<Char> {
+  text.char_list().filter(char => unicode.is_letter(char) and char != 'ℹ')
+}
