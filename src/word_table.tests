@@ -23,6 +23,11 @@ test "a word is explained in the best language that has its meaning" {
   expect table.gloss("fr", "tag", ["en"]) == Gloss { word: "tag", meaning: none }
 }
 
+test "a meaning with two senses is given once, though each form has its own row" {
+  table = parse("language,word,forms,en\nde,zu,zum,shut; to\nde,zu,zur,shut; to\n")
+  expect table.gloss("de", "zu", ["en"]) == Gloss { word: "zu", meaning: "shut; to" }
+}
+
 expect parse("language,word,forms,English\n") fails BadTable { line: 1, .. }
 expect parse(each("", "word,language,forms\n", "de,gehen,geht\n")) fails BadTable { line: 1, .. }
 
