@@ -28,6 +28,31 @@ test "a meaning with two senses is given once, though each form has its own row"
   expect table.gloss("de", "zu", ["en"]) == Gloss { word: "zu", meaning: "shut; to" }
 }
 
+// These overlap, and some are parts of others.
+table Sense | text: Str {
+  to        | "to"
+  too       | "too"
+  into      | "into"
+  shut      | "shut"
+}
+
+type Meaning = List<Sense> where it.size <= 3
+type Meanings = List<Meaning> where 1 <= it.size <= 4
+
+fn gloss_from(rows: [Meaning]) -> Text {
+  lines = rows.map(senses => "de,zu,,{senses.map(sense => sense.text).join("; ")}\n")
+  parse("language,word,forms,en\n" + lines.join("")).gloss("de", "zu", ["en"]).meaning else ""
+}
+
+test "a gloss has the senses of all its rows, and repeating a row adds nothing" (rows: Meanings) {
+  gloss = gloss_from(rows)
+  for sense in Sense.all {
+    expect gloss.split_text("; ").has(sense.text) == rows.any(row => row.has(sense))
+  }
+
+  for row in rows { expect gloss_from(rows + [row]) == gloss }
+}
+
 expect parse("language,word,forms,English\n") fails BadTable { line: 1, .. }
 expect parse(each("", "word,language,forms\n", "de,gehen,geht\n")) fails BadTable { line: 1, .. }
 
