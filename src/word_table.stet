@@ -65,7 +65,9 @@ fn read_rows(text: Str) -> WordTable {
 fn Entry.add_meaning(edit self, language: Str, meaning: Str) {
   if meaning.is_empty() { return }
   edit text = @meanings.get_or_insert(language, "")
-  if text.split_text("; ").has(meaning) { return }
+
+  // One meaning may itself have several senses, as "shut; to" does.
+  if "; {text}; ".contains("; {meaning}; ") { return }
   text.add(if text.is_empty() { meaning } else { "; {meaning}" })
 }
 

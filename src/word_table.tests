@@ -28,7 +28,7 @@ test "a meaning with two senses is given once, though each form has its own row"
   expect table.gloss("de", "zu", ["en"]) == Gloss { word: "zu", meaning: "shut; to" }
 }
 
-// These overlap, and some are parts of others.
+// "to" is a part of two of the others.
 table Sense | text: Str {
   to        | "to"
   too       | "too"
