@@ -63,12 +63,12 @@ Each message is one line of JSON with a `type`. Requests are answered in order, 
 
 A line may have 1 MiB (a sign-in 1 KiB), a notice 32 versions, a version 16 KiB, a key 128 bytes, and a list of languages 32 tags. A connection that isn't receiving notices is closed after five silent minutes.
 
-Notices are never removed, and everything is kept in memory as well as on disk. Once either is full, new notices are refused, and a learner only gets those that they've been sent before. The rest wait for room, even if they're urgent. In one run, 5,000 learners with 6.7 million listed words between them took about 600 MB (1.1 GB at the peak), and a notice reached them all in about half a second.
+Notices are never removed, and everything is kept in memory as well as on disk. Once either is full, new notices are refused, and a learner only gets those that they've been sent before. The rest wait for room, even if they're urgent. In one run, 5,000 learners with 6.7 million listed words between them took about 600 MB (1.1 GB at the peak), and a notice reached them all in about half a second. That time grows with the number of forms that a word has. A notice with four versions of 250 words took 4 seconds to reach 3,000 learners with 150 forms to a word, and 15 seconds with 800.
 
 ## What's proved
 **Words**
 - A learner knows a word exactly when their list has its headword, or a form that belongs to no other word.
-- A published version is saved with each word that its text's forms may stand for, once, and with no others. Reading the table, folding case, and splitting text into forms are only tested.
+- A published version is saved with each word that its text's forms may stand for, once, and with no others. Reading the table, folding case, and splitting text into forms are only tested. The counts below are of the words that were found that way, and [NOTES.md](NOTES.md) lists the cases where a reader would count differently.
 
 **The choice,** for each version that's saved for a learner, by their profile and the table at that time
 - Practice is in a practice language, and never has more unfamiliar words than their limit.
@@ -81,7 +81,7 @@ Notices are never removed, and everything is kept in memory as well as on disk. 
 - A choice's language, reason and count fit the learner's profile.
 - Those two are also checked on every save. The proofs that no notice is skipped, and that one that's owed is found, assume that only the broker has written its data.
 - The state accepts a notice with a new key, and gives a subscriber their unacknowledged notices in order, each in its saved version. An `ack` drops none after its id.
-- Only an author's request publishes, and what's saved is what the request asked for.
+- Only an author's request publishes, and what's saved is what the request asked for. Which tokens belong to authors is only tested.
 
 **Privacy**
 - Nobody's request changes another person's profile, progress or deliveries.
