@@ -383,6 +383,51 @@ test "a learner who doesn't acknowledge is paused after 1,000 notices, and loses
   })
 }
 
+// Ada publishes the notices from `first` to `last`, of which those in `alarms` are urgent.
+fn publish_range(first: Int, last: Int, alarms: [Int] = []) {
+  for from in first..=last by 100 {
+    ids = List.filled_by(min(100, last + 1 - from), i => from + i)
+    replies = send("ada", ids.map(id => publish_line("{id}", alarms.has(id))).join("\n"))
+    expect replies == ids.map(id => published(id)).join("\n")
+  }
+}
+
+// What a beginner gets for those notices.
+fn versions_of(first: Int, last: Int, alarms: [Int] = []) -> List<Text> {
+  List.filled_by(last + 1 - first, i => {
+    "{first + i} {if alarms.has(first + i) { "urgent en b1" } else { "practice de a1" }}"
+  })
+}
+
+test "an alarm gets past the pause with the notices before it, but later ones still wait" {
+  set_time_limit(120s)
+  with_subscriber(() => {
+    publish_range(1, 1_005)
+    expect notices(receive("bo")) == versions_of(1, 1_000)
+
+    publish_range(1_006, 1_007, alarms: [1_006])
+    expect notices(receive("bo")) == versions_of(1_001, 1_006, alarms: [1_006])
+    expect gist(send("bo", ack(6))) == "acked" and receive("bo") == ""
+    expect notices(send("bo", ack(7))) == versions_of(1_007, 1_007)
+  })
+}
+
+test "a backlog comes up to its last alarm, and the same again after a restart" {
+  set_time_limit(120s)
+  with_subscriber(() => {
+    scenarios.close("bo")
+    publish_range(1, 1_200, alarms: [1_100, 1_150])
+    sign_in("bo-phone")
+    lines = send("bo-phone", resume)
+    expect notices(lines) == versions_of(1, 1_150, alarms: [1_100, 1_150])
+    expect receive("bo-phone") == ""
+
+    start([])
+    sign_in("bo-laptop")
+    expect send("bo-laptop", resume) == lines and receive("bo-laptop") == ""
+  })
+}
+
 // ## A changed word table
 
 fn restart_with(words: Str) {
