@@ -186,18 +186,20 @@ pub fn State.make_choices(edit self, learner: Person, table: WordTable) {
   claim @differs_only_for(old self, learner.name)
   claim @has_added_choices(old self, learner.name, table)
 
-  // Every notice that's waiting gets its version, up to the two limits.
+  // It takes a whole batch, or else stops at the first notice that isn't due.
   claim if (old self).is_valid() and (old @progress).row(learner.name) is some(was) {
-    last = min(@notices.size(), min(was.chosen + batch_size, was.acked + max_unacked))
-    @chosen_up_to(learner.name) == max(was.chosen, last)
+    last = @chosen_up_to(learner.name)
+    last <= was.chosen + batch_size
+      and (last == was.chosen or @is_due(last, was.acked))
+      and (last == was.chosen + batch_size or not @is_due(last + 1, was.acked))
   }
 
   for done in 0..batch_size {
     invariant @differs_only_for(old self, learner.name)
     invariant @has_added_choices(old self, learner.name, table)
     invariant @chosen_up_to(learner.name) == (old self).chosen_up_to(learner.name) + done
-    invariant if done > 0 and @progress.row(learner.name) is some(at) {
-      at.chosen <= at.acked + max_unacked
+    invariant if done > 0 and (old self).is_valid() and @progress.row(learner.name) is some(at) {
+      @is_due(at.chosen, at.acked)
     }
 
     if not @needs_choices(learner) { return }
@@ -220,7 +222,14 @@ pub fn State.has_news(self, learner: Person, sent: NoticeId) -> Bool {
   // **The harm:** a connection never sleeps while a notice that it could send is owed.
   claim if @is_valid() and @progress.row(learner.name) is some(at) and sent <= at.chosen {
     next = max(sent, at.acked) + 1
-    result == (next <= @notices.size() and (next <= at.chosen or next <= at.acked + max_unacked))
+    result == (next <= at.chosen or @is_due(next, at.acked))
+  }
+
+  // **The harm:** it never sleeps while an alarm is owed, however little has been acknowledged.
+  claim if @is_valid() and @progress.row(learner.name) is some(at) {
+    every id: NoticeId {
+      if @is_urgent(id) and id > at.acked and id > sent { result }
+    }
   }
 
   progress = @progress.get(learner.name) else return false

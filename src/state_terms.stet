@@ -71,6 +71,16 @@ spec fn State.has_right_choice(self, name: Text, id: NoticeId, table: WordTable)
     and identical(chosen, delivery.prepare(notice, profile, table))
 }
 
+spec fn State.is_urgent(self, id: NoticeId) -> Bool {
+  @notices.row(id) is some(notice) and notice.urgent
+}
+
+// Whether a notice may go to a learner who has acknowledged those up to `acked`.
+spec fn State.is_due(self, id: NoticeId, acked: NoticeId) -> Bool {
+  id <= @notices.size()
+    and (id <= acked + max_unacked or any alarm: NoticeId { alarm >= id and @is_urgent(alarm) })
+}
+
 spec fn State.chosen_up_to(self, name: Text) -> Int { @progress.row(name)?.chosen else 0 }
 
 spec fn State.is_saved_for(self, name: Text, sent: Outgoing) -> Bool {
