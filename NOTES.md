@@ -9,7 +9,6 @@ The spec is a brief, so these are decisions that its owner may want to change.
 - **What is the "best available language for comprehension"?** The first of the learner's preferred languages that the notice has. So they list those by how well they read them. Another variety only counts if none of those is there, so someone who prefers `en` and then `fr` gets `fr` before `en-gb`.
 - **What if a form belongs to two words,** as "saw" does? The broker can't tell which is meant, so it counts both. That may withhold a version that would have suited, but never sends one that's too hard.
 - **Does "exactly one version" mean sent once?** TCP can't promise that. A notice is sent again until it's acknowledged, always with the same id, version and glossary, even if the learner has since lowered their limit.
-- **May an urgent notice jump the queue?** It doesn't, since an `ack` covers every earlier notice. So it waits behind a backlog, and a client with 1,000 unacknowledged notices never gets it, and isn't told. Sending it out of order would need a change to the protocol.
 - **Should a full broker still deliver what it has accepted?** A version has to be saved before it's sent, so even a confirmed urgent notice waits until the operator makes room. Old notices could expire, or deliveries could use the store's reserve, at the risk of leaving none for acks.
 - **Should one person's connections be limited?** They aren't, so a learner whose client leaks them can take every slot, and then no author can connect.
 - **Should a short token be refused?** Any length is accepted, and `1234` can be guessed from the same machine in under a second.
@@ -24,11 +23,12 @@ The spec is a brief, so these are decisions that its owner may want to change.
 
 ## Rules that must always hold
 1. I get every notice that's published while I'm subscribed, even if I was offline or the broker crashed.
-2. I never get two different versions of one notice.
+2. I get notices in order, with none skipped, and never two different versions of one.
 3. A practice version never has more unfamiliar words than my limit. All the forms of a word count as one.
 4. If any version suits me for practice, I get the hardest that does. Otherwise I get my best available language.
 5. An urgent notice is never practice. It comes in the language that I understand best.
 6. Only authors publish, and nobody else can read or change my subscription.
+7. While I'm receiving and the broker has room, I get every urgent notice that I'm owed, whether or not I acknowledge anything.
 
 ## Other rules
 - A subscription begins with the next notice. Unsubscribing drops the notices that are still owed.

@@ -57,7 +57,7 @@ Each message is one line of JSON with a `type`. Requests are answered in order, 
 - A language is a lower-case tag, such as `de` or `pt-br`. A level is `a1`, `a2`, `b1`, `b2`, `c1` or `c2`.
 - `key` is the author's own name for a notice. Publishing it again returns the same id, so a retry is safe.
 - `practice` lists the languages being learned, and `preferred` those that the learner reads, best first. `words` maps a language to the words known in it. Subscribing again replaces all four fields. `ignored` lists up to 100 entries that make no word known.
-- **Notices come in order, and again on each new connection until they're acknowledged,** so drop an id that you've seen. An `ack` covers every notice up to its id. After 1,000 unacknowledged notices, no more come until an `ack`, not even urgent ones.
+- **Notices come in order, and again on each new connection until they're acknowledged,** so drop an id that you've seen. An `ack` covers every notice up to its id. Ordinary notices pause while 1,000 or more are unacknowledged. An urgent one doesn't: it comes with every notice before it, however many that is.
 - A notice's `reason` is `practice`, `fallback` or `urgent`. `unfamiliar` counts different words, and `glossary` has up to ten of them. Without a word list for the notice's language, there's no count and the glossary is empty.
 - An `error` has a `code` and a `message`. Those in [src/refusal.stet](src/refusal.stet) change nothing, and the connection stays open. It closes after `bad_request`, `bad_token`, `try_later`, `too_long` and `unavailable`. After `unavailable` or no reply, the request may or may not have been saved, so send it again.
 
@@ -81,6 +81,7 @@ Notices are never removed, and everything is kept in memory as well as on disk. 
 - A choice's language, reason and count fit the learner's profile.
 - Those two are also checked on every save. The proofs that no notice is skipped, and that one that's owed is found, assume that only the broker has written its data.
 - The state accepts a notice with a new key, and gives a subscriber their unacknowledged notices in order, each in its saved version. An `ack` drops none after its id.
+- While an urgent notice is owed, the state has more to send, whatever has been acknowledged, and it chooses versions until it gets there. No notice after the last urgent one is chosen while 1,000 are unacknowledged.
 - Only an author's request publishes, and what's saved is what the request asked for. Which tokens belong to authors is only tested.
 
 **Privacy**

@@ -10,7 +10,8 @@ import ./profile { Profile }
 import ./refusal { Refusal }
 import ./word_table { WordTable }
 
-// A learner gets nothing more while this many notices are waiting for their `ack`.
+// While this many notices are waiting for a learner's `ack`, they get more only up to an urgent
+// one.
 const max_unacked = 1_000
 
 // The most notices that are measured in one change, or sent between two requests.
@@ -26,11 +27,12 @@ data Progress { acked: NoticeId, chosen: NoticeId } where 0 <= acked <= chosen
 // A notice that's ready to send to one learner.
 pub data Outgoing { id: NoticeId, author: Text, version: Version, delivery: Delivery }
 
-data NoticeIndexes { key: store.Index<(Text, Text)> }
+data NoticeIndexes { key: store.Index<(Text, Text)>, urgent: store.Index<NoticeId> }
 
 NoticeIndexes is store.Indexes<NoticeId, Notice> {
-  fn add_keys(edit self, _id: NoticeId, notice: Notice) {
+  fn add_keys(edit self, id: NoticeId, notice: Notice) {
     @key.add_unique((notice.author, notice.key))
+    if notice.urgent { @urgent.add(id) }
   }
 }
 
@@ -112,6 +114,12 @@ fn State.fits_profile(self, name: Str, id: NoticeId, chosen: Delivery) -> Bool {
 
 fn State.latest_id(self) -> NoticeId { @notices.size() }
 
+fn State.has_urgent_after(self, id: NoticeId) -> Bool {
+  claim result == any later: NoticeId { later > id and @is_urgent(later) }
+
+  not @notices.all_by(it => it.urgent).after(id).limit(1).keys().is_empty()
+}
+
 // Publishing the same notice again returns its id, and adds nothing.
 pub fn State.publish(edit self, notice: Notice) -> NoticeId fails Refusal {
   claim identical(self, State { ..old self, notices: @notices })
@@ -178,7 +186,8 @@ pub fn State.unsubscribe(edit self, learner: Person) fails Refusal {
 
 pub fn State.needs_choices(self, learner: Person) -> Bool {
   progress = @progress.get(learner.name) else return false
-  progress.chosen - progress.acked < max_unacked and @notices.has(progress.chosen + 1)
+  @notices.has(progress.chosen + 1)
+    and (progress.chosen - progress.acked < max_unacked or @has_urgent_after(progress.chosen))
 }
 
 // Chooses the versions for the learner's next few notices, if any are waiting.
