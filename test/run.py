@@ -1,7 +1,8 @@
 #!/usr/bin/env python3
 """Runs the built broker with the largest requests, a large table, many learners and a kill.
 
-The test runner sets PROGRAM and PORT. LEARNERS changes the size of the crowd.
+The test runner sets PROGRAM and PORT. LEARNERS changes the size of the crowd, and BACKLOG the
+number of notices that come before an alarm.
 """
 import contextlib
 import itertools
@@ -14,6 +15,7 @@ import time
 
 PORT = int(os.environ["PORT"])
 LEARNERS = int(os.environ.get("LEARNERS", 300))
+BACKLOG = int(os.environ.get("BACKLOG", 21_000))
 MAX_LINE, MAX_TEXT, MAX_VERSIONS = 1 << 20, 16 << 10, 32
 WORDS = ["".join(letters) for letters in itertools.product(string.ascii_lowercase, repeat=4)]
 LISTED = WORDS[:50_000]
@@ -125,6 +127,45 @@ def crowd(author):
                 assert (notice["reason"], notice["level"], len(notice["glossary"])) == expected[i % 3]
 
 
+def alarm_after_backlog(author):
+    """An alarm brings a whole backlog, which one ack or one unsubscribe then drops."""
+    acking, leaving = Client("learner0"), Client("learner1")
+    for learner in acking, leaving:
+        assert learner.ask(type="unsubscribe") == {"type": "unsubscribed"}
+        assert learner.ask(**subscription([], 2))["type"] == "subscribed"
+
+    def notice(key, urgent):
+        return dict(type="publish", key=key, urgent=urgent, versions=[version("de", "a1", LISTED[:2])])
+
+    authors = [Client("ada") for _ in range(10)]
+    with timed(f"publishing {BACKLOG} notices"):
+        for turn in range(BACKLOG // len(authors)):
+            for i, each in enumerate(authors):
+                each.send(encode(notice(f"{turn}-{i}", False)))
+            for each in authors:
+                assert each.read()["type"] == "published"
+
+    alarm = author.ask(**notice("alarm", True))["id"]
+    assert author.ask(**notice("later", False))["id"] == alarm + 1
+    with timed("the backlog and its alarm, to 2 learners"):
+        for learner in acking, leaving:
+            for id in range(alarm - BACKLOG, alarm + 1):
+                assert learner.read()["id"] == id
+
+    # A refused ack drops nothing, so the backlog still begins where it did.
+    assert acking.ask(type="ack", id=alarm + 1)["code"] == "not_sent"
+    again = Client("learner0")
+    assert again.ask(type="resume") == {"type": "resumed"}
+    assert again.read()["id"] == alarm - BACKLOG
+    again.socket.shutdown(socket.SHUT_RDWR)
+
+    with timed("dropping both backlogs"):
+        assert acking.ask(type="ack", id=alarm) == {"type": "acked", "id": alarm}
+        assert leaving.ask(type="unsubscribe") == {"type": "unsubscribed"}
+    assert acking.read()["id"] == alarm + 1
+    assert leaving.ask(type="resume")["code"] == "not_subscribed"
+
+
 write_files()
 with broker():
     ada = Client("ada")
@@ -139,6 +180,8 @@ with broker() as restarted:
     assert [returning.read()["id"] for _ in range(10)] == list(range(2, 12))
     assert returning.ask(type="ack", id=11) == {"type": "acked", "id": 11}
     assert returning.ask(type="unsubscribe") == {"type": "unsubscribed"}
+
+    alarm_after_backlog(Client("ada"))
 
     restarted.terminate()
     assert restarted.wait(20) == 0
