@@ -59,7 +59,7 @@ Each message is one line of JSON with a `type`. Requests are answered in order, 
 - `practice` lists the languages being learned, and `preferred` those that the learner reads, best first. `words` maps a language to the words known in it. Subscribing again replaces all four fields. `ignored` lists up to 100 entries that make no word known.
 - **Notices come in order, and again on each new connection until they're acknowledged,** so drop an id that you've seen. An `ack` covers every notice up to its id. Ordinary notices pause while 1,000 or more are unacknowledged. An urgent one doesn't: it comes with every notice before it, however many that is.
 - A notice's `reason` is `practice`, `fallback` or `urgent`. `unfamiliar` counts different words, and `glossary` has up to ten of them. Without a word list for the notice's language, there's no count and the glossary is empty.
-- An `error` has a `code` and a `message`. Those in [src/refusal.stet](src/refusal.stet) change nothing, and the connection stays open. It closes after `bad_request`, `bad_token`, `try_later`, `too_long` and `unavailable`. After `unavailable` or no reply, the request may or may not have been saved, so send it again.
+- An `error` has a `code` and a `message`. Those in [src/refusal.stet](src/refusal.stet) change nothing, and the connection stays open. It closes after `bad_request`, `bad_token`, `try_later`, `too_long` and `unavailable`. After `unavailable` or no reply, the request may or may not have been saved, so send it again. An `ack` or an `unsubscribe` of more than 5,000 notices is saved in steps, so it may have dropped just the first of them.
 
 A line may have 1 MiB (a sign-in 1 KiB), a notice 32 versions, a version 16 KiB, a key 128 bytes, and a list of languages 32 tags. A connection that isn't receiving notices is closed after five silent minutes.
 
@@ -88,4 +88,4 @@ Notices are never removed, and everything is kept in memory as well as on disk. 
 - Nobody's request changes another person's profile, progress or deliveries.
 - No answer or refusal from the saved state depends on another person's profile, progress or deliveries. That covers the operations listed in [src/privacy.stet](src/privacy.stet), and a test compares whole replies with and without another learner. It says nothing of timing, or of the disk and memory, which everyone shares.
 
-**Where the proofs stop.** They're about calls that return, and they take the store's word for its tables. Sign-in, JSON, the list of ignored entries, and a connection's loop, which asks for notices and writes them out, are only tested. Choices and glossaries are compared with a model on generated tables and profiles, and the whole broker with another on generated histories. Delivery is also tested through simulated crashes, power failures, full disks, races and restarts with a changed table. test/run.py tries the built broker with the largest requests.
+**Where the proofs stop.** They're about calls that return, and they take the store's word for its tables. Sign-in, JSON, the list of ignored entries, and a connection's loop, which asks for notices and writes them out, are only tested. Choices and glossaries are compared with a model on generated tables and profiles, and the whole broker with another on generated histories. Delivery is also tested through simulated crashes, power failures, full disks, races and restarts with a changed table. test/run.py tries the built broker with the largest requests, and slow/backlog.sh with 500,000 notices before an alarm.

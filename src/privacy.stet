@@ -8,13 +8,14 @@ pub type Step =
   | subscribe(Profile)
   | unsubscribe
   | acknowledge(NoticeId)
+  | partial_ack(NoticeId?)
   | make_choices
   | is_subscribed
   | needs_choices
   | has_news(sent: NoticeId)
   | outgoing(sent: NoticeId)
 
-type Answer = done | id(NoticeId) | flag(Bool) | notices(List<Outgoing>) | refused(Refusal)
+type Answer = done | id(NoticeId?) | flag(Bool) | notices(List<Outgoing>) | refused(Refusal)
 
 fn State.answer(edit self, person: Person, step: Step, table: WordTable) -> Answer {
   {
@@ -23,6 +24,7 @@ fn State.answer(edit self, person: Person, step: Step, table: WordTable) -> Answ
       :subscribe(profile) => @subscribe(person, profile)
       :unsubscribe => @unsubscribe(person)
       :acknowledge(id) => @acknowledge(person, id)
+      :partial_ack(id) => return :id(@partial_ack(person, id))
       :make_choices => @make_choices(person, table)
       :is_subscribed => return :flag(@is_subscribed(person))
       :needs_choices => return :flag(@needs_choices(person))

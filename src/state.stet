@@ -17,6 +17,9 @@ const max_unacked = 1_000
 // The most notices that are measured in one change, or sent between two requests.
 const batch_size = 16
 
+// The most notices that one change acknowledges. An alarm can bring more than would fit in one.
+const max_acked_at_once = 5_000
+
 // Notices are numbered from 1, with no gaps, in the order that they're published.
 pub type NoticeId = Int
 
@@ -272,6 +275,25 @@ fn State.chosen_version(self, learner: Person, id: NoticeId) -> Outgoing {
     version: notice.versions[chosen.index].version,
     delivery: chosen,
   }) else panic("a notice is never removed")
+}
+
+// Returns an earlier id to acknowledge first, if there are too many notices up to `id` for one
+// change. With no id, it's about all that have been chosen.
+pub fn State.partial_ack(self, learner: Person, id: NoticeId?) -> NoticeId? {
+  // **The harm:** no step goes past its ack, or is taken for an ack that will be refused.
+  claim if result is some(step) {
+    @progress.row(learner.name) is some(at) and at.acked < step < (id else at.chosen) <= at.chosen
+  }
+
+  // Neither a step nor what's left after the last one is too large.
+  claim if @progress.row(learner.name) is some(at) and (id else at.chosen) <= at.chosen {
+    (result else id else at.chosen) <= at.acked + max_acked_at_once
+  }
+
+  progress = try @progress.get(learner.name)
+  last = id else progress.chosen
+  step = progress.acked + max_acked_at_once
+  if step < last <= progress.chosen { step } else { none }
 }
 
 // Records that the learner has every notice up to and including `id`.

@@ -123,7 +123,12 @@ fn Session.respond(edit self, request: Request) -> Reply {
   claim before State.unsubscribe(_, learner) { learner == old @person and request is :unsubscribe }
   claim before State.acknowledge(_, learner, id) {
     learner == old @person
-      and (request is :unsubscribe or request is :ack(received) and received.id == id)
+      and (request is :unsubscribe or request is :ack(received) and id <= received.id)
+  }
+
+  // A large ack may take several steps, but it's only confirmed once it has been made in full.
+  claim if succeeds and request is :ack(received) {
+    Session.acknowledge(id: received.id) returned _
   }
 
   match request {
@@ -144,14 +149,12 @@ fn Session.respond(edit self, request: Request) -> Reply {
       :resumed
     }
     :ack(received) => {
-      database.change(rules.no_caller(), (state, tx) => {
-        tx.allow_when_full()
-        state.acknowledge(@person, received.id)
-      })
-
+      @shorten_backlog(received.id)
+      @acknowledge(received.id)
       :acked(received)
     }
     :unsubscribe => {
+      @shorten_backlog(none)
       database.change(rules.no_caller(), (state, tx) => {
         tx.allow_when_full()
         state.unsubscribe(@person)
@@ -161,6 +164,24 @@ fn Session.respond(edit self, request: Request) -> Reply {
       :unsubscribed
     }
   }
+}
+
+// Acknowledges the start of a backlog in steps, until the rest up to `id` fits in one change.
+fn Session.shorten_backlog(self, id: NoticeId?) {
+  claim before State.acknowledge(_, learner, step) {
+    learner == @person and (id is not some(last) or step < last)
+  }
+
+  while database.state().partial_ack(@person, id) is some(step) { @acknowledge(step) }
+}
+
+fn Session.acknowledge(self, id: NoticeId) {
+  claim before State.acknowledge(_, learner, saved) { learner == @person and saved == id }
+
+  database.change(rules.no_caller(), (state, tx) => {
+    tx.allow_when_full()
+    state.acknowledge(@person, id)
+  })
 }
 
 // The listener calls this whenever a connection ends, unless handle_connection returned normally.
