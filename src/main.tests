@@ -177,6 +177,46 @@ test "a token may do just what its own line allows" (is_author: Bool, others: Ro
   })
 }
 
+// ## One person's connections
+
+// Cy has a second token.
+fn with_spare_token(scenario: fn()) {
+  with_people(people_file() + "cy 1 {token_of("spare")}\n", scenario)
+}
+
+// Returns whether the sign-in is let in. The only other answer is the limit's, which closes it.
+fn is_let_in(connection: Str, token: Str) -> Bool {
+  reply = write_bytes(connection, "{sign_in_line(token)}\n", 5s)
+  line = reply.bytes().utf8_lossy().trim_end()
+  if gist(line) == "signed_in" { return true }
+  expect is_error(line, "too_many_connections") and reply.is_closed()
+  scenarios.close(connection)
+  false
+}
+
+test "a name may have 20 connections between its tokens, and the author still gets in" {
+  with_spare_token(() => {
+    tokens = [token_of("cy"), token_of("spare")]
+    for i in 0..20 { expect is_let_in("cy-{i}", tokens[i % 2]) }
+    for i in 0..10 {
+      expect send("cy-{i}", subscribe_line(beginner)) == subscribed
+    }
+
+    for token in tokens { expect not is_let_in("cy-extra", token) }
+
+    sign_in("ada")
+    expect send("ada", publish_line("a")) == published(1)
+    for i in 0..20 {
+      expect notices(receive("cy-{i}")) == if i < 10 { versions_of(1, 1) } else { List<Text>() }
+    }
+
+    reply = write_bytes("cy-0", "hello\n", 5s)
+    expect is_error(reply.bytes().utf8_lossy().trim_end(), "bad_request") and reply.is_closed()
+    expect is_let_in("cy-20", tokens[0])
+    expect not is_let_in("cy-21", tokens[0])
+  })
+}
+
 // ## Publishing
 
 test "publishing a notice again returns its id, even after a power failure" {
