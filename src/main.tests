@@ -217,6 +217,85 @@ test "a name may have 20 connections between its tokens, and the author still ge
   })
 }
 
+table Holder | token: Str {
+  ada        | "ada"
+  cy         | "cy"
+  cy_again   | "spare"
+}
+
+type Visit = arrive(Holder) | leave(Holder, which: u8)
+type Visits = List<Visit> where it.size <= 16
+
+test "a sign-in is let in just when its own name has under 20 connections" (visits: Visits) {
+  set_time_limit(120s)
+  near_the_limit = List.filled_by(38, i => Visit.arrive(if i < 19 { :ada } else { :cy }))
+  with_spare_token(() => {
+    var adas = List<Text>(), cys = List<Text>()
+    for step, visit in near_the_limit + visits {
+      holder = match visit {
+        :arrive(who) | :leave(who, _) => who
+      }
+
+      edit open = if holder is :ada { adas } else { cys }
+      match visit {
+        :arrive(_) => {
+          expect is_let_in("{step}", token_of(holder.token)) == (open.size < 20)
+          if open.size < 20 { open.push("{step}") }
+        }
+        :leave(_, which) => scenarios.close(open.remove(Int(which) % open.size))
+      }
+    }
+  })
+}
+
+test "of 30 sign-ins at once, 20 are let in" {
+  set_time_limit(120s)
+  with_server(() => {
+    results =
+      simulate(only: [], () => tasks.map_index(30, i => is_let_in("cy-{i}", token_of("cy"))))
+    expect results.count(is_in => is_in) == 20
+  })
+}
+
+type Ending = hang_up | hang_up_in_line | long_line | failed_save | silence | stop_reading
+
+test "however a connection ends, it frees its own place and no other" {
+  ending = each(Ending.all)
+  with_server(() => {
+    for i in 0..20 { sign_in("cy-{i}") }
+    expect is_error(send("cy-1", resume), "not_subscribed")  // A refusal isn't an ending.
+    match ending {
+      :hang_up => scenarios.close("cy-0")
+      :hang_up_in_line => {
+        _ = write_bytes("cy-0", `{"type":`, 1s)
+        scenarios.close("cy-0")
+      }
+      :long_line => expect is_error(send("cy-0", " ".repeat((1 << 20) + 1)), "too_long")
+      :failed_save => {
+        set_disk_fault(:full)
+        expect is_error(send("cy-0", subscribe_line(beginner)), "unavailable")
+      }
+      :silence => {
+        for i in 1..20 {
+          expect send("cy-{i}", subscribe_line(beginner)) == subscribed
+        }
+
+        wait(6m)
+      }
+      :stop_reading => {
+        expect send("cy-0", subscribe_line(advanced)) == subscribed
+        sign_in("ada")
+        long = kitchen.replace("Küche", "Küche ".repeat(2_000))
+        for id in 1..=10 { _ = send("ada", publish_line("{id}", versions: long)) }
+        wait(3m)
+      }
+    }
+
+    expect is_let_in("cy-20", token_of("cy"))
+    expect not is_let_in("cy-21", token_of("cy"))
+  })
+}
+
 // ## Publishing
 
 test "publishing a notice again returns its id, even after a power failure" {
