@@ -9,6 +9,7 @@ import server/config
 import server/listener
 import server/saved_state
 import ./people { People }
+import ./places { Places, Register }
 import ./state { database, State }
 import ./talk
 import ./word_table { WordTable }
@@ -49,7 +50,7 @@ fn main() {
   options = cli.read<Options>("notices")
   staff = people.load(options.people.path())
   table = load_table(options.words.path())
-  with saved_state.Store = database.open_in(options.data.path()) {
+  with saved_state.Store = database.open_in(options.data.path()), Places = Register() {
     database.upkeep().run(() => serve(options.listen, staff, table))
   }
 }

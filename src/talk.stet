@@ -7,6 +7,7 @@ import server/listener
 import server/rules
 import ./notice { Notice }
 import ./people { People, Person }
+import ./places { Place, Places }
 import ./profile { Profile }
 import ./protocol { NoticeRef, problem, Reply, Request, Subscribed, Welcome }
 import ./refusal { Refusal }
@@ -39,6 +40,11 @@ pub fn handle_connection(edit connection: listener.Connection, people: People, t
     else return connection.send(problem("bad_request", "begin with a sign_in").line())
   person = people.sign_in(connection.socket, credentials.token) catch reason {
     return connection.send(problem(reason.name, reason.message).line())
+  }
+
+  _place = Places.claim_place(person) else {
+    reply = problem("too_many_connections", "you have too many connections, so close one first")
+    return connection.send(reply.line())
   }
 
   connection.send(Reply.signed_in(Welcome { name: person.name }).line())

@@ -8,6 +8,7 @@ import contextlib
 import itertools
 import json
 import os
+import resource
 import socket
 import string
 import subprocess
@@ -47,9 +48,14 @@ class Client:
 
 
 @contextlib.contextmanager
-def broker():
+def broker(max_files=None):
+    def limit_files():
+        if max_files:
+            resource.setrlimit(resource.RLIMIT_NOFILE, (max_files, max_files))
+
     flags = f"--listen 127.0.0.1:{PORT} --words words.csv --people people.txt --data data"
-    with subprocess.Popen([os.environ["PROGRAM"], *flags.split()], stdout=subprocess.PIPE) as process:
+    command = [os.environ["PROGRAM"], *flags.split()]
+    with subprocess.Popen(command, stdout=subprocess.PIPE, preexec_fn=limit_files) as process:
         try:
             assert process.stdout.readline().startswith(b"listening on")
             yield process
@@ -166,6 +172,22 @@ def alarm_after_backlog(author):
     assert leaving.ask(type="resume")["code"] == "not_subscribed"
 
 
+def leaking_client():
+    """Bo signs in on more connections than the broker has room for, and closes none."""
+    held = [Client("bo") for _ in range(20)]
+    leaked = []
+    with timed("300 more sign-ins by one learner"):
+        for _ in range(300):
+            leaked.append(socket.create_connection(("127.0.0.1", PORT), timeout=120))
+            leaked[-1].sendall(encode(dict(type="sign_in", token=token("bo"))) + b"\n")
+            assert json.loads(leaked[-1].makefile("rb").readline())["code"] == "too_many_connections"
+
+    versions = [version("en", "a1", ["fire"])]
+    assert Client("ada").ask(type="publish", key="fire", urgent=True, versions=versions)["type"] == "published"
+    for connection in held:
+        assert connection.ask(type="resume")["code"] == "not_subscribed"
+
+
 write_files()
 with broker():
     ada = Client("ada")
@@ -185,3 +207,7 @@ with broker() as restarted:
 
     restarted.terminate()
     assert restarted.wait(20) == 0
+
+# So few files leave room for under 200 connections.
+with broker(max_files=256):
+    leaking_client()
