@@ -157,6 +157,15 @@ test "a token with role 0 doesn't sign in as the author whose name it has" {
   })
 }
 
+test "a short token is refused in the same words, whether or not it's listed" {
+  with_people("ada 2 1234\nada 2 0123456789abcde\nada 2 0123456789abcdef\n", () => {
+    refusal = send("unlisted", sign_in_line("9999"))
+    for token in ["1234", "0123456789abcde"] { expect send(token, sign_in_line(token)) == refusal }
+    expect is_error(refusal, "bad_token") and refusal.contains("16 bytes")
+    expect send("ada", sign_in_line("0123456789abcdef")) == `{"type":"signed_in","name":"ada"}`
+  })
+}
+
 type Role = Int where 0 <= it <= 3
 type Roles = List<Role> where it.size <= 3
 
