@@ -1,5 +1,7 @@
 // These tests run the real main on a simulated network, disk and clock.
+import codec
 import json
+import sha256
 import tasks
 import server/scenarios {
   checkpoint, power_loss, send_sigterm, set_disk_fault, start, wait, write_bytes,
@@ -163,6 +165,23 @@ test "a short token is refused in the same words, whether or not it's listed" {
     for token in ["1234", "0123456789abcde"] { expect send(token, sign_in_line(token)) == refusal }
     expect is_error(refusal, "bad_token") and refusal.contains("16 bytes")
     expect send("ada", sign_in_line("0123456789abcdef")) == `{"type":"signed_in","name":"ada"}`
+  })
+}
+
+type Length = Int where 1 <= it <= 20
+
+test "a token signs in just when it has 16 bytes of its own" (length: Length, is_hashed: Bool) {
+  token = each("7", "é").repeat(length)
+  listed = if is_hashed { "sha256:{codec.hex(sha256.sha256(token))}" } else { token }
+  with_people("ada 2 {listed}\n", () => {
+    reply = send("ada", sign_in_line(token))
+    expect gist(reply) == if token.size >= 16 { "signed_in" } else { "bad_token" }
+
+    // Padding doesn't make it long enough.
+    for at, padding in [" ", `\t`, `\n`, `\u0000`].map(it => it.repeat(16)) {
+      expect is_error(send("before-{at}", sign_in_line(padding + token)), "bad_token")
+      expect is_error(send("after-{at}", sign_in_line(token + padding)), "bad_token")
+    }
   })
 }
 

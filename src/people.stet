@@ -33,6 +33,10 @@ pub fn load(file: Path) -> People {
 }
 
 pub fn People.sign_in(self, socket: net.Conn, token: Str) -> Person {
+  // **The harm:** no token that's short enough to guess signs anyone in, or is even looked up.
+  claim if succeeds { token.size >= 16 }
+  claim if token.size < 16 { auth_throttle.verify_token_text never called }
+
   match auth_throttle.verify_token_text(socket, token, @tokens) {
     :valid(name) => match @role_of(token) {
       people.learner_role => Person { name, is_author: false }
