@@ -10,7 +10,6 @@ The spec is a brief, so these are decisions that its owner may want to change.
 - **What if a form belongs to two words,** as "saw" does? The broker can't tell which is meant, so it counts both. That may withhold a version that would have suited, but never sends one that's too hard.
 - **Does "exactly one version" mean sent once?** TCP can't promise that. A notice is sent again until it's acknowledged, always with the same id, version and glossary, even if the learner has since lowered their limit.
 - **Should a full broker still deliver what it has accepted?** A version has to be saved before it's sent, so even a confirmed urgent notice waits until the operator makes room. Old notices could expire, or deliveries could use the store's reserve, at the risk of leaving none for acks.
-- **Should a short token be refused?** Any length is accepted, and `1234` can be guessed from the same machine in under a second.
 - **What happens when someone leaves?** Taking them out of the file of people keeps their subscription. Anyone who's later given that name inherits it, with its backlog.
 - **Is it all right that some unfamiliar words go uncounted?** In these cases, practice can be harder than the learner's limit. Most would need a tagger or a segmenter for each language.
   - Two words have the same headword apart from case, as "Weg" and "weg" do.

@@ -38,9 +38,9 @@ Bo gets the harder German version. With a limit of 1, it would have been the eas
 Both are read at startup, so restart the broker after an edit.
 
 - **`--words`** is a CSV table, like [demo/words.csv](demo/words.csv). Its columns are `language`, `word` and `forms` (separated by `|`), and then any columns of meanings, each named for its language. A form may be a phrase (`por favor`), an elision (`l'`) or a word in a script without spaces (`会议室`). The longest match wins.
-- **`--people`** has a name, a role and a token on each line. Role 1 may subscribe, and role 2 may also publish. A name may have several tokens, but needs just one of those two roles. A token with any other role can't sign in.
+- **`--people`** has a name, a role and a token on each line. Role 1 may subscribe, and role 2 may also publish. A name may have several tokens, but needs just one of those two roles. A token with any other role can't sign in, and nor can one of fewer than 16 bytes. End the file with a line break, or a short token on its last line makes it look cut off, and the broker won't start.
 
-The connection isn't encrypted, so use a trusted network or a TLS proxy. Wrong tokens from a local or private address aren't slowed down, so make each token long and random.
+The connection isn't encrypted, so use a trusted network or a TLS proxy. Don't count on guesses being slowed down: make each token random.
 
 ## The protocol
 Each message is one line of JSON with a `type`. Requests are answered in order, and a `notice` may come between any two replies.
@@ -85,10 +85,11 @@ Notices are never removed, and everything is kept in memory as well as on disk. 
 - Only an author's request publishes, and what's saved is what the request asked for. Which tokens belong to authors is only tested.
 
 **Connections**
+- A token of fewer than 16 bytes never signs in, and is refused without being looked up.
 - No name has more than 20 places, and it's refused one only when it has 20 of its own. That each signed-in connection holds a place, and frees it as it ends, is only tested.
 
 **Privacy**
 - Nobody's request changes another person's profile, progress or deliveries.
 - No answer or refusal from the saved state depends on another person's profile, progress or deliveries. That covers the operations listed in [src/privacy.stet](src/privacy.stet), and a test compares whole replies with and without another learner. It says nothing of timing, or of the disk and memory, which everyone shares.
 
-**Where the proofs stop.** They're about calls that return, and they take the store's word for its tables. Sign-in, JSON, the list of ignored entries, and a connection's loop, which asks for notices and writes them out, are only tested. Choices and glossaries are compared with a model on generated tables and profiles, and the whole broker with another on generated histories. Delivery is also tested through simulated crashes, power failures, full disks, races and restarts with a changed table. test/run.py tries the built broker with the largest requests, and slow/backlog.sh with 500,000 notices before an alarm.
+**Where the proofs stop.** They're about calls that return, and they take the store's word for its tables. The rest of sign-in, JSON, the list of ignored entries, and a connection's loop, which asks for notices and writes them out, are only tested. Choices and glossaries are compared with a model on generated tables and profiles, and the whole broker with another on generated histories. Delivery is also tested through simulated crashes, power failures, full disks, races and restarts with a changed table. test/run.py tries the built broker with the largest requests, and slow/backlog.sh with 500,000 notices before an alarm.

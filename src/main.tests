@@ -124,7 +124,11 @@ test "the broker doesn't start with a bad table, or with a role that's unclear" 
 // ## Signing in
 
 test "nothing is done for a client that hasn't signed in" {
-  (line, code) = each((publish_line("a"), "bad_request"), (sign_in_line("a guess"), "bad_token"))
+  (line, code) = each(
+    (publish_line("a"), "bad_request"),
+    (sign_in_line("a guess"), "bad_token"),
+    (sign_in_line(token_of("a guess")), "bad_token"),
+  )
   with_server(() => {
     reply = write_bytes("stranger", "{line}\n{publish_line("b")}\n", 5s)
     expect is_error(reply.bytes().utf8_lossy().trim_end(), code)

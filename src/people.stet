@@ -8,15 +8,18 @@ import server/credentials
 const learner_role = 1
 const author_role = 2
 
+const min_token_size = 16
+
 pub type People { tokens: config.Tokens }
 
 // Only this module can make these, so code that takes one can't skip the sign-in.
 pub check Person { pub name: Text, pub is_author: Bool }
 pub check Author { pub name: Text }
 
-pub table SignInError | message: Str {
-  bad_token           | "that token isn't known"
-  try_later           | "there have been too many wrong tokens from your address"
+pub table SignInError | code: Str   | message: Str {
+  short_token         | "bad_token" | "a token needs 16 bytes or more"
+  bad_token           | "bad_token" | "that token isn't known"
+  try_later           | "try_later" | "there have been too many wrong tokens from your address"
 }
 
 pub fn load(file: Path) -> People {
@@ -35,8 +38,11 @@ pub fn load(file: Path) -> People {
 pub fn People.sign_in(self, socket: net.Conn, token: Str) -> Person {
   // **The harm:** no token that's short enough to guess signs anyone in, or is even looked up.
   claim if succeeds { token.size >= 16 }
-  claim if token.size < 16 { auth_throttle.verify_token_text never called }
+  claim if token.size < 16 {
+    fails SignInError.short_token and auth_throttle.verify_token_text never called
+  }
 
+  if token.size < min_token_size { fail SignInError.short_token }
   match auth_throttle.verify_token_text(socket, token, @tokens) {
     :valid(name) => match @role_of(token) {
       people.learner_role => Person { name, is_author: false }

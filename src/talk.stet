@@ -39,7 +39,7 @@ pub fn handle_connection(edit connection: listener.Connection, people: People, t
   :sign_in(credentials) = protocol.parse_greeting(connection.read_line(protocol.max_sign_in_size))
     else return connection.send(problem("bad_request", "begin with a sign_in").line())
   person = people.sign_in(connection.socket, credentials.token) catch reason {
-    return connection.send(problem(reason.name, reason.message).line())
+    return connection.send(problem(reason.code, reason.message).line())
   }
 
   _place = Places.claim_place(person) else {
