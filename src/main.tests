@@ -474,6 +474,26 @@ test "a notice has a glossary, unless the learner has no word list for its langu
   })
 }
 
+test "a glossary uses another variety of a language, if no preferred one has the meaning" {
+  (preferred, meaning) =
+    each((`["en-gb"]`, "kitchen"), (`["en-gb","fr"]`, "cuisine"), (`["fr-ca","en-gb"]`, "cuisine"))
+  with_server(() => {
+    for name in ["ada", "bo"] { sign_in(name) }
+    line = subscribe_line(`["der","sein","heute"]`, limit: 2).replace(`["fr","en"]`, preferred)
+    expect send("bo", line) == subscribed
+
+    versions = `[{"language":"de","level":"a1","text":"Die Küche ist heute zu."}]`
+    expect send("ada", publish_line("a", versions: versions)) == published(1)
+    received = receive("bo")
+    expect notices(received) == ["1 practice de a1"]
+    expect received.ends_with(
+      `"unfamiliar":2,"glossary":[{"word":"Küche","meaning":"`
+        + meaning
+        + `"},{"word":"zu","meaning":"shut; to"}]}`
+    )
+  })
+}
+
 test "a notice is sent until it's acknowledged, and a new profile only affects later ones" {
   with_subscriber(() => {
     for key in ["a", "b"] { _ = send("ada", publish_line(key)) }
