@@ -26,6 +26,21 @@ test "a glossary has ten words at most, and prefers those with a meaning" {
   expect delivery.glossary.map(gloss => gloss.word).join(" ") == "rot Haus a c d e f g h i"
 }
 
+test "between varieties, the leftmost column with a meaning wins, whichever row it's in" {
+  table = word_table.parse("""
+    language,word,forms,en-us,en,en-gb
+    de,Lift,,,lift or elevator,
+    de,Lift,Lifte,elevator,,
+    de,Keks,,cookie,,biscuit
+    de,Tag,,,day,
+    """)
+  version = Version { language: "de", level: :a1, text: "Bo: Lift, Keks, Tag" }
+  learner = Profile { ..learner_of(table, 9, []), preferred: ["en-gb"] }
+  glossary = prepare(notice_of(table, false, [version]), learner, table).glossary
+  expect glossary.map(gloss => gloss.meaning else gloss.word)
+    == ["elevator", "biscuit", "day", "bo"]
+}
+
 // ## A model, written from SPEC.md and NOTES.md
 //
 // The table is generated too. With so few forms, one often belongs to two words, or to different
@@ -48,11 +63,23 @@ table Tag | text: Str | family: Str {
   fr      | "fr"      | "French"
 }
 
+// The columns of meanings. A preferred language may have several other varieties among them.
+table Column | text: Str | family: Str {
+  en         | "en"      | "English"
+  en_gb      | "en-gb"   | "English"
+  en_us      | "en-us"   | "English"
+  fr         | "fr"      | "French"
+  fr_ca      | "fr-ca"   | "French"
+  fr_ch      | "fr-ch"   | "French"
+}
+
 // What a language is to the learner. One that's `listed` has a word list and no other use.
 type Use = practice | preferred | preferred_and_listed | listed | unknown
 
 type Forms = List<Form> where it.size <= 3
-data Row { word: Form, forms: Forms, has_english: Bool, has_french: Bool }
+
+// `has_meaning` is in the order of `Column.all`.
+data Row { word: Form, forms: Forms, has_meaning: [Bool; 6] }
 type Rows = List<Row> where it.size <= 4
 
 // One language's rows of the table, and the learner's list if `use` gives them one.
@@ -62,7 +89,8 @@ data Sample { tag: Tag, level: Level, text: Forms } where text.size >= 1
 type Samples = List<Sample> where 1 <= it.size <= 6
 
 type Limit = Int where 0 <= it <= 3
-data World { tongues: [Tongue; 6], prefers_last: Bool, limit: Limit }
+type Columns = List<Column> where it.size <= 6
+data World { tongues: [Tongue; 6], first_columns: Columns, prefers_last: Bool, limit: Limit }
 
 fn Tongue.has_list(self) -> Bool { @use is :practice | :preferred_and_listed | :listed }
 
@@ -96,6 +124,9 @@ fn World.preferred(self) -> List<Tag> {
   tags = Tag.all.filter(tag => @tongue(tag).use is :preferred | :preferred_and_listed)
   if @prefers_last { tags.reversed() } else { tags }
 }
+
+// The table's columns of meanings, from left to right.
+fn World.columns(self) -> List<Column> { Set.of(@first_columns + copy Column.all[..]).keys() }
 
 fn World.count(self, sample: Sample) -> Int { @tongue(sample.tag).new_words(sample.text).size }
 
@@ -143,29 +174,33 @@ fn World.glossary(self, sample: Sample) -> List<Gloss> {
 
   glosses = tongue.new_words(sample.text).map(word => {
     rows = tongue.rows.filter(row => row.word == word)
-    readable = @preferred().first_where(tag => {
-      rows.any(row => (tag is :en and row.has_english) or (tag is :fr and row.has_french))
-    })
+    filled = @columns().filter(it => rows.any(row => row.has_meaning[Int(it)]))
+    exact = @preferred().flat_map(tag => filled.filter(it => it.text == tag.text))
+    varieties = @preferred().flat_map(tag => filled.filter(it => it.family == tag.family))
+    readable = (exact + varieties).first()
 
-    Gloss { word: word.text, meaning: readable.map(tag => meaning(word, sample.tag, tag)) }
+    Gloss { word: word.text, meaning: readable.map(it => meaning(word, sample.tag, it)) }
   })
 
   glosses.filter(it => it.meaning is not none) + glosses.filter(it => it.meaning is none)
 }
 
-fn meaning(word: Form, from: Tag, to: Tag) -> Text { "{from.text} {word.text} in {to.text}" }
+fn meaning(word: Form, from: Tag, to: Column) -> Text { "{from.text} {word.text} in {to.text}" }
 
 // ## The same world, as the broker is given it
 
 fn World.table(self) -> WordTable {
-  var csv = "language,word,forms,en,fr\n"
+  var csv = "language,word,forms{@columns().map(it => ",{it.text}").join("")}\n"
   for tag in Tag.all {
-    csv.add("{tag.text},filler,,,\n")  // A word list has to be for a language in the table.
+    // A word list has to be for a language in the table.
+    csv.add("{tag.text},filler,{",".repeat(@columns().size)}\n")
     for row in @tongue(tag).rows {
       forms = row.forms.map(form => form.text).join("|")
-      english = if row.has_english { meaning(row.word, tag, :en) } else { "" }
-      french = if row.has_french { meaning(row.word, tag, :fr) } else { "" }
-      csv.add("{tag.text},{row.word.text},{forms},{english},{french}\n")
+      cells = @columns().map(it => {
+        if row.has_meaning[Int(it)] { ",{meaning(row.word, tag, it)}" } else { "," }
+      })
+
+      csv.add("{tag.text},{row.word.text},{forms}{cells.join("")}\n")
     }
   }
 
@@ -208,4 +243,22 @@ test "a delivery agrees with the model, from the text onward" (
   expect delivery.unfamiliar
     == if world.tongue(sent.tag).has_list() { world.count(sent) } else { none }
   expect delivery.glossary == world.glossary(sent)
+}
+
+// Few whole worlds have a new word with several meanings to choose from, so here there always is
+// one.
+test "a word's meaning agrees with the model, for any columns and preferred languages" (
+  world: World,
+  first: [Bool; 6],
+  second: [Bool; 6],
+) {
+  rows = [first, second].map(has_meaning => Row { word: :red, forms: [], has_meaning })
+  var german = copy world
+  german.tongues[Int(Tag.de)] = Tongue { rows, use: :practice, list: [] }
+
+  table = german.table()
+  version = Version { language: "de", level: :a1, text: "red" }
+  delivery =
+    prepare(notice_of(table, false, [version]), Profile(german.preferences(), table), table)
+  expect delivery.glossary == german.glossary(Sample { tag: :de, level: :a1, text: [:red] })
 }
