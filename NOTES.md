@@ -37,9 +37,9 @@ The spec is a brief, so these are decisions that its owner may want to change.
 - Case doesn't matter, but accents do, and "ß" isn't "ss". Rows whose headwords differ only in case are one word.
 - A learner knows a word if they list its headword, or a form that belongs to no other word.
 - A language can't be both preferred and for practice. There has to be a preferred language, and a word list for each practice language. A word list has to be for a language in the table.
-- For practice, word lists and glossaries, tags match exactly, so a version in `pt-br` isn't in `pt`.
+- For practice and word lists, tags match exactly, so a version in `pt-br` isn't in `pt`.
 - The easiest version has the lowest percentage of unfamiliar words, rounded up, and then the lowest level. Without a word list, only the level counts.
 - If no preferred language is available, it's the easiest version in another variety of one, such as `en-gb` for `en`, taking them in the learner's order. Failing that, it's the easiest in any language that they have a word list for, then in another variety of one of those, and last the easiest of all.
 - Any remaining tie goes to the version that the author put first.
-- A glossary gives each meaning in the first preferred language that the table has it in. The meanings from a word's rows are joined, and one that's already there isn't repeated. Words come in the order of the text, but those with no meaning go last.
+- A glossary gives each meaning in the first preferred language that the table has it in. Failing that, it uses another variety of one, taking them in the learner's order, and between varieties the leftmost column that has a meaning. The meanings from a word's rows are joined, and one that's already there isn't repeated. Words come in the order of the text, but those with no meaning go last.
 - Every connection on which a learner has subscribed or resumed gets the same notices, unless another acknowledges them first.

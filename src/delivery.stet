@@ -76,9 +76,10 @@ fn measure(indexed: IndexedVersion, learner: Profile, table: WordTable) -> Measu
 fn glossary(indexed: IndexedVersion, learner: Profile, table: WordTable) -> List<Gloss> {
   language = indexed.version.language
   list = learner.word_lists.get(language) else return []
+  readable = table.readable_languages(learner.preferred)
   var glosses = indexed.words
     .filter(word => not table.dictionary(language).is_known(word, list))
-    .map(word => table.gloss(language, word, learner.preferred))
+    .map(word => table.gloss(language, word, readable))
   glosses.sort_by(gloss => gloss.meaning is none)
   copy glosses.first_items(max_glossary_size)
 }

@@ -6,7 +6,7 @@
 import csv
 import unicode
 import ./dictionary { Dictionary }
-import ./language { Language }
+import ./language { are_related, Language }
 import ./spelling
 
 // A word as the table spells it, and its meaning in each language that the table has one for.
@@ -18,6 +18,7 @@ pub data Gloss { word: Text, meaning: Text? }
 pub type WordTable {
   dictionaries: Map<Text, Dictionary> = Map(),
   entries: Map<(Text, Text), Entry> = Map(),  // by language and word
+  meaning_languages: List<Language> = [],     // from left to right
   no_words: Dictionary = Dictionary(),
 }
 
@@ -35,10 +36,10 @@ fn read_rows(text: Str) -> WordTable {
     fail BadTable { line: 1, reason: "the columns have to begin with language, word and forms" }
   }
 
-  meaning_languages = copy reader.names[3..]
-  if meaning_languages.any(name => Language.of(name) is none) {
-    fail BadTable { line: 1, reason: "each column of meanings has to be named by a lower-case tag" }
-  }
+  table.meaning_languages = reader.names[3..].map(name => Language.of(name) else fail BadTable {
+    line: 1,
+    reason: "each column of meanings has to be named by a lower-case tag",
+  })
 
   while reader.next() {
     [tag, headword, forms, ..] = reader.row else panic("a row has as many cells as the header")
@@ -55,7 +56,9 @@ fn read_rows(text: Str) -> WordTable {
 
     edit entry =
       table.entries.get_or_insert((language, word), Entry { headword: unicode.trim(headword) })
-    for at, name in meaning_languages { entry.add_meaning(name, unicode.trim(reader.row[3 + at])) }
+    for at, name in table.meaning_languages {
+      entry.add_meaning(name, unicode.trim(reader.row[3 + at]))
+    }
   }
 
   table
@@ -80,6 +83,13 @@ pub fn WordTable.dictionary(self, language: Language) -> read Dictionary {
 
 pub fn WordTable.words_in(self, language: Language, text: Str) -> List<Text> {
   @dictionary(language).words_in(spelling.fold(language, text))
+}
+
+// Returns the languages to look for a meaning in, best first. After the preferred ones come the
+// table's other varieties of each, from left to right.
+pub fn WordTable.readable_languages(self, preferred: [Language]) -> List<Language> {
+  varieties = preferred.flat_map(tag => @meaning_languages.filter(it => are_related(tag, it)))
+  Set.of(preferred + varieties).keys()
 }
 
 // Explains a word in the first of `readable` that the table has a meaning in.
