@@ -73,7 +73,7 @@ Notices are never removed, and everything is kept in memory as well as on disk. 
 **The choice,** for each version that's saved for a learner, by their profile and the table at that time
 - Practice is in a practice language, and never has more unfamiliar words than their limit.
 - If a notice isn't urgent and any version suits, they get the hardest that does.
-- An urgent notice is never practice. It, or a fallback, is the easiest version in the first preferred language that the notice has. If it has none, another variety of one comes next, such as `en-gb` for `en`, and then a language with a word list. Which tags are varieties of one language is only tested.
+- An urgent notice is never practice. It, or a fallback, is the easiest version in the first preferred language that the notice has. If it has none, another variety of one comes next, such as `en-gb` for `en`, and then a language with a word list. Two tags are varieties of one language exactly when they're the same up to the first hyphen.
 - The count in `unfamiliar` is right. Glossaries, and that a last tie goes to the author's first version, are only tested.
 
 **Saved state,** for every change that the broker can make

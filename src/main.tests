@@ -455,6 +455,19 @@ test "an alarm in British English goes to someone who prefers English" {
   })
 }
 
+test "an alarm in zh-hant-tw goes to someone who prefers zh" {
+  with_server(() => {
+    for name in ["ada", "bo"] { sign_in(name) }
+    line = `{"type":"subscribe","practice":[],"preferred":["zh"],"max_unfamiliar":0}`
+    expect send("bo", line) == subscribed
+
+    versions = `[{"language":"de","level":"a1","text":"Feuer!"},`
+      + `{"language":"zh-hant-tw","level":"a1","text":"失火"}]`
+    expect send("ada", publish_line("a", urgent: true, versions: versions)) == published(1)
+    expect notices(receive("bo")) == ["1 urgent zh-hant-tw a1"]
+  })
+}
+
 test "a notice has a glossary, unless the learner has no word list for its language" {
   with_subscriber(() => {
     _ = send("ada", publish_line("a"))
