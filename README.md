@@ -86,6 +86,7 @@ Notices are never removed, and everything is kept in memory as well as on disk. 
 
 **Connections**
 - A token of fewer than 16 bytes never signs in, and is refused without being looked up.
+- A refused request neither starts nor stops its connection's notices.
 - No name has more than 20 places, and it's refused one only when it has 20 of its own. That each signed-in connection holds a place, and frees it as it ends, is only tested.
 
 **Privacy**

@@ -538,6 +538,24 @@ test "a subscription has only the notices that were published during it" {
   })
 }
 
+test "a refused request doesn't start a connection's notices" {
+  (line, code) = each(
+    (resume, "not_subscribed"),
+    (ack(0), "not_subscribed"),
+    (unsubscribe, "not_subscribed"),
+    (subscribe_line(beginner).replace(`["fr","en"]`, "[]"), "no_preferred_language"),
+    (publish_line("b"), "not_an_author"),
+  )
+  with_server(() => {
+    for name in ["ada", "bo", "bo-phone"] { sign_in(name) }
+    expect is_error(send("bo", line), code)
+    expect send("bo-phone", subscribe_line(beginner)) == subscribed
+    expect send("ada", publish_line("a")) == published(1)
+    expect notices(receive("bo-phone")) == ["1 practice de a1"]
+    expect send("bo", ack(0)) == `{"type":"acked","id":0}` and receive("bo") == ""
+  })
+}
+
 test "unsubscribing stops every connection, and only that one stays quiet afterward" {
   with_subscriber(() => {
     expect come_back("bo-phone") == []

@@ -137,6 +137,9 @@ fn Session.respond(edit self, request: Request) -> Reply {
     Session.acknowledge(id: received.id) returned _
   }
 
+  // **The harm:** a refused request neither starts nor stops this connection's notices.
+  claim if fails { identical(self, old self) }
+
   match request {
     :publish(draft) => {
       notice = Notice(@person.as_author() else fail Refusal.not_an_author, draft, @table)
