@@ -1,23 +1,7 @@
 # Notes
 
 ## Open questions about the spec
-The spec is a brief, so these are decisions that its owner may want to change.
-
-- **What is the limit measured in?** A number of different words in one version, and not a percentage.
-- **What is "hardest"?** The highest level that the author gave, and then the most unfamiliar words.
-- **What if a notice is in none of a learner's preferred languages, and nothing suits for practice?** They still get one version, the one they're likeliest to understand. It's marked as a fallback, and may be over their limit.
-- **What is the "best available language for comprehension"?** The first of the learner's preferred languages that the notice has. So they list those by how well they read them. Another variety only counts if none of those is there, so someone who prefers `en` and then `fr` gets `fr` before `en-gb`.
-- **What if a form belongs to two words,** as "saw" does? The broker can't tell which is meant, so it counts both. That may withhold a version that would have suited, but never sends one that's too hard.
-- **Does "exactly one version" mean sent once?** TCP can't promise that. A notice is sent again until it's acknowledged, always with the same id, version and glossary, even if the learner has since lowered their limit.
-- **Should a full broker still deliver what it has accepted?** A version has to be saved before it's sent, so even a confirmed urgent notice waits until the operator makes room. Old notices could expire, or deliveries could use the store's reserve, at the risk of leaving none for acks.
-- **What happens when someone leaves?** Taking them out of the file of people keeps their subscription. Anyone who's later given that name inherits it, with its backlog.
-- **Is it all right that some unfamiliar words go uncounted?** In these cases, practice can be harder than the learner's limit. Most would need a tagger or a segmenter for each language.
-  - Two words have the same headword apart from case, as "Weg" and "weg" do.
-  - An unlisted word is made of known ones, with hyphens or in a script without spaces, as 小心 is.
-  - A listed form matches by accident, as "So." (Sunday) does in "Das ist so.", or "fire drill" does across a blank line.
-- **And that some known words count as unfamiliar?** That can withhold a version that would have suited. The table can list each of these as a form.
-  - Capitals change the spelling, as in "SCHLIESSEN" for "schließen", or Greek without its accents. Ignoring that would also merge "Maße" with "Masse".
-  - A number is joined to letters, as in "3rd" or "14h00", or an ending follows an apostrophe, as in "manager's".
+None.
 
 ## Rules that must always hold
 1. I get every notice that's published while I'm subscribed, even if I was offline or the broker crashed.
@@ -32,14 +16,27 @@ The spec is a brief, so these are decisions that its owner may want to change.
 ## Other rules
 - A subscription begins with the next notice. Unsubscribing drops the notices that are still owed.
 - A version is chosen when the learner is first connected to receive it, by their word lists and limit at that time.
+- "Exactly one version" doesn't mean sent once. A notice is sent again until it's acknowledged, always with the same id, version and glossary, even if the learner has since lowered their limit.
+- The limit is a number of different words in one version, and not a percentage.
+- The hardest version has the highest level that the author gave, and then the most unfamiliar words.
 - A version's words are found as it's published, so a later table doesn't split it again. Word lists and glossaries go by the table that's in use when the version is chosen.
 - A word that isn't in the table, such as a name, is unfamiliar unless the learner lists it. So is each part of a web or e-mail address. Numbers, punctuation and emoji aren't words, and a version with no words is refused.
 - Case doesn't matter, but accents do, and "ß" isn't "ss". Rows whose headwords differ only in case are one word.
 - A learner knows a word if they list its headword, or a form that belongs to no other word.
+- A form that belongs to two words, as "saw" does, counts as both. That may withhold a version that would have suited, but never sends one that's too hard.
+- Some unfamiliar words go uncounted, so practice can be harder than the learner's limit:
+  - Two words have the same headword apart from case, as "Weg" and "weg" do.
+  - An unlisted word is made of known ones, with hyphens or in a script without spaces, as 小心 is.
+  - A listed form matches by accident, as "So." (Sunday) does in "Das ist so.", or "fire drill" does across a blank line.
+- Some known words count as unfamiliar, unless the table lists them as forms, which can withhold a version that would have suited:
+  - Capitals change the spelling, as in "SCHLIESSEN" for "schließen", or Greek without its accents.
+  - A number is joined to letters, as in "3rd" or "14h00", or an ending follows an apostrophe, as in "manager's".
 - A language can't be both preferred and for practice. There has to be a preferred language, and a word list for each practice language. A word list has to be for a language in the table.
 - For practice and word lists, tags match exactly, so a version in `pt-br` isn't in `pt`.
 - The easiest version has the lowest percentage of unfamiliar words, rounded up, and then the lowest level. Without a word list, only the level counts.
+- The best available language is the first of the learner's preferred languages that the notice has. So someone who prefers `en` and then `fr` gets `fr` before `en-gb`.
 - If no preferred language is available, it's the easiest version in another variety of one, such as `en-gb` for `en`, taking them in the learner's order. Failing that, it's the easiest in any language that they have a word list for, then in another variety of one of those, and last the easiest of all.
+- So a learner gets a version even if they can read none of its languages and nothing suits for practice. Unless it's urgent it's marked as a fallback, and it may be over their limit.
 - Any remaining tie goes to the version that the author put first.
 - A glossary gives each meaning in the first preferred language that the table has it in. Failing that, it uses another variety of one, taking them in the learner's order, and between varieties the leftmost column that has a meaning. The meanings from a word's rows are joined, and one that's already there isn't repeated. Words come in the order of the text, but those with no meaning go last.
 - Every connection on which a learner has subscribed or resumed gets the same notices, unless another acknowledges them first.

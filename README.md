@@ -58,8 +58,13 @@ Each message is one line of JSON with a `type`. Requests are answered in order, 
 - `key` is the author's own name for a notice. Publishing it again returns the same id, so a retry is safe.
 - `practice` lists the languages being learned, and `preferred` those that the learner reads, best first. `words` maps a language to the words known in it. Subscribing again replaces all four fields. `ignored` lists up to 100 entries that make no word known.
 - **Notices come in order, and again on each new connection until they're acknowledged,** so drop an id that you've seen. An `ack` covers every notice up to its id. Ordinary notices pause while 1,000 or more are unacknowledged. An urgent one doesn't: it comes with every notice before it, however many that is.
-- A notice's `reason` is `practice`, `fallback` or `urgent`. `unfamiliar` counts different words, and `glossary` has up to ten of them. Without a word list for the notice's language, there's no count and the glossary is empty.
+- A notice's `reason` is `practice`, `fallback` or `urgent`. `unfamiliar` counts different words, and `glossary` has up to ten of them, with meanings in a preferred language or else in another variety of one. Without a word list for the notice's language, there's no count and the glossary is empty.
 - An `error` has a `code` and a `message`. Those in [src/refusal.stet](src/refusal.stet) change nothing, and the connection stays open. It closes after `bad_request`, `bad_token`, `too_many_connections`, `try_later`, `too_long` and `unavailable`. After `unavailable` or no reply, the request may or may not have been saved, so send it again. An `ack` or an `unsubscribe` of more than 5,000 notices is saved in steps, so it may have dropped just the first of them.
+
+## Limits
+- **A name is a person for good.** Taking someone out of the file of people keeps their subscription and its backlog, and whoever is given that name next gets both. So never give a leaver's name to someone new.
+- **An urgent notice doesn't jump the queue.** It comes after every notice before it, so a long backlog delays it. A full broker can still hold it back, even once its author has been told that it's published, since a version has to be saved before it's sent.
+- **Words are told apart only by their spelling,** and without regard to case, so "Weg" is the same word as "weg". Knowing one passes for knowing the other, and practice can be harder than its count says.
 
 A line may have 1 MiB (a sign-in 1 KiB), a notice 32 versions, a version 16 KiB, a key 128 bytes, and a list of languages 32 tags. A name may have 20 signed-in connections at once, across all its tokens, and a further sign-in gets `too_many_connections`. A connection that isn't receiving notices is closed after five silent minutes.
 
@@ -81,7 +86,7 @@ Notices are never removed, and everything is kept in memory as well as on disk. 
 - A choice's language, reason and count fit the learner's profile.
 - Those two are also checked on every save. The proofs that no notice is skipped, and that one that's owed is found, assume that only the broker has written its data.
 - The state accepts a notice with a new key, and gives a subscriber their unacknowledged notices in order, each in its saved version. An `ack` drops none after its id.
-- While an urgent notice is owed, the state has more to send, whatever has been acknowledged, and it chooses versions until it gets there. No notice after the last urgent one is chosen while 1,000 are unacknowledged.
+- While an urgent notice is owed and a connection hasn't sent it, the state has more for that connection, whatever has been acknowledged, and it chooses versions until it gets there. No notice after the last urgent one is chosen while 1,000 are unacknowledged.
 - Only an author's request publishes, and what's saved is what the request asked for. Which tokens belong to authors is only tested.
 
 **Connections**
