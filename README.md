@@ -92,7 +92,7 @@ Notices are never removed, and everything is kept in memory as well as on disk. 
 **Connections**
 - A token of fewer than 16 bytes never signs in, and is refused without being looked up.
 - A refused request neither starts nor stops its connection's notices.
-- No name has more than 20 places, and it's refused one only when it has 20 of its own. That each signed-in connection holds a place, and frees it as it ends, is only tested.
+- A name's count of connections never passes 20, and it's refused another only when its own count is 20. That each signed-in connection is counted, until it ends, is only tested.
 
 **Privacy**
 - Nobody's request changes another person's profile, progress or deliveries.

@@ -7,7 +7,7 @@ import server/listener
 import server/rules
 import ./notice { Notice }
 import ./people { People, Person }
-import ./places { Place, Places }
+import ./places { Places }
 import ./profile { Profile }
 import ./protocol { NoticeRef, problem, Reply, Request, Subscribed, Welcome }
 import ./refusal { Refusal }
@@ -42,6 +42,7 @@ pub fn handle_connection(edit connection: listener.Connection, people: People, t
     return connection.send(problem(reason.code, reason.message).line())
   }
 
+  // The place is held until this function ends.
   _place = Places.claim_place(person) else {
     reply = problem("too_many_connections", "you have too many connections, so close one first")
     return connection.send(reply.line())
