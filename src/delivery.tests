@@ -2,11 +2,14 @@ import ./language { Language, Level }
 import ./notice { Version }
 import ./profile { Preferences }
 
-fn notice_of(table: WordTable, urgent: Bool, versions: [Version]) -> Notice {
+fn notice_of(table: WordTable, urgent: Bool, versions: [Version], names: [Text] = []) -> Notice {
   require versions.size >= 1
 
-  indexed =
-    versions.map(it => IndexedVersion { version: it, words: table.words_in(it.language, it.text) })
+  indexed = versions.map(it => IndexedVersion {
+    version: it,
+    words: table.words_in(it.language, it.text, names),
+  })
+
   Notice { author: "ada", key: "key", urgent, versions: indexed }
 }
 
@@ -90,7 +93,14 @@ type Samples = List<Sample> where 1 <= it.size <= 6
 
 type Limit = Int where 0 <= it <= 3
 type Columns = List<Column> where it.size <= 6
-data World { tongues: [Tongue; 6], first_columns: Columns, prefers_last: Bool, limit: Limit }
+
+data World {
+  tongues: [Tongue; 6],
+  first_columns: Columns,
+  prefers_last: Bool,
+  limit: Limit,
+  names: Forms,
+}
 
 fn Tongue.has_list(self) -> Bool { @use is :practice | :preferred_and_listed | :listed }
 
@@ -112,10 +122,10 @@ fn Tongue.words(self, text: [Form]) -> List<Form> {
   Set.of(forms.flat_map(it => if @owners(it).is_empty() { [it] } else { @owners(it) })).keys()
 }
 
-fn Tongue.new_words(self, text: [Form]) -> List<Form> {
-  @words(text).filter(word => {
-    not (@has_list() and @list.any(entry => entry == word or @owners(entry) == [word]))
-  })
+fn Tongue.has_word(self, word: Form) -> Bool { @rows.any(row => row.word == word) }
+
+fn Tongue.knows(self, word: Form) -> Bool {
+  @has_list() and @list.any(entry => entry == word or @owners(entry) == [word])
 }
 
 fn World.tongue(self, tag: Tag) -> read Tongue { @tongues[Int(tag)] }
@@ -128,7 +138,19 @@ fn World.preferred(self) -> List<Tag> {
 // The table's columns of meanings, from left to right.
 fn World.columns(self) -> List<Column> { Set.of(@first_columns + copy Column.all[..]).keys() }
 
-fn World.count(self, sample: Sample) -> Int { @tongue(sample.tag).new_words(sample.text).size }
+// A name's words are left out, unless the table has them.
+fn World.words(self, sample: Sample) -> List<Form> {
+  tongue = @tongue(sample.tag)
+  tongue.words(sample.text).filter(word => {
+    tongue.has_word(word) or not @names.any(name => tongue.words([name]).has(word))
+  })
+}
+
+fn World.new_words(self, sample: Sample) -> List<Form> {
+  @words(sample).filter(word => not @tongue(sample.tag).knows(word))
+}
+
+fn World.count(self, sample: Sample) -> Int { @new_words(sample).size }
 
 fn World.expected(self, samples: [Sample], urgent: Bool) -> (Reason, Int) {
   if not urgent {
@@ -151,7 +173,7 @@ fn World.expected(self, samples: [Sample], urgent: Bool) -> (Reason, Int) {
     // With five words at most, different shares are different percentages.
     best = range_of(samples.size).filter(at => tags.has(samples[at].tag)).min_by(at => {
       it = samples[at]
-      (60 * @count(it) / @tongue(it.tag).words(it.text).size, Int(it.level), at)
+      (60 * @count(it) / @words(it).size, Int(it.level), at)
     })
 
     if best is some(at) {
@@ -172,7 +194,7 @@ fn World.glossary(self, sample: Sample) -> List<Gloss> {
   tongue = @tongue(sample.tag)
   if not tongue.has_list() { return [] }
 
-  glosses = tongue.new_words(sample.text).map(word => {
+  glosses = @new_words(sample).map(word => {
     rows = tongue.rows.filter(row => row.word == word)
     filled = @columns().filter(it => rows.any(row => row.has_meaning[Int(it)]))
     exact = @preferred().flat_map(tag => filled.filter(it => it.text == tag.text))
@@ -225,18 +247,29 @@ fn World.preferences(self) -> Preferences {
 fn Tag.language(self) -> Language { @text }
 
 test "a delivery agrees with the model, from the text onward" (
-  world: World,
+  drawn: World,
   samples: Samples,
   urgent: Bool,
 ) {
-  table = world.table()
+  table = drawn.table()
   versions = samples.map(it => Version {
     language: it.tag.text,
     level: it.level,
     text: it.text.map(form => form.text).join(" ").upper_ascii() + "!",
   })
 
-  delivery = prepare(notice_of(table, urgent, versions), Profile(world.preferences(), table), table)
+  world = World { ..drawn, names: each<Forms>([], drawn.names) }
+  names = world.names.map(form => copy form.text)
+  for at, it in versions {
+    expect table.words_in(it.language, it.text, names)
+      == world.words(samples[at]).map(word => copy word.text)
+  }
+
+  // Such a notice is refused.
+  if samples.any(it => world.words(it).is_empty()) { return }
+
+  delivery =
+    prepare(notice_of(table, urgent, versions, names), Profile(world.preferences(), table), table)
   expect (delivery.reason, Int(delivery.index)) == world.expected(samples, urgent)
 
   sent = samples[delivery.index]

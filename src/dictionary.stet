@@ -57,8 +57,7 @@ pub fn Dictionary.add(edit self, word: Text, forms: [Text]) {
   }
 }
 
-// Returns the different words of a folded text, in the order that they first appear.
-pub fn Dictionary.words_in(self, folded: Str) -> List<Text> { @words_for(@forms_in(folded)) }
+pub fn Dictionary.is_listed(self, form: Text) -> Bool { @words_by_form.has(form) }
 
 pub fn Dictionary.forms_in(self, folded: Str) -> List<Text> {
   spelling.split(folded, @longest_form, form => @words_by_form.has(form)).map(form => copy form)
@@ -71,16 +70,19 @@ fn Dictionary.readings(self, form: Text) -> List<Text> {
   @words_by_form.get(form) else [form]
 }
 
-fn Dictionary.words_for(self, forms: [Text]) -> List<Text> {
-  claim @are_words_for(result, forms)
+// Returns the different words of a text's forms, in the order that they first appear. `named` has
+// the forms that are in its names, which are left out unless they're listed.
+pub fn Dictionary.words_for(self, forms: [Text], named: [Text]) -> List<Text> {
+  claim @are_words_for(result, forms, named)
 
+  left_out = Set.of(named.filter(form => not @is_listed(form)))
   var words = Set<Text>()
   for at, form in forms {
     invariant every word: Text {
-      words.has(word) == any done in forms[..at] { @may_stand_for(done, word) }
+      words.has(word) == any done in forms[..at] { @counts_as(done, word, named) }
     }
 
-    words.extend(@readings(form))
+    if not left_out.has(form) { words.extend(@readings(form)) }
   }
 
   words.keys()
@@ -124,16 +126,20 @@ spec fn Dictionary.may_stand_for(self, form: Text, word: Text) -> Bool {
   @is_form_of(form, word) or (form == word and not @words_by_form.has(form))
 }
 
+spec fn Dictionary.counts_as(self, form: Text, word: Text, named: [Text]) -> Bool {
+  @is_form_of(form, word) or (@may_stand_for(form, word) and not named.has(form))
+}
+
 // However an ambiguous form was meant, its word is counted. Nothing else is, and a word is counted
 // once, however many of its forms appear.
-pub spec fn Dictionary.are_words_for(self, words: [Text], forms: [Text]) -> Bool {
+pub spec fn Dictionary.are_words_for(self, words: [Text], forms: [Text], named: [Text]) -> Bool {
   (every form in forms {
     every word: Text {
-      if @may_stand_for(form, word) { words.has(word) }
+      if @counts_as(form, word, named) { words.has(word) }
     }
   })
     and every word in words {
-      words.count_of(word) == 1 and any form in forms { @may_stand_for(form, word) }
+      words.count_of(word) == 1 and any form in forms { @counts_as(form, word, named) }
     }
 }
 

@@ -9,6 +9,10 @@ fn english() -> Dictionary {
   dictionary
 }
 
+fn Dictionary.words_in(self, folded: Str, named: [Text] = []) -> List<Text> {
+  @words_for(@forms_in(folded), named)
+}
+
 fn knows(word: Text, list: [Text]) -> Bool { english().is_known(word, Set.of(list)) }
 
 test "the forms of a word count once" {
@@ -19,6 +23,11 @@ test "the forms of a word count once" {
 test "an ambiguous form counts as each word that it may be" {
   expect english().words_in("saw") == ["see", "saw"]
   expect english().words_in("left leaves") == ["leave", "leaf"]
+}
+
+test "a form in a name is left out only if it isn't listed" {
+  expect english().words_in("anna saw annas leaf, anna", ["anna", "saw", "leaf", "bo"])
+    == ["see", "saw", "annas", "leaf"]
 }
 
 test "listing any form that's only one word's makes that word known" {

@@ -60,6 +60,9 @@ fn publish_line(key: Str, urgent: Bool = false, versions: Str = kitchen) -> Text
   "\{\"type\":\"publish\",\"key\":\"{key}\",\"urgent\":{urgent},\"versions\":{versions}}"
 }
 
+// Adds a field to a request.
+fn with_names(line: Str, names: Str) -> Text { "{line.trim_suffix("}")},\"names\":{names}}" }
+
 fn published(id: Int) -> Text { "\{\"type\":\"published\",\"id\":{id}}" }
 
 // A beginner's German, which is enough for the easier version of `kitchen`.
@@ -371,6 +374,12 @@ test "a malformed request closes the connection, and the lines after it aren't r
     publish_line("a").replace("b1", "b3"),
     publish_line("a").replace(`"urgent":false,`, ""),
     publish_line("a").replace(`"key"`, `"to":"ann","key"`),
+    with_names(publish_line("a"), json.encode(List.filled(101, "Anna"))),
+    with_names(publish_line("a"), `["Anna",""]`),
+    with_names(publish_line("a"), json.encode(["ö".repeat(64) + "a"])),
+    with_names(publish_line("a"), "null"),
+    with_names(publish_line("a"), `"Anna"`),
+    with_names(publish_line("a"), "[204]"),
   )
   with_server(() => {
     for name in ["ada", "max"] { sign_in(name) }
@@ -627,6 +636,114 @@ test "a backlog comes up to its last alarm, and the same again after a restart" 
     start([])
     sign_in("bo-laptop")
     expect send("bo-laptop", resume) == lines and receive("bo-laptop") == ""
+  })
+}
+
+// ## Names and addresses
+
+fn version(text: Str, language: Str = "de", level: Str = "a1") -> Text {
+  "\{\"language\":\"{language}\",\"level\":\"{level}\",\"text\":{json.quote(text)}}"
+}
+
+// Each text is a version in German at a1.
+fn german(texts: [Str]) -> Text { "[{texts.map(text => version(text)).join(",")}]" }
+
+const anna_and_room = `["Anna Özdemir","B204"]`
+const signed_text = "Die Küche B204 ist heute zu. Anna ÖZDEMIR"
+
+fn signed_versions() -> Text {
+  "[{version(signed_text)},{version("Kitchen B204 is closed today.", "en")}]"
+}
+
+// Ada is signed in, and Bo is subscribed as a beginner who only reads English.
+fn with_english_reader(scenario: fn()) {
+  with_server(() => {
+    for name in ["ada", "bo"] { sign_in(name) }
+    expect send("bo", subscribe_line(beginner).replace(`"fr",`, "")) == subscribed
+    scenario()
+  })
+}
+
+// Shortens one notice to the form "practice 1 [zu] Die Küche ist zu.", with its glossary's words.
+fn reading(line: Str) -> Text {
+  :notice(sent) = json.decode<protocol.Reply>(line) else panic("that should be a notice")
+  count = sent.unfamiliar.map(it => "{it}") else "-"
+  "{sent.reason.name} {count} [{sent.glossary.map(gloss => gloss.word).join(" ")}] {sent.text}"
+}
+
+// Ada publishes, and this returns the reading that Bo gets.
+fn reading_of(line: Str) -> Text {
+  expect gist(send("ada", line)) == "published"
+  reading(receive("bo"))
+}
+
+test "a name doesn't count against the limit, if the author lists it" {
+  with_english_reader(() => {
+    expect reading_of(with_names(publish_line("a", versions: signed_versions()), anna_and_room))
+      == "practice 1 [zu] {signed_text}"
+    expect reading_of(publish_line("b", versions: signed_versions()))
+      == "fallback - [] Kitchen B204 is closed today."
+  })
+}
+
+test "a word of the table counts even in a name, and so does another form of the name" {
+  text = "Annas Küche ist zu. Anna Reinigung"
+  with_english_reader(() => {
+    expect reading_of(with_names(publish_line("a", versions: german([text])), `["Anna Reinigung"]`))
+      == "fallback 3 [zu Reinigung annas] {text}"
+  })
+}
+
+test "a name makes a version neither harder nor easier" {
+  with_english_reader(() => {
+    ordinary = publish_line("a", false, german(["Anna ist heute.", "Die Küche ist zu."]))
+    expect reading_of(with_names(ordinary, anna_and_room)) == "practice 1 [zu] Die Küche ist zu."
+
+    alarm = publish_line("b", true, german(["Anna Özdemir: B204 zu!", "Die Küche ist zu!"]))
+    expect reading_of(with_names(alarm, anna_and_room)) == "urgent 1 [zu] Die Küche ist zu!"
+  })
+}
+
+test "a draft with no word left, or with bad names, is sent to nobody and uses no id" {
+  (text, names, code) = each(
+    ("Anna!", `["Anna"]`, "no_words"),
+    ("Heute zu.", json.encode(List.filled(101, "Anna")), "bad_request"),
+    ("Heute zu.", `[""]`, "bad_request"),
+  )
+  with_english_reader(() => {
+    expect is_error(
+      send("ada", with_names(publish_line("a", versions: german([text])), names)),
+      code,
+    )
+    expect receive("bo") == ""
+
+    sign_in("ada-later")
+    most = json.encode(List.filled(100, "ö".repeat(64)))
+    expect send("ada-later", with_names(publish_line("a"), most)) == published(1)
+  })
+}
+
+test "the names are part of a notice, even after a restart" {
+  first = publish_line("a", versions: signed_versions())
+  second = publish_line("b", versions: german(["Heute zu."]))
+  with_english_reader(() => {
+    scenarios.close("bo")
+    expect send("ada", with_names(first, anna_and_room)) == published(1)
+    expect send("ada", second) == published(2)
+
+    start([])
+    for name in ["ada-later", "bo-phone"] { sign_in(name) }
+    expect send("ada-later", with_names(first, anna_and_room)) == published(1)
+    for line in [
+      with_names(first, `["B204","Anna Özdemir"]`),
+      first,
+      with_names(second, `["Bo"]`),
+    ] {
+      expect is_error(send("ada-later", line), "key_in_use")
+    }
+
+    expect send("ada-later", with_names(second, "[]")) == published(2)
+    expect reading(send("bo-phone", resume).lines()[1]) == "practice 1 [zu] {signed_text}"
   })
 }
 

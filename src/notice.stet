@@ -2,12 +2,13 @@
 import ./language { Language, Level }
 import ./people { Author }
 import ./refusal { Refusal }
-import ./spelling
 import ./word_table { WordTable }
 
 const max_versions = 32
 const max_text_size = 16 << 10
 const max_key_size = 128
+const max_names = 100
+const max_name_size = 128
 
 pub type NoticeText = Text where 1 <= it.size <= max_text_size
 
@@ -18,46 +19,58 @@ pub data Version { language: Language, level: Level, text: NoticeText }
 
 pub type Versions = List<Version> where 1 <= it.size <= max_versions
 
-// `urgent` has no default, so that an alarm can't go out as practice by omission.
-pub data Draft { key: NoticeKey, urgent: Bool, versions: Versions }
+// People, rooms and the like, which the author says aren't vocabulary.
+pub type Name = Text where 1 <= it.size <= max_name_size
+pub type Names = List<Name> where it.size <= max_names
 
-// A version, with the different words that are in it. They're found once, as it's published.
+// `urgent` has no default, so that an alarm can't go out as practice by omission.
+pub data Draft { key: NoticeKey, urgent: Bool, versions: Versions, names: Names = [] }
+
+// A version, with the different words that count in it. They're found once, as it's published.
 pub data IndexedVersion { version: Version, words: List<Text> } where words.size >= 1
 
-pub data Notice { author: Text, key: NoticeKey, urgent: Bool, versions: List<IndexedVersion> }
-  where versions.size >= 1
+pub data Notice {
+  author: Text,
+  key: NoticeKey,
+  urgent: Bool,
+  versions: List<IndexedVersion>,
+  names: Names = [],
+} where versions.size >= 1
 
 pub fn Notice.new(author: Author, draft: Draft, table: WordTable) -> Notice fails Refusal {
-  claim fails == any it in draft.versions { table.words_in(it.language, it.text).is_empty() }
+  claim fails
+    == any it in draft.versions { table.words_in(it.language, it.text, draft.names).is_empty() }
   claim if succeeds {
     result.author == author.name
       and result.key == draft.key
       and result.urgent == draft.urgent
+      and result.names == draft.names
       and result.versions.map(it => it.version) == draft.versions
   }
 
   // Each version has the words of its own text, by its own language's table.
   claim if succeeds {
     every it in result.versions {
-      dictionary = table.dictionary(it.version.language)
-      folded = spelling.fold(it.version.language, it.version.text)
-      dictionary.are_words_for(it.words, dictionary.forms_in(folded))
+      forms = table.forms_in(it.version.language, it.version.text)
+      named = table.forms_in_names(it.version.language, draft.names)
+      table.dictionary(it.version.language).are_words_for(it.words, forms, named)
     }
   }
 
   versions = draft.versions.map(version => {
-    words = table.words_in(version.language, version.text)
+    words = table.words_in(version.language, version.text, draft.names)
 
     // A version with no words would suit every learner, and tell them nothing.
     if words.is_empty() { fail Refusal.no_words }
     IndexedVersion { version, words }
   })
 
-  Notice { author: author.name, key: draft.key, urgent: draft.urgent, versions }
+  Notice { author: author.name, key: draft.key, urgent: draft.urgent, versions, names: draft.names }
 }
 
 // This ignores the words, which depend on the table that was in use.
 pub fn Notice.says_the_same_as(self, other: Notice) -> Bool {
   @urgent == other.urgent
+    and @names == other.names
     and @versions.map(it => it.version) == other.versions.map(it => it.version)
 }

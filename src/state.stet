@@ -129,6 +129,7 @@ pub fn State.publish(edit self, notice: Notice) -> NoticeId fails Refusal {
   claim if succeeds {
     @notices.row(result) is some(saved)
       and (saved.author, saved.key, saved.urgent) == (notice.author, notice.key, notice.urgent)
+      and saved.names == notice.names
       and saved.versions.map(it => it.version) == notice.versions.map(it => it.version)
   }
 

@@ -81,8 +81,17 @@ pub fn WordTable.dictionary(self, language: Language) -> read Dictionary {
   @dictionaries.get(language) else @no_words
 }
 
-pub fn WordTable.words_in(self, language: Language, text: Str) -> List<Text> {
-  @dictionary(language).words_in(spelling.fold(language, text))
+// Returns the different words that count in a text, in the order that they first appear.
+pub fn WordTable.words_in(self, language: Language, text: Str, names: [Text] = []) -> List<Text> {
+  @dictionary(language).words_for(@forms_in(language, text), @forms_in_names(language, names))
+}
+
+pub fn WordTable.forms_in(self, language: Language, text: Str) -> List<Text> {
+  @dictionary(language).forms_in(spelling.fold(language, text))
+}
+
+pub fn WordTable.forms_in_names(self, language: Language, names: [Text]) -> List<Text> {
+  names.flat_map(name => @forms_in(language, name))
 }
 
 // Returns the languages to look for a meaning in, best first. After the preferred ones come the

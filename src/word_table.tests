@@ -8,6 +8,17 @@ test "a table groups forms within each language, whatever their case" {
   expect table.words_in("fr", "Va, va!") == ["va"]
 }
 
+test "a name is split as the text is, in the text's own language" {
+  table = parse("{header}de,Koch,Köche\nde,rotes Kreuz,\nfr,le,l'\nzh,小,\n")
+  expect table.words_in("de", "Herr KOCH, Köche, herr", ["Herr Koch"]) == ["koch"]
+  expect table.words_in("en", "Ask Herr Koch", ["Herr Koch"]) == ["ask"]
+  expect table.words_in("de", "Rotes Kreuz, Kreuz", ["Rotes Kreuz"]) == ["rotes kreuz", "kreuz"]
+  expect table.words_in("de", "Rotes Kreuz, Kreuz", ["Rotes", "Kreuz"]) == ["rotes kreuz"]
+  expect table.words_in("fr", "Oréal, l'Oréal", ["L’Oréal"]) == ["le"]
+  expect table.words_in("tr", "Işık geldi", ["IŞIK", "42", " "]) == ["geldi"]
+  expect table.words_in("zh", "王小明来", ["王小明"]) == ["小", "来"]
+}
+
 test "a word is explained in the best language that has its meaning" {
   table = parse("""
     language,word,forms,en,fr
