@@ -794,6 +794,27 @@ test "a new table splits only later notices, but it reads the lists and explains
   })
 }
 
+test "a retry gets its id, even if a new table leaves it no word" {
+  line = with_names(publish_line("a", versions: german(["Reinigung!"])), `["Anna Reinigung"]`)
+  with_english_reader(() => {
+    scenarios.close("bo")
+    expect send("ada", line) == published(1)
+
+    restart_with(demo_words.replace("de,Reinigung,Reinigungen,cleaning,nettoyage\n", ""))
+    for name in ["ada-later", "max", "bo-phone"] { sign_in(name) }
+    expect send("ada-later", line) == published(1)
+
+    // None of these is a retry.
+    expect is_error(send("max", line), "no_words")
+    for was, now in Map.of_pairs([(`"a"`, `"b"`), ("false", "true"), ("!", "?"), ("Anna", "Bo")]) {
+      expect is_error(send("ada-later", line.replace(was, now)), "no_words")
+    }
+
+    [_, only] = send("bo-phone", resume).lines() else panic("there should be one notice")
+    expect reading(only) == "practice 1 [reinigung] Reinigung!"
+  })
+}
+
 test "a learner still gets their notices if the table loses their language" {
   with_subscriber(() => {
     scenarios.close("bo")

@@ -69,8 +69,6 @@ pub fn Notice.new(author: Author, draft: Draft, table: WordTable) -> Notice fail
 }
 
 // This ignores the words, which depend on the table that was in use.
-pub fn Notice.says_the_same_as(self, other: Notice) -> Bool {
-  @urgent == other.urgent
-    and @names == other.names
-    and @versions.map(it => it.version) == other.versions.map(it => it.version)
+pub fn Notice.says(self, urgent: Bool, versions: [Version], names: [Name]) -> Bool {
+  @urgent == urgent and @versions.map(it => it.version) == versions and @names == names
 }

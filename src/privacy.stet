@@ -5,6 +5,7 @@ part of state
 // Each way that talk.stet reads or changes the state. Add a case for each new one.
 pub type Step =
   | publish(Notice)
+  | published_id(Draft)
   | subscribe(Profile)
   | unsubscribe
   | acknowledge(NoticeId)
@@ -21,6 +22,7 @@ fn State.answer(edit self, person: Person, step: Step, table: WordTable) -> Answ
   {
     match step {
       :publish(notice) => return :id(@publish(notice))
+      :published_id(draft) => return :id(@published_id(person, draft))
       :subscribe(profile) => @subscribe(person, profile)
       :unsubscribe => @unsubscribe(person)
       :acknowledge(id) => @acknowledge(person, id)

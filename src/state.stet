@@ -4,7 +4,7 @@ part privacy, state_terms
 import server/saved_state
 import server/store
 import ./delivery { Delivery }
-import ./notice { Notice, Version }
+import ./notice { Draft, Notice, Version }
 import ./people { Person }
 import ./profile { Profile }
 import ./refusal { Refusal }
@@ -143,13 +143,25 @@ pub fn State.publish(edit self, notice: Notice) -> NoticeId fails Refusal {
   }
 
   if @notices.find(it => it.key, (notice.author, notice.key)) is some((id, earlier)) {
-    if not earlier.says_the_same_as(notice) { fail Refusal.key_in_use }
+    versions = notice.versions.map(it => it.version)
+    if not earlier.says(notice.urgent, versions, notice.names) { fail Refusal.key_in_use }
     return id
   }
 
   new_id = @latest_id() + 1
   @notices.insert(new_id, notice)
   new_id
+}
+
+// Returns the id that a draft has, if this person has already published it.
+pub fn State.published_id(self, author: Person, draft: Draft) -> NoticeId? {
+  claim match result {
+    some(id) => @was_published_as(id, author.name, draft)
+    none => every id: NoticeId { not @was_published_as(id, author.name, draft) }
+  }
+
+  (id, earlier) = try @notices.find(it => it.key, (author.name, draft.key))
+  if earlier.says(draft.urgent, draft.versions, draft.names) { id } else { none }
 }
 
 // ## Subscriptions

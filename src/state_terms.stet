@@ -71,6 +71,13 @@ spec fn State.has_right_choice(self, name: Text, id: NoticeId, table: WordTable)
     and identical(chosen, delivery.prepare(notice, profile, table))
 }
 
+spec fn State.was_published_as(self, id: NoticeId, author: Text, draft: Draft) -> Bool {
+  saved = @notices.row(id) else return false
+  (saved.author, saved.key, saved.urgent) == (author, draft.key, draft.urgent)
+    and saved.names == draft.names
+    and saved.versions.map(it => it.version) == draft.versions
+}
+
 spec fn State.is_urgent(self, id: NoticeId) -> Bool {
   @notices.row(id) is some(notice) and notice.urgent
 }

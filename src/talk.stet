@@ -143,7 +143,13 @@ fn Session.respond(edit self, request: Request) -> Reply {
 
   match request {
     :publish(draft) => {
-      notice = Notice(@person.as_author() else fail Refusal.not_an_author, draft, @table)
+      author = @person.as_author() else fail Refusal.not_an_author
+      notice = Notice(author, draft, @table) catch refusal {
+        // A retry may have no word left now, although it had some when it was published.
+        earlier = database.state().published_id(@person, draft) else fail refusal
+        return :published(NoticeRef { id: earlier })
+      }
+
       id = database.change(rules.no_caller(), (state, _) => state.publish(notice))
       :published(NoticeRef { id })
     }
