@@ -686,6 +686,21 @@ test "a name doesn't count against the limit, if the author lists it" {
   })
 }
 
+test "links and mail addresses don't count, without being listed" {
+  (text, expected) = each(
+    (
+      "Die Küche ist zu: https://firma.de/plan?tag=3, WWW.firma.de, it-hilfe@firma.de.",
+      "practice 1 [zu]",
+    ),
+    ("Heute https://firma.de/küche", "practice 1 [üche]"),
+    ("Heute 看https://firma.de了", "fallback 2 [看 了]"),
+    ("Die Küche ist tod@s zu.", "fallback 3 [zu tod s]"),
+  )
+  with_english_reader(() => {
+    expect reading_of(publish_line("a", versions: german([text]))) == "{expected} {text}"
+  })
+}
+
 test "a word of the table counts even in a name, and so does another form of the name" {
   text = "Annas Küche ist zu. Anna Reinigung"
   with_english_reader(() => {
@@ -706,6 +721,7 @@ test "a name makes a version neither harder nor easier" {
 
 test "a draft with no word left, or with bad names, is sent to nobody and uses no id" {
   (text, names, code) = each(
+    ("https://firma.de", "[]", "no_words"),
     ("Anna!", `["Anna"]`, "no_words"),
     ("Heute zu.", json.encode(List.filled(101, "Anna")), "bad_request"),
     ("Heute zu.", `[""]`, "bad_request"),

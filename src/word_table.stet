@@ -5,6 +5,7 @@
 //     de,gehen,geht|ging|gegangen,to go,aller
 import csv
 import unicode
+import ./address
 import ./dictionary { Dictionary }
 import ./language { are_related, Language }
 import ./spelling
@@ -86,8 +87,10 @@ pub fn WordTable.words_in(self, language: Language, text: Str, names: [Text] = [
   @dictionary(language).words_for(@forms_in(language, text), @forms_in_names(language, names))
 }
 
+// Each part between addresses is split by itself, so that no phrase matches across one.
 pub fn WordTable.forms_in(self, language: Language, text: Str) -> List<Text> {
-  @dictionary(language).forms_in(spelling.fold(language, text))
+  address.parts_outside(text)
+    .flat_map(part => @dictionary(language).forms_in(spelling.fold(language, part)))
 }
 
 pub fn WordTable.forms_in_names(self, language: Language, names: [Text]) -> List<Text> {

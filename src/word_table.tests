@@ -19,6 +19,20 @@ test "a name is split as the text is, in the text's own language" {
   expect table.words_in("zh", "王小明来", ["王小明"]) == ["小", "来"]
 }
 
+test "an address has no words, in a text or a name, and no phrase matches across one" {
+  table = parse("{header}en,fire drill,\nzh,会议,\n")
+  expect table.words_in("en", "Fire www.drill.com drill") == ["fire", "drill"]
+  expect table.words_in("zh", "会it@firma.de议") == ["会", "议"]
+  expect table.words_in("en", "Ask Anna", ["anna@firma.de"]) == ["ask", "anna"]
+}
+
+test "addresses are found before the text is folded" {
+  table = parse(header)
+  expect table.words_in("tr", "WWW.FIRMA.DE BILGI@FIRMA.DE IŞIK") == ["ışık"]
+  expect table.words_in("tr", "www.firma.de/İyi") == ["iyi"]
+  expect table.words_in("de", "www.firma.de\u{ad}zu") == ["zu"]
+}
+
 test "a word is explained in the best language that has its meaning" {
   table = parse("""
     language,word,forms,en,fr
