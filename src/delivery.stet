@@ -1,6 +1,6 @@
 // Measures a notice against one learner, and records what they get.
 import ./choice { Measure, Reason }
-import ./notice { IndexedVersion, Notice }
+import ./notice { IndexedVersion }
 import ./profile { Profile }
 import ./word_table { Gloss, WordTable }
 
@@ -14,46 +14,53 @@ pub data Delivery {
   glossary: List<Gloss>,
 }
 
-pub fn prepare(item: Notice, learner: Profile, table: WordTable) -> Delivery {
-  claim result.index < item.versions.size
-  claim (result.reason is :urgent) == item.urgent
-  claim is_right(result, item, learner, table)
-  claim result.fits(item, learner)
+pub fn prepare(
+  versions: [IndexedVersion],
+  is_urgent: Bool,
+  learner: Profile,
+  table: WordTable,
+) -> Delivery {
+  require versions.size >= 1
+
+  claim result.index < versions.size
+  claim (result.reason is :urgent) == is_urgent
+  claim is_right(result, versions, is_urgent, learner, table)
+  claim result.fits(versions, is_urgent, learner)
 
   // **The harm:** someone who can read one of the versions never gets an alarm that they can't.
-  claim if item.urgent and any it in item.versions { learner.preferred.has(it.version.language) } {
-    learner.preferred.has(item.versions[result.index].version.language)
+  claim if is_urgent and any it in versions { learner.preferred.has(it.version.language) } {
+    learner.preferred.has(versions[result.index].version.language)
   }
 
   // **The harm:** someone who has listed no words is never sent more words than their limit.
   claim if result.reason is :practice and every _, list in learner.word_lists { list.is_empty() } {
-    item.versions[result.index].words.size <= learner.max_unfamiliar
+    versions[result.index].words.size <= learner.max_unfamiliar
   }
 
-  measures = item.versions.map(version => measure(version, learner, table))
-  picked = choice.choose(measures, item.urgent, learner)
+  measures = versions.map(version => measure(version, learner, table))
+  picked = choice.choose(measures, is_urgent, learner)
   sent = measures[picked.index]
   Delivery {
     index: picked.index,
     reason: picked.reason,
     unfamiliar: if learner.word_lists.has(sent.language) { sent.unfamiliar } else { none },
-    glossary: glossary(item.versions[picked.index], learner, table),
+    glossary: glossary(versions[picked.index], learner, table),
   }
 }
 
 // Tests as much of a choice as can be tested without the word table, so it takes the count of
 // unfamiliar words on trust.
-pub fn Delivery.fits(self, item: Notice, learner: Profile) -> Bool {
-  picked = item.versions.get(@index) else return false
+pub fn Delivery.fits(self, versions: [IndexedVersion], is_urgent: Bool, learner: Profile) -> Bool {
+  picked = versions.get(@index) else return false
   language = picked.version.language
-  if (@reason is :urgent) != item.urgent { return false }
+  if (@reason is :urgent) != is_urgent { return false }
   if @reason is :practice {
     count = @unfamiliar else picked.words.size
     return learner.practice.has(language) and count <= learner.max_unfamiliar
   }
 
   better = learner.preferred[..learner.preferred.find(language) else learner.preferred.size]
-  not item.versions.any(other => better.has(other.version.language))
+  not versions.any(other => better.has(other.version.language))
 }
 
 fn measure(indexed: IndexedVersion, learner: Profile, table: WordTable) -> Measure {
@@ -87,8 +94,14 @@ fn glossary(indexed: IndexedVersion, learner: Profile, table: WordTable) -> List
 // ## The claims' terms, which are about a notice's own versions and their words
 
 // Whether this is what the learner should get.
-pub spec fn is_right(sent: Delivery, item: Notice, learner: Profile, table: WordTable) -> Bool {
-  picked = item.versions.get(sent.index) else return false
+pub spec fn is_right(
+  sent: Delivery,
+  versions: [IndexedVersion],
+  is_urgent: Bool,
+  learner: Profile,
+  table: WordTable,
+) -> Bool {
+  picked = versions.get(sent.index) else return false
   has_list = learner.word_lists.has(picked.version.language)
   is_counted = match sent.unfamiliar {
     some(count) => has_list and count == unfamiliar_count(picked, learner, table)
@@ -96,11 +109,11 @@ pub spec fn is_right(sent: Delivery, item: Notice, learner: Profile, table: Word
   }
 
   is_counted and match sent.reason {
-    :practice => not item.urgent and is_hardest_that_suits(picked, item, learner, table)
-    :urgent => item.urgent and is_clearest(picked, item, learner, table)
-    :fallback => not item.urgent
-      and is_clearest(picked, item, learner, table)
-      and every other in item.versions { not suits(other, learner, table) }
+    :practice => not is_urgent and is_hardest_that_suits(picked, versions, learner, table)
+    :urgent => is_urgent and is_clearest(picked, versions, learner, table)
+    :fallback => not is_urgent
+      and is_clearest(picked, versions, learner, table)
+      and every other in versions { not suits(other, learner, table) }
   }
 }
 
@@ -111,11 +124,11 @@ spec fn suits(indexed: IndexedVersion, learner: Profile, table: WordTable) -> Bo
 
 spec fn is_hardest_that_suits(
   picked: IndexedVersion,
-  item: Notice,
+  versions: [IndexedVersion],
   learner: Profile,
   table: WordTable,
 ) -> Bool {
-  suits(picked, learner, table) and every other in item.versions {
+  suits(picked, learner, table) and every other in versions {
     if suits(other, learner, table) {
       Int(other.version.level) < Int(picked.version.level)
         or (other.version.level == picked.version.level
@@ -127,12 +140,12 @@ spec fn is_hardest_that_suits(
 // No version is in a better language, or is an easier one in a language that's as good.
 spec fn is_clearest(
   picked: IndexedVersion,
-  item: Notice,
+  versions: [IndexedVersion],
   learner: Profile,
   table: WordTable,
 ) -> Bool {
   share = percent_unfamiliar(picked, learner, table)
-  every other in item.versions {
+  every other in versions {
     not choice.is_better(other.version.language, picked.version.language, learner)
       and if not choice.is_better(picked.version.language, other.version.language, learner) {
         share < percent_unfamiliar(other, learner, table)

@@ -2,15 +2,11 @@ import ./language { Language, Level }
 import ./notice { Version }
 import ./profile { Preferences }
 
-fn notice_of(table: WordTable, urgent: Bool, versions: [Version], names: [Text] = []) -> Notice {
-  require versions.size >= 1
-
-  indexed = versions.map(it => IndexedVersion {
+fn indexed_by(table: WordTable, versions: [Version], names: [Text] = []) -> List<IndexedVersion> {
+  versions.map(it => IndexedVersion {
     version: it,
     words: table.words_in(it.language, it.text, names),
   })
-
-  Notice { author: "ada", key: "key", urgent, versions: indexed }
 }
 
 fn learner_of(table: WordTable, limit: Size, german: List<Text>) -> Profile {
@@ -24,7 +20,7 @@ fn learner_of(table: WordTable, limit: Size, german: List<Text>) -> Profile {
 test "a glossary has ten words at most, and prefers those with a meaning" {
   table = word_table.parse("language,word,forms,en\nde,Haus,Häuser,house\nde,rot,rote,red\n")
   version = Version { language: "de", level: :a1, text: "a b c d e f g h i j k rote Häuser, Haus" }
-  delivery = prepare(notice_of(table, false, [version]), learner_of(table, 99, ["b"]), table)
+  delivery = prepare(indexed_by(table, [version]), false, learner_of(table, 99, ["b"]), table)
   expect delivery.unfamiliar == 12
   expect delivery.glossary.map(gloss => gloss.word).join(" ") == "rot Haus a c d e f g h i"
 }
@@ -39,7 +35,7 @@ test "between varieties, the leftmost column with a meaning wins, whichever row 
     """)
   version = Version { language: "de", level: :a1, text: "Bo: Lift, Keks, Tag" }
   learner = Profile { ..learner_of(table, 9, []), preferred: ["en-gb"] }
-  glossary = prepare(notice_of(table, false, [version]), learner, table).glossary
+  glossary = prepare(indexed_by(table, [version]), false, learner, table).glossary
   expect glossary.map(gloss => gloss.meaning else gloss.word)
     == ["elevator", "biscuit", "day", "bo"]
 }
@@ -269,7 +265,7 @@ test "a delivery agrees with the model, from the text onward" (
   if samples.any(it => world.words(it).is_empty()) { return }
 
   delivery =
-    prepare(notice_of(table, urgent, versions, names), Profile(world.preferences(), table), table)
+    prepare(indexed_by(table, versions, names), urgent, Profile(world.preferences(), table), table)
   expect (delivery.reason, Int(delivery.index)) == world.expected(samples, urgent)
 
   sent = samples[delivery.index]
@@ -292,6 +288,6 @@ test "a word's meaning agrees with the model, for any columns and preferred lang
   table = german.table()
   version = Version { language: "de", level: :a1, text: "red" }
   delivery =
-    prepare(notice_of(table, false, [version]), Profile(german.preferences(), table), table)
+    prepare(indexed_by(table, [version]), false, Profile(german.preferences(), table), table)
   expect delivery.glossary == german.glossary(Sample { tag: :de, level: :a1, text: [:red] })
 }

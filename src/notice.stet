@@ -48,24 +48,35 @@ pub fn Notice.new(author: Author, draft: Draft, table: WordTable) -> Notice fail
       and result.versions.map(it => it.version) == draft.versions
   }
 
+  claim if succeeds {
+    identical(result.versions, index(draft.versions, draft.names, table))
+  }
+
+  versions = index(draft.versions, draft.names, table)
+  Notice { author: author.name, key: draft.key, urgent: draft.urgent, versions, names: draft.names }
+}
+
+pub fn index(versions: Versions, names: Names, table: WordTable) -> List<IndexedVersion>
+    fails Refusal {
+  claim fails == any it in versions { table.words_in(it.language, it.text, names).is_empty() }
+  claim if succeeds { result.map(it => it.version) == versions }
+
   // Each version has the words of its own text, by its own language's table.
   claim if succeeds {
-    every it in result.versions {
+    every it in result {
       forms = table.forms_in(it.version.language, it.version.text)
-      named = table.forms_in_names(it.version.language, draft.names)
+      named = table.forms_in_names(it.version.language, names)
       table.dictionary(it.version.language).are_words_for(it.words, forms, named)
     }
   }
 
-  versions = draft.versions.map(version => {
-    words = table.words_in(version.language, version.text, draft.names)
+  versions.map(version => {
+    words = table.words_in(version.language, version.text, names)
 
     // A version with no words would suit every learner, and tell them nothing.
     if words.is_empty() { fail Refusal.no_words }
     IndexedVersion { version, words }
   })
-
-  Notice { author: author.name, key: draft.key, urgent: draft.urgent, versions, names: draft.names }
 }
 
 // This ignores the words, which depend on the table that was in use.

@@ -109,7 +109,8 @@ fn State.awaits_ack(self, name: Str, id: NoticeId) -> Bool {
 fn State.fits_profile(self, name: Str, id: NoticeId, chosen: Delivery) -> Bool {
   @profiles.read(
     name,
-    profile => @notices.read(id, notice => chosen.fits(notice, profile)) else false,
+    profile => @notices.read(id, notice => chosen.fits(notice.versions, notice.urgent, profile))
+      else false,
   ) else false
 }
 
@@ -237,7 +238,7 @@ pub fn State.make_choices(edit self, learner: Person, table: WordTable) {
 
 fn State.prepare(self, learner: Person, id: NoticeId, table: WordTable) -> Delivery {
   @profiles.read(learner.name, profile => {
-    @notices.read(id, notice => delivery.prepare(notice, profile, table))
+    @notices.read(id, notice => delivery.prepare(notice.versions, notice.urgent, profile, table))
       else panic("ids have no gaps")
   }) else panic("a subscriber has a profile")
 }

@@ -66,9 +66,9 @@ spec fn State.has_right_choice(self, name: Text, id: NoticeId, table: WordTable)
   chosen = @deliveries.row((name, id)) else return false
   notice = @notices.row(id) else return false
   profile = @profiles.row(name) else return false
-  delivery.is_right(chosen, notice, profile, table)
-    and chosen.fits(notice, profile)
-    and identical(chosen, delivery.prepare(notice, profile, table))
+  delivery.is_right(chosen, notice.versions, notice.urgent, profile, table)
+    and chosen.fits(notice.versions, notice.urgent, profile)
+    and identical(chosen, delivery.prepare(notice.versions, notice.urgent, profile, table))
 }
 
 spec fn State.was_published_as(self, id: NoticeId, author: Text, draft: Draft) -> Bool {
