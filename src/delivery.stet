@@ -78,15 +78,19 @@ fn measure(indexed: IndexedVersion, learner: Profile, table: WordTable) -> Measu
   Measure { language, level: indexed.version.level, words: indexed.words.size, unfamiliar }
 }
 
+// Returns the unfamiliar words in the order that they appear, or none without a word list.
+pub fn new_words(indexed: IndexedVersion, learner: Profile, table: WordTable) -> List<Text>? {
+  language = indexed.version.language
+  list = try learner.word_lists.get(language)
+  indexed.words.filter(word => not table.dictionary(language).is_known(word, list))
+}
+
 // Lists the unfamiliar words in the order that they appear. Those without a meaning, such as names,
 // go last, so that they're the first to be left out.
 fn glossary(indexed: IndexedVersion, learner: Profile, table: WordTable) -> List<Gloss> {
-  language = indexed.version.language
-  list = learner.word_lists.get(language) else return []
+  words = new_words(indexed, learner, table) else return []
   readable = table.readable_languages(learner.preferred)
-  var glosses = indexed.words
-    .filter(word => not table.dictionary(language).is_known(word, list))
-    .map(word => table.gloss(language, word, readable))
+  var glosses = words.map(word => table.gloss(indexed.version.language, word, readable))
   glosses.sort_by(gloss => gloss.meaning is none)
   copy glosses.first_items(max_glossary_size)
 }

@@ -6,6 +6,7 @@ import tasks
 import server/scenarios {
   checkpoint, power_loss, send_sigterm, set_disk_fault, start, wait, write_bytes,
 }
+import ./preview { Preview }
 import ./protocol
 
 with scenarios
@@ -380,6 +381,13 @@ test "a malformed request closes the connection, and the lines after it aren't r
     with_names(publish_line("a"), "null"),
     with_names(publish_line("a"), `"Anna"`),
     with_names(publish_line("a"), "[204]"),
+    with_names(preview_line(kitchen), `[""]`),
+    preview_line("[]"),
+    preview_line(kitchen).replace(`"urgent"`, `"key":"a","urgent"`),
+    preview_line(kitchen).replace(`"urgent":false,`, ""),
+    preview_line(kitchen).replace(`"words"`, `"word"`),
+    preview_line(kitchen).replace(`:1,`, `:-1,`),
+    publish_line("a").replace(`"publish","key":"a"`, `"preview"`),
   )
   with_server(() => {
     for name in ["ada", "max"] { sign_in(name) }
@@ -655,11 +663,13 @@ fn signed_versions() -> Text {
   "[{version(signed_text)},{version("Kitchen B204 is closed today.", "en")}]"
 }
 
+const english_reader: Text = subscribe_line(beginner).replace(`"fr",`, "")
+
 // Ada is signed in, and Bo is subscribed as a beginner who only reads English.
 fn with_english_reader(scenario: fn()) {
   with_server(() => {
     for name in ["ada", "bo"] { sign_in(name) }
-    expect send("bo", subscribe_line(beginner).replace(`"fr",`, "")) == subscribed
+    expect send("bo", english_reader) == subscribed
     scenario()
   })
 }
@@ -760,6 +770,94 @@ test "the names are part of a notice, even after a restart" {
 
     expect send("ada-later", with_names(second, "[]")) == published(2)
     expect reading(send("bo-phone", resume).lines()[1]) == "practice 1 [zu] {signed_text}"
+  })
+}
+
+// ## Previews
+
+// The learner has the fields of a `subscribe`.
+fn preview_line(versions: Str, urgent: Bool = false, subscription: Str = english_reader) -> Text {
+  learner = subscription.replace(`"type":"subscribe",`, "")
+  "\{\"type\":\"preview\",\"urgent\":{urgent},\"versions\":{versions},\"learner\":{learner}}"
+}
+
+fn room_versions() -> Text {
+  versions = [
+    version("Die Küche B204 ist zu."),
+    version("B204 bleibt wegen Umbau geschlossen. Anna", level: "b1"),
+    version("Kitchen B204 is shut.", "en"),
+  ]
+  "[{versions.join(",")}]"
+}
+
+const room = `["B204"]`
+
+fn previewed(line: Str) -> Preview {
+  :previewed(reply) = json.decode<protocol.Reply>(line) else panic("that should be a preview")
+  reply
+}
+
+test "a preview shows the choice, and the words that count in each version" {
+  reports = `"versions":[{"unfamiliar":1,"new_words":["zu"],"unlisted":[]},`
+    + `{"unfamiliar":5,"new_words":["bleiben","wegen","umbau","schließen","anna"],`
+    + `"unlisted":["umbau","anna"]},{"new_words":[],"unlisted":["shut"]}]}`
+  with_english_reader(() => {
+    expect send("ada", with_names(preview_line(room_versions()), room))
+      == `{"type":"previewed","chosen":1,"reason":"practice",`
+        + `"glossary":[{"word":"zu","meaning":"shut; to"}],`
+        + reports
+    expect send("ada", with_names(preview_line(room_versions(), urgent: true), room))
+      == `{"type":"previewed","chosen":3,"reason":"urgent","glossary":[],` + reports
+
+    bolder = preview_line(room_versions()).replace(`"max_unfamiliar":1`, `"max_unfamiliar":4`)
+    expect previewed(send("ada", with_names(bolder, `["B204","Anna"]`))).chosen == 2
+  })
+}
+
+test "a preview's lists stop at 100 words, and a known word may be unlisted" {
+  words = List.filled_by(102, i => "w{i}")
+  versions = german(["Reinigungen {words.join(" ").upper_ascii()}"])
+  with_english_reader(() => {
+    reply = previewed(send("ada", preview_line(versions, subscription: subscribe_line(`["w0"]`))))
+    expect reply.versions[0].unfamiliar == 102 and reply.glossary.size == 10
+    expect reply.versions[0].new_words == ["Reinigung"] + words[1..100]
+    expect reply.versions[0].unlisted == words[..100]
+  })
+}
+
+test "a preview is refused for its sender, then its draft and then its learner, and leaves no trace" {
+  line = with_names(preview_line(room_versions()), room)
+  unreadable = line.replace(`["en"]`, "[]")
+  wordless = unreadable.replace(room_versions(), german(["B204"]))
+  with_english_reader(() => {
+    for it in [line, wordless] { expect is_error(send("bo", it), "not_an_author") }
+    expect is_error(send("ada", unreadable), "no_preferred_language")
+    expect is_error(send("ada", wordless), "no_words")
+    expect is_error(send("ada", line.replace(`["en"]`, `["de"]`)), "practice_is_preferred")
+    expect is_error(send("ada", line.replace(`{"de":`, `{"en":`)), "no_word_list")
+    expect is_error(send("ada", line.replace(`{"de":`, `{"sv":[],"de":`)), "unknown_language")
+    expect gist(send("ada", line)) == "previewed"
+    expect is_error(send("ada", resume), "not_subscribed")
+
+    expect send("ada", with_names(publish_line("a", versions: room_versions()), room))
+      == published(1)
+    expect reading(receive("bo")) == "practice 1 [zu] Die Küche B204 ist zu."
+  })
+}
+
+test "a preview needs no disk, and it and the author's own subscription ignore each other" {
+  line = preview_line(kitchen)
+  with_server(() => {
+    for name in ["ada", "ada-desk", "max"] { sign_in(name) }
+    reply = send("ada", line)
+    expect previewed(reply).chosen == 1 and send("ada", subscribe_line(advanced)) == subscribed
+
+    set_disk_fault(:full, optional: true)
+    for name in ["ada", "ada-desk"] { expect send(name, line) == reply }
+
+    set_disk_fault(:ok)
+    expect send("max", publish_line("a")) == published(1)
+    expect notices(receive("ada")) == ["1 practice de b1"] and receive("ada-desk") == ""
   })
 }
 

@@ -3,6 +3,7 @@ import json { Json }
 import ./choice { Reason }
 import ./language { Language, Level }
 import ./notice { Draft }
+import ./preview { Preview, Trial }
 import ./profile { Preferences }
 import ./state { Outgoing }
 import ./word_table { Gloss }
@@ -16,7 +17,14 @@ pub data Credentials { token: Text }
 pub type Greeting = sign_in(Credentials)
 pub Greeting is Json { tag = :member("type") }
 
-pub type Request = publish(Draft) | subscribe(Preferences) | resume | ack(NoticeRef) | unsubscribe
+pub type Request =
+  | publish(Draft)
+  | preview(Trial)
+  | subscribe(Preferences)
+  | resume
+  | ack(NoticeRef)
+  | unsubscribe
+
 pub Request is Json { tag = :member("type") }
 
 pub data Welcome { name: Text }
@@ -39,6 +47,7 @@ pub data SentNotice {
 pub type Reply =
   | signed_in(Welcome)
   | published(NoticeRef)
+  | previewed(Preview)
   | subscribed(Subscribed)
   | resumed
   | notice(SentNotice)

@@ -8,6 +8,7 @@ import server/rules
 import ./notice { Notice }
 import ./people { People, Person }
 import ./places { Places }
+import ./preview { Preview }
 import ./profile { Profile }
 import ./protocol { NoticeRef, problem, Reply, Request, Subscribed, Welcome }
 import ./refusal { Refusal }
@@ -153,6 +154,8 @@ fn Session.respond(edit self, request: Request) -> Reply {
       id = database.change(rules.no_caller(), (state, _) => state.publish(notice))
       :published(NoticeRef { id })
     }
+    :preview(trial) =>
+      :previewed(Preview(@person.as_author() else fail Refusal.not_an_author, trial, @table))
     :subscribe(preferences) => {
       profile = Profile(preferences, @table)
       database.change(rules.no_caller(), (state, _) => state.subscribe(@person, profile))
