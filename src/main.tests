@@ -861,6 +861,76 @@ test "a preview needs no disk, and it and the author's own subscription ignore e
   })
 }
 
+// Besides a link, each is a form in demo/words.csv or a word that it lacks.
+table Scrap | text: Str {
+  kitchen   | "Küchen"
+  be        | "ist"
+  shut      | "ZU"
+  today     | "today"
+  anna      | "Anna"
+  room      | "B204"
+  link      | "www.firma.de/zu"
+}
+
+type Scraps = List<Scrap> where it.size <= 3
+type Tongue = de | en | fr
+data Sketch { tongue: Tongue, is_hard: Bool, first: Scrap, rest: Scraps }
+type Sketches = List<Sketch> where 1 <= it.size <= 3
+
+fn texts_of(scraps: [Scrap]) -> List<Text> { scraps.map(it => copy it.text) }
+
+fn Sketch.text(self) -> Text { texts_of([@first] + @rest).join(" ") }
+
+fn Sketch.version(self) -> Text {
+  version(@text(), @tongue.name, if @is_hard { "b1" } else { "a1" })
+}
+
+test "a preview agrees with what its learner gets once the draft is published" (
+  sketches: Sketches,
+  named: Scraps,
+  known: Scraps,
+  limit: SmallId,
+  urgent: Bool,
+) {
+  set_time_limit(120s)
+  versions = "[{sketches.map(it => it.version()).join(",")}]"
+  names = json.encode(texts_of(named))
+  subscription = subscribe_line(json.encode(texts_of(known)), limit)
+  with_server(() => {
+    for name in ["ada", "bo"] { sign_in(name) }
+    line = with_names(preview_line(versions, urgent, subscription), names)
+    reply = send("ada", line)
+    expect gist(send("bo", subscription)) == "subscribed" and send("ada", line) == reply
+
+    outcome = send("ada", with_names(publish_line("a", urgent, versions), names))
+    if is_error(reply, "no_words") {
+      expect outcome == reply
+      return
+    }
+
+    expect outcome == published(1)
+    :notice(sent) = json.decode<protocol.Reply>(receive("bo")) else panic("Bo should get a notice")
+    shown = previewed(reply)
+    expect version(sent.text, sent.language, sent.level.name)
+      == sketches[shown.chosen - 1].version()
+    expect (sent.reason, sent.glossary) == (shown.reason, shown.glossary)
+    expect sent.unfamiliar == shown.versions[shown.chosen - 1].unfamiliar
+
+    // What's unlisted is what the table lacks in that language, less the names and the link.
+    for at, sketch in sketches {
+      lacked = Set.of([sketch.first] + sketch.rest).keys().filter(scrap => match scrap {
+        :link => false
+        :anna | :room => true
+        :today => sketch.tongue is not :en
+        :kitchen | :be | :shut => sketch.tongue is not :de
+      })
+
+      expect shown.versions[at].unlisted
+        == lacked.filter(scrap => not named.has(scrap)).map(scrap => scrap.text.lower_ascii())
+    }
+  })
+}
+
 // ## A changed word table
 
 fn restart_with(words: Str) {

@@ -18,6 +18,7 @@ PORT = int(os.environ["PORT"])
 LEARNERS = int(os.environ.get("LEARNERS", 300))
 BACKLOG = int(os.environ.get("BACKLOG", 21_000))
 MAX_LINE, MAX_TEXT, MAX_VERSIONS = 1 << 20, 16 << 10, 32
+MAX_NAMES, MAX_NAME = 100, 128
 WORDS = ["".join(letters) for letters in itertools.product(string.ascii_lowercase, repeat=4)]
 LISTED = WORDS[:50_000]
 
@@ -108,6 +109,34 @@ def largest_requests(author):
     bo.send(b" " * (MAX_LINE + 1))
     assert bo.read()["code"] == "too_long"
     return notice
+
+
+def largest_drafts(author):
+    """Previews and publishes the most names, with texts of words and of what looks like addresses."""
+    named = WORDS[-MAX_NAMES * 25 :]
+    names = [" ".join(named[i::MAX_NAMES]).ljust(MAX_NAME) for i in range(MAX_NAMES)]
+    unlisted = WORDS[len(LISTED) :][:700]
+    versions = [version("de", "b2", named + unlisted + LISTED[:76])] * MAX_VERSIONS
+
+    def preview(versions, known):
+        learner = dict(practice=["de"], preferred=["en"], max_unfamiliar=776, words={"de": known})
+        line = encode(dict(type="preview", urgent=False, versions=versions, names=names, learner=learner))
+        author.send(line.ljust(MAX_LINE))
+        return author.read()
+
+    with timed("the largest preview"):
+        reply = preview(versions, LISTED + WORDS[100_000:122_000])
+    assert reply["versions"] == [dict(unfamiliar=700, new_words=unlisted[:100], unlisted=unlisted[:100])] * MAX_VERSIONS
+    with timed("a preview with the largest word list"):
+        assert preview(versions[:1], WORDS[: MAX_LINE // 7 - 4_300])["versions"][0]["unfamiliar"] == 0
+    with timed("the largest notice with names"):
+        assert author.ask(type="publish", key="names", urgent=False, versions=versions, names=names)["type"] == "published"
+
+    for piece, words in [("www.", []), ("www. ", []), ("a@b.c", []), ("a@", ["a"]), ("@", []), ("a www. ", ["a"])]:
+        text = "aaaa " + piece * ((MAX_TEXT - 5) // len(piece))
+        with timed(f"a preview full of {piece!r}"):
+            reply = preview([version("de", "a1", [text])] * MAX_VERSIONS, [])
+        assert reply["versions"][-1]["new_words"] == ["aaaa", *words]
 
 
 def crowd(author):
@@ -204,6 +233,7 @@ with broker() as restarted:
     assert returning.ask(type="unsubscribe") == {"type": "unsubscribed"}
 
     alarm_after_backlog(Client("ada"))
+    largest_drafts(Client("ada"))
 
     restarted.terminate()
     assert restarted.wait(20) == 0
