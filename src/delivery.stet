@@ -80,6 +80,12 @@ fn measure(indexed: IndexedVersion, learner: Profile, table: WordTable) -> Measu
 
 // Returns the unfamiliar words in the order that they appear, or none without a word list.
 pub fn new_words(indexed: IndexedVersion, learner: Profile, table: WordTable) -> List<Text>? {
+  claim match result {
+    some(words) => learner.word_lists.has(indexed.version.language)
+      and words.size == unfamiliar_count(indexed, learner, table)
+    none => not learner.word_lists.has(indexed.version.language)
+  }
+
   language = indexed.version.language
   list = try learner.word_lists.get(language)
   indexed.words.filter(word => not table.dictionary(language).is_known(word, list))
@@ -163,7 +169,7 @@ spec fn percent_unfamiliar(indexed: IndexedVersion, learner: Profile, table: Wor
   (100 * unfamiliar_count(indexed, learner, table)).ceil_div(indexed.words.size)
 }
 
-spec fn unfamiliar_count(indexed: IndexedVersion, learner: Profile, table: WordTable) -> Int {
+pub spec fn unfamiliar_count(indexed: IndexedVersion, learner: Profile, table: WordTable) -> Int {
   language = indexed.version.language
   list = learner.word_lists.get(language) else return indexed.words.size
   indexed.words.count(word => not table.dictionary(language).is_shown_by(word, list))

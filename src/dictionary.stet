@@ -57,7 +57,11 @@ pub fn Dictionary.add(edit self, word: Text, forms: [Text]) {
   }
 }
 
-pub fn Dictionary.is_listed(self, form: Text) -> Bool { @words_by_form.has(form) }
+pub fn Dictionary.is_listed(self, form: Text) -> Bool {
+  claim result == any word: Text { @is_form_of(form, word) }
+
+  @words_by_form.has(form)
+}
 
 pub fn Dictionary.forms_in(self, folded: Str) -> List<Text> {
   spelling.split(folded, @longest_form, form => @words_by_form.has(form)).map(form => copy form)

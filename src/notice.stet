@@ -70,6 +70,17 @@ pub fn index(versions: Versions, names: Names, table: WordTable) -> List<Indexed
     }
   }
 
+  // **The harm:** whatever the author calls a name, no word of the table goes missing.
+  claim if succeeds {
+    every it in result {
+      every form in table.forms_in(it.version.language, it.version.text) {
+        every word: Text {
+          if table.dictionary(it.version.language).is_form_of(form, word) { it.words.has(word) }
+        }
+      }
+    }
+  }
+
   versions.map(version => {
     words = table.words_in(version.language, version.text, names)
 

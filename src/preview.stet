@@ -3,7 +3,7 @@
 import ./choice { Reason }
 import ./delivery
 import ./language { Language }
-import ./notice { IndexedVersion, Names, Versions }
+import ./notice { Draft, IndexedVersion, Names, Notice, NoticeKey, Versions }
 import ./people { Author }
 import ./profile { Preferences, Profile }
 import ./refusal { Refusal }
@@ -55,4 +55,45 @@ fn report(indexed: IndexedVersion, learner: Profile, table: WordTable) -> Versio
 // Returns the first few words, as a glossary spells them.
 fn shown(words: [Text], language: Language, table: WordTable) -> List<Text> {
   words.first_items(max_words_shown).map(word => table.gloss(language, word, []).word)
+}
+
+// A preview shows what the broker would save for that learner, if the draft were published under
+// any key. It's refused just when the draft would be, or else the learner, and for the same reason.
+// Nothing calls this.
+pub fn agrees_with_publishing(
+  author: Author,
+  key: NoticeKey,
+  trial: Trial,
+  table: WordTable,
+) -> ProofOnly<Bool> fails nothing {
+  claim result
+
+  draft = Draft { key, urgent: trial.urgent, versions: trial.versions, names: trial.names }
+  item = Notice(author, draft, table) catch refusal {
+    return proof_only(refusal_of(author, trial, table) == refusal)
+  }
+
+  learner = Profile(trial.learner, table) catch refusal {
+    return proof_only(refusal_of(author, trial, table) == refusal)
+  }
+
+  shown = Preview(author, trial, table) catch _ { return proof_only(false) }
+  sent = delivery.prepare(item.versions, item.urgent, learner, table)
+  proof_only(
+    (shown.chosen - 1, shown.reason, shown.glossary) == (sent.index, sent.reason, sent.glossary)
+      and shown.versions.size == item.versions.size
+      and every at,
+    it in item.versions {
+      match shown.versions[at].unfamiliar {
+        some(count) => learner.word_lists.has(it.version.language)
+          and count == delivery.unfamiliar_count(it, learner, table)
+        none => not learner.word_lists.has(it.version.language)
+      }
+    },
+  )
+}
+
+fn refusal_of(author: Author, trial: Trial, table: WordTable) -> Refusal? {
+  _ = Preview(author, trial, table) catch refusal { return refusal }
+  none
 }

@@ -5,6 +5,7 @@ import net
 import tasks
 import server/listener
 import server/rules
+import server/saved_state
 import ./notice { Notice }
 import ./people { People, Person }
 import ./places { Places }
@@ -137,6 +138,22 @@ fn Session.respond(edit self, request: Request) -> Reply {
   // A large ack may take several steps, but it's only confirmed once it has been made in full.
   claim if succeeds and request is :ack(received) {
     Session.acknowledge(id: received.id) returned _
+  }
+
+  // Only an author gets a preview, and it's of what they sent.
+  claim if succeeds and request is :preview(trial) {
+    (old @person).is_author
+      and result is :previewed(shown)
+      and any Preview.new(_, from, _) returned made {
+        identical(from, trial) and identical(made, shown)
+      }
+  }
+
+  // **The harm:** a preview changes nothing, and can't depend on any real subscriber.
+  claim if request is :preview(_) {
+    identical(self, old self)
+      and saved_state.Database.change never called
+      and saved_state.Database.state never called
   }
 
   // **The harm:** a refused request neither starts nor stops this connection's notices.
