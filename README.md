@@ -34,6 +34,22 @@ Bo gets the harder German version. With a limit of 1, it would have been the eas
 {"type":"notice","id":1,"author":"ada","reason":"practice","language":"de","level":"b1","text":"Die Küche bleibt wegen Reinigung geschlossen.","unfamiliar":2,"glossary":[{"word":"wegen","meaning":"because of"},{"word":"Reinigung","meaning":"cleaning"}]}
 ```
 
+Before she publishes her next notice, Ada previews it for an imagined learner. She lists the room as a name, so that it doesn't count as vocabulary:
+
+```bash
+echo '{"type":"preview","urgent":false,"names":["B204"],"versions":[
+  {"language":"de","level":"a1","text":"Die Küche B204 ist zu: www.firma.de/plan"},
+  {"language":"de","level":"b1","text":"B204 bleibt geschlossen. Anna"}],
+  "learner":{"practice":["de"],"preferred":["en"],"max_unfamiliar":2,"words":{"de":["der","Küche","sein"]}}}' | paste -sd ' ' >&4
+head -3 <&4 | tail -1
+```
+
+That learner would get the first version. The second is one word over their limit, and `unlisted` shows that Ada has missed a name.
+
+```json
+{"type":"previewed","chosen":1,"reason":"practice","glossary":[{"word":"zu","meaning":"shut; to"}],"versions":[{"unfamiliar":1,"new_words":["zu"],"unlisted":[]},{"unfamiliar":3,"new_words":["bleiben","schließen","anna"],"unlisted":["anna"]}]}
+```
+
 ## The operator's files
 Both are read at startup, so restart the broker after an edit.
 
@@ -48,7 +64,8 @@ Each message is one line of JSON with a `type`. Requests are answered in order, 
 | Request | Fields | Reply |
 |-|-|-|
 | `sign_in`, which comes first | `token` | `signed_in`, with `name` |
-| `publish` | `key`, `urgent`, and `versions`, each with `language`, `level` and `text` | `published`, with `id` |
+| `publish` | `key`, `urgent`, `versions`, each with `language`, `level` and `text`, and optionally `names` | `published`, with `id` |
+| `preview` | those of `publish` but `key`, and `learner`, with those of `subscribe` | `previewed`, with `chosen`, `reason`, `glossary` and `versions` |
 | `subscribe` | `practice`, `preferred`, `max_unfamiliar`, `words` | `subscribed`, with `ignored`, and then notices |
 | `resume` | | `resumed`, and then notices, using the saved subscription |
 | `ack` | `id` | `acked`, with `id` |
@@ -56,24 +73,31 @@ Each message is one line of JSON with a `type`. Requests are answered in order, 
 
 - A language is a lower-case tag, such as `de` or `pt-br`. A level is `a1`, `a2`, `b1`, `b2`, `c1` or `c2`.
 - `key` is the author's own name for a notice. Publishing it again returns the same id, so a retry is safe.
+- `names` lists people, rooms and the like, as in `["Anna Özdemir", "B204"]`. Their words are left out wherever they appear in a version, unless the table has them in its language.
+- Addresses are left out without being listed, and no phrase matches across one. A link begins at `http://`, `https://` or `www.`, in any case, unless an ASCII letter or digit comes just before, and runs up to whitespace or a character that isn't ASCII. A mail address is an `@` with a run of ASCII letters, digits and `._+-` on each side, of which the second has a dot followed by a letter.
+- What's left out isn't counted, isn't in a glossary and plays no part in the choice. The text is still sent as it was written.
 - `practice` lists the languages being learned, and `preferred` those that the learner reads, best first. `words` maps a language to the words known in it. Subscribing again replaces all four fields. `ignored` lists up to 100 entries that make no word known.
 - **Notices come in order, and again on each new connection until they're acknowledged,** so drop an id that you've seen. An `ack` covers every notice up to its id. Ordinary notices pause while 1,000 or more are unacknowledged. An urgent one doesn't: it comes with every notice before it, however many that is.
 - A notice's `reason` is `practice`, `fallback` or `urgent`. `unfamiliar` counts different words, and `glossary` has up to ten of them, with meanings in a preferred language or else in another variety of one. Without a word list for the notice's language, there's no count and the glossary is empty.
+- Only authors may `preview`, and it saves and sends nothing. `chosen` is the position, from 1, of the version that `learner` would get, and `reason` and `glossary` are that notice's. `versions` has an entry for each version: `unfamiliar` as a notice would give it, those words in `new_words`, and in `unlisted` the words that count and aren't in the table, known or not. Without a word list for the language, there's no count and `new_words` is empty. Both lists are in the order of the text, are spelled as in a glossary, and stop at 100 words.
 - An `error` has a `code` and a `message`. Those in [src/refusal.stet](src/refusal.stet) change nothing, and the connection stays open. It closes after `bad_request`, `bad_token`, `too_many_connections`, `try_later`, `too_long` and `unavailable`. After `unavailable` or no reply, the request may or may not have been saved, so send it again. An `ack` or an `unsubscribe` of more than 5,000 notices is saved in steps, so it may have dropped just the first of them.
 
 ## Limits
 - **A name is a person for good.** Taking someone out of the file of people keeps their subscription and its backlog, and whoever is given that name next gets both. So never give a leaver's name to someone new.
 - **An urgent notice doesn't jump the queue.** It comes after every notice before it, so a long backlog delays it. A full broker can still hold it back, even once its author has been told that it's published, since a version has to be saved before it's sent.
 - **Words are told apart only by their spelling,** and without regard to case, so "Weg" is the same word as "weg". Knowing one passes for knowing the other, and practice can be harder than its count says.
+- **A name that's also in the table still counts,** as "Koch" (a cook) does in "Herr Koch".
+- **Other names are taken on trust.** An author can list any word that the table lacks, and then it doesn't count, however hard it is.
+- **An address is cut at a letter that isn't ASCII,** so `https://firma.de/küche` leaves the word "üche", and `müller@firma.de` leaves "mü".
 
-A line may have 1 MiB (a sign-in 1 KiB), a notice 32 versions, a version 16 KiB, a key 128 bytes, and a list of languages 32 tags. A name may have 20 signed-in connections at once, across all its tokens, and a further sign-in gets `too_many_connections`. A connection that isn't receiving notices is closed after five silent minutes.
+A line may have 1 MiB (a sign-in 1 KiB), a notice 32 versions and 100 `names` of 1 to 128 bytes, a version 16 KiB, a key 128 bytes, and a list of languages 32 tags. A name may have 20 signed-in connections at once, across all its tokens, and a further sign-in gets `too_many_connections`. A connection that isn't receiving notices is closed after five silent minutes.
 
 Notices are never removed, and everything is kept in memory as well as on disk. Once either is full, new notices are refused, and a learner only gets those that they've been sent before. The rest wait for room, even if they're urgent. In one run, 5,000 learners with 6.7 million listed words between them took about 600 MB (1.1 GB at the peak), and a notice reached them all in about half a second. That time grows with the number of forms that a word has. A notice with four versions of 250 words took 4 seconds to reach 3,000 learners with 150 forms to a word, and 15 seconds with 800.
 
 ## What's proved
 **Words**
 - A learner knows a word exactly when their list has its headword, or a form that belongs to no other word.
-- A published version is saved with each word that its text's forms may stand for, once, and with no others. Reading the table, folding case, and splitting text into forms are only tested. The counts below are of the words that were found that way, and [NOTES.md](NOTES.md) lists the cases where a reader would count differently.
+- A published version is saved with each word that its text's forms may stand for, once, and with no others, except that a form that's in one of its `names` and isn't in the table is left out. So no name hides a word of the table. Reading the table, finding addresses, folding case, and splitting texts and names into forms are only tested. The counts below are of the words that were found that way, and [NOTES.md](NOTES.md) lists the cases where a reader would count differently.
 
 **The choice,** for each version that's saved for a learner, by their profile and the table at that time
 - Practice is in a practice language, and never has more unfamiliar words than their limit.
@@ -81,11 +105,16 @@ Notices are never removed, and everything is kept in memory as well as on disk. 
 - An urgent notice is never practice. It, or a fallback, is the easiest version in the first preferred language that the notice has. If it has none, another variety of one comes next, such as `en-gb` for `en`, and then a language with a word list. Two tags are varieties of one language exactly when they're the same up to the first hyphen.
 - The count in `unfamiliar` is right. Glossaries, and that a last tie goes to the author's first version, are only tested.
 
+**Previews**
+- A preview has the version, reason and glossary that publishing its draft would lead to for that learner, and the right count for each version. An author is refused just when publishing the draft under a new key would be, or else subscribing as that learner, and for the same reason. `new_words` and `unlisted` are only tested.
+- Only an author gets one. It neither reads nor changes the saved state, and neither starts nor stops its connection's notices.
+
 **Saved state,** for every change that the broker can make
 - A notice never changes, a chosen version stays the same until it's acknowledged, and a learner neither skips a notice nor goes back to an earlier one. So no notice gets a second version.
 - A choice's language, reason and count fit the learner's profile.
 - Those two are also checked on every save. The proofs that no notice is skipped, and that one that's owed is found, assume that only the broker has written its data.
 - The state accepts a notice with a new key, and gives a subscriber their unacknowledged notices in order, each in its saved version. An `ack` drops none after its id.
+- The state finds a draft's id exactly when its author has published it with the same key, urgency, versions and names. That a retry with no word left is looked up that way is only tested.
 - While an urgent notice is owed and a connection hasn't sent it, the state has more for that connection, whatever has been acknowledged, and it chooses versions until it gets there. No notice after the last urgent one is chosen while 1,000 are unacknowledged.
 - Only an author's request publishes, and what's saved is what the request asked for. Which tokens belong to authors is only tested.
 
