@@ -149,6 +149,9 @@ fn Session.respond(edit self, request: Request) -> Reply {
       }
   }
 
+  // An author's preview is refused only if `Preview.new` refuses it.
+  claim if fails and request is :preview(_) and (old @person).is_author { Preview.new failed _ }
+
   // **The harm:** a preview changes nothing, and can't depend on any real subscriber.
   claim if request is :preview(_) {
     identical(self, old self)
