@@ -1,7 +1,7 @@
 # Notes
 
 ## Open questions about the spec
-None.
+- **Should a correction reach someone who has been sent the notice, but hasn't acknowledged it?** The ticket on corrections says that learners who are still owed a notice get it as corrected, but rule 2 says that nobody gets two different versions of one. Rule 2 wins: once a learner's version is chosen they keep it, typo and all. That goes even for one that was lost on the way, since the broker can't tell whether it arrived.
 
 ## Rules that must always hold
 1. I get every notice that's published while I'm subscribed, even if I was offline or the broker crashed.
@@ -14,19 +14,22 @@ None.
 8. Nobody holds more than 20 signed-in connections, and only my own count toward my 20.
 9. Outside addresses, every word of the table that's in my practice counts against my limit if I don't know it, whatever the author calls a name.
 10. My preview shows exactly what such a learner would get if I published now, and it neither changes anything nor depends on any real subscriber.
+11. Only I can correct my notice, and my correction changes no other notice.
+12. Once I'm told that my notice is corrected, no crash or retried `publish` undoes that.
 
 ## Other rules
 - A subscription begins with the next notice. Unsubscribing drops the notices that are still owed.
-- A version is chosen when the learner is first connected to receive it, by their word lists and limit at that time.
-- "Exactly one version" doesn't mean sent once. A notice is sent again until it's acknowledged, always with the same id, version and glossary, even if the learner has since lowered their limit.
+- A version is chosen when the learner is first connected to receive it, by their word lists and limit at that time, and from the notice as it was last corrected.
+- "Exactly one version" doesn't mean sent once. A notice is sent again until it's acknowledged, always with the same id, version and glossary, even if the learner has since lowered their limit or the author has corrected it.
 - The limit is a number of different words in one version, and not a percentage.
 - The hardest version has the highest level that the author gave, and then the most unfamiliar words.
-- A version's words are found as it's published, so a later table doesn't split it again. A name that was left out stays out even if that table has it, and a notice from before addresses were left out keeps their words. Word lists and glossaries go by the table that's in use when the version is chosen.
+- A version's words are found as it's published or corrected, so a later table doesn't split it again. A name that was left out stays out even if that table has it, and a notice from before addresses were left out keeps their words. Word lists and glossaries go by the table that's in use when the version is chosen.
 - A word that isn't in the table is unfamiliar unless the learner lists it, or it's left out as part of a name or an address. Numbers, punctuation and emoji aren't words.
 - Each of a notice's `names` is split as each version's text is, so an address among them names nothing. Just the words that the table lacks in that version's language are left out, so "Anna" doesn't cover "Annas".
 - Addresses are found in the text as it's written, so an invisible character or a curly apostrophe ends one. A letter with an accent isn't ASCII, even if the accent is typed separately. Where addresses overlap, all of each is left out.
 - A version with no word left gets `no_words`, even if its key is in use for another notice. But a retry of a published notice always gets its id.
 - The same key with different `names`, even reordered, gets `key_in_use`. No list is the same as an empty one.
+- A correction with the same versions and names as the notice's latest correction is a retry. It changes nothing and gets the id, even if a new table would find other words in it, or none. Any other has its words found afresh, even if it repeats an earlier correction or the notice as it was published.
 - A preview is refused first for not being an author's, then as publishing its draft would be, and then as subscribing as its learner would be.
 - Case doesn't matter, but accents do, and "ß" isn't "ss". Rows whose headwords differ only in case are one word.
 - A learner knows a word if they list its headword, or a form that belongs to no other word.
