@@ -12,6 +12,7 @@ pub data Delivery {
   // This is none if the learner has no word list for the language, as is usual for their own.
   unfamiliar: Size?,
   glossary: List<Gloss>,
+  revision: Size = 0,  // How many times the notice had been corrected when this was chosen.
 }
 
 pub fn prepare(

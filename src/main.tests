@@ -388,6 +388,13 @@ test "a malformed request closes the connection, and the lines after it aren't r
     preview_line(kitchen).replace(`"words"`, `"word"`),
     preview_line(kitchen).replace(`:1,`, `:-1,`),
     publish_line("a").replace(`"publish","key":"a"`, `"preview"`),
+    correct_line("", kitchen),
+    correct_line("k".repeat(129), kitchen),
+    correct_line("a", "[]"),
+    correct_line("a", german(List.filled<Str>(33, "zu"))),
+    correct_line("a", german(["z".repeat((16 << 10) + 1)])),
+    with_names(correct_line("a", kitchen), json.encode(List.filled(101, "Anna"))),
+    with_names(correct_line("a", kitchen), `[""]`),
   )
   with_server(() => {
     for name in ["ada", "max"] { sign_in(name) }
@@ -562,6 +569,7 @@ test "a refused request doesn't start a connection's notices" {
     (unsubscribe, "not_subscribed"),
     (subscribe_line(beginner).replace(`["fr","en"]`, "[]"), "no_preferred_language"),
     (publish_line("b"), "not_an_author"),
+    (correct_line("b", kitchen), "not_an_author"),
   )
   with_server(() => {
     for name in ["ada", "bo", "bo-phone"] { sign_in(name) }
@@ -928,6 +936,155 @@ test "a preview agrees with what its learner gets once the draft is published" (
       expect shown.versions[at].unlisted
         == lacked.filter(scrap => not named.has(scrap)).map(scrap => scrap.text.lower_ascii())
     }
+  })
+}
+
+// ## Corrections
+
+fn correct_line(key: Str, versions: Str) -> Text {
+  "\{\"type\":\"correct\",\"key\":\"{key}\",\"versions\":{versions}}"
+}
+
+fn corrected(id: Int) -> Text { "\{\"type\":\"corrected\",\"id\":{id}}" }
+
+fn bilingual(in_german: Str, in_english: Str) -> Text {
+  "[{version(in_german)},{version(in_english, "en")}]"
+}
+
+const misspelled: Text = bilingual("Die Küche ist huete zu.", "The kitchen is closed today.")
+const mended: Text = misspelled.replace("huete", "heute")
+const kitchen_shut: Text = german(["Die Küche ist zu."])
+const shut_today: Text = german(["Heute zu."])
+
+// Ada is signed in, and Bo has subscribed and then disconnected.
+fn with_absent_reader(scenario: fn()) {
+  with_english_reader(() => {
+    scenarios.close("bo")
+    scenario()
+  })
+}
+
+// Returns the id and the reading of each notice among some lines.
+fn readings(lines: Str) -> List<Text> {
+  lines.lines()
+    .filter_map(line => "{try (try notices(line).first()).words().first()} {reading(line)}")
+}
+
+// Returns those of the notices that a new connection gets.
+fn catch_up(connection: Str) -> List<Text> {
+  sign_in(connection)
+  readings(send(connection, resume))
+}
+
+test "a learner who was away gets just the corrected notice, with no mark on it" {
+  with_absent_reader(() => {
+    expect send("ada", publish_line("k", versions: misspelled)) == published(1)
+    expect send("ada", correct_line("k", mended)) == corrected(1)
+
+    sign_in("bo")
+    expect send("bo", resume).lines() == [
+      `{"type":"resumed"}`,
+      `{"type":"notice","id":1,"author":"ada","reason":"practice","language":"de","level":"a1",`
+        + `"text":"Die Küche ist heute zu.","unfamiliar":1,`
+        + `"glossary":[{"word":"zu","meaning":"shut; to"}]}`,
+    ]
+  })
+}
+
+test "a corrected notice keeps its place, and uses no new id" {
+  harder = bilingual("Die Küche bleibt wegen Reinigung geschlossen.", "The kitchen is closed.")
+  with_absent_reader(() => {
+    expect send("ada", publish_line("k", versions: kitchen_shut)) == published(1)
+    expect send("ada", publish_line("m", versions: shut_today)) == published(2)
+    expect send("ada", correct_line("k", harder)) == corrected(1)
+    expect catch_up("bo")
+      == ["1 fallback - [] The kitchen is closed.", "2 practice 1 [zu] Heute zu."]
+    expect send("ada", publish_line("n")) == published(3)
+  })
+}
+
+test "a correction replaces the names, and leaving them out means none" {
+  with_absent_reader(() => {
+    for at, key in ["k", "m"] {
+      line = publish_line(key, versions: german(["Die Küche B204 ist zu."]))
+      expect send("ada", with_names(line, room)) == published(at + 1)
+    }
+
+    moved = with_names(correct_line("k", german(["Die Küche B205 ist zu."])), `["B205"]`)
+    expect send("ada", moved) == corrected(1)
+    expect send("ada", correct_line("m", german(["B204 ist zu."]))) == corrected(2)
+    expect catch_up("bo")
+      == ["1 practice 1 [zu] Die Küche B205 ist zu.", "2 fallback 2 [zu b204] B204 ist zu."]
+  })
+}
+
+test "a corrected notice keeps its urgency, which a correction can't give" {
+  line = correct_line("k", bilingual("Die Küche ist zu.", "The kitchen is closed."))
+  with_absent_reader(() => {
+    expect send("ada", publish_line("k", true, kitchen_shut)) == published(1)
+    expect send("ada", line) == corrected(1)
+    expect catch_up("bo") == ["1 urgent - [] The kitchen is closed."]
+
+    urgency = "\"urgent\":{each(true, false)},\"key\""
+    expect is_error(send("ada", line.replace(`"key"`, urgency)), "bad_request")
+  })
+}
+
+test "a correction is refused for its sender, then its key and then its words, and leaves no trace" {
+  link = german(["https://firma.de"])
+  with_absent_reader(() => {
+    for name in ["bo", "max"] { sign_in(name) }
+    expect send("ada", publish_line("k", versions: kitchen_shut)) == published(1)
+    for versions in [shut_today, link] {
+      expect is_error(send("bo", correct_line("k", versions)), "not_an_author")
+      expect is_error(send("max", correct_line("k", versions)), "no_such_notice")
+      expect is_error(send("ada", correct_line("m", versions)), "no_such_notice")
+    }
+
+    expect is_error(send("ada", correct_line("k", link)), "no_words")
+    expect send("max", publish_line("k", versions: shut_today)) == published(2)
+    expect send("max", correct_line("k", german(["Küche zu."]))) == corrected(2)
+    expect readings(send("bo", resume))
+      == ["1 practice 1 [zu] Die Küche ist zu.", "2 practice 1 [zu] Küche zu."]
+    expect send("ada", publish_line("m")) == published(3)
+  })
+}
+
+test "a correction brings nothing to someone who has acknowledged the notice, or subscribed since" {
+  with_absent_reader(() => {
+    expect send("ada", publish_line("k", versions: kitchen_shut)) == published(1)
+    expect catch_up("bo") == ["1 practice 1 [zu] Die Küche ist zu."]
+    expect gist(send("bo", ack(1))) == "acked"
+    sign_in("cy")
+    expect send("cy", english_reader) == subscribed
+
+    expect send("ada", correct_line("k", german(["Die Küche ist heute zu."]))) == corrected(1)
+    expect send("ada", publish_line("m", versions: shut_today)) == published(2)
+    for name in ["bo", "cy"] {
+      expect readings(receive(name)) == ["2 practice 1 [zu] Heute zu."]
+    }
+  })
+}
+
+test "a learner who has been sent a notice keeps that version, however it's corrected" {
+  with_english_reader(() => {
+    sign_in("cy")
+    expect send("cy", english_reader) == subscribed
+    scenarios.close("cy")
+
+    // Bo and Cy are each sent the second version of a revision, and the last has no second.
+    expect send("ada", publish_line("k", versions: misspelled)) == published(1)
+    first = receive("bo")
+    expect readings(first) == ["1 fallback - [] The kitchen is closed today."]
+    expect send("ada", correct_line("k", bilingual("Reinigung bleibt.", "Shut."))) == corrected(1)
+    expect catch_up("cy") == ["1 fallback - [] Shut."]
+    expect send("ada", correct_line("k", shut_today)) == corrected(1)
+    for name in ["bo", "cy"] { expect receive(name) == "" }
+
+    start([])
+    sign_in("bo-phone")
+    expect send("bo-phone", resume).lines() == [`{"type":"resumed"}`, first]
+    expect catch_up("cy-phone") == ["1 fallback - [] Shut."]
   })
 }
 

@@ -26,9 +26,13 @@ pub type Names = List<Name> where it.size <= max_names
 // `urgent` has no default, so that an alarm can't go out as practice by omission.
 pub data Draft { key: NoticeKey, urgent: Bool, versions: Versions, names: Names = [] }
 
-// A version, with the different words that count in it. They're found once, as it's published.
+// New versions and names for the notice that its author published under this key.
+pub data Correction { key: NoticeKey, versions: Versions, names: Names = [] }
+
+// A version, with the different words that count in it. They're found once, as it's saved.
 pub data IndexedVersion { version: Version, words: List<Text> } where words.size >= 1
 
+// A notice as it was first published.
 pub data Notice {
   author: Text,
   key: NoticeKey,
@@ -36,6 +40,9 @@ pub data Notice {
   versions: List<IndexedVersion>,
   names: Names = [],
 } where versions.size >= 1
+
+// A notice's versions and names after one of its corrections.
+pub data Revision { versions: List<IndexedVersion>, names: Names } where versions.size >= 1
 
 pub fn Notice.new(author: Author, draft: Draft, table: WordTable) -> Notice fails Refusal {
   claim fails

@@ -6,6 +6,7 @@ part of state
 pub type Step =
   | publish(Notice)
   | published_id(Draft)
+  | correct(Correction)
   | subscribe(Profile)
   | unsubscribe
   | acknowledge(NoticeId)
@@ -23,6 +24,10 @@ fn State.answer(edit self, person: Person, step: Step, table: WordTable) -> Answ
     match step {
       :publish(notice) => return :id(@publish(notice))
       :published_id(draft) => return :id(@published_id(person, draft))
+      :correct(correction) => {
+        author = person.as_author() else fail Refusal.not_an_author
+        return :id(@correct(author, correction, table))
+      }
       :subscribe(profile) => @subscribe(person, profile)
       :unsubscribe => @unsubscribe(person)
       :acknowledge(id) => @acknowledge(person, id)
@@ -42,7 +47,7 @@ fn State.answer(edit self, person: Person, step: Step, table: WordTable) -> Answ
 
 // Two states look alike to a person if they differ only in other people's rows.
 spec fn look_alike(a: State, b: State, name: Text) -> Bool {
-  identical(a.notices, b.notices) and a.agrees_on(b, name)
+  identical(a.notices, b.notices) and identical(a.revisions, b.revisions) and a.agrees_on(b, name)
 }
 
 // If two states look alike to someone, then whatever they do has the same answer in both, even if
@@ -62,7 +67,8 @@ pub fn own_step_reveals_nothing(
   proof_only(if looked_alike { identical(in_a, in_b) and look_alike(a, b, person.name) })
 }
 
-// Nothing that someone else does changes a person's rows, and only publishing can be seen at all.
+// Nothing that someone else does changes a person's rows, and only publishing and correcting can
+// be seen at all.
 pub fn other_step_changes_nothing(
   edit state: State,
   name: Text,
@@ -76,6 +82,7 @@ pub fn other_step_changes_nothing(
   spec before = state
   _ = state.answer(other, step, table)
   proof_only(
-    state.agrees_on(before, name) and (step is :publish(_) or look_alike(state, before, name))
+    state.agrees_on(before, name)
+      and (step is :publish(_) | :correct(_) or look_alike(state, before, name))
   )
 }

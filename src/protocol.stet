@@ -2,7 +2,7 @@
 import json { Json }
 import ./choice { Reason }
 import ./language { Language, Level }
-import ./notice { Draft }
+import ./notice { Correction, Draft }
 import ./preview { Preview, Trial }
 import ./profile { Preferences }
 import ./state { Outgoing }
@@ -19,6 +19,7 @@ pub Greeting is Json { tag = :member("type") }
 
 pub type Request =
   | publish(Draft)
+  | correct(Correction)
   | preview(Trial)
   | subscribe(Preferences)
   | resume
@@ -47,6 +48,7 @@ pub data SentNotice {
 pub type Reply =
   | signed_in(Welcome)
   | published(NoticeRef)
+  | corrected(NoticeRef)
   | previewed(Preview)
   | subscribed(Subscribed)
   | resumed

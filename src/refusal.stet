@@ -4,6 +4,7 @@ pub table Refusal       | message: Str {
   not_an_author         | "only authors may publish"
   no_words              | "each version needs at least one word"
   key_in_use            | "you've published a different notice with this key"
+  no_such_notice        | "you've published no notice with this key"
   no_preferred_language | "name at least one preferred language"
   practice_is_preferred | "a language can't be both preferred and for practice"
   no_word_list          | "each practice language needs a word list, which may be empty"

@@ -4,8 +4,8 @@ part privacy, state_terms
 import server/saved_state
 import server/store
 import ./delivery { Delivery }
-import ./notice { Draft, Notice, Version }
-import ./people { Person }
+import ./notice { Correction, Draft, IndexedVersion, Notice, Revision, Version }
+import ./people { Author, Person }
 import ./profile { Profile }
 import ./refusal { Refusal }
 import ./word_table { WordTable }
@@ -44,6 +44,9 @@ pub type State {
   profiles: store.Table<Text, Profile> = store.Table(),
   progress: store.Table<Text, Progress> = store.Table(),
   deliveries: store.Table<(Text, NoticeId), Delivery> = store.Table(),
+  // Each notice's revisions are numbered from 1, and 0 stands for the notice as it was published.
+  // The earlier ones are kept, since a learner who has been sent one may have to be sent it again.
+  revisions: store.Table<(NoticeId, Int), Revision> = store.Table(),
 }
 
 pub State is store.Tables
@@ -107,11 +110,13 @@ fn State.awaits_ack(self, name: Str, id: NoticeId) -> Bool {
 }
 
 fn State.fits_profile(self, name: Str, id: NoticeId, chosen: Delivery) -> Bool {
-  @profiles.read(
-    name,
-    profile => @notices.read(id, notice => chosen.fits(notice.versions, notice.urgent, profile))
-      else false,
-  ) else false
+  @profiles.read(name, profile => {
+    @read_revision(
+      id,
+      chosen.revision,
+      (notice, versions) => chosen.fits(versions, notice.urgent, profile),
+    ) else false
+  }) else false
 }
 
 // ## Notices
@@ -163,6 +168,38 @@ pub fn State.published_id(self, author: Person, draft: Draft) -> NoticeId? {
 
   (id, earlier) = try @notices.find(it => it.key, (author.name, draft.key))
   if earlier.says(draft.urgent, draft.versions, draft.names) { id } else { none }
+}
+
+// ## Corrections
+
+fn State.latest_revision(self, id: NoticeId) -> Size { @revisions.count_under(id) }
+
+// Calls `f` with a notice and the versions that it has in one revision, if there is one.
+fn State.read_revision<R: Owned>(
+  self,
+  id: NoticeId,
+  revision: Int,
+  f: fn(Notice, [IndexedVersion]) -> R,
+) -> R? {
+  if revision == 0 {
+    return @notices.read(id, notice => f(notice, notice.versions))
+  }
+
+  try @notices.read(id, notice => @revisions.read((id, revision), it => f(notice, it.versions)))
+}
+
+// Gives a notice its next revision, and returns its id.
+pub fn State.correct(
+  edit self,
+  author: Author,
+  correction: Correction,
+  table: WordTable,
+) -> NoticeId fails Refusal {
+  (id, _) =
+    @notices.find(it => it.key, (author.name, correction.key)) else fail Refusal.no_such_notice
+  versions = notice.index(correction.versions, correction.names, table)
+  @revisions.insert((id, @latest_revision(id) + 1), Revision { versions, names: correction.names })
+  id
 }
 
 // ## Subscriptions
@@ -237,9 +274,11 @@ pub fn State.make_choices(edit self, learner: Person, table: WordTable) {
 }
 
 fn State.prepare(self, learner: Person, id: NoticeId, table: WordTable) -> Delivery {
+  revision = @latest_revision(id)
   @profiles.read(learner.name, profile => {
-    @notices.read(id, notice => delivery.prepare(notice.versions, notice.urgent, profile, table))
-      else panic("ids have no gaps")
+    @read_revision(id, revision, (notice, versions) => {
+      Delivery { ..delivery.prepare(versions, notice.urgent, profile, table), revision }
+    }) else panic("ids and revisions have no gaps")
   }) else panic("a subscriber has a profile")
 }
 
@@ -283,12 +322,12 @@ pub fn State.outgoing(self, learner: Person, sent: NoticeId) -> List<Outgoing> {
 
 fn State.chosen_version(self, learner: Person, id: NoticeId) -> Outgoing {
   chosen = @deliveries.get((learner.name, id)) else panic("a chosen notice has a delivery")
-  @notices.read(id, notice => Outgoing {
+  @read_revision(id, chosen.revision, (notice, versions) => Outgoing {
     id,
     author: notice.author,
-    version: notice.versions[chosen.index].version,
+    version: versions[chosen.index].version,
     delivery: chosen,
-  }) else panic("a notice is never removed")
+  }) else panic("notices and revisions are never removed")
 }
 
 // Returns an earlier id to acknowledge first, if there are too many notices up to `id` for one

@@ -174,6 +174,14 @@ fn Session.respond(edit self, request: Request) -> Reply {
       id = database.change(rules.no_caller(), (state, _) => state.publish(notice))
       :published(NoticeRef { id })
     }
+    :correct(correction) => {
+      author = @person.as_author() else fail Refusal.not_an_author
+      id = database.change(
+        rules.no_caller(),
+        (state, _) => state.correct(author, correction, @table),
+      )
+      :corrected(NoticeRef { id })
+    }
     :preview(trial) =>
       :previewed(Preview(@person.as_author() else fail Refusal.not_an_author, trial, @table))
     :subscribe(preferences) => {
