@@ -1088,6 +1088,54 @@ test "a learner who has been sent a notice keeps that version, however it's corr
   })
 }
 
+test "the latest correction stands, and only the first publish can be repeated" {
+  reworded = german(["Heute ist die Küche zu."])
+  with_absent_reader(() => {
+    expect send("ada", publish_line("k", versions: misspelled)) == published(1)
+    for versions in [mended, reworded, reworded] {
+      expect send("ada", correct_line("k", versions)) == corrected(1)
+    }
+
+    start([])
+    sign_in("ada-later")
+    expect send("ada-later", publish_line("k", versions: misspelled)) == published(1)
+    for versions in [mended, reworded] {
+      expect is_error(send("ada-later", publish_line("k", versions: versions)), "key_in_use")
+    }
+
+    expect catch_up("bo") == ["1 practice 1 [zu] Heute ist die Küche zu."]
+  })
+}
+
+test "a correction may go back to an earlier text, or change only the names" {
+  (text, expected) = each(
+    ("Heute zu.", "practice 1 [zu]"),
+    ("Küche zu.", "practice 1 [zu]"),
+    ("B204 zu.", "fallback 2 [zu b204]"),
+  )
+  with_absent_reader(() => {
+    expect send("ada", publish_line("k", versions: shut_today)) == published(1)
+    expect send("ada", correct_line("k", german(["Küche zu."]))) == corrected(1)
+    expect send("ada", with_names(correct_line("k", german(["B204 zu."])), room)) == corrected(1)
+    expect send("ada", correct_line("k", german([text]))) == corrected(1)
+    expect catch_up("bo") == ["1 {expected} {text}"]
+  })
+}
+
+test "a repeated correction needs no disk, and one that can't be saved changes nothing" {
+  with_absent_reader(() => {
+    expect send("ada", publish_line("k", versions: misspelled)) == published(1)
+    expect send("ada", correct_line("k", mended)) == corrected(1)
+
+    set_disk_fault(:full)
+    expect send("ada", correct_line("k", mended)) == corrected(1)
+    expect is_error(send("ada", correct_line("k", shut_today)), "unavailable")
+
+    set_disk_fault(:ok)
+    expect catch_up("bo") == ["1 practice 1 [zu] Die Küche ist heute zu."]
+  })
+}
+
 // ## A changed word table
 
 fn restart_with(words: Str) {
@@ -1153,6 +1201,45 @@ test "a retry gets its id, even if a new table leaves it no word" {
 
     [_, only] = send("bo-phone", resume).lines() else panic("there should be one notice")
     expect reading(only) == "practice 1 [reinigung] Reinigung!"
+  })
+}
+
+test "a repeated correction gets the same reply, even if a new table leaves it no word" {
+  names = `["Anna Reinigung"]`
+  line = with_names(correct_line("k", german(["Reinigung!"])), names)
+  with_absent_reader(() => {
+    expect send("ada", publish_line("k")) == published(1)
+    expect send("ada", line) == corrected(1)
+
+    restart_with(demo_words.replace("de,Reinigung,Reinigungen,cleaning,nettoyage\n", ""))
+    sign_in("ada-later")
+    expect send("ada-later", line) == corrected(1)
+
+    // None of these is a retry.
+    for was, now in Map.of_pairs([
+      ("!", "?"),
+      ("Anna", "Bo"),
+      (`"correct"`, `"publish","urgent":false`),
+    ]) {
+      expect is_error(send("ada-later", line.replace(was, now)), "no_words")
+    }
+
+    expect catch_up("bo") == ["1 practice 1 [reinigung] Reinigung!"]
+  })
+}
+
+test "a new table splits a new correction, even to the same text, but not a repeated one" {
+  with_absent_reader(() => {
+    for key in ["k", "m"] { _ = send("ada", publish_line(key, versions: mended)) }
+    expect send("ada", correct_line("k", mended)) == corrected(1)
+
+    restart_with(edited_words())
+    sign_in("ada-later")
+    expect send("ada-later", correct_line("k", mended)) == corrected(1)
+    expect send("ada-later", correct_line("m", mended)) == corrected(2)
+
+    // Only the second has the word "ist heute".
+    expect come_back("bo") == ["1 practice de a1", "2 fallback en a1"]
   })
 }
 

@@ -101,3 +101,7 @@ pub fn index(versions: Versions, names: Names, table: WordTable) -> List<Indexed
 pub fn Notice.says(self, urgent: Bool, versions: [Version], names: [Name]) -> Bool {
   @urgent == urgent and @versions.map(it => it.version) == versions and @names == names
 }
+
+pub fn Revision.says(self, correction: Correction) -> Bool {
+  @versions.map(it => it.version) == correction.versions and @names == correction.names
+}

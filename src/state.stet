@@ -188,7 +188,7 @@ fn State.read_revision<R: Owned>(
   try @notices.read(id, notice => @revisions.read((id, revision), it => f(notice, it.versions)))
 }
 
-// Gives a notice its next revision, and returns its id.
+// Returns the notice's id. Making its latest correction again adds nothing.
 pub fn State.correct(
   edit self,
   author: Author,
@@ -197,8 +197,13 @@ pub fn State.correct(
 ) -> NoticeId fails Refusal {
   (id, _) =
     @notices.find(it => it.key, (author.name, correction.key)) else fail Refusal.no_such_notice
+  latest = @latest_revision(id)
+
+  // This comes before the words are found, since a new table may leave a retry none.
+  if @revisions.read((id, latest), it => it.says(correction)) else false { return id }
+
   versions = notice.index(correction.versions, correction.names, table)
-  @revisions.insert((id, @latest_revision(id) + 1), Revision { versions, names: correction.names })
+  @revisions.insert((id, latest + 1), Revision { versions, names: correction.names })
   id
 }
 
