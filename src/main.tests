@@ -1268,10 +1268,26 @@ table Skill | words: Str | limit: Int | gets: Str {
   fluent    | advanced   | 1          | "practice de b1"
 }
 
+// Each gives the versions of `kitchen` its own levels, which show in what a learner gets.
+table Edition | easy: Str | hard: Str {
+  original    | "a1"      | "b1"
+  raised      | "a2"      | "b2"
+  highest     | "c1"      | "c2"
+}
+
+fn Edition.relabel(self, text: Str) -> Text { text.replace("a1", @easy).replace("b1", @hard) }
+
 type Learner = bo | cy
 type SmallId = Int where 0 <= it <= 4
 type Deed = subscribe(Skill) | resume | ack(SmallId) | unsubscribe | reconnect
-type Action = publish(urgent: Bool) | act(Learner, Deed) | lose_power
+
+type Action =
+  | publish(urgent: Bool)
+  | correct(SmallId, Edition)
+  | repeat_first_publish
+  | act(Learner, Deed)
+  | lose_power
+
 type Actions = List<Action> where it.size <= 16
 
 // Both learners are subscribed, and are owed one notice. Bo has been sent it, and Cy hasn't.
@@ -1289,11 +1305,14 @@ fn reconnect(name: Str) {
   sign_in(name)
 }
 
-// Returns the lines that each person is sent as a result, by their name.
-fn perform(action: Action, key: Str) -> Map<Text, List<Text>> {
+// Returns the lines that each person is sent as a result, by their name. A notice's key is its id.
+fn perform(action: Action, latest: Int) -> Map<Text, List<Text>> {
   var heard = Map<Text, Text>()
   match action {
-    :publish(urgent) => heard["ada"] = send("ada", publish_line(key, urgent))
+    :publish(urgent) => heard["ada"] = send("ada", publish_line("{latest + 1}", urgent))
+    :correct(id, edition) =>
+      heard["ada"] = send("ada", correct_line("{id}", edition.relabel(kitchen)))
+    :repeat_first_publish => heard["ada"] = send("ada", publish_line("1"))
     :act(who, :subscribe(skill)) =>
       heard[who.name] = send(who.name, subscribe_line(skill.words, skill.limit))
     :act(who, :resume) => heard[who.name] = send(who.name, resume)
@@ -1323,7 +1342,13 @@ fn gist(line: Str) -> Text {
 }
 
 // A notice that a learner hasn't acknowledged. `version` is none until it's first sent.
-data Owed { id: Int, urgent: Bool, version: Text? = none, is_sent: Bool = false }
+data Owed {
+  id: Int,
+  urgent: Bool,
+  edition: Edition = :original,
+  version: Text? = none,
+  is_sent: Bool = false,
+}
 
 // A model of one learner, which knows nothing of the others.
 data Inbox { skill: Skill? = none, owed: List<Owed> = [], is_receiving: Bool = false }
@@ -1363,7 +1388,8 @@ fn Inbox.deliver(edit self) -> List<Text> {
   skill = @skill else return []
   for edit it in @owed {
     if it.is_sent or not @is_receiving { continue }
-    version: Text = it.version else if it.urgent { "urgent en b1" } else { skill.gets }
+    version: Text =
+      it.version else it.edition.relabel(if it.urgent { "urgent en b1" } else { skill.gets })
     sent.push("{it.id} {version}")
     it.version = version
     it.is_sent = true
@@ -1377,10 +1403,16 @@ test "what each learner is sent agrees with a plain list of what they're owed" (
   with_server(() => {
     for name in everyone { sign_in(name) }
     var inboxes = [Inbox {}, Inbox {}], latest = 0
-    for step, action in opening + actions {
-      heard = perform(action, "{step}")
+    for action in opening + actions {
+      heard = perform(action, latest)
       if action is :publish(_) { latest += 1 }
-      expect heard["ada"] == if action is :publish(_) { [published(latest)] } else { List<Text>() }
+      match action {
+        :publish(_) => expect heard["ada"] == [published(latest)]
+        :repeat_first_publish => expect heard["ada"] == [published(1)]
+        :correct(id, _) if 1 <= id <= latest => expect heard["ada"] == [corrected(id)]
+        :correct(_, _) => expect heard["ada"].map(line => gist(line)) == ["no_such_notice"]
+        :act(_, _) | :lose_power => expect heard["ada"].is_empty()
+      }
 
       for learner in Learner.all {
         edit inbox = inboxes[Int(learner)]
@@ -1389,6 +1421,10 @@ test "what each learner is sent agrees with a plain list of what they're owed" (
           :publish(urgent) => if inbox.skill is not none {
             inbox.owed.push(Owed { id: latest, urgent })
           }
+          :correct(id, edition) => if edit inbox.owed.first_where(it => it.id == id) is some(owed) {
+            owed.edition = edition
+          }
+          :repeat_first_publish => {}
           :act(who, deed) => if who == learner and inbox.act(deed, latest) is some(reply) {
             expected.push(reply)
           }
@@ -1411,7 +1447,7 @@ fn transcript(actions: [Action], has_cy: Bool) -> List<(List<Text>, List<Text>)>
     if action is :act(:cy, _) and not has_cy {
       lines.push(([], []))
     } else {
-      heard = perform(action, "{step}")
+      heard = perform(action, actions[..step].count(it => it is :publish(_)))
       lines.push((heard["ada"], heard["bo"]))
     }
   }
@@ -1501,6 +1537,47 @@ test "whatever fails, a confirmed notice reaches its subscriber, and in only one
     sign_in("ada-later")
     expect send("ada-later", publish_line("a")) == published(1)
     expect (again + notices(receive("bo-phone"))).size == 1
+  })
+}
+
+test "corrections that race with a learner's return give every connection one and the same version" {
+  with_absent_reader(() => {
+    for name in ["ada-desk", "ada-phone", "bo", "bo-phone"] { sign_in(name) }
+    expect send("ada", publish_line("k", versions: misspelled)) == published(1)
+    requests = [
+      ("ada", correct_line("k", mended)),
+      ("ada-desk", correct_line("k", shut_today)),
+      ("ada-phone", publish_line("k", versions: misspelled)),
+      ("bo", copy resume),
+      ("bo-phone", copy resume),
+    ]
+    replies = simulate(only: [], () => tasks.map(requests, ((name, line)) => send(name, line)))
+    expect replies[..3] == [corrected(1), corrected(1), published(1)]
+
+    [seen] = readings(replies[3]) else panic("there should be one notice")
+    expect seen is "1 fallback - [] The kitchen is closed today."
+      | "1 practice 1 [zu] Die Küche ist heute zu." | "1 practice 1 [zu] Heute zu."
+    expect readings(replies[4]) == [seen] and catch_up("bo-laptop") == [seen]
+  })
+}
+
+test "whatever fails, a confirmed correction stands, and changes no version that was sent" {
+  line = publish_line("k", versions: kitchen_shut)
+  with_absent_reader(() => {
+    sign_in("cy")
+    expect send("cy", english_reader) == subscribed
+    expect send("ada", line) == published(1)
+    expect send("ada", correct_line("k", mended)) == corrected(1)
+    reply = simulate(() => send("ada", correct_line("k", shut_today)))
+
+    power_loss()
+    start([])
+    sign_in("ada-later")
+    expect send("ada-later", line) == published(1)
+    seen = catch_up("bo")
+    expect seen == ["1 practice 1 [zu] Heute zu."]
+      or (reply != corrected(1) and seen == ["1 practice 1 [zu] Die Küche ist heute zu."])
+    expect catch_up("cy-phone") == ["1 practice 1 [zu] Die Küche ist zu."]
   })
 }
 
