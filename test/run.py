@@ -139,6 +139,27 @@ def largest_drafts(author):
         assert reply["versions"][-1]["new_words"] == ["aaaa", *words]
 
 
+def corrections(author):
+    """Corrects Bo's first two notices, and returns the text that the second ends up with."""
+    names = [word.ljust(MAX_NAME) for word in WORDS[-MAX_NAMES:]]
+    count = MAX_TEXT // 5
+
+    def correct(key, versions, names):
+        author.send(encode(dict(type="correct", key=key, versions=versions, names=names)).ljust(MAX_LINE if names else 0))
+        return author.read()
+
+    with timed("10,000 small corrections"):
+        for word in LISTED[:10_000]:
+            assert correct("0", [version("de", "a1", [word])], []) == {"type": "corrected", "id": 2}
+
+    with timed("20 of the largest corrections, each sent twice"):
+        for turn in range(10):
+            versions = [version("de", "b2", WORDS[turn + i * count :][:count]) for i in range(MAX_VERSIONS)]
+            for id, key in [(1, "large"), (1, "large"), (2, "0"), (2, "0")]:
+                assert correct(key, versions, names) == {"type": "corrected", "id": id}
+    return versions[0]["text"]
+
+
 def crowd(author):
     learners = [Client(f"learner{i}") for i in range(LEARNERS)]
     with timed(f"{LEARNERS} subscriptions"):
@@ -222,13 +243,16 @@ with broker():
     ada = Client("ada")
     large_notice = largest_requests(ada)
     crowd(ada)
+    corrected_text = corrections(ada)
 
-# That ended in a kill, and Bo has been away since the first notice.
+# That ended in a kill, and Bo has been away since the first notice, which he keeps as it was sent.
 with broker() as restarted:
     returning = Client("bo")
     assert returning.ask(type="resume") == {"type": "resumed"}
     assert returning.read() == large_notice
-    assert [returning.read()["id"] for _ in range(10)] == list(range(2, 12))
+    missed = [returning.read() for _ in range(10)]
+    assert [notice["id"] for notice in missed] == list(range(2, 12))
+    assert (missed[0]["reason"], missed[0]["text"]) == ("practice", corrected_text)
     assert returning.ask(type="ack", id=11) == {"type": "acked", "id": 11}
     assert returning.ask(type="unsubscribe") == {"type": "unsubscribed"}
 
