@@ -61,6 +61,11 @@ pub State is saved_state.Stored {
       tx.keeps_rule("a notice is never changed or removed", notices_are_fixed)
     proved require kept_notices_are_fixed
 
+    revisions_are_fixed = after.revisions.all_old_rows(before.revisions, _ => false)
+    kept_revisions_are_fixed =
+      tx.keeps_rule("a correction is never changed or removed", revisions_are_fixed)
+    proved require kept_revisions_are_fixed
+
     // With the next rule, this keeps a second version from ever being chosen.
     moves_forward = after.progress.all_changes(before.progress, (_, was, now) => match (was, now) {
       (some(earlier), some(later)) =>
@@ -87,6 +92,13 @@ pub State is saved_state.Stored {
 
     kept_fit_profiles = tx.keeps_rule("a chosen version fits the learner's profile", fit_profiles)
     proved require kept_fit_profiles
+
+    are_current = after.deliveries.all_changes(before.deliveries, ((_, id), _, now) => {
+      now is not some(chosen) or chosen.revision == after.latest_revision(id)
+    })
+
+    kept_are_current = tx.keeps_rule("a version is chosen from the latest correction", are_current)
+    proved require kept_are_current
 
     none_skipped = after.progress.all_changes(before.progress, (name, was, now) => {
       later = now else return after.deliveries.count_under(name) == 0

@@ -1,7 +1,6 @@
 // These tests break each rule in `State.rules` on purpose, which no request does.
 import ./choice { Reason }
 import ./language { Language }
-import ./notice { IndexedVersion }
 
 // Its versions are in English, English again, French and German, and each has two words.
 fn sample_notice(key: notice.NoticeKey, urgent: Bool = false) -> Notice {
@@ -11,6 +10,11 @@ fn sample_notice(key: notice.NoticeKey, urgent: Bool = false) -> Notice {
   })
 
   Notice { author: "ada", key, urgent, versions }
+}
+
+// Its versions are in German and French.
+fn sample_revision() -> Revision {
+  Revision { versions: sample_notice("any").versions[2..].reversed(), names: [] }
 }
 
 fn sample_delivery(index: Size, reason: Reason = :fallback, unfamiliar: Size? = none) -> Delivery {
@@ -23,13 +27,14 @@ fn sample_profile() -> Profile {
 }
 
 // Returns whether the rules allow an edit. There are three notices, and Bo has acknowledged the
-// first and been sent the second.
+// first and been sent the second. The first has been corrected.
 fn is_allowed(make_edit: fn(edit State), third_is_urgent: Bool = false) -> Bool {
   var before = State {}
   for id in 1..=3 {
     before.notices.insert(id, sample_notice("{id}", id == 3 and third_is_urgent))
   }
 
+  before.revisions.insert((1, 1), sample_revision())
   before.profiles.insert("bo", sample_profile())
   before.progress.insert("bo", Progress { acked: 1, chosen: 2 })
   before.deliveries.insert(("bo", 2), sample_delivery(0))
@@ -44,6 +49,15 @@ test "a notice can't be changed or removed" {
   expect is_allowed(state => state.notices.put(4, sample_notice("new")))
   expect not is_allowed(state => state.notices.put(1, sample_notice("new")))
   expect not is_allowed(state => state.notices.remove(1))
+}
+
+test "a correction can't be changed or removed" {
+  expect is_allowed(state => state.revisions.put((1, 2), sample_revision()))
+  expect not is_allowed(state => {
+    state.revisions.put((1, 1), Revision { ..sample_revision(), names: ["Bo"] })
+  })
+
+  expect not is_allowed(state => state.revisions.remove((1, 1)))
 }
 
 test "a chosen version can't be changed or dropped" {
@@ -89,6 +103,17 @@ test "practice has to be in a practice language, within the limit and not urgent
   expect not may_choose(sample_delivery(3, :practice, each<Size?>(2, none)))
   expect not may_choose(sample_delivery(0, :practice, 1))
   expect not may_choose(sample_delivery(3, :practice, 1), urgent: true)
+}
+
+test "a version has to be chosen from the latest correction, and to fit as it is there" {
+  (index, revision) = (each<Size>(0, 1), each<Size>(0, 1, 2, 3))
+  is_chosen = is_allowed(state => {
+    for number in 1..=2 { state.revisions.put((3, number), sample_revision()) }
+    state.deliveries.put(("bo", 3), Delivery { ..sample_delivery(index), revision })
+    state.progress.put("bo", Progress { acked: 1, chosen: 3 })
+  })
+
+  expect is_chosen == (index == 1 and revision == 2)
 }
 
 test "anything else has to be in the best language that the notice has" {
