@@ -14,8 +14,9 @@ import ./state { database, State }
 import ./talk
 import ./word_table { WordTable }
 
-// The claims on `respond` cover every publication, subscription and ack.
+// The claims on `respond` cover every publication, correction, subscription and ack.
 claim never uses State.publish except [talk.Session.respond]
+claim never uses State.correct except [talk.Session.respond]
 claim never uses State.subscribe except [talk.Session.respond]
 claim never uses State.unsubscribe except [talk.Session.respond]
 claim never uses State.acknowledge except [talk.Session.respond]

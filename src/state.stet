@@ -207,6 +207,51 @@ pub fn State.correct(
   correction: Correction,
   table: WordTable,
 ) -> NoticeId fails Refusal {
+  claim identical(self, State { ..old self, revisions: @revisions })
+  claim if fails { identical(self, old self) }
+  claim if every id: NoticeId { not @has_key(id, author.name, correction.key) } {
+    fails Refusal.no_such_notice
+  }
+
+  // A retry changes nothing. Any other correction is saved with its words, if each version has
+  // some.
+  claim every id: NoticeId {
+    if @has_key(id, author.name, correction.key) {
+      if (old self).was_last_corrected_as(id, correction) {
+        succeeds and result == id and identical(self, old self)
+      } else if any it in correction.versions {
+        table.words_in(it.language, it.text, correction.names).is_empty()
+      } {
+        fails Refusal.no_words
+      } else {
+        succeeds
+          and result == id
+          and @revision_count(id) == (old self).revision_count(id) + 1
+          and @was_last_corrected_as(id, correction)
+          and identical(
+            @versions_after(id, @revision_count(id)),
+            some(notice.index(correction.versions, correction.names, table)),
+          )
+      }
+    }
+  }
+
+  // **The harm:** it never changes someone else's notice, or another of this author's.
+  claim every id: NoticeId {
+    if not @has_key(id, author.name, correction.key) {
+      @revision_count(id) == (old self).revision_count(id) and every number: Int {
+        identical(@versions_after(id, number), (old self).versions_after(id, number))
+      }
+    }
+  }
+
+  // **The harm:** it never changes a text that a learner may have been sent.
+  claim every id: NoticeId, number: Int {
+    if (old self).versions_after(id, number) is some(sent) {
+      identical(@versions_after(id, number), some(sent))
+    }
+  }
+
   (id, _) =
     @notices.find(it => it.key, (author.name, correction.key)) else fail Refusal.no_such_notice
   latest = @latest_revision(id)

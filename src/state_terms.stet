@@ -5,10 +5,30 @@ part of state
 pub spec fn State.is_valid(self) -> Bool {
   (every id: NoticeId {
     (@notices.row(id) is not none) == (1 <= id <= @notices.size())
-  }) and every name: Text { @is_valid_for(name) }
+  })
+    and (every id: NoticeId { @has_valid_revisions(id) })
+    and every name: Text { @is_valid_for(name) }
 }
 
 pub proof fn new_state_is_valid() { claim State {}.is_valid() }
+
+// Only a published notice has revisions, and they have no gaps, so the last is the latest.
+spec fn State.has_valid_revisions(self, id: NoticeId) -> Bool {
+  (@notices.row(id) is not none or @revision_count(id) == 0) and every number: Int {
+    (@revisions.row((id, number)) is not none) == (1 <= number <= @revision_count(id))
+  }
+}
+
+spec fn State.revision_count(self, id: NoticeId) -> Int { @revisions.count_in(:under(id)) }
+
+// A notice's versions after it had been corrected this many times.
+spec fn State.versions_after(self, id: NoticeId, corrections: Int) -> List<IndexedVersion>? {
+  if corrections == 0 {
+    @notices.row(id)?.versions
+  } else {
+    @revisions.row((id, corrections))?.versions
+  }
+}
 
 // A learner has a delivery for each notice that's chosen and not acknowledged, and for no other.
 spec fn State.is_valid_for(self, name: Text) -> Bool {
@@ -26,6 +46,7 @@ spec fn State.delivery_count(self, name: Text) -> Int { @deliveries.count_in(:un
 // Whether nothing has changed but the rows of the learner with this name.
 spec fn State.differs_only_for(self, was: State, name: Text) -> Bool {
   identical(@notices, was.notices)
+    and identical(@revisions, was.revisions)
     and @profiles.has_same_origin(was.profiles)
     and @progress.has_same_origin(was.progress)
     and @deliveries.has_same_origin(was.deliveries)
@@ -66,9 +87,14 @@ spec fn State.has_right_choice(self, name: Text, id: NoticeId, table: WordTable)
   chosen = @deliveries.row((name, id)) else return false
   notice = @notices.row(id) else return false
   profile = @profiles.row(name) else return false
-  delivery.is_right(chosen, notice.versions, notice.urgent, profile, table)
-    and chosen.fits(notice.versions, notice.urgent, profile)
-    and identical(chosen, delivery.prepare(notice.versions, notice.urgent, profile, table))
+  versions = @versions_after(id, @revision_count(id)) else return false
+  chosen.revision == @revision_count(id)
+    and delivery.is_right(chosen, versions, notice.urgent, profile, table)
+    and chosen.fits(versions, notice.urgent, profile)
+    and identical(chosen, Delivery {
+      ..delivery.prepare(versions, notice.urgent, profile, table),
+      revision: chosen.revision,
+    })
 }
 
 spec fn State.was_published_as(self, id: NoticeId, author: Text, draft: Draft) -> Bool {
@@ -76,6 +102,15 @@ spec fn State.was_published_as(self, id: NoticeId, author: Text, draft: Draft) -
   (saved.author, saved.key, saved.urgent) == (author, draft.key, draft.urgent)
     and saved.names == draft.names
     and saved.versions.map(it => it.version) == draft.versions
+}
+
+spec fn State.has_key(self, id: NoticeId, author: Text, key: Text) -> Bool {
+  @notices.row(id) is some(saved) and saved.author == author and saved.key == key
+}
+
+spec fn State.was_last_corrected_as(self, id: NoticeId, correction: Correction) -> Bool {
+  saved = @revisions.row((id, @revision_count(id))) else return false
+  saved.names == correction.names and saved.versions.map(it => it.version) == correction.versions
 }
 
 spec fn State.is_urgent(self, id: NoticeId) -> Bool {
@@ -92,9 +127,10 @@ spec fn State.chosen_up_to(self, name: Text) -> Int { @progress.row(name)?.chose
 
 spec fn State.is_saved_for(self, name: Text, sent: Outgoing) -> Bool {
   notice = @notices.row(sent.id) else return false
+  versions = @versions_after(sent.id, sent.delivery.revision) else return false
   identical(@deliveries.row((name, sent.id)), some(sent.delivery))
     and sent.author == notice.author
-    and notice.versions.get(sent.delivery.index) is some(picked)
+    and versions.get(sent.delivery.index) is some(picked)
     and sent.version == picked.version
 }
 

@@ -121,6 +121,18 @@ fn Session.respond(edit self, request: Request) -> Reply {
       }
   }
 
+  claim before State.correct(_, author, saved, _) {
+    (old @person).is_author
+      and author.name == (old @person).name
+      and request is :correct(asked)
+      and saved == asked
+  }
+
+  // A correction is only confirmed once the state has taken it, and with the id that it gave.
+  claim if succeeds and request is :correct(_) {
+    result is :corrected(told) and any State.correct returned id { id == told.id }
+  }
+
   claim before State.subscribe(_, learner, profile) {
     learner == old @person
       and request is :subscribe(wanted)
