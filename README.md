@@ -50,6 +50,17 @@ That learner would get the first version. The second is one word over their limi
 {"type":"previewed","chosen":1,"reason":"practice","glossary":[{"word":"zu","meaning":"shut; to"}],"versions":[{"unfamiliar":1,"new_words":["zu"],"unlisted":[]},{"unfamiliar":3,"new_words":["bleiben","schließen","anna"],"unlisted":["anna"]}]}
 ```
 
+The kitchen turns out to be closed for longer, so Ada corrects her first notice:
+
+```bash
+echo '{"type":"correct","key":"kitchen","versions":[
+  {"language":"de","level":"a1","text":"Die Küche bleibt zu."},
+  {"language":"en","level":"b1","text":"The kitchen stays closed."}]}' | paste -sd ' ' >&4
+head -1 <&4
+```
+
+She gets `{"type":"corrected","id":1}`. A subscriber who has been away gets only the new text, but Bo keeps the one that he was sent.
+
 ## The operator's files
 Both are read at startup, so restart the broker after an edit.
 
@@ -65,6 +76,7 @@ Each message is one line of JSON with a `type`. Requests are answered in order, 
 |-|-|-|
 | `sign_in`, which comes first | `token` | `signed_in`, with `name` |
 | `publish` | `key`, `urgent`, `versions`, each with `language`, `level` and `text`, and optionally `names` | `published`, with `id` |
+| `correct` | `key`, `versions` and optionally `names`, as in `publish` | `corrected`, with `id` |
 | `preview` | those of `publish` but `key`, and `learner`, with those of `subscribe` | `previewed`, with `chosen`, `reason`, `glossary` and `versions` |
 | `subscribe` | `practice`, `preferred`, `max_unfamiliar`, `words` | `subscribed`, with `ignored`, and then notices |
 | `resume` | | `resumed`, and then notices, using the saved subscription |
@@ -72,7 +84,8 @@ Each message is one line of JSON with a `type`. Requests are answered in order, 
 | `unsubscribe` | | `unsubscribed` |
 
 - A language is a lower-case tag, such as `de` or `pt-br`. A level is `a1`, `a2`, `b1`, `b2`, `c1` or `c2`.
-- `key` is the author's own name for a notice. Publishing it again returns the same id, so a retry is safe.
+- `key` is the author's own name for a notice. Publishing it again returns the same id, so a retry is safe. A retry repeats the notice as it was first published, and doesn't undo a correction. Any other `publish` with that key is refused, even if it matches a correction.
+- `correct` replaces the versions and names of the notice that this author published under `key`. Leaving out `names` means none. The notice keeps its id, its place in the order and its urgency, and isn't marked as corrected. **Only subscribers who are owed it and haven't been sent it yet get the new text.** It may be corrected any number of times, and the latest correction stands. Sending that one again changes nothing. The refusals, in order, are `not_an_author`, `no_such_notice` and `no_words`.
 - `names` lists people, rooms and the like, as in `["Anna Özdemir", "B204"]`. Their words are left out wherever they appear in a version, unless the table has them in its language.
 - Addresses are left out without being listed, and no phrase matches across one. A link begins at `http://`, `https://` or `www.`, in any case, unless an ASCII letter or digit comes just before, and runs up to whitespace or a character that isn't ASCII. A mail address is an `@` with a run of ASCII letters, digits and `._+-` on each side, of which the second has a dot followed by a letter.
 - What's left out isn't counted, isn't in a glossary and plays no part in the choice. The text is still sent as it was written.
@@ -85,6 +98,7 @@ Each message is one line of JSON with a `type`. Requests are answered in order, 
 ## Limits
 - **A name is a person for good.** Taking someone out of the file of people keeps their subscription and its backlog, and whoever is given that name next gets both. So never give a leaver's name to someone new.
 - **An urgent notice doesn't jump the queue.** It comes after every notice before it, so a long backlog delays it. A full broker can still hold it back, even once its author has been told that it's published, since a version has to be saved before it's sent.
+- **A correction doesn't reach anyone who has been sent the notice,** even if it's urgent or they haven't acknowledged it, since nobody gets two versions of one notice. It counts as sent once its version is chosen, which happens for up to 16 notices at a time while a learner is connected, even if the connection then breaks. To reach everyone, publish a new notice.
 - **Words are told apart only by their spelling,** and without regard to case, so "Weg" is the same word as "weg". Knowing one passes for knowing the other, and practice can be harder than its count says.
 - **A name that's also in the table still counts,** as "Koch" (a cook) does in "Herr Koch".
 - **Other names are taken on trust.** An author can list any word that the table lacks, and then it doesn't count, however hard it is.
@@ -92,14 +106,14 @@ Each message is one line of JSON with a `type`. Requests are answered in order, 
 
 A line may have 1 MiB (a sign-in 1 KiB), a notice 32 versions and 100 `names` of 1 to 128 bytes, a version 16 KiB, a key 128 bytes, and a list of languages 32 tags. A name may have 20 signed-in connections at once, across all its tokens, and a further sign-in gets `too_many_connections`. A connection that isn't receiving notices is closed after five silent minutes.
 
-Notices are never removed, and everything is kept in memory as well as on disk. Once either is full, new notices are refused, and a learner only gets those that they've been sent before. The rest wait for room, even if they're urgent. In one run, 5,000 learners with 6.7 million listed words between them took about 600 MB (1.1 GB at the peak), and a notice reached them all in about half a second. That time grows with the number of forms that a word has. A notice with four versions of 250 words took 4 seconds to reach 3,000 learners with 150 forms to a word, and 15 seconds with 800.
+Notices are never removed, and nor are the texts that corrections replace. Everything is kept in memory as well as on disk. Once either is full, new notices and corrections are refused, and a learner only gets those that they've been sent before. The rest wait for room, even if they're urgent. In one run, 5,000 learners with 6.7 million listed words between them took about 600 MB (1.1 GB at the peak), and a notice reached them all in about half a second. That time grows with the number of forms that a word has. A notice with four versions of 250 words took 4 seconds to reach 3,000 learners with 150 forms to a word, and 15 seconds with 800.
 
 ## What's proved
 **Words**
 - A learner knows a word exactly when their list has its headword, or a form that belongs to no other word.
-- A published version is saved with each word that its text's forms may stand for, once, and with no others, except that a form that's in one of its `names` and isn't in the table is left out. So no name hides a word of the table. Reading the table, finding addresses, folding case, and splitting texts and names into forms are only tested. The counts below are of the words that were found that way, and [NOTES.md](NOTES.md) lists the cases where a reader would count differently.
+- A published or corrected version is saved with each word that its text's forms may stand for, once, and with no others, except that a form that's in one of its `names` and isn't in the table is left out. So no name hides a word of the table. Reading the table, finding addresses, folding case, and splitting texts and names into forms are only tested. The counts below are of the words that were found that way, and [NOTES.md](NOTES.md) lists the cases where a reader would count differently.
 
-**The choice,** for each version that's saved for a learner, by their profile and the table at that time
+**The choice,** for each version that's saved for a learner, by their profile, the table and the notice's latest correction at that time
 - Practice is in a practice language, and never has more unfamiliar words than their limit.
 - If a notice isn't urgent and any version suits, they get the hardest that does.
 - An urgent notice is never practice. It, or a fallback, is the easiest version in the first preferred language that the notice has. If it has none, another variety of one comes next, such as `en-gb` for `en`, and then a language with a word list. Two tags are varieties of one language exactly when they're the same up to the first hyphen.
@@ -109,14 +123,19 @@ Notices are never removed, and everything is kept in memory as well as on disk. 
 - A preview has the version, reason and glossary that publishing its draft would lead to for that learner, and the right count for each version. An author is refused just when publishing the draft under a new key would be, or else subscribing as that learner, and for the same reason. `new_words` and `unlisted` are only tested.
 - Only an author gets one. It neither reads nor changes the saved state, and neither starts nor stops its connection's notices.
 
+**Corrections**
+- A correction changes only the notice that its sender published under its key, and only that notice's versions and names. It becomes the latest, and versions are chosen from it until there's another.
+- Repeating the latest correction gets the notice's id and changes nothing. An author's other corrections are refused by the state just when they have no notice with that key, or else a version has no word left, and that changes nothing either.
+- No `publish` changes a correction, and `corrected` is only sent once the state has taken it. That it then survives a crash is only tested.
+
 **Saved state,** for every change that the broker can make
-- A notice never changes, a chosen version stays the same until it's acknowledged, and a learner neither skips a notice nor goes back to an earlier one. So no notice gets a second version.
-- A choice's language, reason and count fit the learner's profile.
+- Neither a notice as it was published nor a correction ever changes, a chosen version stays the same until it's acknowledged, and a learner neither skips a notice nor goes back to an earlier one. So no notice gets a second version.
+- A choice is made from the latest correction, if there is one, and its language, reason and count fit the learner's profile.
 - Those two are also checked on every save. The proofs that no notice is skipped, and that one that's owed is found, assume that only the broker has written its data.
 - The state accepts a notice with a new key, and gives a subscriber their unacknowledged notices in order, each in its saved version. An `ack` drops none after its id.
-- The state finds a draft's id exactly when its author has published it with the same key, urgency, versions and names. That a retry with no word left is looked up that way is only tested.
+- The state finds a draft's id exactly when its author first published it with the same key, urgency, versions and names. That a retry with no word left is looked up that way is only tested.
 - While an urgent notice is owed and a connection hasn't sent it, the state has more for that connection, whatever has been acknowledged, and it chooses versions until it gets there. No notice after the last urgent one is chosen while 1,000 are unacknowledged.
-- Only an author's request publishes, and what's saved is what the request asked for. Which tokens belong to authors is only tested.
+- Only an author's request publishes or corrects, and what's saved is what the request asked for. Which tokens belong to authors is only tested.
 
 **Connections**
 - A token of fewer than 16 bytes never signs in, and is refused without being looked up.
@@ -127,4 +146,4 @@ Notices are never removed, and everything is kept in memory as well as on disk. 
 - Nobody's request changes another person's profile, progress or deliveries.
 - No answer or refusal from the saved state depends on another person's profile, progress or deliveries. That covers the operations listed in [src/privacy.stet](src/privacy.stet), and a test compares whole replies with and without another learner. It says nothing of timing, or of the disk and memory, which everyone shares.
 
-**Where the proofs stop.** They're about calls that return, and they take the store's word for its tables. The rest of sign-in, JSON, the list of ignored entries, and a connection's loop, which asks for notices and writes them out, are only tested. Choices and glossaries are compared with a model on generated tables and profiles, and the whole broker with another on generated histories. Delivery is also tested through simulated crashes, power failures, full disks, races and restarts with a changed table. test/run.py tries the built broker with the largest requests, and slow/backlog.sh with 500,000 notices before an alarm.
+**Where the proofs stop.** They're about calls that return, and they take the store's word for its tables. The rest of sign-in, JSON, the list of ignored entries, and a connection's loop, which asks for notices and writes them out, are only tested. Choices and glossaries are compared with a model on generated tables and profiles, and the whole broker with another on generated histories. Delivery is also tested through simulated crashes, power failures, full disks, races and restarts with a changed table. test/run.py tries the built broker with the largest requests and 10,000 corrections of one notice, and slow/backlog.sh with 500,000 notices before an alarm.
