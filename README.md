@@ -109,41 +109,51 @@ A line may have 1 MiB (a sign-in 1 KiB), a notice 32 versions and 100 `names` of
 Notices are never removed, and nor are the texts that corrections replace. Everything is kept in memory as well as on disk. Once either is full, new notices and corrections are refused, and a learner only gets those that they've been sent before. The rest wait for room, even if they're urgent. In one run, 5,000 learners with 6.7 million listed words between them took about 600 MB (1.1 GB at the peak), and a notice reached them all in about half a second. That time grows with the number of forms that a word has. A notice with four versions of 250 words took 4 seconds to reach 3,000 learners with 150 forms to a word, and 15 seconds with 800.
 
 ## What's proved
+These rules are proved of the parts that count words, choose versions and keep the saved data. **The code that joins those parts to the network is mostly only tested,** as the end of this section says.
+
 **Words**
 - A learner knows a word exactly when their list has its headword, or a form that belongs to no other word.
-- A published or corrected version is saved with each word that its text's forms may stand for, once, and with no others, except that a form that's in one of its `names` and isn't in the table is left out. So no name hides a word of the table. Reading the table, finding addresses, folding case, and splitting texts and names into forms are only tested. The counts below are of the words that were found that way, and [NOTES.md](NOTES.md) lists the cases where a reader would count differently.
+- Once a version's text has been split into forms, it's saved with each word that they may stand for, once, and with no others. A form is left out just when it's also in one of the notice's `names` and isn't in the table. So listing a name hides no word of the table.
+- Reading the table, finding addresses, ignoring case, and splitting texts and names into forms are only tested. Every count below is of the words that were found that way, and a reader may count differently. [NOTES.md](NOTES.md) lists such cases, and [REVIEWS.md](REVIEWS.md) has more in Thai and Japanese.
 
-**The choice,** for each version that's saved for a learner, by their profile, the table and the notice's latest correction at that time
-- Practice is in a practice language, and never has more unfamiliar words than their limit.
+**Choosing a version.** Each choice goes by the learner's subscription, the table and the notice's latest correction, as they are when it's made.
+- Practice is in a practice language, and never has more unfamiliar words than the learner's limit.
 - If a notice isn't urgent and any version suits, they get the hardest that does.
 - An urgent notice is never practice. It, or a fallback, is the easiest version in the first preferred language that the notice has. If it has none, another variety of one comes next, such as `en-gb` for `en`, and then a language with a word list. Two tags are varieties of one language exactly when they're the same up to the first hyphen.
 - The count in `unfamiliar` is right. Glossaries, and that a last tie goes to the author's first version, are only tested.
 
-**Previews**
-- A preview has the version, reason and glossary that publishing its draft would lead to for that learner, and the right count for each version. An author is refused just when publishing the draft under a new key would be, or else subscribing as that learner, and for the same reason. `new_words` and `unlisted` are only tested.
-- Only an author gets one. It neither reads nor changes the saved state, and neither starts nor stops its connection's notices.
+**Publishing**
+- Only an author publishes or corrects, and what's saved is what they asked for.
+- A notice with a new key is accepted, if each version has a word and there's room for it. That a retry gets its id, and that a different notice with that key gets `key_in_use`, are only tested.
 
 **Corrections**
-- A correction changes only the notice that its sender published under its key, and only that notice's versions and names. It becomes the latest, and versions are chosen from it until there's another.
-- Repeating the latest correction gets the notice's id and changes nothing. An author's other corrections are refused by the state just when they have no notice with that key, or else a version has no word left, and that changes nothing either.
-- No `publish` changes a correction, and `corrected` is only sent once the state has taken it. That it then survives a crash is only tested.
+- A correction changes only the notice that its sender published under its key, and only that notice's versions and names. Later choices are made from it, until there's another.
+- Repeating the latest correction gets the notice's id and changes nothing. Any other is accepted if there's room, unless the author has no notice with that key, or a version has no word left. Those refusals change nothing.
+- The reply `corrected` comes only after the correction has been accepted, and no `publish` undoes it.
 
-**Saved state,** for every change that the broker can make
-- Neither a notice as it was published nor a correction ever changes, a chosen version stays the same until it's acknowledged, and a learner neither skips a notice nor goes back to an earlier one. So no notice gets a second version.
-- A choice is made from the latest correction, if there is one, and its language, reason and count fit the learner's profile.
-- Those two are also checked on every save. The proofs that no notice is skipped, and that one that's owed is found, assume that only the broker has written its data.
-- The state accepts a notice with a new key, and gives a subscriber their unacknowledged notices in order, each in its saved version. An `ack` drops none after its id.
-- The state finds a draft's id exactly when its author first published it with the same key, urgency, versions and names. That a retry with no word left is looked up that way is only tested.
-- While an urgent notice is owed and a connection hasn't sent it, the state has more for that connection, whatever has been acknowledged, and it chooses versions until it gets there. No notice after the last urgent one is chosen while 1,000 are unacknowledged.
-- Only an author's request publishes or corrects, and what's saved is what the request asked for. Which tokens belong to authors is only tested.
+**Previews**
+- A preview has the version, reason and glossary that publishing its draft would lead to for that learner, and the right count for each version. An author is refused just when publishing the draft under a new key would be, or else subscribing as that learner, and for the same reason. `new_words` and `unlisted` are only tested.
+- Only an author gets one. It neither reads nor changes the saved data, and neither starts nor stops its connection's notices.
+
+**Delivery**
+- No notice gets a second version. A version that has been chosen for a learner stays the same until they acknowledge it or unsubscribe, even if the notice is corrected.
+- A subscriber's unacknowledged notices are lined up in order, each in its chosen version. They neither skip one nor go back to one that they've acknowledged, and an `ack` drops none after its id.
+- An urgent notice that's owed is always due, with every notice before it, however many are unacknowledged. No notice after the last urgent one is chosen while 1,000 are unacknowledged.
+- Every save is also checked as it's made, for a changed version, a skipped notice, or a choice that doesn't fit the learner's languages and limit.
 
 **Connections**
 - A token of fewer than 16 bytes never signs in, and is refused without being looked up.
 - A refused request neither starts nor stops its connection's notices.
-- A name's count of connections never passes 20, and it's refused another only when its own count is 20. That each signed-in connection is counted, until it ends, is only tested.
+- A name's count of connections never passes 20, and it's refused another only when its own count is 20. That a connection is counted from its sign-in until it ends, and no longer, is only tested.
 
 **Privacy**
-- Nobody's request changes another person's profile, progress or deliveries.
-- No answer or refusal from the saved state depends on another person's profile, progress or deliveries. That covers the operations listed in [src/privacy.stet](src/privacy.stet), and a test compares whole replies with and without another learner. It says nothing of timing, or of the disk and memory, which everyone shares.
+- Nobody's request changes another person's subscription, or which notices they've been sent or have acknowledged.
+- No answer or refusal from the saved data depends on those things about another person. That covers the operations listed in [src/privacy.stet](src/privacy.stet), and a test compares whole replies with and without another learner. It says nothing of timing, or of the disk and memory, which everyone shares.
 
-**Where the proofs stop.** They're about calls that return, and they take the store's word for its tables. The rest of sign-in, JSON, the list of ignored entries, and a connection's loop, which asks for notices and writes them out, are only tested. Choices and glossaries are compared with a model on generated tables and profiles, and the whole broker with another on generated histories. Delivery is also tested through simulated crashes, power failures, full disks, races and restarts with a changed table. test/run.py tries the built broker with the largest requests and 10,000 corrections of one notice, and slow/backlog.sh with 500,000 notices before an alarm.
+**Where the proofs stop.** They're about calls that return. They trust the store that holds the data, and assume that only the broker has written to it. These are only tested:
+- That a `publish`, `subscribe`, `ack` or `unsubscribe` has been saved when it's confirmed, and that `published` has the right id.
+- That anything confirmed, including a correction, survives a crash.
+- That a connection asks for the notices that are due and sends them, so that they really arrive.
+- Whose token is whose, who is an author, JSON, and the list in `ignored`.
+
+**How it's tested.** Choices and glossaries are compared with a model on generated tables and profiles, and the whole broker with another on generated histories. Delivery is also tested through simulated crashes, power failures, full disks, races and restarts with a changed table. test/run.py tries the built broker with the largest requests and 10,000 corrections of one notice, and slow/backlog.sh with 500,000 notices before an alarm.
