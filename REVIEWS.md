@@ -27,6 +27,6 @@ These are as the owner has already accepted: a leaver's name gives its backlog t
 ### What else was tried, on the built broker
 - Four connections of two authors published and corrected 26,000 notices, while six learners on two connections each resubscribed and acknowledged, through 20 kills and shutdowns. There was no gap, second version or undone correction.
 - Strangers, 200 wrong tokens, malformed lines, a request split around a notice, and listeners that were silent for over five minutes.
-- About 55 texts in 16 languages, with elisions, phrases, invisible characters, names and addresses.
+- About 60 texts in 18 languages, with elisions, phrases, invisible characters, names and addresses.
 - Tables and files of people with a byte-order mark, CRLF, a cut row or a repeated token. A second broker on the same data, data behind a link, and writes that fail.
 - Odd word lists of 1 MiB, 150 of the largest notices and previews on one connection, and an alarm behind 300,000 notices that were acknowledged one by one (13 s).
