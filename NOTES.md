@@ -1,7 +1,7 @@
 # Notes
 
 ## Open questions about the spec
-- **Should a correction reach someone who has been sent the notice, but hasn't acknowledged it?** The ticket on corrections says that learners who are still owed a notice get it as corrected, but rule 2 says that nobody gets two different versions of one. Rule 2 wins: once a learner's version is chosen they keep it, typo and all. That goes even for one that was lost on the way, since the broker can't tell whether it arrived.
+None.
 
 ## Rules that must always hold
 1. I get every notice that's published while I'm subscribed, even if I was offline or the broker crashed.
@@ -20,7 +20,7 @@
 ## Other rules
 - A subscription begins with the next notice. Unsubscribing drops the notices that are still owed.
 - A version is chosen when the learner is first connected to receive it, by their word lists and limit at that time, and from the notice as it was last corrected.
-- "Exactly one version" doesn't mean sent once. A notice is sent again until it's acknowledged, always with the same id, version and glossary, even if the learner has since lowered their limit or the author has corrected it.
+- "Exactly one version" doesn't mean sent once. A notice is sent again until it's acknowledged, always with the same id, version and glossary, even if the learner has since lowered their limit or the author has corrected it. So a version that's been chosen stays, acknowledged or not, and even if it was lost on the way.
 - The limit is a number of different words in one version, and not a percentage.
 - The hardest version has the highest level that the author gave, and then the most unfamiliar words.
 - A version's words are found as it's published or corrected, so a later table doesn't split it again. A name that was left out stays out even if that table has it, and a notice from before addresses were left out keeps their words. Word lists and glossaries go by the table that's in use when the version is chosen.
