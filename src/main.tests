@@ -25,11 +25,13 @@ const arguments = "--listen 127.0.0.1:8090 --words words.csv --people people.txt
 
 fn with_server(scenario: fn()) { with_people(people_file(), scenario) }
 
-fn with_people(staff: Str, scenario: fn()) {
+fn with_people(staff: Str, scenario: fn()) { with_files(staff, demo_words, scenario) }
+
+fn with_files(staff: Str, words: Str, scenario: fn()) {
   scenarios.run(
     main,
     settings: arguments.words().list(),
-    files: [("people.txt", staff.bytes), ("words.csv", demo_words.bytes)],
+    files: [("people.txt", staff.bytes), ("words.csv", words.bytes)],
     scenario,
   )
 }
@@ -1133,6 +1135,87 @@ test "a repeated correction needs no disk, and one that can't be saved changes n
 
     set_disk_fault(:ok)
     expect catch_up("bo") == ["1 practice 1 [zu] Die Küche ist heute zu."]
+  })
+}
+
+// ## Other scripts
+
+// A learner who prefers English, and practices one other language.
+data Student { language: Text, known: List<Text>, limit: Int = 0 }
+
+fn Student.subscription(self) -> Text {
+  "\{\"type\":\"subscribe\",\"practice\":[\"{@language}\"],\"preferred\":[\"en\"],"
+    + "\"max_unfamiliar\":{@limit},\"words\":\{\"{@language}\":{json.encode(@known)}}}"
+}
+
+fn Student.versions(self, text: Str) -> Text {
+  "[{version(text, @language)},{version("In English.", "en")}]"
+}
+
+const the_english = "fallback - [] In English."
+
+// Ada publishes a text, and this returns the reading that Bo gets as this student.
+fn Student.gets(self, text: Str, names: [Text] = []) -> Text {
+  expect send("bo", @subscription()) == subscribed
+  reading_of(with_names(publish_line(text, versions: @versions(text)), json.encode(names)))
+}
+
+// Shortens the preview of a text to the form "2 [new words] [unlisted words]".
+fn Student.preview(self, text: Str, names: [Text] = []) -> Text {
+  line = preview_line(@versions(text), subscription: @subscription())
+  report = previewed(send("ada", with_names(line, json.encode(names)))).versions[0]
+  count = report.unfamiliar else panic("a student has a word list")
+  "{count} [{report.new_words.join(" ")}] [{report.unlisted.join(" ")}]"
+}
+
+// The table has some more rows, and Ada and Bo are signed in.
+fn with_rows(rows: [Str], scenario: fn()) {
+  with_files(people_file(), "{demo_words}{rows.join("\n")}\n", () => {
+    for name in ["ada", "bo"] { sign_in(name) }
+    scenario()
+  })
+}
+
+test "a Chinese name hides its letters only where they're written together" {
+  bo = Student { language: "zh", known: ["今天", "很"] }
+  with_rows(["zh,今天,,today,", "zh,很,,very,"], () => {
+    expect bo.gets("王高明今天很高", ["王高明"]) == the_english
+    expect bo.preview("王高明今天很高", ["王高明"]) == "1 [高] [高]"
+    expect bo.gets("今天王高明", ["王高明"]) == "practice 0 [] 今天王高明"
+    expect bo.preview("高明今天", ["王高明"]) == "2 [高 明] [高 明]"
+    expect bo.preview("高明今天", ["王 高明"]) == "0 [] []"
+  })
+}
+
+test "a word of the table counts inside a Chinese name, or across its end" {
+  bo = Student { language: "zh", known: ["今天", "明天"] }
+  with_rows(["zh,今天,,today,", "zh,很,,very,", "zh,高,,tall,", "zh,明天,,tomorrow,"], () => {
+    for text in ["王高明今天", "王高明天"] { expect bo.preview(text, ["王高明"]) == "1 [高] []" }
+  })
+}
+
+const thai_and_japanese: List<Text> = ["th,วันนี้,,today,", "ja,です,,to be,"]
+
+test "a Thai name doesn't hide other words that have its letters" {
+  bo = Student { language: "th", known: ["วันนี้"] }
+  with_rows(thai_and_japanese, () => {
+    expect bo.gets("วันนี้ยามสมชายมาสาย", ["สมชาย"]) == the_english
+    expect bo.preview("วันนี้ยามสมชายมาสาย", ["สมชาย"]) == "4 [ย า ม ส] [ย า ม ส]"
+    expect bo.gets("วันนี้สมชาย", ["สมชาย"]) == "practice 0 [] วันนี้สมชาย"
+  })
+}
+
+test "a hiragana name doesn't hide another word, in a preview or a correction" {
+  bo = Student { language: "ja", known: ["です"] }
+  with_rows(thai_and_japanese, () => {
+    expect bo.preview("さくら さら です", ["さくら"]) == "2 [さ ら] [さ ら]"
+
+    expect send("bo", bo.subscription()) == subscribed
+    scenarios.close("bo")
+    expect send("ada", publish_line("k", versions: bo.versions("です"))) == published(1)
+    line = with_names(correct_line("k", bo.versions("さくら さら です")), `["さくら"]`)
+    expect send("ada", line) == corrected(1)
+    expect catch_up("bo") == ["1 {the_english}"]
   })
 }
 
