@@ -84,3 +84,86 @@ expect parse(each("", "word,language,forms\n", "de,gehen,geht\n")) fails BadTabl
 expect parse(
   header + "de,ja,\n" + each("German,gehen,", "de, ,geht", "de,gehen", "de,a,b,c")
 ) fails BadTable { line: 3, .. }
+
+// ## Names in scripts where each unlisted letter is a word
+
+// A `mark` joins the letter before it to make a different one.
+table Script | first: Str | second: Str | mark: Str {
+  han        | "王"       | "高"        | "\u{302a}"
+  hiragana   | "あ"       | "ら"        | "\u{3099}"
+  thai       | "ส"        | "ม"         | "\u{e34}"
+  lao        | "ກ"        | "ມ"         | "\u{eb4}"
+  khmer      | "ក"        | "ម"         | "\u{17b7}"
+  myanmar    | "က"        | "မ"         | "\u{102d}"
+}
+
+type Letter = first | second | marked_first
+type Gap = space | comma | link | latin | katakana
+type Run = List<Letter> where it.size <= 5
+
+// A text or a name is some runs of letters, each with something else after it.
+data Stretch { run: Run, gap: Gap }
+type Writing = List<Stretch> where it.size <= 3
+type Writings = List<Writing> where it.size <= 3
+
+fn Script.write(self, run: [Letter]) -> Text {
+  run
+    .map(letter => match letter {
+      :first => copy @first
+      :second => copy @second
+      :marked_first => @first + @mark
+    })
+    .join("")
+}
+
+table Gap.text(self) -> Str {
+  :space    => " "
+  :comma    => ","
+  :link     => "www.firma.de "
+  :latin    => "bo,"
+  :katakana => "ケン,"
+}
+
+fn Script.text(self, writing: Writing) -> Text {
+  writing.map(it => @write(it.run) + it.gap.text()).join("")
+}
+
+// Returns whether a letter is inside a place where one of the names' runs is written.
+fn is_in_name(run: Run, at: Int, names: Writings) -> Bool {
+  parts = names.flat_map(name => name.map(it => it.run))
+  any from in 0..=at {
+    any end in at + 1..=run.size { parts.any(it => it == run[from..end]) }
+  }
+}
+
+test "a word counts unless the table lacks it, and it's where a part of a name is written" (
+  script: Script,
+  text: Writing,
+  names: Writings,
+  listed: List<Run>,
+) {
+  forms = copy listed.filter(run => 1 <= run.size <= 2).first_items(2)
+  var expected = Set<Text>()
+  for stretch in text {
+    var at = 0
+    while at < stretch.run.size {
+      rest = stretch.run[at..]
+      longest = forms.filter(it => rest.first_items(it.size) == it).map(it => it.size).max()
+      size = longest else 1
+      if longest is not none or not is_in_name(stretch.run, at, names) {
+        expected.add(script.write(rest[..size]))
+      }
+
+      at += size
+    }
+
+    is_named = names.any(name => name.any(it => it.gap == stretch.gap))
+    if stretch.gap is :latin | :katakana and not is_named {
+      expected.add(stretch.gap.text().trim_suffix(","))
+    }
+  }
+
+  table = parse(header + forms.map(it => "zh,{script.write(it)},\n").join(""))
+  expect table.words_in("zh", script.text(text), names.map(it => script.text(it)))
+    == expected.keys()
+}
