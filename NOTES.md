@@ -16,6 +16,7 @@ None.
 10. My preview shows exactly what such a learner would get if I published now, and it neither changes anything nor depends on any real subscriber.
 11. Only I can correct my notice, and my correction changes no other notice.
 12. Once I'm told that my notice is corrected, no crash or retried `publish` undoes that.
+13. A name hides no word outside the places where it, or a part of it, is written.
 
 ## Other rules
 - A subscription begins with the next notice. Unsubscribing drops the notices that are still owed.
@@ -23,9 +24,10 @@ None.
 - "Exactly one version" doesn't mean sent once. A notice is sent again until it's acknowledged, always with the same id, version and glossary, even if the learner has since lowered their limit or the author has corrected it. So a version that's been chosen stays, acknowledged or not, and even if it was lost on the way.
 - The limit is a number of different words in one version, and not a percentage.
 - The hardest version has the highest level that the author gave, and then the most unfamiliar words.
-- A version's words are found as it's published or corrected, so a later table doesn't split it again. A name that was left out stays out even if that table has it, and a notice from before addresses were left out keeps their words. Word lists and glossaries go by the table that's in use when the version is chosen.
+- A version's words are found as it's published or corrected, so a later table doesn't split it again. A name that was left out stays out even if that table has it, and a notice that an older broker saved keeps the words that it found. Word lists and glossaries go by the table that's in use when the version is chosen.
 - A word that isn't in the table is unfamiliar unless the learner lists it, or it's left out as part of a name or an address. Numbers, punctuation and emoji aren't words.
 - Each of a notice's `names` is split as each version's text is, so an address among them names nothing. Just the words that the table lacks in that version's language are left out, so "Anna" doesn't cover "Annas".
+- A run of a name's letters includes those that the table has. A space, even one of zero width, breaks it, and so does an address, a digit, punctuation or a letter of a script with spaces or of katakana. A letter with another mark on it is a different letter. Where runs overlap, all of each is left out.
 - Addresses are found in the text as it's written, so an invisible character or a curly apostrophe ends one. A letter with an accent isn't ASCII, even if the accent is typed separately. Where addresses overlap, all of each is left out.
 - A version with no word left gets `no_words`, even if its key is in use for another notice. But a retry of a published notice always gets its id.
 - The same key with different `names`, even reordered, gets `key_in_use`. No list is the same as an empty one.

@@ -86,7 +86,7 @@ Each message is one line of JSON with a `type`. Requests are answered in order, 
 - A language is a lower-case tag, such as `de` or `pt-br`. A level is `a1`, `a2`, `b1`, `b2`, `c1` or `c2`.
 - `key` is the author's own name for a notice. Publishing it again returns the same id, so a retry is safe. A retry repeats the notice as it was first published, and doesn't undo a correction. Any other `publish` with that key is refused, even if it matches a correction.
 - `correct` replaces the versions and names of the notice that this author published under `key`. Leaving out `names` means none. The notice keeps its id, its place in the order and its urgency, and isn't marked as corrected. **Only subscribers who are owed it and haven't been sent it yet get the new text.** It may be corrected any number of times, and the latest correction stands. Sending that one again changes nothing. The refusals, in order, are `not_an_author`, `no_such_notice` and `no_words`.
-- `names` lists people, rooms and the like, as in `["Anna Özdemir", "B204"]`. Their words are left out wherever they appear in a version, unless the table has them in its language.
+- `names` lists people, rooms and the like, as in `["Anna Özdemir", "B204"]`. Their words are left out wherever they appear in a version, unless the table has them in its language. In Chinese characters, hiragana, Thai, Lao, Khmer and Myanmar, each unlisted letter counts as a word, so there each unbroken run of a name's letters is left out just where the text has that whole run, unbroken. "王 高明" covers "高明" alone, and "王高明" doesn't.
 - Addresses are left out without being listed, and no phrase matches across one. A link begins at `http://`, `https://` or `www.`, in any case, unless an ASCII letter or digit comes just before, and runs up to whitespace or a character that isn't ASCII. A mail address is an `@` with a run of ASCII letters, digits and `._+-` on each side, of which the second has a dot followed by a letter.
 - What's left out isn't counted, isn't in a glossary and plays no part in the choice. The text is still sent as it was written.
 - `practice` lists the languages being learned, and `preferred` those that the learner reads, best first. `words` maps a language to the words known in it. Subscribing again replaces all four fields. `ignored` lists up to 100 entries that make no word known.
@@ -102,6 +102,7 @@ Each message is one line of JSON with a `type`. Requests are answered in order, 
 - **Words are told apart only by their spelling,** and without regard to case, so "Weg" is the same word as "weg". Knowing one passes for knowing the other, and practice can be harder than its count says.
 - **A name that's also in the table still counts,** as "Koch" (a cook) does in "Herr Koch".
 - **Other names are taken on trust.** An author can list any word that the table lacks, and then it doesn't count, however hard it is.
+- **A run of a name's letters may match by accident,** since those scripts don't show where a word ends. The name "王 高明" also hides the 王 in "王国" (kingdom), unless the table has that word.
 - **An address is cut at a letter that isn't ASCII,** so `https://firma.de/küche` leaves the word "üche", and `müller@firma.de` leaves "mü".
 
 A line may have 1 MiB (a sign-in 1 KiB), a notice 32 versions and 100 `names` of 1 to 128 bytes, a version 16 KiB, a key 128 bytes, and a list of languages 32 tags. A name may have 20 signed-in connections at once, across all its tokens, and a further sign-in gets `too_many_connections`. A connection that isn't receiving notices is closed after five silent minutes.
@@ -113,8 +114,9 @@ These rules are proved of the parts that count words, choose versions and keep t
 
 **Words**
 - A learner knows a word exactly when their list has its headword, or a form that belongs to no other word.
-- Once a version's text has been split into forms, it's saved with each word that they may stand for, once, and with no others. A form is left out just when it's also in one of the notice's `names` and isn't in the table. So listing a name hides no word of the table.
-- Reading the table, finding addresses, ignoring case, and splitting texts and names into forms are only tested. Every count below is of the words that were found that way, and a reader may count differently. [NOTES.md](NOTES.md) lists such cases, and [REVIEWS.md](REVIEWS.md) has more in Thai and Japanese.
+- Once a version's text has been split into forms, it's saved with each word that they may stand for, once, and with no others. A form is left out just when one of the notice's `names` was found to cover it and it isn't in the table. So listing a name hides no word of the table.
+- A run of a name's letters covers nothing outside the places where the text has that whole run.
+- Reading the table, finding addresses, ignoring case, splitting texts and names into forms and runs, and that a name covers all that it should and nothing more, are only tested. Every count below is of the words that were found that way, and a reader may count differently. [NOTES.md](NOTES.md) lists such cases, and [REVIEWS.md](REVIEWS.md) has more.
 
 **Choosing a version.** Each choice goes by the learner's subscription, the table and the notice's latest correction, as they are when it's made.
 - Practice is in a practice language, and never has more unfamiliar words than the learner's limit.

@@ -1,6 +1,12 @@
 // One language's words and their forms. A word is identified by its folded headword, and every
 // form here is folded too.
-import ./spelling
+import ./spelling { Form }
+
+// What a notice's names cover in one text.
+pub data Named {
+  forms: List<Text>,   // These are covered wherever they appear.
+  letters: Set<Size>,  // The offsets of letters that are covered just where they stand.
+}
 
 pub type Dictionary {
   // Most forms belong to one word, but "saw" is both a tool and a form of "see".
@@ -63,8 +69,8 @@ pub fn Dictionary.is_listed(self, form: Text) -> Bool {
   @words_by_form.has(form)
 }
 
-pub fn Dictionary.forms_in(self, folded: Str) -> List<Text> {
-  spelling.split(folded, @longest_form, form => @words_by_form.has(form)).map(form => copy form)
+pub fn Dictionary.forms_in(self, folded: Str) -> List<Form> {
+  spelling.split(folded, @longest_form, form => @words_by_form.has(form))
 }
 
 // The words that a form may stand for. A form that isn't listed is a word of its own.
@@ -74,19 +80,20 @@ fn Dictionary.readings(self, form: Text) -> List<Text> {
   @words_by_form.get(form) else [form]
 }
 
-// Returns the different words of a text's forms, in the order that they first appear. `named` has
-// the forms that are in its names, which are left out unless they're listed.
-pub fn Dictionary.words_for(self, forms: [Text], named: [Text]) -> List<Text> {
+// Returns the different words of a text's forms, in the order that they first appear. A form that
+// its names cover is left out, unless it's listed.
+pub fn Dictionary.words_for(self, forms: [Form], named: Named) -> List<Text> {
   claim @are_words_for(result, forms, named)
 
-  left_out = Set.of(named.filter(form => not @is_listed(form)))
+  named_forms = Set.of(named.forms)
   var words = Set<Text>()
   for at, form in forms {
     invariant every word: Text {
       words.has(word) == any done in forms[..at] { @counts_as(done, word, named) }
     }
 
-    if not left_out.has(form) { words.extend(@readings(form)) }
+    is_named = named_forms.has(form.text) or named.letters.has(form.start)
+    if not is_named or @is_listed(form.text) { words.extend(@readings(form.text)) }
   }
 
   words.keys()
@@ -115,7 +122,7 @@ pub fn Dictionary.can_credit(self, entry: Text) -> Bool {
   }
 
   if @forms_by_word.has(entry) { return true }
-  words = @words_by_form.get(entry) else return @forms_in(entry) == [entry]
+  words = @words_by_form.get(entry) else return @forms_in(entry) == [Form { text: entry, start: 0 }]
   words.size == 1
 }
 
@@ -130,13 +137,14 @@ spec fn Dictionary.may_stand_for(self, form: Text, word: Text) -> Bool {
   @is_form_of(form, word) or (form == word and not @words_by_form.has(form))
 }
 
-spec fn Dictionary.counts_as(self, form: Text, word: Text, named: [Text]) -> Bool {
-  @is_form_of(form, word) or (@may_stand_for(form, word) and not named.has(form))
+spec fn Dictionary.counts_as(self, form: Form, word: Text, named: Named) -> Bool {
+  is_covered = named.forms.has(form.text) or named.letters.has(form.start)
+  @is_form_of(form.text, word) or (@may_stand_for(form.text, word) and not is_covered)
 }
 
 // However an ambiguous form was meant, its word is counted. Nothing else is, and a word is counted
 // once, however many of its forms appear.
-pub spec fn Dictionary.are_words_for(self, words: [Text], forms: [Text], named: [Text]) -> Bool {
+pub spec fn Dictionary.are_words_for(self, words: [Text], forms: [Form], named: Named) -> Bool {
   (every form in forms {
     every word: Text {
       if @counts_as(form, word, named) { words.has(word) }

@@ -10,7 +10,7 @@ fn english() -> Dictionary {
 }
 
 fn Dictionary.words_in(self, folded: Str, named: [Text] = []) -> List<Text> {
-  @words_for(@forms_in(folded), named)
+  @words_for(@forms_in(folded), Named { forms: named, letters: Set() })
 }
 
 fn knows(word: Text, list: [Text]) -> Bool { english().is_known(word, Set.of(list)) }

@@ -72,7 +72,7 @@ pub fn index(versions: Versions, names: Names, table: WordTable) -> List<Indexed
   claim if succeeds {
     every it in result {
       forms = table.forms_in(it.version.language, it.version.text)
-      named = table.forms_in_names(it.version.language, names)
+      named = table.named_in(it.version.language, it.version.text, names)
       table.dictionary(it.version.language).are_words_for(it.words, forms, named)
     }
   }
@@ -82,7 +82,9 @@ pub fn index(versions: Versions, names: Names, table: WordTable) -> List<Indexed
     every it in result {
       every form in table.forms_in(it.version.language, it.version.text) {
         every word: Text {
-          if table.dictionary(it.version.language).is_form_of(form, word) { it.words.has(word) }
+          if table.dictionary(it.version.language).is_form_of(form.text, word) {
+            it.words.has(word)
+          }
         }
       }
     }

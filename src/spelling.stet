@@ -23,14 +23,17 @@ pub fn fold(language: Language, text: Str) -> Text {
   unicode.words(unicode.nfc(unicode.fold_simple(plain))).join(" ")
 }
 
+// A form, and its offset in the folded text that it was found in.
+pub data Form { text: Text, start: Size }
+
 // Splits folded text into forms, leaving out numbers and punctuation.
 //
 // At each point, this takes the longest form that `is_listed` accepts, so a table can list a phrase
 // ("por favor"), an elision ("l'") or a word in a script without spaces ("会议室"). None is longer
 // than `longest` bytes. If there's no such form, it takes the text up to the next word break.
-pub fn split(folded: Str, longest: Size, is_listed: fn(Str) -> Bool) -> List<Str> {
+pub fn split(folded: Str, longest: Size, is_listed: fn(Str) -> Bool) -> List<Form> {
   cuts = find_cuts(folded)
-  var forms = List<Str>(), start = 0, next = 0
+  var forms = List<Form>(), start = 0, next = 0
   while next < cuts.size {
     reach = cuts.partition_point(cut => cut.offset - start <= longest)
     listed = cuts[next..reach].find_last_where(cut => is_listed(folded[start..cut.offset]))
@@ -39,7 +42,7 @@ pub fn split(folded: Str, longest: Size, is_listed: fn(Str) -> Bool) -> List<Str
         else cuts[next..].find_where(cut => cut.is_word_break)
         else panic("a text ends in a word break"))
     form = folded[start..cuts[taken].offset]
-    if form.chars.any(char => is_letter(char)) { forms.push(form) }
+    if form.chars.any(char => is_letter(char)) { forms.push(Form { text: form, start }) }
     start = cuts[taken].offset
     next = taken + 1
   }
@@ -81,9 +84,19 @@ fn kind_of(grapheme: Str) -> Kind {
 
   match unicode.script(char) {
     :katakana => :katakana
-    :han | :hiragana | :thai | :lao | :khmer | :myanmar => :alone
+    script if has_no_spaces(script) => :alone
     else => :letter
   }
+}
+
+// Returns whether the first letter is of a script in which each unlisted letter is a word.
+pub fn begins_with_lone_letter(text: Str) -> Bool {
+  (char, _) = text.decode_char(0) else return false
+  is_letter(char) and has_no_spaces(unicode.script(char))
+}
+
+fn has_no_spaces(script: unicode.Script) -> Bool {
+  script is :han | :hiragana | :thai | :lao | :khmer | :myanmar
 }
 
 // Unicode counts one emoji, the information sign, as a letter.

@@ -8,7 +8,7 @@ expect fold("en", "fire\u{200b}drill") == "fire drill"
 
 fn forms(text: Str, listed: [Str] = []) -> Text {
   longest = listed.map(form => form.size).max() else 0
-  split(text, longest, form => listed.has(form)).join("|")
+  split(text, longest, form => listed.has(form)).map(form => form.text).join("|")
 }
 
 expect forms("") == ""
@@ -55,7 +55,7 @@ test "every letter of a text is in exactly one form" (text: Text, listed: List<T
   folded = fold("en", text)
   longest = listed.map(form => form.size).max() else 0
   found = split(folded, longest, form => listed.has(form))
-  expect letters(found.join("")) == letters(folded)
+  expect letters(found.map(form => form.text).join("")) == letters(folded)
 }
 
 // The information sign is an emoji, though Unicode also calls it a letter.

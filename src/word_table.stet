@@ -6,9 +6,10 @@
 import csv
 import unicode
 import ./address
-import ./dictionary { Dictionary }
+import ./dictionary { Dictionary, Named }
 import ./language { are_related, Language }
-import ./spelling
+import ./runs
+import ./spelling { Form }
 
 // A word as the table spells it, and its meaning in each language that the table has one for.
 data Entry { headword: Text, meanings: Map<Text, Text> = Map() }
@@ -84,17 +85,29 @@ pub fn WordTable.dictionary(self, language: Language) -> read Dictionary {
 
 // Returns the different words that count in a text, in the order that they first appear.
 pub fn WordTable.words_in(self, language: Language, text: Str, names: [Text] = []) -> List<Text> {
-  @dictionary(language).words_for(@forms_in(language, text), @forms_in_names(language, names))
+  @dictionary(language).words_for(@forms_in(language, text), @named_in(language, text, names))
 }
 
-// Each part between addresses is split by itself, so that no phrase matches across one.
-pub fn WordTable.forms_in(self, language: Language, text: Str) -> List<Text> {
-  address.parts_outside(text)
-    .flat_map(part => @dictionary(language).forms_in(spelling.fold(language, part)))
+pub fn WordTable.forms_in(self, language: Language, text: Str) -> List<Form> {
+  @dictionary(language).forms_in(fold_outside_addresses(language, text))
 }
 
-pub fn WordTable.forms_in_names(self, language: Language, names: [Text]) -> List<Text> {
-  names.flat_map(name => @forms_in(language, name))
+pub fn WordTable.named_in(self, language: Language, text: Str, names: [Text]) -> Named {
+  forms = names.flat_map(name => @forms_in(language, name)).map(form => form.text)
+  named_runs = Set.of(names.flat_map(name => runs.all_in(fold_outside_addresses(language, name))))
+  letters = if named_runs.is_empty() {
+    Set<Size>()
+  } else {
+    runs.letters_covered(fold_outside_addresses(language, text), named_runs)
+  }
+
+  Named { forms: forms.filter(form => not spelling.begins_with_lone_letter(form)), letters }
+}
+
+// A line break stands for each address. Nothing that's folded has one, so no phrase or name matches
+// across it.
+fn fold_outside_addresses(language: Language, text: Str) -> Text {
+  address.parts_outside(text).map(part => spelling.fold(language, part)).join("\n")
 }
 
 // Returns the languages to look for a meaning in, best first. After the preferred ones come the

@@ -19,6 +19,15 @@ test "a name is split as the text is, in the text's own language" {
   expect table.words_in("zh", "王小明来", ["王小明"]) == ["小", "来"]
 }
 
+test "a run of a name's letters may overlap itself, and anything else breaks it" {
+  table = parse(header)
+  expect table.words_in("ja", "もももも", ["もも"]) == []
+  expect table.words_in("zh", "王 高明", ["王高明"]) == ["王", "高", "明"]
+  expect table.words_in("zh", "王www.a.de高", ["王高"]) == ["王", "高"]
+  expect table.words_in("th", "สม\u{200b}ชาย", ["สมชาย"]).size == 5
+  expect table.words_in("ja", "田中 ケン 田 Bo", ["Bo田中ケン"]) == ["田"]
+}
+
 test "an address has no words, in a text or a name, and no phrase matches across one" {
   table = parse("{header}en,fire drill,\nzh,会议,\n")
   expect table.words_in("en", "Fire www.drill.com drill") == ["fire", "drill"]

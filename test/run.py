@@ -28,7 +28,7 @@ def token(name):
 
 
 def encode(request):
-    return json.dumps(request, separators=(",", ":")).encode()
+    return json.dumps(request, separators=(",", ":"), ensure_ascii=False).encode()
 
 
 class Client:
@@ -137,6 +137,13 @@ def largest_drafts(author):
         with timed(f"a preview full of {piece!r}"):
             reply = preview([version("de", "a1", [text])] * MAX_VERSIONS, [])
         assert reply["versions"][-1]["new_words"] == ["aaaa", *words]
+
+    # Each name is a run of one letter, and the texts have every one of them at every place.
+    names = ["王" * (1 + i % (MAX_NAME // 3)) for i in range(MAX_NAMES)]
+    versions = [version("zh", "a1", ["王" * (MAX_TEXT // 3 - 1) + "高"])] * MAX_VERSIONS
+    with timed("a preview full of Chinese names"):
+        reply = preview(versions, [])
+    assert reply["versions"] == [dict(new_words=[], unlisted=["高"])] * MAX_VERSIONS
 
 
 def corrections(author):
