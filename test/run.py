@@ -12,6 +12,7 @@ import resource
 import socket
 import string
 import subprocess
+import threading
 import time
 
 PORT = int(os.environ["PORT"])
@@ -49,12 +50,12 @@ class Client:
 
 
 @contextlib.contextmanager
-def broker(max_files=None):
+def broker(max_files=None, words="words.csv", data="data"):
     def limit_files():
         if max_files:
             resource.setrlimit(resource.RLIMIT_NOFILE, (max_files, max_files))
 
-    flags = f"--listen 127.0.0.1:{PORT} --words words.csv --people people.txt --data data"
+    flags = f"--listen 127.0.0.1:{PORT} --words {words} --people people.txt --data {data}"
     command = [os.environ["PROGRAM"], *flags.split()]
     with subprocess.Popen(command, stdout=subprocess.PIPE, preexec_fn=limit_files) as process:
         try:
@@ -78,7 +79,7 @@ def write_files():
             table.write(f"de,{word},{word}e|{word}en|{word}er|{word}es|{word}st,about {word}\n")
     with open("people.txt", "w") as people:
         people.write(f"ada 2 {token('ada')}\n")
-        for name in ["bo", *(f"learner{i}" for i in range(LEARNERS))]:
+        for name in ["bo", "cy", *(f"learner{i}" for i in range(LEARNERS))]:
             people.write(f"{name} 1 {token(name)}\n")
 
 
@@ -245,6 +246,63 @@ def leaking_client():
         assert connection.ask(type="resume")["code"] == "not_subscribed"
 
 
+def write_table(name, rows):
+    with open(name, "w") as table:
+        table.write("language,word,forms,en\n" + "".join(f"{row}\n" for row in rows))
+
+
+@contextlib.contextmanager
+def flood(line, expected):
+    """On each of Bo's 20 connections, sends the line again as soon as it's answered."""
+    is_over, replies = threading.Event(), []
+
+    def repeat(bo):
+        with bo.socket, bo.lines:
+            while not is_over.is_set():
+                bo.send(line)
+                replies.append(next(it for it in bo.lines if not it.startswith(b'{"type":"notice"')))
+            bo.socket.shutdown(socket.SHUT_WR)
+            bo.lines.read()
+
+    threads = [threading.Thread(target=repeat, args=[Client("bo")], daemon=True) for _ in range(20)]
+    for thread in threads:
+        thread.start()
+    yield
+    is_over.set()
+    for thread in threads:
+        thread.join()
+    assert len(replies) >= 20 and [json.loads(reply) for reply in set(replies)] == [expected]
+
+
+def slowest_alarm(author, learner):
+    slowest = 0
+    for _ in range(5):
+        time.sleep(0.1)
+        start = time.monotonic()
+        id = author.ask(type="publish", key=str(start), urgent=True, versions=[version("de", "a1", LISTED[:500])])["id"]
+        assert learner.read()["id"] == id
+        slowest = max(slowest, time.monotonic() - start)
+    return slowest
+
+
+def costly_word_lists():
+    """Whatever Bo subscribes with, he gets his answers, and Cy gets each alarm within a second."""
+    dots = ["." * (10_000 + i) for i in range(99)]
+    lists = [
+        ("a million full stops", ["." * 1_000_000], ["." * 1_000_000]),
+        ("99 entries of full stops", dots, dots),
+        ("120,000 words", WORDS[:120_000], []),
+    ]
+
+    author, cy = Client("ada"), Client("cy")
+    assert cy.ask(**subscription([], 0))["type"] == "subscribed"
+    for what, entries, ignored in lists:
+        with flood(encode(subscription(entries, 0)), {"type": "subscribed", "ignored": ignored}):
+            delay = slowest_alarm(author, cy)
+            print(f"an alarm while Bo lists {what}: {delay:.2f} s")
+            assert delay < 1
+
+
 write_files()
 with broker():
     ada = Client("ada")
@@ -272,3 +330,7 @@ with broker() as restarted:
 # So few files leave room for under 200 connections.
 with broker(max_files=256):
     leaking_client()
+
+write_table("proverb.csv", ["de,was du heute kannst besorgen das verschiebe nicht auf morgen,,x"])
+with broker(words="proverb.csv", data="flooded"):
+    costly_word_lists()
