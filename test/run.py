@@ -78,7 +78,7 @@ def write_files():
         for word in LISTED:
             table.write(f"de,{word},{word}e|{word}en|{word}er|{word}es|{word}st,about {word}\n")
     with open("people.txt", "w") as people:
-        people.write(f"ada 2 {token('ada')}\n")
+        people.write(f"ada 2 {token('ada')}\nmax 2 {token('max')}\n")
         for name in ["bo", "cy", *(f"learner{i}" for i in range(LEARNERS))]:
             people.write(f"{name} 1 {token(name)}\n")
 
@@ -252,19 +252,19 @@ def write_table(name, rows):
 
 
 @contextlib.contextmanager
-def flood(line, expected):
-    """On each of Bo's 20 connections, sends the line again as soon as it's answered."""
+def flood(name, line, expected):
+    """On each of a person's 20 connections, sends the line again as soon as it's answered."""
     is_over, replies = threading.Event(), []
 
-    def repeat(bo):
-        with bo.socket, bo.lines:
+    def repeat(client):
+        with client.socket, client.lines:
             while not is_over.is_set():
-                bo.send(line)
-                replies.append(next(it for it in bo.lines if not it.startswith(b'{"type":"notice"')))
-            bo.socket.shutdown(socket.SHUT_WR)
-            bo.lines.read()
+                client.send(line)
+                replies.append(next(it for it in client.lines if not it.startswith(b'{"type":"notice"')))
+            client.socket.shutdown(socket.SHUT_WR)
+            client.lines.read()
 
-    threads = [threading.Thread(target=repeat, args=[Client("bo")], daemon=True) for _ in range(20)]
+    threads = [threading.Thread(target=repeat, args=[Client(name)], daemon=True) for _ in range(20)]
     for thread in threads:
         thread.start()
     yield
@@ -279,27 +279,48 @@ def slowest_alarm(author, learner):
     for _ in range(5):
         time.sleep(0.1)
         start = time.monotonic()
-        id = author.ask(type="publish", key=str(start), urgent=True, versions=[version("de", "a1", LISTED[:500])])["id"]
+        id = author.ask(type="publish", key=str(start), urgent=True, versions=[version("de", "a1", LISTED[:3_000])])["id"]
         assert learner.read()["id"] == id
         slowest = max(slowest, time.monotonic() - start)
     return slowest
 
 
-def costly_word_lists():
-    """Whatever Bo subscribes with, he gets his answers, and Cy gets each alarm within a second."""
-    dots = ["." * (10_000 + i) for i in range(99)]
-    lists = [
-        ("a million full stops", ["." * 1_000_000], ["." * 1_000_000]),
-        ("99 entries of full stops", dots, dots),
-        ("120,000 words", WORDS[:120_000], []),
-    ]
+def costly_requests():
+    """Yields requests that make each stage of handling a word list slow, and their replies."""
+    def listing(what, entries, ignored):
+        return what, "bo", subscription(entries, 0), {"type": "subscribed", "ignored": ignored}
 
+    dots = ["." * (10_000 + i) for i in range(99)]
+    yield listing("a million full stops", ["." * 1_000_000], ["." * 1_000_000])
+    yield listing("99 entries of full stops", dots, dots)
+    yield listing("120,000 words", WORDS[:120_000], [])
+    yield listing("one small entry of full stops", ["." * 16_000], ["." * 16_000])
+    yield listing("the most entries", [""] * 349_000, [""])
+    yield listing("a form that many words share", ["-"], ["-"])
+    for piece in ["a", "a'", "é", "q\u0323\u0301"]:
+        yield listing(f"one word of {piece!r}", [piece * (1_000_000 // len(piece.encode())) + "a"], [])
+    for piece in ["高", "a b", "🇩"]:
+        entry = piece * (1_000_000 // len(piece.encode()))
+        yield listing(f"one entry of {piece!r}", [entry], [entry])
+
+    refused = dict(subscription([], 0), words={"de": ["a"] * 250_000, "sv": []})
+    message = "a word list is for a language that the word table doesn't have"
+    yield "a list that's refused", "bo", refused, dict(type="error", code="unknown_language", message=message)
+
+    learner = dict(practice=["de"], preferred=["en"], max_unfamiliar=0, words={"de": ["é"] * 200_000})
+    preview = dict(type="preview", urgent=False, versions=[version("de", "a1", ["é"])], learner=learner)
+    report = dict(unfamiliar=0, new_words=[], unlisted=["é"])
+    yield "a preview's list", "max", preview, dict(type="previewed", chosen=1, reason="practice", glossary=[], versions=[report])
+
+
+def costly_word_lists():
+    """Whatever someone lists, they get their answers, and Cy gets each alarm within a second."""
     author, cy = Client("ada"), Client("cy")
     assert cy.ask(**subscription([], 0))["type"] == "subscribed"
-    for what, entries, ignored in lists:
-        with flood(encode(subscription(entries, 0)), {"type": "subscribed", "ignored": ignored}):
+    for what, name, request, reply in costly_requests():
+        with flood(name, encode(request), reply):
             delay = slowest_alarm(author, cy)
-            print(f"an alarm while Bo lists {what}: {delay:.2f} s")
+            print(f"an alarm during a flood of {what}: {delay:.2f} s")
             assert delay < 1
 
 
@@ -331,6 +352,7 @@ with broker() as restarted:
 with broker(max_files=256):
     leaking_client()
 
-write_table("proverb.csv", ["de,was du heute kannst besorgen das verschiebe nicht auf morgen,,x"])
+proverb = "was du heute kannst besorgen das verschiebe nicht auf morgen"
+write_table("proverb.csv", [f"de,{proverb},,x", *(f"de,{word},-,x" for word in LISTED[:30_000])])
 with broker(words="proverb.csv", data="flooded"):
     costly_word_lists()
