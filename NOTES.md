@@ -17,6 +17,7 @@ None.
 11. Only I can correct my notice, and my correction changes no other notice.
 12. Once I'm told that my notice is corrected, no crash or retried `publish` undoes that.
 13. A name hides no word outside the places where it, or a part of it, is written.
+14. Nothing in another learner's word lists holds up my alarm for long.
 
 ## Other rules
 - A subscription begins with the next notice. Unsubscribing drops the notices that are still owed.

@@ -122,7 +122,8 @@ pub fn Dictionary.can_credit(self, entry: Text) -> Bool {
   }
 
   if @forms_by_word.has(entry) { return true }
-  words = @words_by_form.get(entry) else return @forms_in(entry) == [Form { text: entry, start: 0 }]
+  words = @words_by_form.get(entry)
+    else return spelling.is_one_form(entry, @longest_form, form => @words_by_form.has(form))
   words.size == 1
 }
 

@@ -1740,6 +1740,26 @@ test "a learner who stops reading holds up nobody else" {
   })
 }
 
+test "large subscriptions that come at once are each answered, and an alarm still arrives" {
+  set_time_limit(120s)
+  line = subscribe_line(`["Küche","..."]`).pad_end(20_000)
+  with_subscriber(() => {
+    for i in 0..3 { sign_in("cy-{i}") }
+    (replies, outcome) = simulate(
+      only: [],
+      () => tasks.all(
+        () => tasks.map_index(3, i => send("cy-{i}", line)),
+        () => send("ada", publish_line("a", urgent: true).pad_end(20_000)),
+      ),
+    )
+
+    expect outcome == published(1) and notices(receive("bo")) == ["1 urgent en b1"]
+    for reply in replies {
+      expect reply.lines()[0] == `{"type":"subscribed","ignored":["..."]}`
+    }
+  })
+}
+
 test "a shutdown doesn't wait for a learner who's listening" {
   with_subscriber(() => {
     since = checkpoint()

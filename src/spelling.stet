@@ -35,12 +35,7 @@ pub fn split(folded: Str, longest: Size, is_listed: fn(Str) -> Bool) -> List<For
   cuts = find_cuts(folded)
   var forms = List<Form>(), start = 0, next = 0
   while next < cuts.size {
-    reach = cuts.partition_point(cut => cut.offset - start <= longest)
-    listed = cuts[next..reach].find_last_where(cut => is_listed(folded[start..cut.offset]))
-    taken = next
-      + (listed
-        else cuts[next..].find_where(cut => cut.is_word_break)
-        else panic("a text ends in a word break"))
+    taken = next + find_end(folded, start, cuts[next..], longest, is_listed)
     form = folded[start..cuts[taken].offset]
     if form.chars.any(char => is_letter(char)) { forms.push(Form { text: form, start }) }
     start = cuts[taken].offset
@@ -48,6 +43,28 @@ pub fn split(folded: Str, longest: Size, is_listed: fn(Str) -> Bool) -> List<For
   }
 
   forms
+}
+
+// Returns whether `split` would give the whole text as its only form. It stops after the first,
+// since a learner may list a megabyte of text.
+pub fn is_one_form(folded: Str, longest: Size, is_listed: fn(Str) -> Bool) -> Bool {
+  if not folded.chars.any(char => is_letter(char)) { return false }
+  cuts = find_cuts(folded)
+  find_end(folded, 0, cuts, longest, is_listed) == cuts.size - 1
+}
+
+// Returns which of the cuts after `start` ends the form that begins there.
+fn find_end(
+  folded: Str,
+  start: Size,
+  cuts: [Cut],
+  longest: Size,
+  is_listed: fn(Str) -> Bool,
+) -> Size {
+  reach = cuts.partition_point(cut => cut.offset - start <= longest)
+  cuts[..reach].find_last_where(cut => is_listed(folded[start..cut.offset]))
+    else cuts.find_where(cut => cut.is_word_break)
+    else panic("a text ends in a word break")
 }
 
 // A place where a form may end. Only a listed form may end at one that isn't a word break.

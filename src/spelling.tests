@@ -58,6 +58,29 @@ test "every letter of a text is in exactly one form" (text: Text, listed: List<T
   expect letters(found.map(form => form.text).join("")) == letters(folded)
 }
 
+table Piece  | text: Str {
+  letter     | "l"
+  digit      | "2"
+  apostrophe | "'"
+  space      | " "
+  stop       | "."
+  han        | "会"
+}
+
+type Pieces = List<Piece> where it.size <= 4
+
+fn joined(pieces: Pieces) -> Text { pieces.map(piece => piece.text).join("") }
+
+test "a text is one form just when splitting it gives it back" (
+  pieces: Pieces,
+  rows: List<Pieces>,
+) {
+  (text, listed) = (joined(pieces), rows.map(row => joined(row)))
+  longest = listed.map(form => form.size).max() else 0
+  expect is_one_form(text, longest, form => listed.has(form))
+    == (split(text, longest, form => listed.has(form)).map(form => form.text) == [text])
+}
+
 // The information sign is an emoji, though Unicode also calls it a letter.
 fn letters(text: Str) -> List<Char> {
   text.char_list().filter(char => unicode.is_letter(char) and char != 'ℹ')

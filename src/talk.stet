@@ -15,6 +15,10 @@ import ./protocol { NoticeRef, problem, Reply, Request, Subscribed, Welcome }
 import ./refusal { Refusal }
 import ./state { database, NoticeId, State }
 import ./word_table { WordTable }
+import ./workload { in_turn, off_core }
+
+// A request of up to this size takes so little of the core that 20 at once delay nobody.
+const max_small_request_size = 16 << 10
 
 pub const options: listener.Options = listener.Options {
   files_per_connection: 0,
@@ -81,7 +85,13 @@ fn Session.take_turn(edit self, edit connection: listener.Connection) {
 
   connection.mark_idle()  // A shutdown doesn't wait for a connection that is between requests.
   line = @next_line(edit connection) else return
-  connection.send(@respond(protocol.parse(line)).line())
+  reply = if line.size <= max_small_request_size {
+    @respond(protocol.parse(line))
+  } else {
+    in_turn(copy @person, () => @respond(off_core(() => protocol.parse(line))))
+  }
+
+  connection.send(reply.line())
 }
 
 fn Session.send_notices(edit self, edit connection: listener.Connection) {
@@ -162,7 +172,9 @@ fn Session.respond(edit self, request: Request) -> Reply {
   }
 
   // An author's preview is refused only if `Preview.new` refuses it.
-  claim if fails and request is :preview(_) and (old @person).is_author { Preview.new failed _ }
+  claim if fails and request is :preview(_) and (old @person).is_author {
+    Preview.new failed _ or fails listener.EndReason(_)
+  }
 
   // **The harm:** a preview changes nothing, and can't depend on any real subscriber.
   claim if request is :preview(_) {
@@ -194,13 +206,20 @@ fn Session.respond(edit self, request: Request) -> Reply {
       )
       :corrected(NoticeRef { id })
     }
-    :preview(trial) =>
-      :previewed(Preview(@person.as_author() else fail Refusal.not_an_author, trial, @table))
+    :preview(trial) => {
+      author = @person.as_author() else fail Refusal.not_an_author
+      :previewed(off_core(() => Preview(author, trial, @table)))
+    }
     :subscribe(preferences) => {
-      profile = Profile(preferences, @table)
+      (profile, ignored) = off_core(() => {
+        made = Profile(preferences, @table)
+        unused = made.ignored_entries(@table)
+        (made, unused)
+      })
+
       database.change(rules.no_caller(), (state, _) => state.subscribe(@person, profile))
       @is_receiving = true
-      :subscribed(Subscribed { ignored: profile.ignored_entries(@table) })
+      :subscribed(Subscribed { ignored })
     }
     :resume => {
       if not database.state().is_subscribed(@person) { fail Refusal.not_subscribed }
