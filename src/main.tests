@@ -1726,6 +1726,48 @@ test "a full disk holds back only the notices that have never been sent" (
   })
 }
 
+// Unlike a disk fault, this leaves the store the space that it has set aside.
+fn set_free_space(bytes: Int) {
+  scenarios.main_host().edit_disk(disk => disk.free_bytes = bytes)
+}
+
+fn gists(lines: Str) -> List<Text> { lines.lines().map(line => gist(line)) }
+
+// Bo has come back to three notices that he hasn't acknowledged, and there's no room for the next.
+fn with_full_disk(scenario: fn()) {
+  with_subscriber(() => {
+    publish_range(1, 3)
+    expect notices(receive("bo")) == versions_of(1, 3)
+    reconnect("bo")
+    publish_range(4, 5)
+
+    set_free_space(0)
+    expect gists(send("bo", resume)) == ["resumed"] + versions_of(1, 3)
+    wait(1s)
+    scenario()
+  })
+}
+
+test "a full broker takes a listener's ack, and sends the next notice once there's room" {
+  with_full_disk(() => {
+    expect gists(send("bo", ack(3))) == ["acked"]
+    set_free_space(1 << 30)
+    expect gists(receive("bo")) == versions_of(4, 5)
+
+    power_loss()
+    start([])
+    expect come_back("bo-phone") == versions_of(4, 5)
+  })
+}
+
+test "a full broker takes a listener's unsubscribe" {
+  with_full_disk(() => {
+    expect send("bo", unsubscribe) == unsubscribed
+    set_free_space(1 << 30)
+    expect receive("bo") == "" and is_error(send("bo", resume), "not_subscribed")
+  })
+}
+
 test "a learner who stops reading holds up nobody else" {
   with_subscriber(() => {
     sign_in("cy")

@@ -50,14 +50,14 @@ class Client:
 
 
 @contextlib.contextmanager
-def broker(max_files=None, words="words.csv", data="data"):
+def broker(max_files=None, words="words.csv", data="data", **settings):
     def limit_files():
         if max_files:
             resource.setrlimit(resource.RLIMIT_NOFILE, (max_files, max_files))
 
     flags = f"--listen 127.0.0.1:{PORT} --words {words} --people people.txt --data {data}"
     command = [os.environ["PROGRAM"], *flags.split()]
-    with subprocess.Popen(command, stdout=subprocess.PIPE, preexec_fn=limit_files) as process:
+    with subprocess.Popen(command, stdout=subprocess.PIPE, preexec_fn=limit_files, env=os.environ | settings) as process:
         try:
             assert process.stdout.readline().startswith(b"listening on")
             yield process
@@ -324,6 +324,41 @@ def costly_word_lists():
             assert delay < 1
 
 
+def full_memory():
+    """Bo acknowledges while there's no room for his next notice, which comes when others leave."""
+    keys = itertools.count()
+
+    def publish(size):
+        return author.ask(type="publish", key=str(next(keys)), urgent=False, versions=[version("de", "a1", LISTED[:size])])
+
+    def away(name, words):
+        learner = Client(name)
+        assert learner.ask(**subscription(words, 0))["type"] == "subscribed"
+        return learner
+
+    author, bo = Client("ada"), away("bo", [])
+    for id in 1, 2, 3:
+        assert publish(2)["id"] == bo.read()["id"] == id
+    bo.socket.shutdown(socket.SHUT_RDWR)
+    for i in range(100):
+        away(f"learner{i}", LISTED[:2_000]).socket.shutdown(socket.SHUT_RDWR)
+    for size in 3_000, 100, 2:
+        author = Client("ada")
+        refusal = next(reply for reply in map(publish, [size] * 10_000) if reply["type"] != "published")
+        assert refusal["code"] == "unavailable"
+
+    bo = Client("bo")
+    assert bo.ask(type="resume") == {"type": "resumed"}
+    assert [bo.read()["id"] for _ in range(3)] == [1, 2, 3]
+    time.sleep(1)
+    assert bo.ask(type="ack", id=3) == {"type": "acked", "id": 3}
+
+    for i in range(100):
+        assert Client(f"learner{i}").ask(type="unsubscribe") == {"type": "unsubscribed"}
+    bo.socket.settimeout(5)
+    assert bo.read()["id"] == 4
+
+
 write_files()
 with broker():
     ada = Client("ada")
@@ -356,3 +391,11 @@ proverb = "was du heute kannst besorgen das verschiebe nicht auf morgen"
 write_table("proverb.csv", [f"de,{proverb},,x", *(f"de,{word},-,x" for word in LISTED[:30_000])])
 with broker(words="proverb.csv", data="flooded"):
     costly_word_lists()
+
+write_table("small.csv", ["de,heute,,today"])
+with broker(words="small.csv", data="full", STET_MEMORY="100M"):
+    full_memory()
+with broker(words="small.csv", data="full"):
+    returning = Client("bo")
+    assert returning.ask(type="resume") == {"type": "resumed"}
+    assert returning.read()["id"] == 4
