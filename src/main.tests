@@ -1466,11 +1466,12 @@ fn Inbox.act(edit self, deed: Deed, latest: Int) -> Text? {
   }
 }
 
-fn Inbox.deliver(edit self) -> List<Text> {
+fn Inbox.deliver(edit self, has_room: Bool = true) -> List<Text> {
   var sent = List<Text>()
   skill = @skill else return []
   for edit it in @owed {
     if it.is_sent or not @is_receiving { continue }
+    if it.version is none and not has_room { break }
     version: Text =
       it.version else it.edition.relabel(if it.urgent { "urgent en b1" } else { skill.gets })
     sent.push("{it.id} {version}")
@@ -1765,6 +1766,75 @@ test "a full broker takes a listener's unsubscribe" {
     expect send("bo", unsubscribe) == unsubscribed
     set_free_space(1 << 30)
     expect receive("bo") == "" and is_error(send("bo", resume), "not_subscribed")
+  })
+}
+
+// A deed that adds no data, and so has to work in a full broker.
+type Modest = Deed where it is not :subscribe(_)
+
+type Episode = act(Learner, Modest) | publish | fill_disk | free_disk
+type Episodes = List<Episode> where it.size <= 12
+
+test "a full disk refuses only what adds data, and delays only what has never been sent" (
+  episodes: Episodes,
+) {
+  set_time_limit(120s)
+  with_server(() => {
+    for name in everyone { sign_in(name) }
+    for learner in Learner.all {
+      expect send(learner.name, subscribe_line(beginner)) == subscribed
+    }
+
+    var inboxes = List.filled(2, Inbox { skill: :learning, is_receiving: true })
+    var latest = 0, has_room = true
+
+    // Bo has been sent two notices and Cy one, and each has more waiting when the disk fills.
+    script: List<Episode> = [
+      :publish,
+      :act(:cy, :reconnect),
+      :publish,
+      :act(:bo, :reconnect),
+      :publish,
+      :fill_disk,
+      :act(:bo, :resume),
+    ]
+    ending: List<Episode> = [:free_disk, :act(:bo, :resume), :act(:cy, :resume)]
+    for episode in script + episodes + ending {
+      var heard = Map<Text, List<Text>>()
+      match episode {
+        :act(who, deed) => heard = perform(:act(who, deed), latest)
+        :publish => {
+          reconnect("ada")
+          reply = send("ada", publish_line("{latest + 1}"))
+          expect gist(reply) == if has_room { "published" } else { "unavailable" }
+          if has_room {
+            latest += 1
+            for edit inbox in inboxes {
+              if inbox.skill is not none { inbox.owed.push(Owed { id: latest, urgent: false }) }
+            }
+          }
+        }
+        :fill_disk | :free_disk => {
+          has_room = episode is :free_disk
+          set_free_space(if has_room { 1 << 30 } else { 0 })
+        }
+      }
+
+      wait(3s)
+      for learner in Learner.all {
+        edit inbox = inboxes[Int(learner)]
+        var expected = List<Text>()
+        if episode is :act(who, deed)
+            and who == learner
+            and inbox.act(deed, latest) is some(reply) {
+          expected.push(reply)
+        }
+
+        later = write_bytes(learner.name, "", 100ms)
+        lines = "{(heard.get(learner.name) else []).join("\n")}\n{later.bytes().utf8_lossy()}"
+        expect gists(lines.trim()) == expected + inbox.deliver(has_room) and not later.is_closed()
+      }
+    }
   })
 }
 
