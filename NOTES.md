@@ -18,6 +18,7 @@ None.
 12. Once I'm told that my notice is corrected, no crash or retried `publish` undoes that.
 13. A name hides no word outside the places where it, or a part of it, is written.
 14. Nothing in another learner's word lists holds up my alarm for long.
+15. A full broker still takes my `ack`, and I miss no notice because of it.
 
 ## Other rules
 - A subscription begins with the next notice. Unsubscribing drops the notices that are still owed.
@@ -52,4 +53,5 @@ None.
 - So a learner gets a version even if they can read none of its languages and nothing suits for practice. Unless it's urgent it's marked as a fallback, and it may be over their limit.
 - Any remaining tie goes to the version that the author put first.
 - A glossary gives each meaning in the first preferred language that the table has it in. Failing that, it uses another variety of one, taking them in the learner's order, and between varieties the leftmost column that has a meaning. The meanings from a word's rows are joined, and one that's already there isn't repeated. Words come in the order of the text, but those with no meaning go last.
+- A listener stays connected only if its next version can't be saved for lack of room. If the disk fails in any other way, it gets `unavailable`.
 - Every connection on which a learner has subscribed or resumed gets the same notices, unless another acknowledges them first.

@@ -107,7 +107,7 @@ Each message is one line of JSON with a `type`. Requests are answered in order, 
 
 A line may have 1 MiB (a sign-in 1 KiB), a notice 32 versions and 100 `names` of 1 to 128 bytes, a version 16 KiB, a key 128 bytes, and a list of languages 32 tags. A name may have 20 signed-in connections at once, across all its tokens, and a further sign-in gets `too_many_connections`. A person's requests of over 16 KiB are handled one at a time, so that they delay nobody else, and a connection gets no notices while its request waits. A connection that isn't receiving notices is closed after five silent minutes.
 
-Notices are never removed, and nor are the texts that corrections replace. Everything is kept in memory as well as on disk. Once either is full, new notices and corrections are refused, and a learner only gets those that they've been sent before. The rest wait for room, even if they're urgent. In one run, 5,000 learners with 6.7 million listed words between them took about 600 MB (1.1 GB at the peak), and a notice reached them all in about half a second. That time grows with the number of forms that a word has. A notice with four versions of 250 words took 4 seconds to reach 3,000 learners with 150 forms to a word, and 15 seconds with 800.
+Notices are never removed, and nor are the texts that corrections replace. Everything is kept in memory as well as on disk. Once either is full, new notices and corrections are refused, and a learner only gets those that they've been sent before. The rest wait for room, even if they're urgent, and then come within a few seconds without being asked for. Meanwhile the learner's connection stays open, and `ack` and `unsubscribe` work. On a full disk those use space that the store has set aside, and get `unavailable` if even that runs out. In one run, 5,000 learners with 6.7 million listed words between them took about 600 MB (1.1 GB at the peak), and a notice reached them all in about half a second. That time grows with the number of forms that a word has. A notice with four versions of 250 words took 4 seconds to reach 3,000 learners with 150 forms to a word, and 15 seconds with 800.
 
 ## What's proved
 These rules are proved of the parts that count words, choose versions and keep the saved data. **The code that joins those parts to the network is mostly only tested,** as the end of this section says.
@@ -155,8 +155,8 @@ These rules are proved of the parts that count words, choose versions and keep t
 **Where the proofs stop.** They're about calls that return. They trust the store that holds the data, and assume that only the broker has written to it. These are only tested:
 - That a `publish`, `subscribe`, `ack` or `unsubscribe` has been saved when it's confirmed, and that `published` has the right id.
 - That anything confirmed, including a correction, survives a crash.
-- That a connection asks for the notices that are due and sends them, so that they really arrive.
+- That a connection asks for the notices that are due and sends them, so that they really arrive, and that it stays open and takes an `ack` while the broker is full.
 - That another learner's word lists delay an alarm by less than a second.
 - Whose token is whose, who is an author, JSON, and the list in `ignored`.
 
-**How it's tested.** Choices and glossaries are compared with a model on generated tables and profiles, and the whole broker with another on generated histories. Delivery is also tested through simulated crashes, power failures, full disks, races and restarts with a changed table. test/run.py tries the built broker with the largest requests, floods of costly word lists and 10,000 corrections of one notice, and slow/backlog.sh with 500,000 notices before an alarm.
+**How it's tested.** Choices and glossaries are compared with a model on generated tables and profiles, and the whole broker with another on generated histories. Delivery is also tested through simulated crashes, power failures, full disks, races and restarts with a changed table. test/run.py tries the built broker with the largest requests, floods of costly word lists, full memory and 10,000 corrections of one notice, and slow/backlog.sh with 500,000 notices before an alarm.

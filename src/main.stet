@@ -10,6 +10,7 @@ import server/listener
 import server/saved_state
 import ./people { People }
 import ./places { Places, Register }
+import ./shortage { Pacer, Shortage }
 import ./state { database, State }
 import ./talk
 import ./word_table { WordTable }
@@ -51,7 +52,9 @@ fn main() {
   options = cli.read<Options>("notices")
   staff = people.load(options.people.path())
   table = load_table(options.words.path())
-  with saved_state.Store = database.open_in(options.data.path()), Places = Register() {
+  with saved_state.Store = database.open_in(options.data.path()),
+      Places = Register(),
+      Shortage = Pacer() {
     database.upkeep().run(() => serve(options.listen, staff, table))
   }
 }

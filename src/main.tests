@@ -1683,10 +1683,10 @@ test "a choice that can't be saved isn't sent, and the notice comes once it can 
     expect send("ada", publish_line("a")) == published(1)
     set_disk_fault(:full)
     sign_in("bo-phone")
-    [resumed, refusal] = send("bo-phone", resume).lines() else panic("there should be two lines")
-    expect resumed == `{"type":"resumed"}` and is_error(refusal, "unavailable")
+    expect send("bo-phone", resume) == `{"type":"resumed"}` and receive("bo-phone") == ""
 
     set_disk_fault(:ok)
+    expect notices(receive("bo-phone")) == ["1 practice de a1"]
     expect come_back("bo-laptop") == ["1 practice de a1"]
   })
 }
@@ -1723,7 +1723,10 @@ test "a full disk holds back only the notices that have never been sent" (
     sign_in("bo-phone")
     lines = send("bo-phone", resume).lines().map(line => copy line)
     expect lines.filter(line => not notices(line).is_empty()) == seen[acked..]
-    expect lines.any(line => is_error(line, "unavailable")) == (later > 0)
+    expect not lines.any(line => is_error(line, "unavailable"))
+
+    set_disk_fault(:ok)
+    expect notices(receive("bo-phone")) == versions_of(sent + 1, sent + later)
   })
 }
 
@@ -1766,6 +1769,92 @@ test "a full broker takes a listener's unsubscribe" {
     expect send("bo", unsubscribe) == unsubscribed
     set_free_space(1 << 30)
     expect receive("bo") == "" and is_error(send("bo", resume), "not_subscribed")
+  })
+}
+
+test "a listener who's waiting for room still gets `unavailable` for what can't be saved" {
+  with_full_disk(() => {
+    set_disk_fault(:full)
+    line = each(ack(3), unsubscribe, subscribe_line(advanced))
+    reply = write_bytes("bo", "{line}\n", 5s)
+    expect gists(reply.bytes().utf8_lossy()) == ["unavailable"] and reply.is_closed()
+  })
+}
+
+test "a listener is cut off if its choice fails for some other reason than room" {
+  with_absent_reader(() => {
+    publish_range(1, 1)
+    sign_in("bo")
+    set_disk_fault(:error)
+    expect gists(send("bo", resume)) == ["resumed", "unavailable"]
+  })
+}
+
+test "an ack or an unsubscribe outlasts a write that finds no room" {
+  (line, reply) = each((ack(3), "acked"), (copy unsubscribe, "unsubscribed"))
+  with_full_disk(() => {
+    set_disk_fault(:full)
+    expect write_bytes("bo", "{line}\n", 20ms).bytes().is_empty()
+    set_disk_fault(:ok)
+    set_free_space(0)
+    expect gists(receive("bo")) == [reply]
+  })
+}
+
+test "half a request neither holds back a notice that has room at last, nor is lost" {
+  with_full_disk(() => {
+    expect write_bytes("bo", ack(3)[..9], 5s).bytes().is_empty()
+    set_free_space(1 << 30)
+    expect gists(receive("bo")) == versions_of(4, 5)
+    expect gists(send("bo", ack(3)[9..])) == ["acked"]
+  })
+}
+
+test "listeners who wait for room together all get their acks taken, and then their notices" {
+  set_time_limit(120s)
+  names: List<Text> = ["bo", "cy", "max"]
+  with_server(() => {
+    for name in everyone + ["max"] { sign_in(name) }
+    for name in names { expect send(name, subscribe_line(beginner)) == subscribed }
+    publish_range(1, 1)
+    for name in names { reconnect(name) }
+    publish_range(2, 2)
+
+    set_free_space(0)
+    heard = simulate(only: [], () => tasks.map(names, name => send(name, "{resume}\n{ack(1)}")))
+    for lines in heard {
+      expect gists(lines) == ["resumed", "1 practice de a1", "acked"]
+    }
+
+    set_free_space(1 << 30)
+    wait(3s)
+    for name in names {
+      expect gists(write_bytes(name, "", 100ms).bytes().utf8_lossy()) == versions_of(2, 2)
+    }
+  })
+}
+
+test "a listener whose choices never fit doesn't keep another from trying" {
+  long_words = List.filled_by(10, i => "w{i}".repeat(700)).join(" ")
+  with_absent_reader(() => {
+    for name in ["bo", "cy"] { sign_in(name) }
+    line = `{"type":"subscribe","practice":[],"preferred":["de"],"max_unfamiliar":0}`
+    expect send("cy", line) == subscribed
+    reconnect("cy")
+    for id in 1..=16 {
+      expect send("ada", publish_line("{id}", versions: german([long_words]))) == published(id)
+    }
+
+    set_disk_fault(:full)
+    for name in each(["bo", "cy"], ["cy", "bo"]) { expect gists(send(name, resume)) == ["resumed"] }
+
+    // That leaves room for Cy's choices, but not for Bo's glossaries.
+    scenarios.main_host().edit_disk(disk => {
+      disk.max_file_size = disk.files["data/state.1"].size + 50_000
+    })
+
+    set_disk_fault(:ok)
+    expect notices(receive("cy")).first() == "1 fallback de a1" and receive("bo") == ""
   })
 }
 
@@ -1873,10 +1962,16 @@ test "large subscriptions that come at once are each answered, and an alarm stil
 }
 
 test "a shutdown doesn't wait for a learner who's listening" {
-  with_subscriber(() => {
-    since = checkpoint()
-    send_sigterm()
-    expect since.exit_codes() == [0]
-    expect checkpoint().at - since.at < 1_000
-  })
+  with_subscriber(expect_quick_shutdown)
+}
+
+test "a shutdown doesn't wait for a learner who's waiting for room" {
+  with_full_disk(expect_quick_shutdown)
+}
+
+fn expect_quick_shutdown() {
+  since = checkpoint()
+  send_sigterm()
+  expect since.exit_codes() == [0]
+  expect checkpoint().at - since.at < 1_000
 }

@@ -1,4 +1,5 @@
 // Handles one connection. A request gets its reply only once its change is safely on disk.
+import backoff
 import error
 import json
 import net
@@ -13,6 +14,7 @@ import ./preview { Preview }
 import ./profile { Profile }
 import ./protocol { NoticeRef, problem, Reply, Request, Subscribed, Welcome }
 import ./refusal { Refusal }
+import ./shortage { Shortage }
 import ./state { database, NoticeId, State }
 import ./word_table { WordTable }
 import ./workload { in_turn, off_core }
@@ -37,7 +39,8 @@ type Session {
   person: Person,
   table: read WordTable,
   is_receiving: Bool = false,
-  sent: NoticeId = 0,  // The latest notice that was sent on this connection.
+  sent: NoticeId = 0,        // The latest notice that was sent on this connection.
+  lacks_room: Bool = false,  // Whether its next notice is waiting for room to save the choice.
 }
 
 pub fn handle_connection(edit connection: listener.Connection, people: People, table: WordTable) {
@@ -100,10 +103,14 @@ fn Session.send_notices(edit self, edit connection: listener.Connection) {
 
   // Saved choices go out first, since there may be no room to save any more.
   if due.is_empty() and database.state().needs_choices(@person) {
-    database.change(rules.no_caller(), (state, _) => state.make_choices(@person, @table))
+    if @lacks_room and not Shortage.may_try(Clock.monotonic()) { return }
+    @lacks_room = not @save_choices()
+    Shortage.record(Clock.monotonic(), had_room: not @lacks_room)
+    if @lacks_room { return }
     due = database.state().outgoing(@person, @sent)
   }
 
+  @lacks_room = false
   for outgoing in due {
     connection.send(protocol.announce(outgoing).line())
     connection.mark_idle()
@@ -111,14 +118,45 @@ fn Session.send_notices(edit self, edit connection: listener.Connection) {
   }
 }
 
-// Returns none if a notice is due first.
+// Returns false if memory or the disk is full.
+fn Session.save_choices(self) -> Bool {
+  database.change(rules.no_caller(), (state, _) => state.make_choices(@person, @table)) catch e {
+    if not is_for_lack_of_room(e) { fail e }
+    return false
+  }
+
+  true
+}
+
+fn is_for_lack_of_room(failure: error.Error) -> Bool {
+  failure.status == 507 and failure.had_no_effect()
+}
+
+// Returns none if a notice is due first, or it's time to look for room again.
 fn Session.next_line(self, edit connection: listener.Connection) -> List<u8>? {
   // A learner may only listen. TCP keepalive drops one that has gone.
   connection.idle_timeout = if @is_receiving { forever } else { options.idle_timeout }
   if not @is_receiving { return connection.read_line(protocol.max_line_size) }
+  if @lacks_room {
+    return read_line_within(edit connection, shortage.next_wait())
+  }
 
   news = database.watch(state => state.has_news(@person, @sent))
   connection.read_line_or(protocol.max_line_size, news.key, () => news.is_due())
+}
+
+// Returns none if the time passes first. Any part of a line is kept for the next read.
+fn read_line_within(edit connection: listener.Connection, time: Duration) -> List<u8>? {
+  timer = tasks.Notify.new()
+  deadline = Clock.monotonic() + time
+  tasks.cancel_when(
+    () => connection.read_line_or(
+      protocol.max_line_size,
+      timer,
+      () => Clock.monotonic() >= deadline,
+    ),
+    () => while tasks.sleep(time) is :woke { timer.wake_all() },
+  )
 }
 
 fn Session.respond(edit self, request: Request) -> Reply {
@@ -233,11 +271,7 @@ fn Session.respond(edit self, request: Request) -> Reply {
     }
     :unsubscribe => {
       @shorten_backlog(none)
-      database.change(rules.no_caller(), (state, tx) => {
-        tx.allow_when_full()
-        state.unsubscribe(@person)
-      })
-
+      save_removal(state => state.unsubscribe(@person))
       @is_receiving = false
       :unsubscribed
     }
@@ -256,10 +290,22 @@ fn Session.shorten_backlog(self, id: NoticeId?) {
 fn Session.acknowledge(self, id: NoticeId) {
   claim before State.acknowledge(_, learner, saved) { learner == @person and saved == id }
 
-  database.change(rules.no_caller(), (state, tx) => {
-    tx.allow_when_full()
-    state.acknowledge(@person, id)
-  })
+  save_removal(state => state.acknowledge(@person, id))
+}
+
+// Saves a change that frees room, and so may use the store's reserve. It's tried a few times, since
+// it fails along with any other change in the same write that doesn't fit.
+fn save_removal(remove: pure fn(edit State) fails Refusal) {
+  var retries = backoff.Backoff.new()
+  loop {
+    return database.change(rules.no_caller(), (state, tx) => {
+      tx.allow_when_full()
+      remove(edit state)
+    }) catch error.Error(failure) {
+      if is_for_lack_of_room(failure) and retries.wait() { continue }
+      fail failure
+    }
+  }
 }
 
 // The listener calls this whenever a connection ends, unless handle_connection returned normally.
