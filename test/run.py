@@ -359,6 +359,23 @@ def full_memory():
     assert bo.read()["id"] == 4
 
 
+@contextlib.contextmanager
+def quickly_started(what, rows):
+    write_table("large.csv", rows)
+    start = time.monotonic()
+    with broker(words="large.csv", data="tables"):
+        print(f"starting with {what}: {time.monotonic() - start:.2f} s")
+        assert time.monotonic() - start < 5
+        yield
+
+
+def shared_form(form):
+    with quickly_started(f"200,000 rows with the form {form!r}", (f"en,{word},{form},x" for word in WORDS[:200_000])):
+        learner = dict(practice=["en"], preferred=["fr"], max_unfamiliar=0, words={"en": ["aaaa"]})
+        reply = Client("ada").ask(type="preview", urgent=False, versions=[version("en", "a1", ["aaaa - aaab"])], learner=learner)
+        assert reply["versions"] == [dict(unfamiliar=1, new_words=["aaab"], unlisted=[])]
+
+
 write_files()
 with broker():
     ada = Client("ada")
@@ -399,3 +416,6 @@ with broker(words="small.csv", data="full"):
     returning = Client("bo")
     assert returning.ask(type="resume") == {"type": "resumed"}
     assert returning.read()["id"] == 4
+
+shared_form("-")
+shared_form("none")
