@@ -87,6 +87,17 @@ test "a gloss has the senses of all its rows, and repeating a row adds nothing" 
   for row in rows { expect gloss_from(rows + [row]) == gloss }
 }
 
+test "a row's meaning is added unless its senses are already there, side by side" (rows: Meanings) {
+  var senses = List<Sense>()
+  for row in rows {
+    if not any at in 0..=senses.size { senses[at..].first_items(row.size) == row } {
+      senses.extend(row)
+    }
+  }
+
+  expect gloss_from(rows) == senses.map(sense => sense.text).join("; ")
+}
+
 expect parse("language,word,forms,English\n") fails BadTable { line: 1, .. }
 expect parse(each("", "word,language,forms\n", "de,gehen,geht\n")) fails BadTable { line: 1, .. }
 

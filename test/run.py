@@ -376,6 +376,40 @@ def shared_form(form):
         assert reply["versions"] == [dict(unfamiliar=1, new_words=["aaab"], unlisted=[])]
 
 
+def repetitive_tables():
+    """A table loads quickly whichever of its headwords, forms and meanings its rows share."""
+    def shared(i):
+        return "none"
+
+    def by_row(i):
+        return WORDS[i]
+
+    def by_run(i):
+        return WORDS[i // 450]
+
+    def by_turn(i):
+        return WORDS[i % 450]
+
+    def two_senses(i):
+        return f"{by_run(i)}; {by_turn(i)}"
+
+    def one_new_sense(i):
+        return f"to; {by_row(i)}"
+
+    for cells in [
+        (shared, shared, shared),
+        (shared, by_row, shared),
+        (shared, shared, by_row),
+        (shared, shared, two_senses),
+        (shared, shared, one_new_sense),
+        (by_run, by_turn, by_row),
+        (by_row, by_turn, shared),
+    ]:
+        rows = ("en," + ",".join(cell(i) for cell in cells) for i in range(200_000))
+        with quickly_started("rows of " + ", ".join(cell.__name__ for cell in cells), rows):
+            pass
+
+
 write_files()
 with broker():
     ada = Client("ada")
@@ -419,3 +453,4 @@ with broker(words="small.csv", data="full"):
 
 shared_form("-")
 shared_form("none")
+repetitive_tables()
