@@ -159,4 +159,4 @@ These rules are proved of the parts that count words, choose versions and keep t
 - That another learner's word lists delay an alarm by less than a second.
 - Whose token is whose, who is an author, JSON, and the list in `ignored`.
 
-**How it's tested.** Choices and glossaries are compared with a model on generated tables and profiles, and the whole broker with another on generated histories. Delivery is also tested through simulated crashes, power failures, full disks, races and restarts with a changed table. test/run.py tries the built broker with the largest requests, floods of costly word lists, full memory and 10,000 corrections of one notice, and slow/backlog.sh with 500,000 notices before an alarm.
+**How it's tested.** Choices and glossaries are compared with a model on generated tables and profiles, and the whole broker with another on generated histories. Delivery is also tested through simulated crashes, power failures, full disks, races and restarts with a changed table. test/run.py tries the built broker with the largest requests, floods of costly word lists, full memory, tables of 200,000 rows and 10,000 corrections of one notice, and slow/backlog.sh with 500,000 notices before an alarm.

@@ -55,12 +55,20 @@ pub fn Dictionary.add(edit self, word: Text, forms: [Text]) {
       }
     }
 
-    edit words = @words_by_form.get_or_insert(form, [])
-    if words.has(word) { continue }
-    words.push(word)
+    if @has_pair(form, word) { continue }
+    @words_by_form.get_or_insert(form, []).push(word)
     @forms_by_word.get_or_insert(word, []).push(form)
     @longest_form = max(@longest_form, form.size)
   }
+}
+
+// This searches the shorter list, since every word may share a form, or one word have them all.
+fn Dictionary.has_pair(self, form: Text, word: Text) -> Bool {
+  claim result == @is_form_of(form, word)
+
+  words = @words_by_form.get(form) else return false
+  forms = @forms_by_word.get(word) else return false
+  if words.size <= forms.size { words.has(word) } else { forms.has(form) }
 }
 
 pub fn Dictionary.is_listed(self, form: Text) -> Bool {

@@ -9,6 +9,7 @@ import ./address
 import ./dictionary { Dictionary, Named }
 import ./language { are_related, Language }
 import ./runs
+import ./senses { Senses }
 import ./spelling { Form }
 
 // A word as the table spells it, and its meaning in each language that the table has one for.
@@ -43,6 +44,9 @@ fn read_rows(text: Str) -> WordTable {
     reason: "each column of meanings has to be named by a lower-case tag",
   })
 
+  // Rows with the same headword are one word, so it may have several meanings. This has just those
+  // that do, by their language, word and column.
+  var senses_so_far = Map<(Text, Text, Size), Senses>()
   while reader.next() {
     [tag, headword, forms, ..] = reader.row else panic("a row has as many cells as the header")
     language = Language.of(tag)
@@ -59,21 +63,16 @@ fn read_rows(text: Str) -> WordTable {
     edit entry =
       table.entries.get_or_insert((language, word), Entry { headword: unicode.trim(headword) })
     for at, name in table.meaning_languages {
-      entry.add_meaning(name, unicode.trim(reader.row[3 + at]))
+      meaning = unicode.trim(reader.row[3 + at])
+      if meaning.is_empty() { continue }
+      edit joined = entry.meanings.get_or_insert(name, meaning)
+      if joined == meaning { continue }
+      edit known = senses_so_far.get_or_insert_by((language, word, at), () => Senses(joined))
+      if known.add(meaning) { joined.add("{senses.separator}{meaning}") }
     }
   }
 
   table
-}
-
-// Rows with the same headword are one word, so it may have several meanings.
-fn Entry.add_meaning(edit self, language: Str, meaning: Str) {
-  if meaning.is_empty() { return }
-  edit text = @meanings.get_or_insert(language, "")
-
-  // One meaning may itself have several senses, as "shut; to" does.
-  if "; {text}; ".contains("; {meaning}; ") { return }
-  text.add(if text.is_empty() { meaning } else { "; {meaning}" })
 }
 
 pub fn WordTable.covers(self, language: Language) -> Bool { @dictionaries.has(language) }
