@@ -1219,6 +1219,43 @@ test "a hiragana name doesn't hide another word, in a preview or a correction" {
   })
 }
 
+test "a Greek word that the table lacks keeps its final sigma" {
+  bo = Student { language: "el", known: ["και"], limit: 2 }
+  with_rows(["el,και,,and,"], () => {
+    expect bo.gets("Καφές και χυμός") == "practice 2 [καφές χυμός] Καφές και χυμός"
+    expect bo.preview("Καφές και χυμός") == "2 [καφές χυμός] [καφές χυμός]"
+    expect bo.preview("ΚΑΦΈΣ και καφές") == "1 [καφές] [καφές]"
+    expect Student { ..bo, known: ["και", "καφέσ"] }.preview("ΚΑΦΈΣ και καφές") == "0 [] [καφές]"
+  })
+}
+
+test "an ignored entry is spelled as it was first listed, in lower case" {
+  (known, ignored) = each<(List<Text>, Str)>(
+    (["και", "καλός φίλος"], "καλός φίλος"),
+    (["ΚΑΛΌΣ  ΦΊΛΟΣ", "καλόσ φίλοσ"], "καλός φίλος"),
+    (["καλόσ φίλοσ", "καλός φίλος"], "καλόσ φίλοσ"),
+    (["خانه\u{200c}ها و"], "خانه\u{200c}ها و"),
+  )
+  with_rows(["el,και,,and,"], () => {
+    expect send("bo", Student { language: "el", known }.subscription())
+      == "\{\"type\":\"subscribed\",\"ignored\":[{json.quote(ignored)}]}"
+  })
+}
+
+test "a Persian word that the table lacks keeps its letters apart" {
+  houses = "خانه\u{200c}ها"
+  bo = Student { language: "fa", known: ["و"], limit: 1 }
+  with_rows(["fa,و,,and,"], () => {
+    expect bo.gets(houses) == "practice 1 [{houses}] {houses}"
+    for entry in [houses, "خانهها"] {
+      expect Student { ..bo, known: ["و", entry] }.preview(houses) == "0 [] [{houses}]"
+    }
+
+    expect Student { language: "de", known: [] }.preview("B204 Straße")
+      == "2 [b204 straße] [b204 straße]"
+  })
+}
+
 // ## A changed word table
 
 fn restart_with(words: Str) {
@@ -1323,6 +1360,19 @@ test "a new table splits a new correction, even to the same text, but not a repe
 
     // Only the second has the word "ist heute".
     expect come_back("bo") == ["1 practice de a1", "2 fallback en a1"]
+  })
+}
+
+test "a corrected notice's words keep their spelling, even those that a new table has lost" {
+  bo = Student { language: "el", known: [], limit: 3 }
+  with_rows(["el,Καφές,καφέδες,coffee,", "el,χυμός,,juice,"], () => {
+    expect send("bo", bo.subscription()) == subscribed
+    scenarios.close("bo")
+    expect send("ada", publish_line("k")) == published(1)
+    expect send("ada", correct_line("k", bo.versions("Καφέδες, ΧΥΜΌΣ, πάγος"))) == corrected(1)
+
+    restart_with(demo_words)
+    expect catch_up("bo") == ["1 practice 3 [καφές χυμός πάγος] Καφέδες, ΧΥΜΌΣ, πάγος"]
   })
 }
 
