@@ -1157,7 +1157,8 @@ const the_english = "fallback - [] In English."
 // Ada publishes a text, and this returns the reading that Bo gets as this student.
 fn Student.gets(self, text: Str, names: [Text] = []) -> Text {
   expect send("bo", @subscription()) == subscribed
-  reading_of(with_names(publish_line(text, versions: @versions(text)), json.encode(names)))
+  key = codec.hex(sha256.sha256(text))
+  reading_of(with_names(publish_line(key, versions: @versions(text)), json.encode(names)))
 }
 
 // Shortens the preview of a text to the form "2 [new words] [unlisted words]".
@@ -1253,6 +1254,70 @@ test "a Persian word that the table lacks keeps its letters apart" {
 
     expect Student { language: "de", known: [] }.preview("B204 Straße")
       == "2 [b204 straße] [b204 straße]"
+  })
+}
+
+// A part of a word: how it's typed, how it's shown, and what makes two spellings one word. Several
+// change their size between those.
+table Glyph     | typed: Str         | shown: Str | key: Str | is_letter: Bool {
+  capital_sigma | "Σ"                | "σ"        | "σ"      | true
+  sigma         | "σ"                | "σ"        | "σ"      | true
+  final_sigma   | "ς"                | "ς"        | "σ"      | true
+  accented      | "Α\u{301}"         | "ά"        | "ά"      | true
+  dotted        | "İ"                | "i"        | "i"      | true
+  sharp_s       | "ẞ"                | "ß"        | "ß"      | true
+  hangul        | "\u{1112}\u{1161}" | "하"       | "하"     | true
+  persian       | "ه"                | "ه"        | "ه"      | true
+  digit         | "2"                | "2"        | "2"      | false
+  non_joiner    | "\u{200c}"         | "\u{200c}" | ""       | false
+  joiner        | "\u{200d}"         | "\u{200d}" | ""       | false
+  soft_hyphen   | "\u{ad}"           | ""         | ""       | false
+}
+
+// What comes after a word. None of it is a word, or a part of one.
+table Break       | typed: Str {
+  spaces          | " \t "
+  stop            | "."
+  stray_joiner    | " \u{200c} "
+  joiner_in_front | "-\u{200d}"
+  emoji           | "👩🏽\u{200d}🍳"
+  link            | " www.firma.de "
+}
+
+type Glyphs = List<Glyph> where it.size <= 3
+data Scribble { first: Glyph, rest: Glyphs, after: Break } where first.is_letter
+type Scribbles = List<Scribble> where 1 <= it.size <= 5
+
+fn Scribble.glyphs(self) -> List<Glyph> { [@first] + @rest }
+fn Scribble.typed(self) -> Text { @glyphs().map(it => it.typed).join("") }
+fn Scribble.key(self) -> Text { @glyphs().map(it => it.key).join("") }
+
+fn Scribble.shown(self) -> Text {
+  glyphs = @glyphs()
+  last = glyphs.find_last_where(it => not it.key.is_empty()) else panic("it begins with a letter")
+  var parts = glyphs.map(it => copy it.shown)
+  if glyphs[last] is :capital_sigma and glyphs.count(it => it.is_letter) > 1 { parts[last] = "ς" }
+  parts.join("")
+}
+
+test "every list shows a word in lower case, but otherwise as it's first written" (
+  scribbles: Scribbles,
+) {
+  set_time_limit(120s)
+  var firsts = Map<Text, Text>()
+  for it in scribbles { _ = firsts.get_or_insert(it.key(), it.shown()) }
+  shown = firsts.values().join(" ")
+  text = scribbles.map(it => it.typed() + it.after.typed).join("")
+
+  bo = Student { language: "de", known: [], limit: 5 }
+  with_rows([], () => {
+    expect bo.preview(text) == "{firsts.size} [{shown}] [{shown}]"
+    expect bo.gets(text) == "practice {firsts.size} [{shown}] {text}"
+
+    phrases = Student { ..bo, known: scribbles.map(it => "{it.typed()} ZU") }
+    :subscribed(reply) = json.decode<protocol.Reply>(send("bo", phrases.subscription()))
+      else panic("Bo should be subscribed")
+    expect reply.ignored == firsts.values().map(word => "{word} zu")
   })
 }
 
