@@ -26,7 +26,7 @@ None.
 - "Exactly one version" doesn't mean sent once. A notice is sent again until it's acknowledged, always with the same id, version and glossary, even if the learner has since lowered their limit or the author has corrected it. So a version that's been chosen stays, acknowledged or not, and even if it was lost on the way.
 - The limit is a number of different words in one version, and not a percentage.
 - The hardest version has the highest level that the author gave, and then the most unfamiliar words.
-- A version's words are found as it's published or corrected, so a later table doesn't split it again. A name that was left out stays out even if that table has it, and a notice that an older broker saved keeps the words that it found. Word lists and glossaries go by the table that's in use when the version is chosen.
+- A version's words are found as it's published or corrected, so a later table doesn't split it again. A name that was left out stays out even if that table has it, and a notice that an older broker saved keeps the words that it found, and their spelling. Word lists and glossaries go by the table that's in use when the version is chosen.
 - A word that isn't in the table is unfamiliar unless the learner lists it, or it's left out as part of a name or an address. Numbers, punctuation and emoji aren't words.
 - Each of a notice's `names` is split as each version's text is, so an address among them names nothing. Just the words that the table lacks in that version's language are left out, so "Anna" doesn't cover "Annas".
 - A run of a name's letters includes those that the table has. A space, even one of zero width, breaks it, and so does an address, a digit, punctuation or a letter of a script with spaces or of katakana. A letter with another mark on it is a different letter. Where runs overlap, all of each is left out.
@@ -36,6 +36,7 @@ None.
 - A correction with the same versions and names as the notice's latest correction is a retry. It changes nothing and gets the id, even if a new table would find other words in it, or none. Any other has its words found afresh, even if it repeats an earlier correction or the notice as it was published.
 - A preview is refused first for not being an author's, then as publishing its draft would be, and then as subscribing as its learner would be.
 - Case doesn't matter, but accents do, and "ß" isn't "ss". Rows whose headwords differ only in case are one word.
+- "ς" and "σ" are one letter, and U+200C and U+200D don't make a different word. They only affect how a word is shown. A joiner after a word's last letter is in that word, as Malayalam needs, and one before its first letter isn't. If a new table has lost a word that the text only has in other forms, it's shown as its old headword, in lower case.
 - A learner knows a word if they list its headword, or a form that belongs to no other word.
 - A form that belongs to two words, as "saw" does, counts as both. That may withhold a version that would have suited, but never sends one that's too hard.
 - Some unfamiliar words go uncounted, so practice can be harder than the learner's limit:

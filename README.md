@@ -92,6 +92,7 @@ Each message is one line of JSON with a `type`. Requests are answered in order, 
 - `practice` lists the languages being learned, and `preferred` those that the learner reads, best first. `words` maps a language to the words known in it. Subscribing again replaces all four fields. `ignored` lists up to 100 entries that make no word known.
 - **Notices come in order, and again on each new connection until they're acknowledged,** so drop an id that you've seen. An `ack` covers every notice up to its id. Ordinary notices pause while 1,000 or more are unacknowledged. An urgent one doesn't: it comes with every notice before it, however many that is.
 - A notice's `reason` is `practice`, `fallback` or `urgent`. `unfamiliar` counts different words, and `glossary` has up to ten of them, with meanings in a preferred language or else in another variety of one. Without a word list for the notice's language, there's no count and the glossary is empty.
+- A word that the table lacks is shown in lower case, and keeps any "ς", U+200C or U+200D that it has where it first appears in the version. A "Σ" that ends a word of several letters becomes "ς". An entry in `ignored` is spelled in the same way.
 - Only authors may `preview`, and it saves and sends nothing. `chosen` is the position, from 1, of the version that `learner` would get, and `reason` and `glossary` are that notice's. `versions` has an entry for each version: `unfamiliar` as a notice would give it, those words in `new_words`, and in `unlisted` the words that count and aren't in the table, known or not. Without a word list for the language, there's no count and `new_words` is empty. Both lists are in the order of the text, are spelled as in a glossary, and stop at 100 words.
 - An `error` has a `code` and a `message`. Those in [src/refusal.stet](src/refusal.stet) change nothing, and the connection stays open. It closes after `bad_request`, `bad_token`, `too_many_connections`, `try_later`, `too_long` and `unavailable`. After `unavailable` or no reply, the request may or may not have been saved, so send it again. An `ack` or an `unsubscribe` of more than 5,000 notices is saved in steps, so it may have dropped just the first of them.
 
@@ -122,7 +123,7 @@ These rules are proved of the parts that count words, choose versions and keep t
 - Practice is in a practice language, and never has more unfamiliar words than the learner's limit.
 - If a notice isn't urgent and any version suits, they get the hardest that does.
 - An urgent notice is never practice. It, or a fallback, is the easiest version in the first preferred language that the notice has. If it has none, another variety of one comes next, such as `en-gb` for `en`, and then a language with a word list. Two tags are varieties of one language exactly when they're the same up to the first hyphen.
-- The count in `unfamiliar` is right. Glossaries, and that a last tie goes to the author's first version, are only tested.
+- The count in `unfamiliar` is right. Glossaries, their spelling, and that a last tie goes to the author's first version, are only tested.
 
 **Publishing**
 - Only an author publishes or corrects, and what's saved is what they asked for.

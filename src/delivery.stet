@@ -97,7 +97,7 @@ pub fn new_words(indexed: IndexedVersion, learner: Profile, table: WordTable) ->
 fn glossary(indexed: IndexedVersion, learner: Profile, table: WordTable) -> List<Gloss> {
   words = new_words(indexed, learner, table) else return []
   readable = table.readable_languages(learner.preferred)
-  var glosses = words.map(word => table.gloss(indexed.version.language, word, readable))
+  var glosses = words.map(word => indexed.gloss(word, readable, table))
   glosses.sort_by(gloss => gloss.meaning is none)
   copy glosses.first_items(max_glossary_size)
 }

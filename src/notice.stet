@@ -1,8 +1,9 @@
 // Notices, as authors write them and as the broker keeps them.
+import ./display { Spelling }
 import ./language { Language, Level }
 import ./people { Author }
 import ./refusal { Refusal }
-import ./word_table { WordTable }
+import ./word_table { Gloss, WordTable }
 
 const max_versions = 32
 const max_text_size = 16 << 10
@@ -30,7 +31,8 @@ pub data Draft { key: NoticeKey, urgent: Bool, versions: Versions, names: Names 
 pub data Correction { key: NoticeKey, versions: Versions, names: Names = [] }
 
 // A version, with the different words that count in it. They're found once, as it's saved.
-pub data IndexedVersion { version: Version, words: List<Text> } where words.size >= 1
+pub data IndexedVersion { version: Version, words: List<Text>, spellings: List<Spelling> = [] }
+  where words.size >= 1
 
 // A notice as it was first published.
 pub data Notice {
@@ -95,8 +97,13 @@ pub fn index(versions: Versions, names: Names, table: WordTable) -> List<Indexed
 
     // A version with no words would suit every learner, and tell them nothing.
     if words.is_empty() { fail Refusal.no_words }
-    IndexedVersion { version, words }
+    spellings = table.spellings_in(version.language, version.text, words)
+    IndexedVersion { version, words, spellings }
   })
+}
+
+pub fn IndexedVersion.gloss(self, word: Text, readable: [Language], table: WordTable) -> Gloss {
+  table.gloss(@version.language, word, readable, @spellings)
 }
 
 // This ignores the words, which depend on the table that was in use.

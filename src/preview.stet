@@ -2,7 +2,6 @@
 // state, or any other port.
 import ./choice { Reason }
 import ./delivery
-import ./language { Language }
 import ./notice { Draft, IndexedVersion, Names, Notice, NoticeKey, Versions }
 import ./people { Author }
 import ./profile { Preferences, Profile }
@@ -47,14 +46,14 @@ fn report(indexed: IndexedVersion, learner: Profile, table: WordTable) -> Versio
   unlisted = indexed.words.filter(word => not table.dictionary(language).is_listed(word))
   VersionReport {
     unfamiliar: new_words?.size,
-    new_words: shown(new_words else [], language, table),
-    unlisted: shown(unlisted, language, table),
+    new_words: shown(new_words else [], indexed, table),
+    unlisted: shown(unlisted, indexed, table),
   }
 }
 
 // Returns the first few words, as a glossary spells them.
-fn shown(words: [Text], language: Language, table: WordTable) -> List<Text> {
-  words.first_items(max_words_shown).map(word => table.gloss(language, word, []).word)
+fn shown(words: [Text], indexed: IndexedVersion, table: WordTable) -> List<Text> {
+  words.first_items(max_words_shown).map(word => indexed.gloss(word, [], table).word)
 }
 
 // A preview shows what the broker would save for that learner, if the draft were published under

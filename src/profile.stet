@@ -1,4 +1,5 @@
 // What a learner subscribes with.
+import ./display
 import ./language { Language }
 import ./refusal { Refusal }
 import ./spelling
@@ -71,12 +72,15 @@ pub fn Profile.new(wanted: Preferences, table: WordTable) -> Profile fails Refus
   }
 }
 
-// Returns the first few entries that make no word known, so that the learner can mend them.
-pub fn Profile.ignored_entries(self, table: WordTable) -> List<Text> {
+// Returns the first few entries that make no word known, so that the learner can mend them. Each is
+// spelled as it first appears in `wanted`, which this profile was made from.
+pub fn Profile.ignored_entries(self, wanted: Preferences, table: WordTable) -> List<Text> {
   var ignored = List<Text>()
   for tag, list in @word_lists {
-    for entry in list {
-      if not table.dictionary(tag).can_credit(entry) { ignored.push(entry) }
+    var unshown = list.filter(entry => not table.dictionary(tag).can_credit(entry))
+    for entry in wanted.words[tag] {
+      if unshown.is_empty() { break }
+      if unshown.swap_remove(spelling.fold(tag, entry)) { ignored.push(display.spell(tag, entry)) }
       if ignored.size == max_ignored_shown { return ignored }
     }
   }

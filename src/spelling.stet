@@ -5,6 +5,12 @@ import ./language { Language }
 // Returns a spelling that ignores case, invisible characters, the amount of whitespace, and the
 // different ways to type an accent, an apostrophe or a hyphen. Accents themselves still count.
 pub fn fold(language: Language, text: Str) -> Text {
+  plain = simplify(language, text, keeps_joiners: false)
+  unicode.words(unicode.nfc(unicode.fold_simple(plain))).join(" ")
+}
+
+// The first step of folding, which leaves whitespace and most capitals as they are.
+pub fn simplify(language: Language, text: Str, keeps_joiners: Bool) -> Text {
   has_dotless_i = language.cut('-').0 is "tr" | "az"
   var plain = ""
   for char in unicode.nfc(text).chars {
@@ -16,12 +22,16 @@ pub fn fold(language: Language, text: Str) -> Text {
       '\u{1f3fb}'..='\u{1f3ff}' => plain.push(' ')
       'I' if has_dotless_i => plain.push_char('ı')
       'İ' => plain.push('i')
+      _ if keeps_joiners and is_zero_width_joiner(char) => plain.push_char(char)
       else => if not unicode.is_default_ignorable(char) { plain.push_char(char) }
     }
   }
 
-  unicode.words(unicode.nfc(unicode.fold_simple(plain))).join(" ")
+  plain
 }
+
+// One of these keeps two letters apart, and the other joins them.
+pub fn is_zero_width_joiner(char: Char) -> Bool { char is '\u{200c}' | '\u{200d}' }
 
 // A form, and its offset in the folded text that it was found in.
 pub data Form { text: Text, start: Size }
@@ -117,4 +127,4 @@ fn has_no_spaces(script: unicode.Script) -> Bool {
 }
 
 // Unicode counts one emoji, the information sign, as a letter.
-fn is_letter(char: Char) -> Bool { unicode.is_letter(char) and char != '\u{2139}' }
+pub fn is_letter(char: Char) -> Bool { unicode.is_letter(char) and char != '\u{2139}' }

@@ -251,7 +251,7 @@ fn Session.respond(edit self, request: Request) -> Reply {
     :subscribe(preferences) => {
       (profile, ignored) = off_core(() => {
         made = Profile(preferences, @table)
-        unused = made.ignored_entries(@table)
+        unused = made.ignored_entries(preferences, @table)
         (made, unused)
       })
 

@@ -7,6 +7,7 @@ import csv
 import unicode
 import ./address
 import ./dictionary { Dictionary, Named }
+import ./display { Spelling }
 import ./language { are_related, Language }
 import ./runs
 import ./senses { Senses }
@@ -103,10 +104,47 @@ pub fn WordTable.named_in(self, language: Language, text: Str, names: [Text]) ->
   Named { forms: forms.filter(form => not spelling.begins_with_lone_letter(form)), letters }
 }
 
+// Returns how to show a text's words without the table, for those that aren't shown as they're
+// folded. That's as each first appears, or else as its headword is written, since a later table
+// may lack it.
+pub fn WordTable.spellings_in(
+  self,
+  language: Language,
+  text: Str,
+  words: [Text],
+) -> List<Spelling> {
+  var firsts = Map<Text, Text>()
+  if display.may_differ(text) {
+    folded = fold_outside_addresses(language, text)
+    light = fold_outside_addresses(language, text, display.fold_lightly)
+    forms = @dictionary(language).forms_in(folded)
+    for at, spelled in display.spell_forms(forms, folded, light) {
+      _ = firsts.get_or_insert(forms[at].text, spelled)
+    }
+  }
+
+  words
+    .filter_map(word => {
+      shown = firsts.get(word) else try @spell_headword(language, word)
+      if shown == word { none } else { Spelling { word, shown } }
+    })
+    .sorted_by(it => it.word[..])
+}
+
+// Returns none if the table lacks the word, or it's sure to be shown as it's folded.
+fn WordTable.spell_headword(self, language: Language, word: Text) -> Text? {
+  entry = try @entries.get((language, word))
+  if display.may_differ(entry.headword) { display.spell(language, entry.headword) } else { none }
+}
+
 // A line break stands for each address. Nothing that's folded has one, so no phrase or name matches
 // across it.
-fn fold_outside_addresses(language: Language, text: Str) -> Text {
-  address.parts_outside(text).map(part => spelling.fold(language, part)).join("\n")
+fn fold_outside_addresses(
+  language: Language,
+  text: Str,
+  fold: fn(Language, Str) -> Text = spelling.fold,
+) -> Text {
+  address.parts_outside(text).map(part => fold(language, part)).join("\n")
 }
 
 // Returns the languages to look for a meaning in, best first. After the preferred ones come the
@@ -116,9 +154,17 @@ pub fn WordTable.readable_languages(self, preferred: [Language]) -> List<Languag
   Set.of(preferred + varieties).keys()
 }
 
-// Explains a word in the first of `readable` that the table has a meaning in.
-pub fn WordTable.gloss(self, language: Language, word: Text, readable: [Language]) -> Gloss {
-  entry = @entries.get((language, word)) else return Gloss { word, meaning: none }
+// Explains a word in the first of `readable` that the table has a meaning in. One that the table
+// lacks is shown as `spellings` has it.
+pub fn WordTable.gloss(
+  self,
+  language: Language,
+  word: Text,
+  readable: [Language],
+  spellings: [Spelling],
+) -> Gloss {
+  entry = @entries.get((language, word))
+    else return Gloss { word: display.show(word, spellings), meaning: none }
   for tag in readable {
     if entry.meanings.get(tag) is some(meaning) { return Gloss { word: entry.headword, meaning } }
   }

@@ -51,15 +51,16 @@ test "a word is explained in the best language that has its meaning" {
     de,Tag,Tage,day,jour
     """)
   expect table.words_in("de", "Bänke, Banken") == ["bank"]
-  expect table.gloss("de", "tag", ["es", "fr", "en"]) == Gloss { word: "Tag", meaning: "jour" }
-  expect table.gloss("de", "bank", ["fr", "en"]) == Gloss { word: "Bank", meaning: "bench; bank" }
-  expect table.gloss("de", "tag", ["es"]) == Gloss { word: "Tag", meaning: none }
-  expect table.gloss("fr", "tag", ["en"]) == Gloss { word: "tag", meaning: none }
+  expect table.gloss("de", "tag", ["es", "fr", "en"], []) == Gloss { word: "Tag", meaning: "jour" }
+  expect table.gloss("de", "bank", ["fr", "en"], [])
+    == Gloss { word: "Bank", meaning: "bench; bank" }
+  expect table.gloss("de", "tag", ["es"], []) == Gloss { word: "Tag", meaning: none }
+  expect table.gloss("fr", "tag", ["en"], []) == Gloss { word: "tag", meaning: none }
 }
 
 test "a meaning with two senses is given once, though each form has its own row" {
   table = parse("language,word,forms,en\nde,zu,zum,shut; to\nde,zu,zur,shut; to\n")
-  expect table.gloss("de", "zu", ["en"]) == Gloss { word: "zu", meaning: "shut; to" }
+  expect table.gloss("de", "zu", ["en"], []) == Gloss { word: "zu", meaning: "shut; to" }
 }
 
 // "to" is a part of two of the others.
@@ -75,7 +76,7 @@ type Meanings = List<Meaning> where 1 <= it.size <= 4
 
 fn gloss_from(rows: [Meaning]) -> Text {
   lines = rows.map(senses => "de,zu,,{senses.map(sense => sense.text).join("; ")}\n")
-  parse("language,word,forms,en\n" + lines.join("")).gloss("de", "zu", ["en"]).meaning else ""
+  parse("language,word,forms,en\n" + lines.join("")).gloss("de", "zu", ["en"], []).meaning else ""
 }
 
 test "a gloss has the senses of all its rows, and repeating a row adds nothing" (rows: Meanings) {

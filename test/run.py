@@ -139,6 +139,11 @@ def largest_drafts(author):
             reply = preview([version("de", "a1", [text])] * MAX_VERSIONS, [])
         assert reply["versions"][-1]["new_words"] == ["aaaa", *words]
 
+    greek = [word + "\u200cΣ" for word in WORDS[: MAX_TEXT // 10]]
+    with timed("a preview full of words to respell"):
+        reply = preview([version("el", "a1", greek)] * MAX_VERSIONS, [])
+    assert reply["versions"][-1]["unlisted"] == [word.replace("Σ", "ς") for word in greek[:100]]
+
     # Each name is a run of one letter, and the texts have every one of them at every place.
     names = ["王" * (1 + i % (MAX_NAME // 3)) for i in range(MAX_NAMES)]
     versions = [version("zh", "a1", ["王" * (MAX_TEXT // 3 - 1) + "高"])] * MAX_VERSIONS
@@ -302,6 +307,9 @@ def costly_requests():
     for piece in ["高", "a b", "🇩"]:
         entry = piece * (1_000_000 // len(piece.encode()))
         yield listing(f"one entry of {piece!r}", [entry], [entry])
+
+    yield listing("one entry of capital sigmas", ["aΣ." * 262_000], ["aς." * 262_000])
+    yield listing("the most words before a sigma", ["a." * 524_000 + "Σ"], ["a." * 524_000 + "σ"])
 
     refused = dict(subscription([], 0), words={"de": ["a"] * 250_000, "sv": []})
     message = "a word list is for a language that the word table doesn't have"

@@ -1,0 +1,77 @@
+// Spells words for a reader. That's as they're folded, except that folding loses a Greek word's
+// final "ς", and the joiners that scripts such as Persian are spelled with.
+import unicode
+import ./language { Language }
+import ./spelling { Form, is_zero_width_joiner }
+
+// How to show a word that folding would misspell.
+pub data Spelling { word: Text, shown: Text }
+
+// `spellings` is sorted by word. It isn't a Map, since a saved notice that has one takes several
+// times the memory.
+pub fn show(word: Text, spellings: [Spelling]) -> Text {
+  found = spellings.get(spellings.partition_point(it => it.word < word)) else return word
+  if found.word == word { found.shown } else { word }
+}
+
+// Returns false if all of a text's words are shown just as they're folded.
+pub fn may_differ(text: Str) -> Bool {
+  text.chars.any(char => char is 'Σ' | 'ς' or is_zero_width_joiner(char))
+}
+
+pub fn spell(language: Language, text: Str) -> Text { finish(fold_lightly(language, text)) }
+
+// Returns what `spelling.fold` would, but with "Σ", "ς" and the joiners left in, and with each
+// accent apart from its letter. A joiner between two spaces is in no word, and is dropped.
+pub fn fold_lightly(language: Language, text: Str) -> Text {
+  var folded = ""
+  for char in spelling.simplify(language, text, keeps_joiners: true).chars {
+    folded.push_char(if char is 'Σ' | 'ς' { char } else { unicode.fold_char(char) })
+  }
+
+  unicode.words(unicode.nfd(folded)).filter(it => not it.chars.all(is_zero_width_joiner)).join(" ")
+}
+
+// Spells each of the forms that `folded` was split into. `light` is the same text, folded lightly.
+// A joiner belongs to the letter before it.
+pub fn spell_forms(forms: [Form], folded: Str, light: Str) -> List<Text> {
+  var spelled = List<Text>(), folded_end = 0, end = 0
+  for form in forms {
+    start = skip_over(light, end, folded[folded_end..form.start])
+    end = skip_over(light, start, form.text)
+    folded_end = form.start + form.text.size
+    spelled.push(finish(light[start..end]))
+  }
+
+  spelled
+}
+
+// Returns where a part of the folded text ends in `light`, if it begins there at `from`. With
+// accents apart and without joiners, the two have the same number of characters.
+fn skip_over(light: Str, from: Size, part: Str) -> Size {
+  var at = from, left = unicode.nfd(part).char_count()
+  while light.decode_char(at) is some((char, size)) and (left > 0 or is_zero_width_joiner(char)) {
+    if not is_zero_width_joiner(char) { left -= 1 }
+    at += size
+  }
+
+  at
+}
+
+// Puts accents back on their letters, and lowers each "Σ".
+fn finish(light: Str) -> Text {
+  text = unicode.nfc(light)
+  if not text.contains("Σ") { return text }
+
+  var lowered = "", done = 0
+  for word in spelling.split(text, 0, _ => false) {
+    last = unicode.graphemes(word.text).last() else panic("a form isn't empty")
+    stem = word.text[..word.text.size - last.size]
+    if last.starts_with("Σ") and stem.chars.any(spelling.is_letter) {
+      lowered.add("{text[done..word.start + stem.size]}ς")
+      done = word.start + stem.size + "Σ".size
+    }
+  }
+
+  (lowered + text[done..]).replace("Σ", "σ")
+}
