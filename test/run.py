@@ -332,39 +332,55 @@ def costly_word_lists():
             assert delay < 1
 
 
-def full_memory():
-    """Bo acknowledges while there's no room for his next notice, which comes when others leave."""
+def fill_memory(size):
+    """Sends Bo three notices, and leaves the next, of `size` words, waiting in a full broker."""
     keys = itertools.count()
 
     def publish(size):
         return author.ask(type="publish", key=str(next(keys)), urgent=False, versions=[version("de", "a1", LISTED[:size])])
 
-    def away(name, words):
+    def subscriber(name, words):
         learner = Client(name)
         assert learner.ask(**subscription(words, 0))["type"] == "subscribed"
         return learner
 
-    author, bo = Client("ada"), away("bo", [])
+    author, bo = Client("ada"), subscriber("bo", [])
     for id in 1, 2, 3:
         assert publish(2)["id"] == bo.read()["id"] == id
     bo.socket.shutdown(socket.SHUT_RDWR)
     for i in range(100):
-        away(f"learner{i}", LISTED[:2_000]).socket.shutdown(socket.SHUT_RDWR)
-    for size in 3_000, 100, 2:
-        author = Client("ada")
-        refusal = next(reply for reply in map(publish, [size] * 10_000) if reply["type"] != "published")
-        assert refusal["code"] == "unavailable"
+        subscriber(f"learner{i}", LISTED[:2_000]).socket.shutdown(socket.SHUT_RDWR)
+    for _ in range(16):
+        assert publish(size)["type"] == "published"
+    refusal = next(reply for reply in map(publish, [300] * 10_000) if reply["type"] != "published")
+    assert refusal["code"] == "unavailable"
 
-    bo = Client("bo")
-    assert bo.ask(type="resume") == {"type": "resumed"}
-    assert [bo.read()["id"] for _ in range(3)] == [1, 2, 3]
-    time.sleep(1)
-    assert bo.ask(type="ack", id=3) == {"type": "acked", "id": 3}
 
-    for i in range(100):
-        assert Client(f"learner{i}").ask(type="unsubscribe") == {"type": "unsubscribed"}
-    bo.socket.settimeout(5)
-    assert bo.read()["id"] == 4
+def full_memory(size):
+    """Bo acknowledges while there's no room for his next notice, which comes when others leave."""
+    def start(memory):
+        return broker(words="small.csv", data=f"full-{size}", STET_MEMORY=memory)
+
+    with start("45M"):
+        fill_memory(size)
+
+    # With less memory than it filled, the broker doesn't find room now and then by chance.
+    with start("40M"):
+        bo = Client("bo")
+        assert bo.ask(type="resume") == {"type": "resumed"}
+        assert [bo.read()["id"] for _ in range(3)] == [1, 2, 3]
+        time.sleep(1)
+        assert bo.ask(type="ack", id=3) == {"type": "acked", "id": 3}
+
+        for i in range(100):
+            assert Client(f"learner{i}").ask(type="unsubscribe") == {"type": "unsubscribed"}
+        bo.socket.settimeout(5)
+        assert bo.read()["id"] == 4
+
+    with start("40M"):
+        bo = Client("bo")
+        assert bo.ask(type="resume") == {"type": "resumed"}
+        assert bo.read()["id"] == 4
 
 
 @contextlib.contextmanager
@@ -452,12 +468,8 @@ with broker(words="proverb.csv", data="flooded"):
     costly_word_lists()
 
 write_table("small.csv", ["de,heute,,today"])
-with broker(words="small.csv", data="full", STET_MEMORY="100M"):
-    full_memory()
-with broker(words="small.csv", data="full"):
-    returning = Client("bo")
-    assert returning.ask(type="resume") == {"type": "resumed"}
-    assert returning.read()["id"] == 4
+full_memory(2)
+full_memory(MAX_TEXT // 5)
 
 shared_form("-")
 shared_form("none")
