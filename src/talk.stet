@@ -118,10 +118,19 @@ fn Session.send_notices(edit self, edit connection: listener.Connection) {
   }
 }
 
-// Returns false if memory or the disk is full.
+// Returns false if memory or the disk is full. The work is isolated because, once memory is full,
+// even measuring a long notice can get its task stopped.
 fn Session.save_choices(self) -> Bool {
-  database.change(rules.no_caller(), (state, _) => state.make_choices(@person, @table)) catch e {
-    if not is_for_lack_of_room(e) { fail e }
+  tasks.isolated(() => {
+    database.change(rules.no_caller(), (state, _) => state.make_choices(@person, @table))
+  }) catch e {
+    match e {
+      error.Error(failure) => if not is_for_lack_of_room(failure) { fail failure }
+      tasks.StopReport(stop) => if not stop.out_of_shared_memory {
+        fail listener.EndReason.stopped(stop.reason)
+      }
+    }
+
     return false
   }
 
