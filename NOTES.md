@@ -54,5 +54,5 @@ None.
 - So a learner gets a version even if they can read none of its languages and nothing suits for practice. Unless it's urgent it's marked as a fallback, and it may be over their limit.
 - Any remaining tie goes to the version that the author put first.
 - A glossary gives each meaning in the first preferred language that the table has it in. Failing that, it uses another variety of one, taking them in the learner's order, and between varieties the leftmost column that has a meaning. The meanings from a word's rows are joined, and one that's already there isn't repeated. Words come in the order of the text, but those with no meaning go last.
-- A listener stays connected only if its next version can't be saved for lack of room. If the disk fails in any other way, it gets `unavailable`.
+- If a listener's next version can't be saved for some other reason than lack of room, such as a disk error, it gets `unavailable` and is disconnected.
 - Every connection on which a learner has subscribed or resumed gets the same notices, unless another acknowledges them first.

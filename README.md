@@ -106,7 +106,7 @@ Each message is one line of JSON with a `type`. Requests are answered in order, 
 - **A run of a name's letters may match by accident,** since those scripts don't show where a word ends. The name "王 高明" also hides the 王 in "王国" (kingdom), unless the table has that word.
 - **An address is cut at a letter that isn't ASCII,** so `https://firma.de/küche` leaves the word "üche", and `müller@firma.de` leaves "mü".
 
-A line may have 1 MiB (a sign-in 1 KiB), a notice 32 versions and 100 `names` of 1 to 128 bytes, a version 16 KiB, a key 128 bytes, and a list of languages 32 tags. A name may have 20 signed-in connections at once, across all its tokens, and a further sign-in gets `too_many_connections`. A person's requests of over 16 KiB are handled one at a time, so that they delay nobody else, and a connection gets no notices while its request waits. A connection that isn't receiving notices is closed after five silent minutes.
+A line may have 1 MiB (a sign-in 1 KiB), a notice 32 versions and 100 `names` of 1 to 128 bytes, a version 16 KiB, a key 128 bytes, and a list of languages 32 tags. A name may have 20 signed-in connections at once, across all its tokens, and a further sign-in gets `too_many_connections`. A person's requests of over 16 KiB are handled one at a time, so that their word lists delay nobody else, and a connection gets no notices while its request waits. A connection that isn't receiving notices is closed after five silent minutes.
 
 Notices are never removed, and nor are the texts that corrections replace. Everything is kept in memory as well as on disk. Once either is full, new notices and corrections are refused, and a learner only gets those that they've been sent before. The rest wait for room, even if they're urgent, and then come within a few seconds without being asked for. Meanwhile the learner's connection stays open, and `ack` and `unsubscribe` work. On a full disk those use space that the store has set aside, and get `unavailable` if even that runs out. In one run, 5,000 learners with 6.7 million listed words between them took about 600 MB (1.1 GB at the peak), and a notice reached them all in about half a second. That time grows with the number of forms that a word has. A notice with four versions of 250 words took 4 seconds to reach 3,000 learners with 150 forms to a word, and 15 seconds with 800.
 

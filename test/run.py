@@ -1,5 +1,5 @@
 #!/usr/bin/env python3
-"""Runs the built broker with the largest requests, a large table, many learners and a kill.
+"""Runs the built broker with the largest requests, large tables, floods, full memory and a kill.
 
 The test runner sets PROGRAM and PORT. LEARNERS changes the size of the crowd, and BACKLOG the
 number of notices that come before an alarm.
