@@ -39,13 +39,16 @@ None.
 - "ς" and "σ" are one letter, and U+200C and U+200D don't make a different word. They only affect how a word is shown. A joiner after a word's last letter is in that word, as Malayalam needs, and one before its first letter isn't. If a new table has lost a word that the text only has in other forms, it's shown as its old headword, in lower case.
 - A learner knows a word if they list its headword, or a form that belongs to no other word.
 - A form that belongs to two words, as "saw" does, counts as both. That may withhold a version that would have suited, but never sends one that's too hard.
+- An unlisted word with a hyphen, or in a script such as Thai or Chinese, counts as its parts, and listing it whole is `ignored`. So it may count as several unfamiliar words, or as none if its parts are known.
 - Some unfamiliar words go uncounted, so practice can be harder than the learner's limit:
   - Two words have the same headword apart from case, as "Weg" and "weg" do.
-  - An unlisted word is made of known ones, with hyphens or in a script without spaces, as 小心 is.
+  - A link swallows a word that follows it without a space, as in "https://firma.de,Reinigung".
   - A listed form matches by accident, as "So." (Sunday) does in "Das ist so.", or "fire drill" does across a blank line.
 - Some known words count as unfamiliar, unless the table lists them as forms, which can withhold a version that would have suited:
   - Capitals change the spelling, as in "SCHLIESSEN" for "schließen", or Greek without its accents.
   - A number is joined to letters, as in "3rd" or "14h00", or an ending follows an apostrophe, as in "manager's".
+  - An Armenian question or stress mark splits a word, as in "Ինչո՞ւ".
+  - A run of katakana is one word, even if the table has its parts.
 - A language can't be both preferred and for practice. There has to be a preferred language, and a word list for each practice language. A word list has to be for a language in the table.
 - For practice and word lists, tags match exactly, so a version in `pt-br` isn't in `pt`.
 - The easiest version has the lowest percentage of unfamiliar words, rounded up, and then the lowest level. Without a word list, only the level counts.
@@ -53,6 +56,6 @@ None.
 - If no preferred language is available, it's the easiest version in another variety of one, such as `en-gb` for `en`, taking them in the learner's order. Failing that, it's the easiest in any language that they have a word list for, then in another variety of one of those, and last the easiest of all.
 - So a learner gets a version even if they can read none of its languages and nothing suits for practice. Unless it's urgent it's marked as a fallback, and it may be over their limit.
 - Any remaining tie goes to the version that the author put first.
-- A glossary gives each meaning in the first preferred language that the table has it in. Failing that, it uses another variety of one, taking them in the learner's order, and between varieties the leftmost column that has a meaning. The meanings from a word's rows are joined, and one that's already there isn't repeated. Words come in the order of the text, but those with no meaning go last.
+- A glossary gives each meaning in the first preferred language that the table has it in. Failing that, it uses another variety of one, taking them in the learner's order, and between varieties the leftmost column that has a meaning. The meanings from a word's rows are joined, and one that's already there isn't repeated. Whether a sense is repeated can depend on the order of the rows. Words come in the order of the text, but those with no meaning go last.
 - If a listener's next version can't be saved for some other reason than lack of room, such as a disk error, it gets `unavailable` and is disconnected.
 - Every connection on which a learner has subscribed or resumed gets the same notices, unless another acknowledges them first.

@@ -100,6 +100,11 @@ Each message is one line of JSON with a `type`. Requests are answered in order, 
 - **A name is a person for good.** Taking someone out of the file of people keeps their subscription and its backlog, and whoever is given that name next gets both. So never give a leaver's name to someone new.
 - **An urgent notice doesn't jump the queue.** It comes after every notice before it, so a long backlog delays it. A full broker can still hold it back, even once its author has been told that it's published, since a version has to be saved before it's sent.
 - **A correction doesn't reach anyone who has been sent the notice,** even if it's urgent or they haven't acknowledged it, since nobody gets two versions of one notice. It counts as sent once its version is chosen, which happens for up to 16 notices at a time while a learner is connected, even if the connection then breaks. To reach everyone, publish a new notice.
+- **A late retry of an old correction undoes a newer one,** since it looks like a new correction.
+- **A store that's cut short, or a data folder that's replaced while in use,** can lose confirmed notices and use their ids again.
+- **An earlier release may be unable to open a later one's data,** so make a backup before you upgrade.
+- **A backlog of the largest notices can hold up everyone's saves for seconds.**
+- **Nearly full memory can close a connection without a reply.**
 - **Words are told apart only by their spelling,** and without regard to case, so "Weg" is the same word as "weg". Knowing one passes for knowing the other, and practice can be harder than its count says.
 - **A name that's also in the table still counts,** as "Koch" (a cook) does in "Herr Koch".
 - **Other names are taken on trust.** An author can list any word that the table lacks, and then it doesn't count, however hard it is.
@@ -117,7 +122,7 @@ These rules are proved of the parts that count words, choose versions and keep t
 - A learner knows a word exactly when their list has its headword, or a form that belongs to no other word.
 - Once a version's text has been split into forms, it's saved with each word that they may stand for, once, and with no others. A form is left out just when one of the notice's `names` was found to cover it and it isn't in the table. So listing a name hides no word of the table.
 - A run of a name's letters covers nothing outside the places where the text has that whole run.
-- Reading the table, finding addresses, ignoring case, splitting texts and names into forms and runs, and that a name covers all that it should and nothing more, are only tested. Every count below is of the words that were found that way, and a reader may count differently. [NOTES.md](NOTES.md) lists such cases, and [REVIEWS.md](REVIEWS.md) has more.
+- Reading the table, finding addresses, ignoring case, splitting texts and names into forms and runs, and that a name covers all that it should and nothing more, are only tested. Every count below is of the words that were found that way, and a reader may count differently. [NOTES.md](NOTES.md) lists such cases.
 
 **Choosing a version.** Each choice goes by the learner's subscription, the table and the notice's latest correction, as they are when it's made.
 - Practice is in a practice language, and never has more unfamiliar words than the learner's limit.
