@@ -6,28 +6,39 @@ import tasks
 import server/scenarios {
   checkpoint, power_loss, send_sigterm, set_disk_fault, start, wait, write_bytes,
 }
-import ./preview { Preview }
 import ./protocol
+import ./scenes/helpers/clients {
+  catch_up, come_back, publish_range, reading_of, receive, reconnect, send, sign_in,
+  with_absent_reader, with_english_reader, with_rows, with_subscriber,
+}
+import ./scenes/helpers/replies {
+  corrected, gist, gists, is_error, notices, previewed, published, reading, readings, subscribed,
+  unsubscribed, versions_of,
+}
+import ./scenes/helpers/requests {
+  ack, advanced, beginner, bilingual, correct_line, english_reader, german, kitchen, preview_line,
+  publish_line, resume, sign_in_line, subscribe_line, unsubscribe, version, with_names,
+}
 
 with scenarios
 
-fn token_of(name: Str) -> Text { "{name}-0123456789abcdef" }
+pub fn token_of(name: Str) -> Text { "{name}-0123456789abcdef" }
 
 // Ada and Max are authors.
-fn people_file() -> Text {
+pub fn people_file() -> Text {
   [("ada", 2), ("max", 2), ("bo", 1), ("cy", 1)]
     .map(((name, role)) => "{name} {role} {token_of(name)}\n")
     .join("")
 }
 
-const demo_words: Str = embed "../demo/words.csv"
-const arguments = "--listen 127.0.0.1:8090 --words words.csv --people people.txt --data data"
+pub const demo_words: Str = embed "../demo/words.csv"
+pub const arguments = "--listen 127.0.0.1:8090 --words words.csv --people people.txt --data data"
 
-fn with_server(scenario: fn()) { with_people(people_file(), scenario) }
+pub fn with_server(scenario: fn()) { with_people(people_file(), scenario) }
 
-fn with_people(staff: Str, scenario: fn()) { with_files(staff, demo_words, scenario) }
+pub fn with_people(staff: Str, scenario: fn()) { with_files(staff, demo_words, scenario) }
 
-fn with_files(staff: Str, words: Str, scenario: fn()) {
+pub fn with_files(staff: Str, words: Str, scenario: fn()) {
   scenarios.run(
     main,
     settings: arguments.words().list(),
@@ -36,80 +47,10 @@ fn with_files(staff: Str, words: Str, scenario: fn()) {
   )
 }
 
-// Sends a line on the named connection, which stays open, and returns the lines that arrive.
-fn send(connection: Str, line: Str) -> Text {
-  write_bytes(connection, "{line}\n", 5s).bytes().utf8_lossy().trim_end()
-}
-
-fn sign_in_line(token: Str) -> Text { "\{\"type\":\"sign_in\",\"token\":\"{token}\"}" }
-
-// Opens a connection whose name is a person's, or a person's with a suffix, as in "bo-phone".
-fn sign_in(connection: Str) {
-  (name, _) = connection.cut('-')
-  expect send(connection, sign_in_line(token_of(name)))
-    == "\{\"type\":\"signed_in\",\"name\":\"{name}\"}"
-}
-
-fn is_error(reply: Str, code: Str) -> Bool {
-  reply.starts_with(`{"type":"error","code":"` + code + `"`) and not reply.contains("\n")
-}
-
-// The kitchen is closed today, in two levels of German and in English.
-const kitchen = `[{"language":"de","level":"a1","text":"Die Küche ist heute zu."},`
-  + `{"language":"de","level":"b1","text":"Die Küche bleibt wegen Reinigung geschlossen."},`
-  + `{"language":"en","level":"b1","text":"The kitchen is closed today."}]`
-
-fn publish_line(key: Str, urgent: Bool = false, versions: Str = kitchen) -> Text {
-  "\{\"type\":\"publish\",\"key\":\"{key}\",\"urgent\":{urgent},\"versions\":{versions}}"
-}
-
-// Adds a field to a request.
-fn with_names(line: Str, names: Str) -> Text { "{line.trim_suffix("}")},\"names\":{names}}" }
-
-fn published(id: Int) -> Text { "\{\"type\":\"published\",\"id\":{id}}" }
-
-// A beginner's German, which is enough for the easier version of `kitchen`.
-const beginner = `["der","Küche","sein","heute"]`
-const advanced = `["der","Küche","sein","heute","zu","blieb","wegen","schließen"]`
-
-fn subscribe_line(words: Str, limit: Int = 1) -> Text {
-  `{"type":"subscribe","practice":["de"],"preferred":["fr","en"],`
-    + "\"max_unfamiliar\":{limit},\"words\":\{\"de\":{words}}}"
-}
-
-const subscribed = `{"type":"subscribed","ignored":[]}`
-const unsubscribe = `{"type":"unsubscribe"}`
-const unsubscribed = `{"type":"unsubscribed"}`
-
-const resume = `{"type":"resume"}`
-
-fn ack(id: Int) -> Text { "\{\"type\":\"ack\",\"id\":{id}}" }
-
-fn receive(connection: Str) -> Text {
-  write_bytes(connection, "", 5s).bytes().utf8_lossy().trim_end()
-}
-
-// Shortens each notice among some lines to the form "1 practice de a1", and leaves out the rest.
-fn notices(lines: Str) -> List<Text> {
-  lines.lines().filter_map(line => {
-    :notice(sent) = try json.try_decode<protocol.Reply>(line) else return none
-    "{sent.id} {sent.reason.name} {sent.language} {sent.level.name}"
-  })
-}
-
-// Ada is signed in, and Bo is subscribed as a beginner.
-fn with_subscriber(scenario: fn()) {
-  with_server(() => {
-    for name in ["ada", "bo"] { sign_in(name) }
-    expect send("bo", subscribe_line(beginner)) == subscribed
-    scenario()
-  })
-}
-
-// Returns the notices that a new connection gets.
-fn come_back(connection: Str) -> List<Text> {
-  sign_in(connection)
-  notices(send(connection, resume))
+pub fn restart_with(words: Str) {
+  send_sigterm()
+  scenarios.write_file("words.csv", words)
+  start([])
 }
 
 // ## Starting
@@ -612,22 +553,6 @@ test "a learner who doesn't acknowledge is paused after 1,000 notices, and loses
   })
 }
 
-// Ada publishes the notices from `first` to `last`, of which those in `alarms` are urgent.
-fn publish_range(first: Int, last: Int, alarms: [Int] = []) {
-  for from in first..=last by 100 {
-    ids = List.filled_by(min(100, last + 1 - from), i => from + i)
-    replies = send("ada", ids.map(id => publish_line("{id}", alarms.has(id))).join("\n"))
-    expect replies == ids.map(id => published(id)).join("\n")
-  }
-}
-
-// What a beginner gets for those notices.
-fn versions_of(first: Int, last: Int, alarms: [Int] = []) -> List<Text> {
-  List.filled_by(last + 1 - first, i => {
-    "{first + i} {if alarms.has(first + i) { "urgent en b1" } else { "practice de a1" }}"
-  })
-}
-
 test "an alarm gets past the pause with the notices before it, but later ones still wait" {
   set_time_limit(120s)
   with_subscriber(() => {
@@ -659,42 +584,11 @@ test "a backlog comes up to its last alarm, and the same again after a restart" 
 
 // ## Names and addresses
 
-fn version(text: Str, language: Str = "de", level: Str = "a1") -> Text {
-  "\{\"language\":\"{language}\",\"level\":\"{level}\",\"text\":{json.quote(text)}}"
-}
-
-// Each text is a version in German at a1.
-fn german(texts: [Str]) -> Text { "[{texts.map(text => version(text)).join(",")}]" }
-
 const anna_and_room = `["Anna Özdemir","B204"]`
 const signed_text = "Die Küche B204 ist heute zu. Anna ÖZDEMIR"
 
 fn signed_versions() -> Text {
   "[{version(signed_text)},{version("Kitchen B204 is closed today.", "en")}]"
-}
-
-const english_reader: Text = subscribe_line(beginner).replace(`"fr",`, "")
-
-// Ada is signed in, and Bo is subscribed as a beginner who only reads English.
-fn with_english_reader(scenario: fn()) {
-  with_server(() => {
-    for name in ["ada", "bo"] { sign_in(name) }
-    expect send("bo", english_reader) == subscribed
-    scenario()
-  })
-}
-
-// Shortens one notice to the form "practice 1 [zu] Die Küche ist zu.", with its glossary's words.
-fn reading(line: Str) -> Text {
-  :notice(sent) = json.decode<protocol.Reply>(line) else panic("that should be a notice")
-  count = sent.unfamiliar.map(it => "{it}") else "-"
-  "{sent.reason.name} {count} [{sent.glossary.map(gloss => gloss.word).join(" ")}] {sent.text}"
-}
-
-// Ada publishes, and this returns the reading that Bo gets.
-fn reading_of(line: Str) -> Text {
-  expect gist(send("ada", line)) == "published"
-  reading(receive("bo"))
 }
 
 test "a name doesn't count against the limit, if the author lists it" {
@@ -785,12 +679,6 @@ test "the names are part of a notice, even after a restart" {
 
 // ## Previews
 
-// The learner has the fields of a `subscribe`.
-fn preview_line(versions: Str, urgent: Bool = false, subscription: Str = english_reader) -> Text {
-  learner = subscription.replace(`"type":"subscribe",`, "")
-  "\{\"type\":\"preview\",\"urgent\":{urgent},\"versions\":{versions},\"learner\":{learner}}"
-}
-
 fn room_versions() -> Text {
   versions = [
     version("Die Küche B204 ist zu."),
@@ -801,11 +689,6 @@ fn room_versions() -> Text {
 }
 
 const room = `["B204"]`
-
-fn previewed(line: Str) -> Preview {
-  :previewed(reply) = json.decode<protocol.Reply>(line) else panic("that should be a preview")
-  reply
-}
 
 test "a preview shows the choice, and the words that count in each version" {
   reports = `"versions":[{"unfamiliar":1,"new_words":["zu"],"unlisted":[]},`
@@ -943,40 +826,10 @@ test "a preview agrees with what its learner gets once the draft is published" (
 
 // ## Corrections
 
-fn correct_line(key: Str, versions: Str) -> Text {
-  "\{\"type\":\"correct\",\"key\":\"{key}\",\"versions\":{versions}}"
-}
-
-fn corrected(id: Int) -> Text { "\{\"type\":\"corrected\",\"id\":{id}}" }
-
-fn bilingual(in_german: Str, in_english: Str) -> Text {
-  "[{version(in_german)},{version(in_english, "en")}]"
-}
-
 const misspelled: Text = bilingual("Die Küche ist huete zu.", "The kitchen is closed today.")
 const mended: Text = misspelled.replace("huete", "heute")
 const kitchen_shut: Text = german(["Die Küche ist zu."])
 const shut_today: Text = german(["Heute zu."])
-
-// Ada is signed in, and Bo has subscribed and then disconnected.
-fn with_absent_reader(scenario: fn()) {
-  with_english_reader(() => {
-    scenarios.close("bo")
-    scenario()
-  })
-}
-
-// Returns the id and the reading of each notice among some lines.
-fn readings(lines: Str) -> List<Text> {
-  lines.lines()
-    .filter_map(line => "{try (try notices(line).first()).words().first()} {reading(line)}")
-}
-
-// Returns those of the notices that a new connection gets.
-fn catch_up(connection: Str) -> List<Text> {
-  sign_in(connection)
-  readings(send(connection, resume))
-}
 
 test "a learner who was away gets just the corrected notice, with no mark on it" {
   with_absent_reader(() => {
@@ -1169,14 +1022,6 @@ fn Student.preview(self, text: Str, names: [Text] = []) -> Text {
   "{count} [{report.new_words.join(" ")}] [{report.unlisted.join(" ")}]"
 }
 
-// The table has some more rows, and Ada and Bo are signed in.
-fn with_rows(rows: [Str], scenario: fn()) {
-  with_files(people_file(), "{demo_words}{rows.join("\n")}\n", () => {
-    for name in ["ada", "bo"] { sign_in(name) }
-    scenario()
-  })
-}
-
 test "a Chinese name hides its letters only where they're written together" {
   bo = Student { language: "zh", known: ["今天", "很"] }
   with_rows(["zh,今天,,today,", "zh,很,,very,"], () => {
@@ -1322,12 +1167,6 @@ test "every list shows a word in lower case, but otherwise as it's first written
 }
 
 // ## A changed word table
-
-fn restart_with(words: Str) {
-  send_sigterm()
-  scenarios.write_file("words.csv", words)
-  start([])
-}
 
 // Here "dicht" is a form of "zu", which has a new meaning, and "ist heute" is one word.
 fn edited_words() -> Text {
@@ -1498,11 +1337,6 @@ const opening: List<Action> = [
 
 const everyone: List<Text> = ["ada", "bo", "cy"]
 
-fn reconnect(name: Str) {
-  scenarios.close(name)
-  sign_in(name)
-}
-
 // Returns the lines that each person is sent as a result, by their name. A notice's key is its id.
 fn perform(action: Action, latest: Int) -> Map<Text, List<Text>> {
   var heard = Map<Text, Text>()
@@ -1528,15 +1362,6 @@ fn perform(action: Action, latest: Int) -> Map<Text, List<Text>> {
     later = write_bytes(name, "", 500ms).bytes().utf8_lossy()
     (copy name, "{heard.get(name) else ""}\n{later}".trim().lines().map(line => copy line))
   })
-}
-
-// Shortens a notice as `notices` does, an error to its code, and any other reply to its type.
-fn gist(line: Str) -> Text {
-  match json.decode<protocol.Reply>(line) {
-    :notice(_) => notices(line)[0]
-    :error(problem) => problem.code
-    else => line.split('"').get(3) else panic("a reply begins with its type")
-  }
 }
 
 // A notice that a learner hasn't acknowledged. `version` is none until it's first sent.
@@ -1849,8 +1674,6 @@ test "a full disk holds back only the notices that have never been sent" (
 fn set_free_space(bytes: Int) {
   scenarios.main_host().edit_disk(disk => disk.free_bytes = bytes)
 }
-
-fn gists(lines: Str) -> List<Text> { lines.lines().map(line => gist(line)) }
 
 // Bo has come back to three notices that he hasn't acknowledged, and there's no room for the next.
 fn with_full_disk(scenario: fn()) {
