@@ -8,8 +8,8 @@ import server/scenarios {
 }
 import ./protocol
 import ./scenes/helpers/clients {
-  catch_up, come_back, publish_range, reading_of, receive, reconnect, send, sign_in,
-  with_absent_reader, with_english_reader, with_rows, with_subscriber,
+  catch_up, come_back, publish_range, reading_of, receive, reconnect, send, sign_in, subscribe,
+  with_subscriber,
 }
 import ./scenes/helpers/replies {
   corrected, gist, gists, is_error, notices, previewed, published, reading, readings, subscribed,
@@ -17,7 +17,7 @@ import ./scenes/helpers/replies {
 }
 import ./scenes/helpers/requests {
   ack, advanced, beginner, bilingual, correct_line, english_reader, german, kitchen, preview_line,
-  publish_line, resume, sign_in_line, subscribe_line, unsubscribe, version, with_names,
+  publish_line, resume, sign_in_line, Student, subscribe_line, unsubscribe, version, with_names,
 }
 
 with scenarios
@@ -34,11 +34,7 @@ pub fn people_file() -> Text {
 pub const demo_words: Str = embed "../demo/words.csv"
 pub const arguments = "--listen 127.0.0.1:8090 --words words.csv --people people.txt --data data"
 
-pub fn with_server(scenario: fn()) { with_people(people_file(), scenario) }
-
-pub fn with_people(staff: Str, scenario: fn()) { with_files(staff, demo_words, scenario) }
-
-pub fn with_files(staff: Str, words: Str, scenario: fn()) {
+pub fn with_server(staff: Str = people_file(), words: Str = demo_words, scenario: fn()) {
   scenarios.run(
     main,
     settings: arguments.words().list(),
@@ -104,14 +100,14 @@ test "only an author can publish, and each has keys of their own" {
 }
 
 test "a token with role 0 doesn't sign in as the author whose name it has" {
-  with_people(people_file() + "ada 0 {token_of("lost")}\n", () => {
+  with_server(staff: people_file() + "ada 0 {token_of("lost")}\n", () => {
     expect is_error(send("finder", sign_in_line(token_of("lost"))), "bad_token")
     sign_in("ada")
   })
 }
 
 test "a short token is refused in the same words, whether or not it's listed" {
-  with_people("ada 2 1234\nada 2 0123456789abcde\nada 2 0123456789abcdef\n", () => {
+  with_server(staff: "ada 2 1234\nada 2 0123456789abcde\nada 2 0123456789abcdef\n", () => {
     refusal = send("unlisted", sign_in_line("9999"))
     for token in ["1234", "0123456789abcde"] { expect send(token, sign_in_line(token)) == refusal }
     expect is_error(refusal, "bad_token") and refusal.contains("16 bytes")
@@ -124,7 +120,7 @@ type Length = Int where 1 <= it <= 20
 test "a token signs in just when it has 16 bytes of its own" (length: Length, is_hashed: Bool) {
   token = each("7", "é").repeat(length)
   listed = if is_hashed { "sha256:{codec.hex(sha256.sha256(token))}" } else { token }
-  with_people("ada 2 {listed}\n", () => {
+  with_server(staff: "ada 2 {listed}\n", () => {
     reply = send("ada", sign_in_line(token))
     expect gist(reply) == if token.size >= 16 { "signed_in" } else { "bad_token" }
 
@@ -144,7 +140,7 @@ test "a token may do just what its own line allows" (is_author: Bool, others: Ro
   (own, clashing) = if is_author { (2, 1) } else { (1, 2) }
   roles = others.filter(role => role != clashing) + [own]
   lines = List.filled_by(roles.size, at => "di {roles[at]} {token_of("{at}")}\n")
-  with_people(lines.join(""), () => {
+  with_server(staff: lines.join(""), () => {
     for at, role in roles {
       replies = send("{at}", "{sign_in_line(token_of("{at}"))}\n{publish_line("a")}")
       expect replies.lines().map(line => gist(line)).join(" ") == match role {
@@ -160,7 +156,7 @@ test "a token may do just what its own line allows" (is_author: Bool, others: Ro
 
 // Cy has a second token.
 fn with_spare_token(scenario: fn()) {
-  with_people(people_file() + "cy 1 {token_of("spare")}\n", scenario)
+  with_server(staff: people_file() + "cy 1 {token_of("spare")}\n", scenario)
 }
 
 // Returns whether the sign-in is let in. The only other answer is the limit's, which closes it.
@@ -177,9 +173,7 @@ test "a name may have 20 connections between its tokens, and the author still ge
   with_spare_token(() => {
     tokens = [token_of("cy"), token_of("spare")]
     for i in 0..20 { expect is_let_in("cy-{i}", tokens[i % 2]) }
-    for i in 0..10 {
-      expect send("cy-{i}", subscribe_line(beginner)) == subscribed
-    }
+    for i in 0..10 { subscribe("cy-{i}", beginner) }
 
     for token in tokens { expect not is_let_in("cy-extra", token) }
 
@@ -255,14 +249,12 @@ test "however a connection ends, it frees its own place and no other" {
         expect is_error(send("cy-0", subscribe_line(beginner)), "unavailable")
       }
       :silence => {
-        for i in 1..20 {
-          expect send("cy-{i}", subscribe_line(beginner)) == subscribed
-        }
+        for i in 1..20 { subscribe("cy-{i}", beginner) }
 
         wait(6m)
       }
       :stop_reading => {
-        expect send("cy-0", subscribe_line(advanced)) == subscribed
+        subscribe("cy-0", advanced)
         sign_in("ada")
         long = kitchen.replace("Küche", "Küche ".repeat(2_000))
         for id in 1..=10 { _ = send("ada", publish_line("{id}", versions: long)) }
@@ -353,7 +345,7 @@ test "a malformed request closes the connection, and the lines after it aren't r
 test "a subscription belongs to one person, and survives a power failure" {
   with_server(() => {
     sign_in("bo")
-    expect send("bo", subscribe_line(advanced)) == subscribed
+    subscribe("bo", advanced)
 
     power_loss()
     start([])
@@ -367,12 +359,12 @@ test "a subscription belongs to one person, and survives a power failure" {
 test "a learner is told which entries of their list don't count" {
   with_server(() => {
     sign_in("bo")
-    expect send("bo", subscribe_line(`["Küche","die Küche","Berlin"]`))
+    expect send("bo", subscribe_line(Student { known: ["Küche", "die Küche", "Berlin"] }))
       == `{"type":"subscribed","ignored":["die küche"]}`
 
-    numbers = List.filled_by(101, i => "\"{i}\"")
-    expect send("bo", subscribe_line("[{numbers.join(",")}]"))
-      == `{"type":"subscribed","ignored":[` + numbers[..100].join(",") + "]}"
+    numbers = List.filled_by(101, i => "{i}")
+    expect send("bo", subscribe_line(Student { known: numbers }))
+      == `{"type":"subscribed","ignored":["` + numbers[..100].join(`","`) + `"]}`
   })
 }
 
@@ -397,8 +389,8 @@ test "a profile that can't be served is refused" {
 test "each subscriber gets the version for their level, and an urgent notice in their language" {
   with_subscriber(() => {
     for name in ["cy", "max"] { sign_in(name) }
-    expect send("cy", subscribe_line(advanced)) == subscribed
-    expect send("max", subscribe_line("[]")) == subscribed
+    subscribe("cy", advanced)
+    subscribe("max", Student { ..beginner, known: [] })
 
     // A silent author is disconnected, but a learner who's only listening isn't.
     wait(10m)
@@ -455,14 +447,13 @@ test "a notice has a glossary, unless the learner has no word list for its langu
 }
 
 test "a glossary uses another variety of a language, if no preferred one has the meaning" {
-  (preferred, meaning) =
-    each((`["en-gb"]`, "kitchen"), (`["en-gb","fr"]`, "cuisine"), (`["fr-ca","en-gb"]`, "cuisine"))
-  with_server(() => {
-    for name in ["ada", "bo"] { sign_in(name) }
-    line = subscribe_line(`["der","sein","heute"]`, limit: 2).replace(`["fr","en"]`, preferred)
-    expect send("bo", line) == subscribed
-
-    versions = `[{"language":"de","level":"a1","text":"Die Küche ist heute zu."}]`
+  (preferred, meaning) = each<(List<Text>, Str)>(
+    (["en-gb"], "kitchen"),
+    (["en-gb", "fr"], "cuisine"),
+    (["fr-ca", "en-gb"], "cuisine"),
+  )
+  with_subscriber(Student { known: ["der", "sein", "heute"], limit: 2, preferred }, () => {
+    versions = german(["Die Küche ist heute zu."])
     expect send("ada", publish_line("a", versions: versions)) == published(1)
     received = receive("bo")
     expect notices(received) == ["1 practice de a1"]
@@ -483,7 +474,7 @@ test "a notice is sent until it's acknowledged, and a new profile only affects l
       expect send("bo", ack(id)) == "\{\"type\":\"acked\",\"id\":{id}}"
     }
 
-    expect send("bo", subscribe_line(advanced)) == subscribed
+    subscribe("bo", advanced)
 
     power_loss()
     start([])
@@ -499,7 +490,7 @@ test "a subscription has only the notices that were published during it" {
     expect send("bo", unsubscribe).ends_with(unsubscribed)
     _ = send("ada", publish_line("b"))
     expect is_error(send("bo", each(resume, ack(1))), "not_subscribed")
-    expect send("bo", subscribe_line(advanced)) == subscribed
+    subscribe("bo", advanced)
     _ = send("ada", publish_line("c"))
     expect notices(receive("bo")) == ["3 practice de b1"]
   })
@@ -510,14 +501,14 @@ test "a refused request doesn't start a connection's notices" {
     (resume, "not_subscribed"),
     (ack(0), "not_subscribed"),
     (unsubscribe, "not_subscribed"),
-    (subscribe_line(beginner).replace(`["fr","en"]`, "[]"), "no_preferred_language"),
+    (subscribe_line(Student { ..beginner, preferred: [] }), "no_preferred_language"),
     (publish_line("b"), "not_an_author"),
     (correct_line("b", kitchen), "not_an_author"),
   )
   with_server(() => {
     for name in ["ada", "bo", "bo-phone"] { sign_in(name) }
     expect is_error(send("bo", line), code)
-    expect send("bo-phone", subscribe_line(beginner)) == subscribed
+    subscribe("bo-phone", beginner)
     expect send("ada", publish_line("a")) == published(1)
     expect notices(receive("bo-phone")) == ["1 practice de a1"]
     expect send("bo", ack(0)) == `{"type":"acked","id":0}` and receive("bo") == ""
@@ -532,7 +523,7 @@ test "unsubscribing stops every connection, and only that one stays quiet afterw
     expect receive("bo-phone") == ""
 
     sign_in("bo-laptop")
-    expect send("bo-laptop", subscribe_line(advanced)) == subscribed
+    subscribe("bo-laptop", advanced)
     expect send("ada", publish_line("b")) == published(2)
     for name in ["bo-laptop", "bo-phone"] { expect notices(receive(name)) == ["2 practice de b1"] }
 
@@ -592,7 +583,7 @@ fn signed_versions() -> Text {
 }
 
 test "a name doesn't count against the limit, if the author lists it" {
-  with_english_reader(() => {
+  with_subscriber(english_reader, () => {
     expect reading_of(with_names(publish_line("a", versions: signed_versions()), anna_and_room))
       == "practice 1 [zu] {signed_text}"
     expect reading_of(publish_line("b", versions: signed_versions()))
@@ -610,21 +601,21 @@ test "links and mail addresses don't count, without being listed" {
     ("Heute 看https://firma.de了", "fallback 2 [看 了]"),
     ("Die Küche ist tod@s zu.", "fallback 3 [zu tod s]"),
   )
-  with_english_reader(() => {
+  with_subscriber(english_reader, () => {
     expect reading_of(publish_line("a", versions: german([text]))) == "{expected} {text}"
   })
 }
 
 test "a word of the table counts even in a name, and so does another form of the name" {
   text = "Annas Küche ist zu. Anna Reinigung"
-  with_english_reader(() => {
+  with_subscriber(english_reader, () => {
     expect reading_of(with_names(publish_line("a", versions: german([text])), `["Anna Reinigung"]`))
       == "fallback 3 [zu Reinigung annas] {text}"
   })
 }
 
 test "a name makes a version neither harder nor easier" {
-  with_english_reader(() => {
+  with_subscriber(english_reader, () => {
     ordinary = publish_line("a", false, german(["Anna ist heute.", "Die Küche ist zu."]))
     expect reading_of(with_names(ordinary, anna_and_room)) == "practice 1 [zu] Die Küche ist zu."
 
@@ -640,7 +631,7 @@ test "a draft with no word left, or with bad names, is sent to nobody and uses n
     ("Heute zu.", json.encode(List.filled(101, "Anna")), "bad_request"),
     ("Heute zu.", `[""]`, "bad_request"),
   )
-  with_english_reader(() => {
+  with_subscriber(english_reader, () => {
     expect is_error(
       send("ada", with_names(publish_line("a", versions: german([text])), names)),
       code,
@@ -656,7 +647,7 @@ test "a draft with no word left, or with bad names, is sent to nobody and uses n
 test "the names are part of a notice, even after a restart" {
   first = publish_line("a", versions: signed_versions())
   second = publish_line("b", versions: german(["Heute zu."]))
-  with_english_reader(() => {
+  with_subscriber(english_reader, () => {
     scenarios.close("bo")
     expect send("ada", with_names(first, anna_and_room)) == published(1)
     expect send("ada", second) == published(2)
@@ -694,7 +685,7 @@ test "a preview shows the choice, and the words that count in each version" {
   reports = `"versions":[{"unfamiliar":1,"new_words":["zu"],"unlisted":[]},`
     + `{"unfamiliar":5,"new_words":["bleiben","wegen","umbau","schließen","anna"],`
     + `"unlisted":["umbau","anna"]},{"new_words":[],"unlisted":["shut"]}]}`
-  with_english_reader(() => {
+  with_subscriber(english_reader, () => {
     expect send("ada", with_names(preview_line(room_versions()), room))
       == `{"type":"previewed","chosen":1,"reason":"practice",`
         + `"glossary":[{"word":"zu","meaning":"shut; to"}],`
@@ -702,7 +693,7 @@ test "a preview shows the choice, and the words that count in each version" {
     expect send("ada", with_names(preview_line(room_versions(), urgent: true), room))
       == `{"type":"previewed","chosen":3,"reason":"urgent","glossary":[],` + reports
 
-    bolder = preview_line(room_versions()).replace(`"max_unfamiliar":1`, `"max_unfamiliar":4`)
+    bolder = preview_line(room_versions(), learner: Student { ..english_reader, limit: 4 })
     expect previewed(send("ada", with_names(bolder, `["B204","Anna"]`))).chosen == 2
   })
 }
@@ -710,8 +701,9 @@ test "a preview shows the choice, and the words that count in each version" {
 test "a preview's lists stop at 100 words, and a known word may be unlisted" {
   words = List.filled_by(102, i => "w{i}")
   versions = german(["Reinigungen {words.join(" ").upper_ascii()}"])
-  with_english_reader(() => {
-    reply = previewed(send("ada", preview_line(versions, subscription: subscribe_line(`["w0"]`))))
+  with_subscriber(english_reader, () => {
+    reply =
+      previewed(send("ada", preview_line(versions, learner: Student { ..beginner, known: ["w0"] })))
     expect reply.versions[0].unfamiliar == 102 and reply.glossary.size == 10
     expect reply.versions[0].new_words == ["Reinigung"] + words[1..100]
     expect reply.versions[0].unlisted == words[..100]
@@ -722,7 +714,7 @@ test "a preview is refused for its sender, then its draft and then its learner, 
   line = with_names(preview_line(room_versions()), room)
   unreadable = line.replace(`["en"]`, "[]")
   wordless = unreadable.replace(room_versions(), german(["B204"]))
-  with_english_reader(() => {
+  with_subscriber(english_reader, () => {
     for it in [line, wordless] { expect is_error(send("bo", it), "not_an_author") }
     expect is_error(send("ada", unreadable), "no_preferred_language")
     expect is_error(send("ada", wordless), "no_words")
@@ -743,7 +735,8 @@ test "a preview needs no disk, and it and the author's own subscription ignore e
   with_server(() => {
     for name in ["ada", "ada-desk", "max"] { sign_in(name) }
     reply = send("ada", line)
-    expect previewed(reply).chosen == 1 and send("ada", subscribe_line(advanced)) == subscribed
+    expect previewed(reply).chosen == 1
+    subscribe("ada", advanced)
 
     set_disk_fault(:full, optional: true)
     for name in ["ada", "ada-desk"] { expect send(name, line) == reply }
@@ -769,6 +762,7 @@ type Scraps = List<Scrap> where it.size <= 3
 type Tongue = de | en | fr
 data Sketch { tongue: Tongue, is_hard: Bool, first: Scrap, rest: Scraps }
 type Sketches = List<Sketch> where 1 <= it.size <= 3
+type Limit = Int where 0 <= it <= 4
 
 fn texts_of(scraps: [Scrap]) -> List<Text> { scraps.map(it => copy it.text) }
 
@@ -782,18 +776,18 @@ test "a preview agrees with what its learner gets once the draft is published" (
   sketches: Sketches,
   named: Scraps,
   known: Scraps,
-  limit: SmallId,
+  limit: Limit,
   urgent: Bool,
 ) {
   set_time_limit(120s)
   versions = "[{sketches.map(it => it.version()).join(",")}]"
   names = json.encode(texts_of(named))
-  subscription = subscribe_line(json.encode(texts_of(known)), limit)
+  bo = Student { ..beginner, known: texts_of(known), limit }
   with_server(() => {
     for name in ["ada", "bo"] { sign_in(name) }
-    line = with_names(preview_line(versions, urgent, subscription), names)
+    line = with_names(preview_line(versions, urgent, bo), names)
     reply = send("ada", line)
-    expect gist(send("bo", subscription)) == "subscribed" and send("ada", line) == reply
+    expect gist(send("bo", subscribe_line(bo))) == "subscribed" and send("ada", line) == reply
 
     outcome = send("ada", with_names(publish_line("a", urgent, versions), names))
     if is_error(reply, "no_words") {
@@ -832,7 +826,8 @@ const kitchen_shut: Text = german(["Die Küche ist zu."])
 const shut_today: Text = german(["Heute zu."])
 
 test "a learner who was away gets just the corrected notice, with no mark on it" {
-  with_absent_reader(() => {
+  with_subscriber(english_reader, () => {
+    scenarios.close("bo")
     expect send("ada", publish_line("k", versions: misspelled)) == published(1)
     expect send("ada", correct_line("k", mended)) == corrected(1)
 
@@ -848,7 +843,8 @@ test "a learner who was away gets just the corrected notice, with no mark on it"
 
 test "a corrected notice keeps its place, and uses no new id" {
   harder = bilingual("Die Küche bleibt wegen Reinigung geschlossen.", "The kitchen is closed.")
-  with_absent_reader(() => {
+  with_subscriber(english_reader, () => {
+    scenarios.close("bo")
     expect send("ada", publish_line("k", versions: kitchen_shut)) == published(1)
     expect send("ada", publish_line("m", versions: shut_today)) == published(2)
     expect send("ada", correct_line("k", harder)) == corrected(1)
@@ -859,7 +855,8 @@ test "a corrected notice keeps its place, and uses no new id" {
 }
 
 test "a correction replaces the names, and leaving them out means none" {
-  with_absent_reader(() => {
+  with_subscriber(english_reader, () => {
+    scenarios.close("bo")
     for at, key in ["k", "m"] {
       line = publish_line(key, versions: german(["Die Küche B204 ist zu."]))
       expect send("ada", with_names(line, room)) == published(at + 1)
@@ -875,7 +872,8 @@ test "a correction replaces the names, and leaving them out means none" {
 
 test "a corrected notice keeps its urgency, which a correction can't give" {
   line = correct_line("k", bilingual("Die Küche ist zu.", "The kitchen is closed."))
-  with_absent_reader(() => {
+  with_subscriber(english_reader, () => {
+    scenarios.close("bo")
     expect send("ada", publish_line("k", true, kitchen_shut)) == published(1)
     expect send("ada", line) == corrected(1)
     expect catch_up("bo") == ["1 urgent - [] The kitchen is closed."]
@@ -887,7 +885,8 @@ test "a corrected notice keeps its urgency, which a correction can't give" {
 
 test "a correction is refused for its sender, then its key and then its words, and leaves no trace" {
   link = german(["https://firma.de"])
-  with_absent_reader(() => {
+  with_subscriber(english_reader, () => {
+    scenarios.close("bo")
     for name in ["bo", "max"] { sign_in(name) }
     expect send("ada", publish_line("k", versions: kitchen_shut)) == published(1)
     for versions in [shut_today, link] {
@@ -906,12 +905,13 @@ test "a correction is refused for its sender, then its key and then its words, a
 }
 
 test "a correction brings nothing to someone who has acknowledged the notice, or subscribed since" {
-  with_absent_reader(() => {
+  with_subscriber(english_reader, () => {
+    scenarios.close("bo")
     expect send("ada", publish_line("k", versions: kitchen_shut)) == published(1)
     expect catch_up("bo") == ["1 practice 1 [zu] Die Küche ist zu."]
     expect gist(send("bo", ack(1))) == "acked"
     sign_in("cy")
-    expect send("cy", english_reader) == subscribed
+    subscribe("cy", english_reader)
 
     expect send("ada", correct_line("k", german(["Die Küche ist heute zu."]))) == corrected(1)
     expect send("ada", publish_line("m", versions: shut_today)) == published(2)
@@ -922,9 +922,9 @@ test "a correction brings nothing to someone who has acknowledged the notice, or
 }
 
 test "a learner who has been sent a notice keeps that version, however it's corrected" {
-  with_english_reader(() => {
+  with_subscriber(english_reader, () => {
     sign_in("cy")
-    expect send("cy", english_reader) == subscribed
+    subscribe("cy", english_reader)
     scenarios.close("cy")
 
     // Bo and Cy are each sent the second version of a revision, and the last has no second.
@@ -945,7 +945,8 @@ test "a learner who has been sent a notice keeps that version, however it's corr
 
 test "the latest correction stands, and only the first publish can be repeated" {
   reworded = german(["Heute ist die Küche zu."])
-  with_absent_reader(() => {
+  with_subscriber(english_reader, () => {
+    scenarios.close("bo")
     expect send("ada", publish_line("k", versions: misspelled)) == published(1)
     for versions in [mended, reworded, reworded] {
       expect send("ada", correct_line("k", versions)) == corrected(1)
@@ -968,7 +969,8 @@ test "a correction may go back to an earlier text, or change only the names" {
     ("Küche zu.", "practice 1 [zu]"),
     ("B204 zu.", "fallback 2 [zu b204]"),
   )
-  with_absent_reader(() => {
+  with_subscriber(english_reader, () => {
+    scenarios.close("bo")
     expect send("ada", publish_line("k", versions: shut_today)) == published(1)
     expect send("ada", correct_line("k", german(["Küche zu."]))) == corrected(1)
     expect send("ada", with_names(correct_line("k", german(["B204 zu."])), room)) == corrected(1)
@@ -978,7 +980,8 @@ test "a correction may go back to an earlier text, or change only the names" {
 }
 
 test "a repeated correction needs no disk, and one that can't be saved changes nothing" {
-  with_absent_reader(() => {
+  with_subscriber(english_reader, () => {
+    scenarios.close("bo")
     expect send("ada", publish_line("k", versions: misspelled)) == published(1)
     expect send("ada", correct_line("k", mended)) == corrected(1)
 
@@ -993,30 +996,17 @@ test "a repeated correction needs no disk, and one that can't be saved changes n
 
 // ## Other scripts
 
-// A learner who prefers English, and practices one other language.
-data Student { language: Text, known: List<Text>, limit: Int = 0 }
-
-fn Student.subscription(self) -> Text {
-  "\{\"type\":\"subscribe\",\"practice\":[\"{@language}\"],\"preferred\":[\"en\"],"
-    + "\"max_unfamiliar\":{@limit},\"words\":\{\"{@language}\":{json.encode(@known)}}}"
-}
-
-fn Student.versions(self, text: Str) -> Text {
-  "[{version(text, @language)},{version("In English.", "en")}]"
-}
-
 const the_english = "fallback - [] In English."
 
-// Ada publishes a text, and this returns the reading that Bo gets as this student.
+// Ada publishes a text, and this returns the reading that Bo, who is this student, gets.
 fn Student.gets(self, text: Str, names: [Text] = []) -> Text {
-  expect send("bo", @subscription()) == subscribed
   key = codec.hex(sha256.sha256(text))
   reading_of(with_names(publish_line(key, versions: @versions(text)), json.encode(names)))
 }
 
 // Shortens the preview of a text to the form "2 [new words] [unlisted words]".
 fn Student.preview(self, text: Str, names: [Text] = []) -> Text {
-  line = preview_line(@versions(text), subscription: @subscription())
+  line = preview_line(@versions(text), learner: self)
   report = previewed(send("ada", with_names(line, json.encode(names)))).versions[0]
   count = report.unfamiliar else panic("a student has a word list")
   "{count} [{report.new_words.join(" ")}] [{report.unlisted.join(" ")}]"
@@ -1024,7 +1014,7 @@ fn Student.preview(self, text: Str, names: [Text] = []) -> Text {
 
 test "a Chinese name hides its letters only where they're written together" {
   bo = Student { language: "zh", known: ["今天", "很"] }
-  with_rows(["zh,今天,,today,", "zh,很,,very,"], () => {
+  with_subscriber(bo, ["zh,今天,,today,", "zh,很,,very,"], () => {
     expect bo.gets("王高明今天很高", ["王高明"]) == the_english
     expect bo.preview("王高明今天很高", ["王高明"]) == "1 [高] [高]"
     expect bo.gets("今天王高明", ["王高明"]) == "practice 0 [] 今天王高明"
@@ -1035,16 +1025,20 @@ test "a Chinese name hides its letters only where they're written together" {
 
 test "a word of the table counts inside a Chinese name, or across its end" {
   bo = Student { language: "zh", known: ["今天", "明天"] }
-  with_rows(["zh,今天,,today,", "zh,很,,very,", "zh,高,,tall,", "zh,明天,,tomorrow,"], () => {
-    for text in ["王高明今天", "王高明天"] { expect bo.preview(text, ["王高明"]) == "1 [高] []" }
-  })
+  with_subscriber(
+    bo,
+    ["zh,今天,,today,", "zh,很,,very,", "zh,高,,tall,", "zh,明天,,tomorrow,"],
+    () => {
+      for text in ["王高明今天", "王高明天"] { expect bo.preview(text, ["王高明"]) == "1 [高] []" }
+    },
+  )
 }
 
 const thai_and_japanese: List<Text> = ["th,วันนี้,,today,", "ja,です,,to be,"]
 
 test "a Thai name doesn't hide other words that have its letters" {
   bo = Student { language: "th", known: ["วันนี้"] }
-  with_rows(thai_and_japanese, () => {
+  with_subscriber(bo, thai_and_japanese, () => {
     expect bo.gets("วันนี้ยามสมชายมาสาย", ["สมชาย"]) == the_english
     expect bo.preview("วันนี้ยามสมชายมาสาย", ["สมชาย"]) == "4 [ย า ม ส] [ย า ม ส]"
     expect bo.gets("วันนี้สมชาย", ["สมชาย"]) == "practice 0 [] วันนี้สมชาย"
@@ -1053,10 +1047,9 @@ test "a Thai name doesn't hide other words that have its letters" {
 
 test "a hiragana name doesn't hide another word, in a preview or a correction" {
   bo = Student { language: "ja", known: ["です"] }
-  with_rows(thai_and_japanese, () => {
+  with_subscriber(bo, thai_and_japanese, () => {
     expect bo.preview("さくら さら です", ["さくら"]) == "2 [さ ら] [さ ら]"
 
-    expect send("bo", bo.subscription()) == subscribed
     scenarios.close("bo")
     expect send("ada", publish_line("k", versions: bo.versions("です"))) == published(1)
     line = with_names(correct_line("k", bo.versions("さくら さら です")), `["さくら"]`)
@@ -1067,7 +1060,7 @@ test "a hiragana name doesn't hide another word, in a preview or a correction" {
 
 test "a Greek word that the table lacks keeps its final sigma" {
   bo = Student { language: "el", known: ["και"], limit: 2 }
-  with_rows(["el,και,,and,"], () => {
+  with_subscriber(bo, ["el,και,,and,"], () => {
     expect bo.gets("Καφές και χυμός") == "practice 2 [καφές χυμός] Καφές και χυμός"
     expect bo.preview("Καφές και χυμός") == "2 [καφές χυμός] [καφές χυμός]"
     expect bo.preview("ΚΑΦΈΣ και καφές") == "1 [καφές] [καφές]"
@@ -1082,8 +1075,8 @@ test "an ignored entry is spelled as it was first listed, in lower case" {
     (["καλόσ φίλοσ", "καλός φίλος"], "καλόσ φίλοσ"),
     (["خانه\u{200c}ها و"], "خانه\u{200c}ها و"),
   )
-  with_rows(["el,και,,and,"], () => {
-    expect send("bo", Student { language: "el", known }.subscription())
+  with_subscriber(rows: ["el,και,,and,"], () => {
+    expect send("bo", subscribe_line(Student { language: "el", known }))
       == "\{\"type\":\"subscribed\",\"ignored\":[{json.quote(ignored)}]}"
   })
 }
@@ -1091,14 +1084,13 @@ test "an ignored entry is spelled as it was first listed, in lower case" {
 test "a Persian word that the table lacks keeps its letters apart" {
   houses = "خانه\u{200c}ها"
   bo = Student { language: "fa", known: ["و"], limit: 1 }
-  with_rows(["fa,و,,and,"], () => {
+  with_subscriber(bo, ["fa,و,,and,"], () => {
     expect bo.gets(houses) == "practice 1 [{houses}] {houses}"
     for entry in [houses, "خانهها"] {
       expect Student { ..bo, known: ["و", entry] }.preview(houses) == "0 [] [{houses}]"
     }
 
-    expect Student { language: "de", known: [] }.preview("B204 Straße")
-      == "2 [b204 straße] [b204 straße]"
+    expect Student {}.preview("B204 Straße") == "2 [b204 straße] [b204 straße]"
   })
 }
 
@@ -1154,13 +1146,13 @@ test "every list shows a word in lower case, but otherwise as it's first written
   shown = firsts.values().join(" ")
   text = scribbles.map(it => it.typed() + it.after.typed).join("")
 
-  bo = Student { language: "de", known: [], limit: 5 }
-  with_rows([], () => {
+  bo = Student { limit: 5 }
+  with_subscriber(bo, () => {
     expect bo.preview(text) == "{firsts.size} [{shown}] [{shown}]"
     expect bo.gets(text) == "practice {firsts.size} [{shown}] {text}"
 
     phrases = Student { ..bo, known: scribbles.map(it => "{it.typed()} ZU") }
-    :subscribed(reply) = json.decode<protocol.Reply>(send("bo", phrases.subscription()))
+    :subscribed(reply) = json.decode<protocol.Reply>(send("bo", subscribe_line(phrases)))
       else panic("Bo should be subscribed")
     expect reply.ignored == firsts.values().map(word => "{word} zu")
   })
@@ -1189,7 +1181,7 @@ test "a new table doesn't change a version that has been chosen, or its glossary
 test "a new table splits only later notices, but it reads the lists and explains the words" {
   with_subscriber(() => {
     sign_in("cy")
-    expect send("cy", subscribe_line(beginner.replace("]", `,"dicht"]`), limit: 0)) == subscribed
+    subscribe("cy", Student { ..beginner, known: beginner.known + ["dicht"], limit: 0 })
     for name in ["bo", "cy"] { scenarios.close(name) }
     expect send("ada", publish_line("a")) == published(1)
 
@@ -1209,7 +1201,7 @@ test "a new table splits only later notices, but it reads the lists and explains
 
 test "a retry gets its id, even if a new table leaves it no word" {
   line = with_names(publish_line("a", versions: german(["Reinigung!"])), `["Anna Reinigung"]`)
-  with_english_reader(() => {
+  with_subscriber(english_reader, () => {
     scenarios.close("bo")
     expect send("ada", line) == published(1)
 
@@ -1231,7 +1223,8 @@ test "a retry gets its id, even if a new table leaves it no word" {
 test "a repeated correction gets the same reply, even if a new table leaves it no word" {
   names = `["Anna Reinigung"]`
   line = with_names(correct_line("k", german(["Reinigung!"])), names)
-  with_absent_reader(() => {
+  with_subscriber(english_reader, () => {
+    scenarios.close("bo")
     expect send("ada", publish_line("k")) == published(1)
     expect send("ada", line) == corrected(1)
 
@@ -1253,7 +1246,8 @@ test "a repeated correction gets the same reply, even if a new table leaves it n
 }
 
 test "a new table splits a new correction, even to the same text, but not a repeated one" {
-  with_absent_reader(() => {
+  with_subscriber(english_reader, () => {
+    scenarios.close("bo")
     for key in ["k", "m"] { _ = send("ada", publish_line(key, versions: mended)) }
     expect send("ada", correct_line("k", mended)) == corrected(1)
 
@@ -1268,9 +1262,8 @@ test "a new table splits a new correction, even to the same text, but not a repe
 }
 
 test "a corrected notice's words keep their spelling, even those that a new table has lost" {
-  bo = Student { language: "el", known: [], limit: 3 }
-  with_rows(["el,Καφές,καφέδες,coffee,", "el,χυμός,,juice,"], () => {
-    expect send("bo", bo.subscription()) == subscribed
+  bo = Student { language: "el", limit: 3 }
+  with_subscriber(bo, ["el,Καφές,καφέδες,coffee,", "el,χυμός,,juice,"], () => {
     scenarios.close("bo")
     expect send("ada", publish_line("k")) == published(1)
     expect send("ada", correct_line("k", bo.versions("Καφέδες, ΧΥΜΌΣ, πάγος"))) == corrected(1)
@@ -1297,13 +1290,15 @@ test "a learner still gets their notices if the table loses their language" {
 // ## Generated histories
 
 // Each has a word list and a limit, which lead to one version of `kitchen`.
-table Skill | words: Str | limit: Int | gets: Str {
-  novice    | "[]"       | 1          | "fallback en b1"
-  daring    | "[]"       | 6          | "practice de b1"
-  learning  | beginner   | 1          | "practice de a1"
-  careful   | beginner   | 0          | "fallback en b1"
-  fluent    | advanced   | 1          | "practice de b1"
+table Skill | known: [Text]  | limit: Int | gets: Str {
+  novice    | []             | 1          | "fallback en b1"
+  daring    | []             | 6          | "practice de b1"
+  learning  | beginner.known | 1          | "practice de a1"
+  careful   | beginner.known | 0          | "fallback en b1"
+  fluent    | advanced.known | 1          | "practice de b1"
 }
+
+fn Skill.student(self) -> Student { Student { ..beginner, known: @known, limit: @limit } }
 
 // Each gives the versions of `kitchen` its own levels, which show in what a learner gets.
 table Edition | easy: Str | hard: Str {
@@ -1346,7 +1341,7 @@ fn perform(action: Action, latest: Int) -> Map<Text, List<Text>> {
       heard["ada"] = send("ada", correct_line("{id}", edition.relabel(kitchen)))
     :repeat_first_publish => heard["ada"] = send("ada", publish_line("1"))
     :act(who, :subscribe(skill)) =>
-      heard[who.name] = send(who.name, subscribe_line(skill.words, skill.limit))
+      heard[who.name] = send(who.name, subscribe_line(skill.student()))
     :act(who, :resume) => heard[who.name] = send(who.name, resume)
     :act(who, :ack(id)) => heard[who.name] = send(who.name, ack(id))
     :act(who, :unsubscribe) => heard[who.name] = send(who.name, unsubscribe)
@@ -1565,7 +1560,8 @@ test "whatever fails, a confirmed notice reaches its subscriber, and in only one
 }
 
 test "corrections that race with a learner's return give every connection one and the same version" {
-  with_absent_reader(() => {
+  with_subscriber(english_reader, () => {
+    scenarios.close("bo")
     for name in ["ada-desk", "ada-phone", "bo", "bo-phone"] { sign_in(name) }
     expect send("ada", publish_line("k", versions: misspelled)) == published(1)
     requests = [
@@ -1587,9 +1583,10 @@ test "corrections that race with a learner's return give every connection one an
 
 test "whatever fails, a confirmed correction stands, and changes no version that was sent" {
   line = publish_line("k", versions: kitchen_shut)
-  with_absent_reader(() => {
+  with_subscriber(english_reader, () => {
+    scenarios.close("bo")
     sign_in("cy")
-    expect send("cy", english_reader) == subscribed
+    subscribe("cy", english_reader)
     expect send("ada", line) == published(1)
     expect send("ada", correct_line("k", mended)) == corrected(1)
     reply = simulate(() => send("ada", correct_line("k", shut_today)))
@@ -1720,7 +1717,8 @@ test "a listener who's waiting for room still gets `unavailable` for what can't 
 }
 
 test "a listener is cut off if its choice fails for some other reason than room" {
-  with_absent_reader(() => {
+  with_subscriber(english_reader, () => {
+    scenarios.close("bo")
     publish_range(1, 1)
     sign_in("bo")
     set_disk_fault(:error)
@@ -1753,7 +1751,7 @@ test "listeners who wait for room together all get their acks taken, and then th
   names: List<Text> = ["bo", "cy", "max"]
   with_server(() => {
     for name in everyone + ["max"] { sign_in(name) }
-    for name in names { expect send(name, subscribe_line(beginner)) == subscribed }
+    for name in names { subscribe(name, beginner) }
     publish_range(1, 1)
     for name in names { reconnect(name) }
     publish_range(2, 2)
@@ -1774,7 +1772,8 @@ test "listeners who wait for room together all get their acks taken, and then th
 
 test "a listener whose choices never fit doesn't keep another from trying" {
   long_words = List.filled_by(10, i => "w{i}".repeat(700)).join(" ")
-  with_absent_reader(() => {
+  with_subscriber(english_reader, () => {
+    scenarios.close("bo")
     for name in ["bo", "cy"] { sign_in(name) }
     line = `{"type":"subscribe","practice":[],"preferred":["de"],"max_unfamiliar":0}`
     expect send("cy", line) == subscribed
@@ -1808,9 +1807,7 @@ test "a full disk refuses only what adds data, and delays only what has never be
   set_time_limit(120s)
   with_server(() => {
     for name in everyone { sign_in(name) }
-    for learner in Learner.all {
-      expect send(learner.name, subscribe_line(beginner)) == subscribed
-    }
+    for learner in Learner.all { subscribe(learner.name, beginner) }
 
     var inboxes = List.filled(2, Inbox { skill: :learning, is_receiving: true })
     var latest = 0, has_room = true
@@ -1868,7 +1865,7 @@ test "a full disk refuses only what adds data, and delays only what has never be
 test "a learner who stops reading holds up nobody else" {
   with_subscriber(() => {
     sign_in("cy")
-    expect send("cy", subscribe_line(advanced)) == subscribed
+    subscribe("cy", advanced)
     long = kitchen.replace("Küche", "Küche ".repeat(2_000))
     for id in 1..=10 {
       expect send("ada", publish_line("{id}", versions: long)) == published(id)
@@ -1881,7 +1878,7 @@ test "a learner who stops reading holds up nobody else" {
 
 test "large subscriptions that come at once are each answered, and an alarm still arrives" {
   set_time_limit(120s)
-  line = subscribe_line(`["Küche","..."]`).pad_end(20_000)
+  line = subscribe_line(Student { known: ["Küche", "..."] }).pad_end(20_000)
   with_subscriber(() => {
     for i in 0..3 { sign_in("cy-{i}") }
     (replies, outcome) = simulate(

@@ -1,8 +1,8 @@
 // What people do on their connections.
 import server/scenarios { write_bytes }
-import ../../main { demo_words, people_file, token_of, with_files, with_server }
+import ../../main { demo_words, token_of, with_server }
 import ./replies { gist, notices, published, reading, readings, subscribed }
-import ./requests { beginner, english_reader, publish_line, resume, sign_in_line, subscribe_line }
+import ./requests { beginner, publish_line, resume, sign_in_line, Student, subscribe_line }
 
 // Sends a line on the named connection, which stays open, and returns the lines that arrive.
 pub fn send(connection: Str, line: Str) -> Text {
@@ -18,6 +18,11 @@ pub fn sign_in(connection: Str) {
   (name, _) = connection.cut('-')
   expect send(connection, sign_in_line(token_of(name)))
     == "\{\"type\":\"signed_in\",\"name\":\"{name}\"}"
+}
+
+// Expects no entry to be ignored, and no notice to follow.
+pub fn subscribe(connection: Str, student: Student) {
+  expect send(connection, subscribe_line(student)) == subscribed
 }
 
 pub fn reconnect(name: Str) {
@@ -52,36 +57,11 @@ pub fn reading_of(line: Str) -> Text {
   reading(receive("bo"))
 }
 
-// Ada is signed in, and Bo is subscribed as a beginner.
-pub fn with_subscriber(scenario: fn()) {
-  with_server(() => {
+// Ada and Bo are signed in, and Bo is subscribed. The table is demo/words.csv and these rows.
+pub fn with_subscriber(bo: Student = beginner, rows: [Str] = [], scenario: fn()) {
+  with_server(words: demo_words + rows.map(row => "{row}\n").join(""), () => {
     for name in ["ada", "bo"] { sign_in(name) }
-    expect send("bo", subscribe_line(beginner)) == subscribed
-    scenario()
-  })
-}
-
-// Ada is signed in, and Bo is subscribed as a beginner who only reads English.
-pub fn with_english_reader(scenario: fn()) {
-  with_server(() => {
-    for name in ["ada", "bo"] { sign_in(name) }
-    expect send("bo", english_reader) == subscribed
-    scenario()
-  })
-}
-
-// Ada is signed in, and Bo has subscribed and then disconnected.
-pub fn with_absent_reader(scenario: fn()) {
-  with_english_reader(() => {
-    scenarios.close("bo")
-    scenario()
-  })
-}
-
-// The table has some more rows, and Ada and Bo are signed in.
-pub fn with_rows(rows: [Str], scenario: fn()) {
-  with_files(people_file(), "{demo_words}{rows.join("\n")}\n", () => {
-    for name in ["ada", "bo"] { sign_in(name) }
+    subscribe("bo", bo)
     scenario()
   })
 }

@@ -21,17 +21,39 @@ pub const kitchen = `[{"language":"de","level":"a1","text":"Die Küche ist heute
 
 // ## Learners
 
-// A beginner's German, which is enough for the easier version of `kitchen`.
-pub const beginner = `["der","Küche","sein","heute"]`
-
-pub const advanced = `["der","Küche","sein","heute","zu","blieb","wegen","schließen"]`
-
-pub fn subscribe_line(words: Str, limit: Int = 1) -> Text {
-  `{"type":"subscribe","practice":["de"],"preferred":["fr","en"],`
-    + "\"max_unfamiliar\":{limit},\"words\":\{\"de\":{words}}}"
+// What a learner who practices one language subscribes with.
+pub data Student {
+  language: Text = "de",
+  known: List<Text> = [],
+  limit: Int = 0,
+  preferred: List<Text> = ["en"],
 }
 
-pub const english_reader: Text = subscribe_line(beginner).replace(`"fr",`, "")
+// Their German is enough for the easier version of `kitchen`.
+pub const beginner: Student = Student {
+  known: ["der", "Küche", "sein", "heute"],
+  limit: 1,
+  preferred: ["fr", "en"],
+}
+
+// Theirs is enough for the harder one.
+pub const advanced: Student = Student {
+  ..beginner,
+  known: beginner.known + ["zu", "blieb", "wegen", "schließen"],
+}
+
+// A beginner whose glossaries are in English.
+pub const english_reader: Student = Student { ..beginner, preferred: ["en"] }
+
+// The text in the language that they practice, and a version to fall back on.
+pub fn Student.versions(self, text: Str) -> Text {
+  "[{version(text, @language)},{version("In English.", "en")}]"
+}
+
+fn Student.fields(self) -> Text {
+  "\"practice\":[\"{@language}\"],\"preferred\":{json.encode(@preferred)},"
+    + "\"max_unfamiliar\":{@limit},\"words\":\{\"{@language}\":{json.encode(@known)}}"
+}
 
 // ## Requests
 
@@ -45,18 +67,19 @@ pub fn correct_line(key: Str, versions: Str) -> Text {
   "\{\"type\":\"correct\",\"key\":\"{key}\",\"versions\":{versions}}"
 }
 
-// The learner has the fields of a `subscribe`.
 pub fn preview_line(
   versions: Str,
   urgent: Bool = false,
-  subscription: Str = english_reader,
+  learner: Student = english_reader,
 ) -> Text {
-  learner = subscription.replace(`"type":"subscribe",`, "")
-  "\{\"type\":\"preview\",\"urgent\":{urgent},\"versions\":{versions},\"learner\":{learner}}"
+  "\{\"type\":\"preview\",\"urgent\":{urgent},\"versions\":{versions},"
+    + "\"learner\":\{{learner.fields()}}}"
 }
 
 // Adds a field to a request.
 pub fn with_names(line: Str, names: Str) -> Text { "{line.trim_suffix("}")},\"names\":{names}}" }
+
+pub fn subscribe_line(student: Student) -> Text { "\{\"type\":\"subscribe\",{student.fields()}}" }
 
 pub fn ack(id: Int) -> Text { "\{\"type\":\"ack\",\"id\":{id}}" }
 
