@@ -6,14 +6,13 @@ import tasks
 import server/scenarios {
   checkpoint, power_loss, send_sigterm, set_disk_fault, start, wait, write_bytes,
 }
-import ./protocol
+import ./protocol { Reply }
 import ./scenes/helpers/clients {
-  catch_up, come_back, publish_range, reading_of, receive, reconnect, send, sign_in, subscribe,
+  come_back, publish_range, reading_of, receive, reconnect, send, sign_in, subscribe,
   with_subscriber,
 }
 import ./scenes/helpers/replies {
-  corrected, gist, gists, is_error, notices, previewed, published, reading, readings, subscribed,
-  unsubscribed, versions_of,
+  corrected, gists, is_error, previewed, published, readings, subscribed, unsubscribed, versions_of,
 }
 import ./scenes/helpers/requests {
   ack, advanced, beginner, bilingual, correct_line, english_reader, german, kitchen, preview_line,
@@ -122,7 +121,7 @@ test "a token signs in just when it has 16 bytes of its own" (length: Length, is
   listed = if is_hashed { "sha256:{codec.hex(sha256.sha256(token))}" } else { token }
   with_server(staff: "ada 2 {listed}\n", () => {
     reply = send("ada", sign_in_line(token))
-    expect gist(reply) == if token.size >= 16 { "signed_in" } else { "bad_token" }
+    expect gists(reply) == [if token.size >= 16 { "signed_in" } else { "bad_token" }]
 
     // Padding doesn't make it long enough.
     for at, padding in [" ", `\t`, `\n`, `\u0000`].map(it => it.repeat(16)) {
@@ -143,7 +142,7 @@ test "a token may do just what its own line allows" (is_author: Bool, others: Ro
   with_server(staff: lines.join(""), () => {
     for at, role in roles {
       replies = send("{at}", "{sign_in_line(token_of("{at}"))}\n{publish_line("a")}")
-      expect replies.lines().map(line => gist(line)).join(" ") == match role {
+      expect gists(replies).join(" ") == match role {
         1 => "signed_in not_an_author"
         2 => "signed_in published"
         else => "bad_token"
@@ -163,7 +162,7 @@ fn with_spare_token(scenario: fn()) {
 fn is_let_in(connection: Str, token: Str) -> Bool {
   reply = write_bytes(connection, "{sign_in_line(token)}\n", 5s)
   line = reply.bytes().utf8_lossy().trim_end()
-  if gist(line) == "signed_in" { return true }
+  if gists(line) == ["signed_in"] { return true }
   expect is_error(line, "too_many_connections") and reply.is_closed()
   scenarios.close(connection)
   false
@@ -180,7 +179,7 @@ test "a name may have 20 connections between its tokens, and the author still ge
     sign_in("ada")
     expect send("ada", publish_line("a")) == published(1)
     for i in 0..20 {
-      expect notices(receive("cy-{i}")) == if i < 10 { versions_of(1, 1) } else { List<Text>() }
+      expect gists(receive("cy-{i}")) == if i < 10 { versions_of(1, 1) } else { List<Text>() }
     }
 
     reply = write_bytes("cy-0", "hello\n", 5s)
@@ -399,9 +398,9 @@ test "each subscriber gets the version for their level, and an urgent notice in 
     sign_in("ada-later")
     expect send("ada-later", publish_line("a")) == published(1)
     expect send("ada-later", publish_line("b", urgent: true)) == published(2)
-    expect notices(receive("bo")) == ["1 practice de a1", "2 urgent en b1"]
-    expect notices(receive("cy")) == ["1 practice de b1", "2 urgent en b1"]
-    expect notices(receive("max")) == ["1 fallback en b1", "2 urgent en b1"]
+    expect gists(receive("bo")) == ["1 practice de a1", "2 urgent en b1"]
+    expect gists(receive("cy")) == ["1 practice de b1", "2 urgent en b1"]
+    expect gists(receive("max")) == ["1 fallback en b1", "2 urgent en b1"]
     expect receive("ada-later") == ""
   })
 }
@@ -410,7 +409,7 @@ test "an alarm in British English goes to someone who prefers English" {
   with_subscriber(() => {
     versions = kitchen.replace(`"en"`, `"en-gb"`)
     expect send("ada", publish_line("a", urgent: true, versions: versions)) == published(1)
-    expect notices(receive("bo")) == ["1 urgent en-gb b1"]
+    expect gists(receive("bo")) == ["1 urgent en-gb b1"]
   })
 }
 
@@ -423,7 +422,7 @@ test "an alarm in zh-hant-tw goes to someone who prefers zh" {
     versions = `[{"language":"de","level":"a1","text":"Feuer!"},`
       + `{"language":"zh-hant-tw","level":"a1","text":"失火"}]`
     expect send("ada", publish_line("a", urgent: true, versions: versions)) == published(1)
-    expect notices(receive("bo")) == ["1 urgent zh-hant-tw a1"]
+    expect gists(receive("bo")) == ["1 urgent zh-hant-tw a1"]
   })
 }
 
@@ -456,7 +455,7 @@ test "a glossary uses another variety of a language, if no preferred one has the
     versions = german(["Die Küche ist heute zu."])
     expect send("ada", publish_line("a", versions: versions)) == published(1)
     received = receive("bo")
-    expect notices(received) == ["1 practice de a1"]
+    expect gists(received) == ["1 practice de a1"]
     expect received.ends_with(
       `"unfamiliar":2,"glossary":[{"word":"Küche","meaning":"`
         + meaning
@@ -468,7 +467,7 @@ test "a glossary uses another variety of a language, if no preferred one has the
 test "a notice is sent until it's acknowledged, and a new profile only affects later ones" {
   with_subscriber(() => {
     for key in ["a", "b"] { _ = send("ada", publish_line(key)) }
-    expect notices(receive("bo")) == ["1 practice de a1", "2 practice de a1"]
+    expect gists(receive("bo")) == ["1 practice de a1", "2 practice de a1"]
     expect is_error(send("bo", ack(3)), "not_sent")
     for id in [1, 1, 0] {
       expect send("bo", ack(id)) == "\{\"type\":\"acked\",\"id\":{id}}"
@@ -480,7 +479,7 @@ test "a notice is sent until it's acknowledged, and a new profile only affects l
     start([])
     sign_in("ada-later")
     expect send("ada-later", publish_line("c")) == published(3)
-    expect come_back("bo-phone") == ["2 practice de a1", "3 practice de b1"]
+    expect gists(come_back("bo-phone")) == ["2 practice de a1", "3 practice de b1"]
   })
 }
 
@@ -492,7 +491,7 @@ test "a subscription has only the notices that were published during it" {
     expect is_error(send("bo", each(resume, ack(1))), "not_subscribed")
     subscribe("bo", advanced)
     _ = send("ada", publish_line("c"))
-    expect notices(receive("bo")) == ["3 practice de b1"]
+    expect gists(receive("bo")) == ["3 practice de b1"]
   })
 }
 
@@ -510,14 +509,14 @@ test "a refused request doesn't start a connection's notices" {
     expect is_error(send("bo", line), code)
     subscribe("bo-phone", beginner)
     expect send("ada", publish_line("a")) == published(1)
-    expect notices(receive("bo-phone")) == ["1 practice de a1"]
+    expect gists(receive("bo-phone")) == ["1 practice de a1"]
     expect send("bo", ack(0)) == `{"type":"acked","id":0}` and receive("bo") == ""
   })
 }
 
 test "unsubscribing stops every connection, and only that one stays quiet afterward" {
   with_subscriber(() => {
-    expect come_back("bo-phone") == []
+    expect gists(come_back("bo-phone")) == []
     expect send("bo", unsubscribe) == unsubscribed
     expect send("ada", publish_line("a")) == published(1)
     expect receive("bo-phone") == ""
@@ -525,7 +524,7 @@ test "unsubscribing stops every connection, and only that one stays quiet afterw
     sign_in("bo-laptop")
     subscribe("bo-laptop", advanced)
     expect send("ada", publish_line("b")) == published(2)
-    for name in ["bo-laptop", "bo-phone"] { expect notices(receive(name)) == ["2 practice de b1"] }
+    for name in ["bo-laptop", "bo-phone"] { expect gists(receive(name)) == ["2 practice de b1"] }
 
     expect receive("bo") == ""
   })
@@ -539,8 +538,8 @@ test "a learner who doesn't acknowledge is paused after 1,000 notices, and loses
       _ = send("ada", List.filled_by(91, i => publish_line("{batch}-{i}")).join("\n"))
     }
 
-    expect come_back("bo-phone") == List.filled_by(1_000, i => "{i + 1} practice de a1")
-    expect notices(send("bo-phone", ack(1))) == ["1001 practice de a1"]
+    expect gists(come_back("bo-phone")) == List.filled_by(1_000, i => "{i + 1} practice de a1")
+    expect gists(send("bo-phone", ack(1))) == ["acked", "1001 practice de a1"]
   })
 }
 
@@ -548,12 +547,12 @@ test "an alarm gets past the pause with the notices before it, but later ones st
   set_time_limit(120s)
   with_subscriber(() => {
     publish_range(1, 1_005)
-    expect notices(receive("bo")) == versions_of(1, 1_000)
+    expect gists(receive("bo")) == versions_of(1, 1_000)
 
     publish_range(1_006, 1_007, alarms: [1_006])
-    expect notices(receive("bo")) == versions_of(1_001, 1_006, alarms: [1_006])
-    expect gist(send("bo", ack(6))) == "acked" and receive("bo") == ""
-    expect notices(send("bo", ack(7))) == versions_of(1_007, 1_007)
+    expect gists(receive("bo")) == versions_of(1_001, 1_006, alarms: [1_006])
+    expect gists(send("bo", ack(6))) == ["acked"] and receive("bo") == ""
+    expect gists(send("bo", ack(7))) == ["acked"] + versions_of(1_007, 1_007)
   })
 }
 
@@ -562,14 +561,12 @@ test "a backlog comes up to its last alarm, and the same again after a restart" 
   with_subscriber(() => {
     scenarios.close("bo")
     publish_range(1, 1_200, alarms: [1_100, 1_150])
-    sign_in("bo-phone")
-    lines = send("bo-phone", resume)
-    expect notices(lines) == versions_of(1, 1_150, alarms: [1_100, 1_150])
+    lines = come_back("bo-phone")
+    expect gists(lines) == versions_of(1, 1_150, alarms: [1_100, 1_150])
     expect receive("bo-phone") == ""
 
     start([])
-    sign_in("bo-laptop")
-    expect send("bo-laptop", resume) == lines and receive("bo-laptop") == ""
+    expect come_back("bo-laptop") == lines and receive("bo-laptop") == ""
   })
 }
 
@@ -585,9 +582,9 @@ fn signed_versions() -> Text {
 test "a name doesn't count against the limit, if the author lists it" {
   with_subscriber(english_reader, () => {
     expect reading_of(with_names(publish_line("a", versions: signed_versions()), anna_and_room))
-      == "practice 1 [zu] {signed_text}"
+      == "1 practice 1 [zu] {signed_text}"
     expect reading_of(publish_line("b", versions: signed_versions()))
-      == "fallback - [] Kitchen B204 is closed today."
+      == "2 fallback - [] Kitchen B204 is closed today."
   })
 }
 
@@ -602,7 +599,7 @@ test "links and mail addresses don't count, without being listed" {
     ("Die Küche ist tod@s zu.", "fallback 3 [zu tod s]"),
   )
   with_subscriber(english_reader, () => {
-    expect reading_of(publish_line("a", versions: german([text]))) == "{expected} {text}"
+    expect reading_of(publish_line("a", versions: german([text]))) == "1 {expected} {text}"
   })
 }
 
@@ -610,17 +607,17 @@ test "a word of the table counts even in a name, and so does another form of the
   text = "Annas Küche ist zu. Anna Reinigung"
   with_subscriber(english_reader, () => {
     expect reading_of(with_names(publish_line("a", versions: german([text])), `["Anna Reinigung"]`))
-      == "fallback 3 [zu Reinigung annas] {text}"
+      == "1 fallback 3 [zu Reinigung annas] {text}"
   })
 }
 
 test "a name makes a version neither harder nor easier" {
   with_subscriber(english_reader, () => {
     ordinary = publish_line("a", false, german(["Anna ist heute.", "Die Küche ist zu."]))
-    expect reading_of(with_names(ordinary, anna_and_room)) == "practice 1 [zu] Die Küche ist zu."
+    expect reading_of(with_names(ordinary, anna_and_room)) == "1 practice 1 [zu] Die Küche ist zu."
 
     alarm = publish_line("b", true, german(["Anna Özdemir: B204 zu!", "Die Küche ist zu!"]))
-    expect reading_of(with_names(alarm, anna_and_room)) == "urgent 1 [zu] Die Küche ist zu!"
+    expect reading_of(with_names(alarm, anna_and_room)) == "2 urgent 1 [zu] Die Küche ist zu!"
   })
 }
 
@@ -653,7 +650,7 @@ test "the names are part of a notice, even after a restart" {
     expect send("ada", second) == published(2)
 
     start([])
-    for name in ["ada-later", "bo-phone"] { sign_in(name) }
+    sign_in("ada-later")
     expect send("ada-later", with_names(first, anna_and_room)) == published(1)
     for line in [
       with_names(first, `["B204","Anna Özdemir"]`),
@@ -664,7 +661,7 @@ test "the names are part of a notice, even after a restart" {
     }
 
     expect send("ada-later", with_names(second, "[]")) == published(2)
-    expect reading(send("bo-phone", resume).lines()[1]) == "practice 1 [zu] {signed_text}"
+    expect readings(come_back("bo-phone"))[0] == "1 practice 1 [zu] {signed_text}"
   })
 }
 
@@ -721,12 +718,12 @@ test "a preview is refused for its sender, then its draft and then its learner, 
     expect is_error(send("ada", line.replace(`["en"]`, `["de"]`)), "practice_is_preferred")
     expect is_error(send("ada", line.replace(`{"de":`, `{"en":`)), "no_word_list")
     expect is_error(send("ada", line.replace(`{"de":`, `{"sv":[],"de":`)), "unknown_language")
-    expect gist(send("ada", line)) == "previewed"
+    expect gists(send("ada", line)) == ["previewed"]
     expect is_error(send("ada", resume), "not_subscribed")
 
     expect send("ada", with_names(publish_line("a", versions: room_versions()), room))
       == published(1)
-    expect reading(receive("bo")) == "practice 1 [zu] Die Küche B204 ist zu."
+    expect readings(receive("bo")) == ["1 practice 1 [zu] Die Küche B204 ist zu."]
   })
 }
 
@@ -743,7 +740,7 @@ test "a preview needs no disk, and it and the author's own subscription ignore e
 
     set_disk_fault(:ok)
     expect send("max", publish_line("a")) == published(1)
-    expect notices(receive("ada")) == ["1 practice de b1"] and receive("ada-desk") == ""
+    expect gists(receive("ada")) == ["1 practice de b1"] and receive("ada-desk") == ""
   })
 }
 
@@ -787,7 +784,7 @@ test "a preview agrees with what its learner gets once the draft is published" (
     for name in ["ada", "bo"] { sign_in(name) }
     line = with_names(preview_line(versions, urgent, bo), names)
     reply = send("ada", line)
-    expect gist(send("bo", subscribe_line(bo))) == "subscribed" and send("ada", line) == reply
+    expect gists(send("bo", subscribe_line(bo))) == ["subscribed"] and send("ada", line) == reply
 
     outcome = send("ada", with_names(publish_line("a", urgent, versions), names))
     if is_error(reply, "no_words") {
@@ -796,7 +793,7 @@ test "a preview agrees with what its learner gets once the draft is published" (
     }
 
     expect outcome == published(1)
-    :notice(sent) = json.decode<protocol.Reply>(receive("bo")) else panic("Bo should get a notice")
+    :notice(sent) = json.decode<Reply>(receive("bo")) else panic("Bo should get a notice")
     shown = previewed(reply)
     expect version(sent.text, sent.language, sent.level.name)
       == sketches[shown.chosen - 1].version()
@@ -831,13 +828,10 @@ test "a learner who was away gets just the corrected notice, with no mark on it"
     expect send("ada", publish_line("k", versions: misspelled)) == published(1)
     expect send("ada", correct_line("k", mended)) == corrected(1)
 
-    sign_in("bo")
-    expect send("bo", resume).lines() == [
-      `{"type":"resumed"}`,
-      `{"type":"notice","id":1,"author":"ada","reason":"practice","language":"de","level":"a1",`
+    expect come_back("bo")
+      == `{"type":"notice","id":1,"author":"ada","reason":"practice","language":"de","level":"a1",`
         + `"text":"Die Küche ist heute zu.","unfamiliar":1,`
-        + `"glossary":[{"word":"zu","meaning":"shut; to"}]}`,
-    ]
+        + `"glossary":[{"word":"zu","meaning":"shut; to"}]}`
   })
 }
 
@@ -848,7 +842,7 @@ test "a corrected notice keeps its place, and uses no new id" {
     expect send("ada", publish_line("k", versions: kitchen_shut)) == published(1)
     expect send("ada", publish_line("m", versions: shut_today)) == published(2)
     expect send("ada", correct_line("k", harder)) == corrected(1)
-    expect catch_up("bo")
+    expect readings(come_back("bo"))
       == ["1 fallback - [] The kitchen is closed.", "2 practice 1 [zu] Heute zu."]
     expect send("ada", publish_line("n")) == published(3)
   })
@@ -865,7 +859,7 @@ test "a correction replaces the names, and leaving them out means none" {
     moved = with_names(correct_line("k", german(["Die Küche B205 ist zu."])), `["B205"]`)
     expect send("ada", moved) == corrected(1)
     expect send("ada", correct_line("m", german(["B204 ist zu."]))) == corrected(2)
-    expect catch_up("bo")
+    expect readings(come_back("bo"))
       == ["1 practice 1 [zu] Die Küche B205 ist zu.", "2 fallback 2 [zu b204] B204 ist zu."]
   })
 }
@@ -876,7 +870,7 @@ test "a corrected notice keeps its urgency, which a correction can't give" {
     scenarios.close("bo")
     expect send("ada", publish_line("k", true, kitchen_shut)) == published(1)
     expect send("ada", line) == corrected(1)
-    expect catch_up("bo") == ["1 urgent - [] The kitchen is closed."]
+    expect readings(come_back("bo")) == ["1 urgent - [] The kitchen is closed."]
 
     urgency = "\"urgent\":{each(true, false)},\"key\""
     expect is_error(send("ada", line.replace(`"key"`, urgency)), "bad_request")
@@ -899,7 +893,7 @@ test "a correction is refused for its sender, then its key and then its words, a
     expect send("max", publish_line("k", versions: shut_today)) == published(2)
     expect send("max", correct_line("k", german(["Küche zu."]))) == corrected(2)
     expect readings(send("bo", resume))
-      == ["1 practice 1 [zu] Die Küche ist zu.", "2 practice 1 [zu] Küche zu."]
+      == ["resumed", "1 practice 1 [zu] Die Küche ist zu.", "2 practice 1 [zu] Küche zu."]
     expect send("ada", publish_line("m")) == published(3)
   })
 }
@@ -908,8 +902,8 @@ test "a correction brings nothing to someone who has acknowledged the notice, or
   with_subscriber(english_reader, () => {
     scenarios.close("bo")
     expect send("ada", publish_line("k", versions: kitchen_shut)) == published(1)
-    expect catch_up("bo") == ["1 practice 1 [zu] Die Küche ist zu."]
-    expect gist(send("bo", ack(1))) == "acked"
+    expect readings(come_back("bo")) == ["1 practice 1 [zu] Die Küche ist zu."]
+    expect gists(send("bo", ack(1))) == ["acked"]
     sign_in("cy")
     subscribe("cy", english_reader)
 
@@ -932,14 +926,13 @@ test "a learner who has been sent a notice keeps that version, however it's corr
     first = receive("bo")
     expect readings(first) == ["1 fallback - [] The kitchen is closed today."]
     expect send("ada", correct_line("k", bilingual("Reinigung bleibt.", "Shut."))) == corrected(1)
-    expect catch_up("cy") == ["1 fallback - [] Shut."]
+    expect readings(come_back("cy")) == ["1 fallback - [] Shut."]
     expect send("ada", correct_line("k", shut_today)) == corrected(1)
     for name in ["bo", "cy"] { expect receive(name) == "" }
 
     start([])
-    sign_in("bo-phone")
-    expect send("bo-phone", resume).lines() == [`{"type":"resumed"}`, first]
-    expect catch_up("cy-phone") == ["1 fallback - [] Shut."]
+    expect come_back("bo-phone") == first
+    expect readings(come_back("cy-phone")) == ["1 fallback - [] Shut."]
   })
 }
 
@@ -959,7 +952,7 @@ test "the latest correction stands, and only the first publish can be repeated" 
       expect is_error(send("ada-later", publish_line("k", versions: versions)), "key_in_use")
     }
 
-    expect catch_up("bo") == ["1 practice 1 [zu] Heute ist die Küche zu."]
+    expect readings(come_back("bo")) == ["1 practice 1 [zu] Heute ist die Küche zu."]
   })
 }
 
@@ -975,7 +968,7 @@ test "a correction may go back to an earlier text, or change only the names" {
     expect send("ada", correct_line("k", german(["Küche zu."]))) == corrected(1)
     expect send("ada", with_names(correct_line("k", german(["B204 zu."])), room)) == corrected(1)
     expect send("ada", correct_line("k", german([text]))) == corrected(1)
-    expect catch_up("bo") == ["1 {expected} {text}"]
+    expect readings(come_back("bo")) == ["1 {expected} {text}"]
   })
 }
 
@@ -990,7 +983,7 @@ test "a repeated correction needs no disk, and one that can't be saved changes n
     expect is_error(send("ada", correct_line("k", shut_today)), "unavailable")
 
     set_disk_fault(:ok)
-    expect catch_up("bo") == ["1 practice 1 [zu] Die Küche ist heute zu."]
+    expect readings(come_back("bo")) == ["1 practice 1 [zu] Die Küche ist heute zu."]
   })
 }
 
@@ -1015,9 +1008,9 @@ fn Student.preview(self, text: Str, names: [Text] = []) -> Text {
 test "a Chinese name hides its letters only where they're written together" {
   bo = Student { language: "zh", known: ["今天", "很"] }
   with_subscriber(bo, ["zh,今天,,today,", "zh,很,,very,"], () => {
-    expect bo.gets("王高明今天很高", ["王高明"]) == the_english
+    expect bo.gets("王高明今天很高", ["王高明"]) == "1 {the_english}"
     expect bo.preview("王高明今天很高", ["王高明"]) == "1 [高] [高]"
-    expect bo.gets("今天王高明", ["王高明"]) == "practice 0 [] 今天王高明"
+    expect bo.gets("今天王高明", ["王高明"]) == "2 practice 0 [] 今天王高明"
     expect bo.preview("高明今天", ["王高明"]) == "2 [高 明] [高 明]"
     expect bo.preview("高明今天", ["王 高明"]) == "0 [] []"
   })
@@ -1039,9 +1032,9 @@ const thai_and_japanese: List<Text> = ["th,วันนี้,,today,", "ja,で�
 test "a Thai name doesn't hide other words that have its letters" {
   bo = Student { language: "th", known: ["วันนี้"] }
   with_subscriber(bo, thai_and_japanese, () => {
-    expect bo.gets("วันนี้ยามสมชายมาสาย", ["สมชาย"]) == the_english
+    expect bo.gets("วันนี้ยามสมชายมาสาย", ["สมชาย"]) == "1 {the_english}"
     expect bo.preview("วันนี้ยามสมชายมาสาย", ["สมชาย"]) == "4 [ย า ม ส] [ย า ม ส]"
-    expect bo.gets("วันนี้สมชาย", ["สมชาย"]) == "practice 0 [] วันนี้สมชาย"
+    expect bo.gets("วันนี้สมชาย", ["สมชาย"]) == "2 practice 0 [] วันนี้สมชาย"
   })
 }
 
@@ -1054,14 +1047,14 @@ test "a hiragana name doesn't hide another word, in a preview or a correction" {
     expect send("ada", publish_line("k", versions: bo.versions("です"))) == published(1)
     line = with_names(correct_line("k", bo.versions("さくら さら です")), `["さくら"]`)
     expect send("ada", line) == corrected(1)
-    expect catch_up("bo") == ["1 {the_english}"]
+    expect readings(come_back("bo")) == ["1 {the_english}"]
   })
 }
 
 test "a Greek word that the table lacks keeps its final sigma" {
   bo = Student { language: "el", known: ["και"], limit: 2 }
   with_subscriber(bo, ["el,και,,and,"], () => {
-    expect bo.gets("Καφές και χυμός") == "practice 2 [καφές χυμός] Καφές και χυμός"
+    expect bo.gets("Καφές και χυμός") == "1 practice 2 [καφές χυμός] Καφές και χυμός"
     expect bo.preview("Καφές και χυμός") == "2 [καφές χυμός] [καφές χυμός]"
     expect bo.preview("ΚΑΦΈΣ και καφές") == "1 [καφές] [καφές]"
     expect Student { ..bo, known: ["και", "καφέσ"] }.preview("ΚΑΦΈΣ και καφές") == "0 [] [καφές]"
@@ -1085,7 +1078,7 @@ test "a Persian word that the table lacks keeps its letters apart" {
   houses = "خانه\u{200c}ها"
   bo = Student { language: "fa", known: ["و"], limit: 1 }
   with_subscriber(bo, ["fa,و,,and,"], () => {
-    expect bo.gets(houses) == "practice 1 [{houses}] {houses}"
+    expect bo.gets(houses) == "1 practice 1 [{houses}] {houses}"
     for entry in [houses, "خانهها"] {
       expect Student { ..bo, known: ["و", entry] }.preview(houses) == "0 [] [{houses}]"
     }
@@ -1149,11 +1142,11 @@ test "every list shows a word in lower case, but otherwise as it's first written
   bo = Student { limit: 5 }
   with_subscriber(bo, () => {
     expect bo.preview(text) == "{firsts.size} [{shown}] [{shown}]"
-    expect bo.gets(text) == "practice {firsts.size} [{shown}] {text}"
+    expect bo.gets(text) == "1 practice {firsts.size} [{shown}] {text}"
 
     phrases = Student { ..bo, known: scribbles.map(it => "{it.typed()} ZU") }
-    :subscribed(reply) = json.decode<protocol.Reply>(send("bo", subscribe_line(phrases)))
-      else panic("Bo should be subscribed")
+    :subscribed(reply) =
+      json.decode<Reply>(send("bo", subscribe_line(phrases))) else panic("Bo should be subscribed")
     expect reply.ignored == firsts.values().map(word => "{word} zu")
   })
 }
@@ -1172,9 +1165,9 @@ test "a new table doesn't change a version that has been chosen, or its glossary
     expect first.contains("shut; to")
 
     restart_with(each(edited_words(), "language,word,forms\n"))
-    for name in ["ada-later", "bo-phone"] { sign_in(name) }
+    sign_in("ada-later")
     expect send("ada-later", publish_line("a")) == published(1)
-    expect send("bo-phone", resume).lines() == [`{"type":"resumed"}`, first]
+    expect come_back("bo-phone") == first
   })
 }
 
@@ -1186,16 +1179,16 @@ test "a new table splits only later notices, but it reads the lists and explains
     expect send("ada", publish_line("a")) == published(1)
 
     restart_with(edited_words())
-    for name in ["ada-later", "bo-phone"] { sign_in(name) }
+    sign_in("ada-later")
     expect send("ada-later", publish_line("b")) == published(2)
 
     // The two have the same text, but only the second has the word "ist heute".
-    lines = send("bo-phone", resume)
-    expect notices(lines) == ["1 practice de a1", "2 fallback en b1"]
+    lines = come_back("bo-phone")
+    expect gists(lines) == ["1 practice de a1", "2 fallback en b1"]
     expect lines.contains(`"unfamiliar":1,"glossary":[{"word":"zu","meaning":"closed"}]`)
 
     // By the old table, Cy didn't know "zu".
-    expect come_back("cy-phone") == ["1 practice de a1", "2 fallback en b1"]
+    expect gists(come_back("cy-phone")) == ["1 practice de a1", "2 fallback en b1"]
   })
 }
 
@@ -1206,7 +1199,7 @@ test "a retry gets its id, even if a new table leaves it no word" {
     expect send("ada", line) == published(1)
 
     restart_with(demo_words.replace("de,Reinigung,Reinigungen,cleaning,nettoyage\n", ""))
-    for name in ["ada-later", "max", "bo-phone"] { sign_in(name) }
+    for name in ["ada-later", "max"] { sign_in(name) }
     expect send("ada-later", line) == published(1)
 
     // None of these is a retry.
@@ -1215,8 +1208,7 @@ test "a retry gets its id, even if a new table leaves it no word" {
       expect is_error(send("ada-later", line.replace(was, now)), "no_words")
     }
 
-    [_, only] = send("bo-phone", resume).lines() else panic("there should be one notice")
-    expect reading(only) == "practice 1 [reinigung] Reinigung!"
+    expect readings(come_back("bo-phone")) == ["1 practice 1 [reinigung] Reinigung!"]
   })
 }
 
@@ -1241,7 +1233,7 @@ test "a repeated correction gets the same reply, even if a new table leaves it n
       expect is_error(send("ada-later", line.replace(was, now)), "no_words")
     }
 
-    expect catch_up("bo") == ["1 practice 1 [reinigung] Reinigung!"]
+    expect readings(come_back("bo")) == ["1 practice 1 [reinigung] Reinigung!"]
   })
 }
 
@@ -1257,7 +1249,7 @@ test "a new table splits a new correction, even to the same text, but not a repe
     expect send("ada-later", correct_line("m", mended)) == corrected(2)
 
     // Only the second has the word "ist heute".
-    expect come_back("bo") == ["1 practice de a1", "2 fallback en a1"]
+    expect gists(come_back("bo")) == ["1 practice de a1", "2 fallback en a1"]
   })
 }
 
@@ -1269,7 +1261,7 @@ test "a corrected notice's words keep their spelling, even those that a new tabl
     expect send("ada", correct_line("k", bo.versions("Καφέδες, ΧΥΜΌΣ, πάγος"))) == corrected(1)
 
     restart_with(demo_words)
-    expect catch_up("bo") == ["1 practice 3 [καφές χυμός πάγος] Καφέδες, ΧΥΜΌΣ, πάγος"]
+    expect readings(come_back("bo")) == ["1 practice 3 [καφές χυμός πάγος] Καφέδες, ΧΥΜΌΣ, πάγος"]
   })
 }
 
@@ -1282,7 +1274,7 @@ test "a learner still gets their notices if the table loses their language" {
     restart_with("language,word,forms\n")
     sign_in("ada-later")
     expect send("ada-later", publish_line("b")) == published(2)
-    expect come_back("bo-phone") == ["1 practice de a1", "2 fallback en b1"]
+    expect gists(come_back("bo-phone")) == ["1 practice de a1", "2 fallback en b1"]
     expect is_error(send("bo-phone", subscribe_line(beginner)), "unknown_language")
   })
 }
@@ -1429,7 +1421,7 @@ test "what each learner is sent agrees with a plain list of what they're owed" (
         :publish(_) => expect heard["ada"] == [published(latest)]
         :repeat_first_publish => expect heard["ada"] == [published(1)]
         :correct(id, _) if 1 <= id <= latest => expect heard["ada"] == [corrected(id)]
-        :correct(_, _) => expect heard["ada"].map(line => gist(line)) == ["no_such_notice"]
+        :correct(_, _) => expect gists(heard["ada"].join("\n")) == ["no_such_notice"]
         :act(_, _) | :lose_power => expect heard["ada"].is_empty()
       }
 
@@ -1450,7 +1442,7 @@ test "what each learner is sent agrees with a plain list of what they're owed" (
           :lose_power => _ = inbox.act(:reconnect, latest)
         }
 
-        expect heard[learner.name].map(line => gist(line)) == expected + inbox.deliver()
+        expect gists(heard[learner.name].join("\n")) == expected + inbox.deliver()
       }
     }
   })
@@ -1501,7 +1493,7 @@ test "nobody can tell from their replies what Cy has listed, received or acknowl
 
 test "a learner's connections get the same version, even as their profile changes" {
   with_subscriber(() => {
-    expect come_back("bo-phone") == []
+    expect gists(come_back("bo-phone")) == []
     for name in ["bo-laptop", "max"] { sign_in(name) }
     (_, laptop, _) = simulate(
       only: [],
@@ -1512,10 +1504,10 @@ test "a learner's connections get the same version, even as their profile change
       ),
     )
 
-    seen = notices(receive("bo"))
+    seen = gists(receive("bo"))
     expect seen.map(line => copy line[..13]) == ["1 practice de", "2 practice de"]
-    expect notices(receive("bo-phone")) == seen
-    expect notices("{laptop}\n{receive("bo-laptop")}") == seen
+    expect gists(receive("bo-phone")) == seen
+    expect gists("{laptop}\n{receive("bo-laptop")}".trim()) == ["subscribed"] + seen
   })
 }
 
@@ -1535,27 +1527,29 @@ test "starting a subscription afresh as a notice arrives never brings a second v
     expect send("ada", publish_line("b")) == published(2)
 
     // The first notice belongs to the old subscription or to the new one, and never to both.
-    seen = notices(receive("bo"))
+    seen = gists(receive("bo"))
     expect seen.count(line => line.starts_with("1 ")) <= 1 and seen.last() == "2 practice de b1"
-    expect notices("{phone}\n{receive("bo-phone")}") == seen.filter(line => line.ends_with("b1"))
+    expect gists("{phone}\n{receive("bo-phone")}".trim())
+      == ["unsubscribed", "subscribed"] + seen.filter(line => line.ends_with("b1"))
   })
 }
 
 // This runs many times, with a crash, a power loss, a full disk or a failed sync at each write.
 test "whatever fails, a confirmed notice reaches its subscriber, and in only one version" {
   with_subscriber(() => {
-    (reply, seen) = simulate(() => (send("ada", publish_line("a")), notices(receive("bo"))))
+    (reply, heard) = simulate(() => (send("ada", publish_line("a")), receive("bo")))
+    seen = gists(heard).filter(it => it != "unavailable")
     expect seen == [] or seen == ["1 practice de a1"]
 
     // If the first choice was lost, this profile would lead to a different one.
     sign_in("bo-phone")
-    again = notices(send("bo-phone", subscribe_line(advanced)))
+    again = gists(send("bo-phone", subscribe_line(advanced))).filter(it => it != "subscribed")
     if not seen.is_empty() { expect again == seen }
     if reply == published(1) { expect again.size == 1 }
 
     sign_in("ada-later")
     expect send("ada-later", publish_line("a")) == published(1)
-    expect (again + notices(receive("bo-phone"))).size == 1
+    expect (again + gists(receive("bo-phone"))).size == 1
   })
 }
 
@@ -1574,10 +1568,10 @@ test "corrections that race with a learner's return give every connection one an
     replies = simulate(only: [], () => tasks.map(requests, ((name, line)) => send(name, line)))
     expect replies[..3] == [corrected(1), corrected(1), published(1)]
 
-    [seen] = readings(replies[3]) else panic("there should be one notice")
+    ["resumed", seen] = readings(replies[3]) else panic("there should be one notice")
     expect seen is "1 fallback - [] The kitchen is closed today."
       | "1 practice 1 [zu] Die Küche ist heute zu." | "1 practice 1 [zu] Heute zu."
-    expect readings(replies[4]) == [seen] and catch_up("bo-laptop") == [seen]
+    expect readings(replies[4]) == ["resumed", seen] and readings(come_back("bo-laptop")) == [seen]
   })
 }
 
@@ -1595,20 +1589,20 @@ test "whatever fails, a confirmed correction stands, and changes no version that
     start([])
     sign_in("ada-later")
     expect send("ada-later", line) == published(1)
-    seen = catch_up("bo")
+    seen = readings(come_back("bo"))
     expect seen == ["1 practice 1 [zu] Heute zu."]
       or (reply != corrected(1) and seen == ["1 practice 1 [zu] Die Küche ist heute zu."])
-    expect catch_up("cy-phone") == ["1 practice 1 [zu] Die Küche ist zu."]
+    expect readings(come_back("cy-phone")) == ["1 practice 1 [zu] Die Küche ist zu."]
   })
 }
 
 test "whatever fails, a confirmed ack is kept, and takes no other notice with it" {
   with_subscriber(() => {
     for key in ["a", "b"] { _ = send("ada", publish_line(key)) }
-    expect notices(receive("bo")).size == 2
+    expect gists(receive("bo")).size == 2
     was_confirmed = simulate(() => send("bo", ack(1))).contains("acked")
 
-    left = come_back("bo-phone")
+    left = gists(come_back("bo-phone"))
     expect left == ["2 practice de a1"]
       or (not was_confirmed and left == ["1 practice de a1", "2 practice de a1"])
   })
@@ -1619,24 +1613,23 @@ test "a choice that can't be saved isn't sent, and the notice comes once it can 
     scenarios.close("bo")
     expect send("ada", publish_line("a")) == published(1)
     set_disk_fault(:full)
-    sign_in("bo-phone")
-    expect send("bo-phone", resume) == `{"type":"resumed"}` and receive("bo-phone") == ""
+    expect come_back("bo-phone") == "" and receive("bo-phone") == ""
 
     set_disk_fault(:ok)
-    expect notices(receive("bo-phone")) == ["1 practice de a1"]
-    expect come_back("bo-laptop") == ["1 practice de a1"]
+    expect gists(receive("bo-phone")) == ["1 practice de a1"]
+    expect gists(come_back("bo-laptop")) == ["1 practice de a1"]
   })
 }
 
 test "an alarm that wasn't acknowledged is sent again, even if the next notice has to wait" {
   with_subscriber(() => {
     expect send("ada", publish_line("a", urgent: true)) == published(1)
-    expect notices(receive("bo")) == ["1 urgent en b1"]
+    expect gists(receive("bo")) == ["1 urgent en b1"]
     scenarios.close("bo")
     expect send("ada", publish_line("b")) == published(2)
 
     set_disk_fault(:full)
-    expect come_back("bo-phone") == ["1 urgent en b1"]
+    expect gists(come_back("bo-phone")) == ["1 urgent en b1"]
   })
 }
 
@@ -1652,18 +1645,15 @@ test "a full disk holds back only the notices that have never been sent" (
   with_subscriber(() => {
     for id in 1..=sent { expect send("ada", publish_line("{id}")) == published(id) }
     seen = receive("bo").lines().map(line => copy line)
-    expect seen.size == sent and gist(send("bo", ack(acked))) == "acked"
+    expect seen.size == sent and gists(send("bo", ack(acked))) == ["acked"]
     scenarios.close("bo")
     for id in sent + 1..=sent + later { expect send("ada", publish_line("{id}")) == published(id) }
 
     set_disk_fault(:full, optional: true)
-    sign_in("bo-phone")
-    lines = send("bo-phone", resume).lines().map(line => copy line)
-    expect lines.filter(line => not notices(line).is_empty()) == seen[acked..]
-    expect not lines.any(line => is_error(line, "unavailable"))
+    expect come_back("bo-phone") == seen[acked..].join("\n")
 
     set_disk_fault(:ok)
-    expect notices(receive("bo-phone")) == versions_of(sent + 1, sent + later)
+    expect gists(receive("bo-phone")) == versions_of(sent + 1, sent + later)
   })
 }
 
@@ -1676,7 +1666,7 @@ fn set_free_space(bytes: Int) {
 fn with_full_disk(scenario: fn()) {
   with_subscriber(() => {
     publish_range(1, 3)
-    expect notices(receive("bo")) == versions_of(1, 3)
+    expect gists(receive("bo")) == versions_of(1, 3)
     reconnect("bo")
     publish_range(4, 5)
 
@@ -1695,7 +1685,7 @@ test "a full broker takes a listener's ack, and sends the next notice once there
 
     power_loss()
     start([])
-    expect come_back("bo-phone") == versions_of(4, 5)
+    expect gists(come_back("bo-phone")) == versions_of(4, 5)
   })
 }
 
@@ -1791,7 +1781,7 @@ test "a listener whose choices never fit doesn't keep another from trying" {
     })
 
     set_disk_fault(:ok)
-    expect notices(receive("cy")).first() == "1 fallback de a1" and receive("bo") == ""
+    expect gists(receive("cy")).first() == "1 fallback de a1" and receive("bo") == ""
   })
 }
 
@@ -1830,7 +1820,7 @@ test "a full disk refuses only what adds data, and delays only what has never be
         :publish => {
           reconnect("ada")
           reply = send("ada", publish_line("{latest + 1}"))
-          expect gist(reply) == if has_room { "published" } else { "unavailable" }
+          expect gists(reply) == [if has_room { "published" } else { "unavailable" }]
           if has_room {
             latest += 1
             for edit inbox in inboxes {
@@ -1869,10 +1859,10 @@ test "a learner who stops reading holds up nobody else" {
     long = kitchen.replace("Küche", "Küche ".repeat(2_000))
     for id in 1..=10 {
       expect send("ada", publish_line("{id}", versions: long)) == published(id)
-      expect notices(receive("cy")) == ["{id} practice de b1"]
+      expect gists(receive("cy")) == ["{id} practice de b1"]
     }
 
-    expect notices(receive("bo")) == List.filled_by(10, i => "{i + 1} practice de a1")
+    expect gists(receive("bo")) == List.filled_by(10, i => "{i + 1} practice de a1")
   })
 }
 
@@ -1889,7 +1879,7 @@ test "large subscriptions that come at once are each answered, and an alarm stil
       ),
     )
 
-    expect outcome == published(1) and notices(receive("bo")) == ["1 urgent en b1"]
+    expect outcome == published(1) and gists(receive("bo")) == ["1 urgent en b1"]
     for reply in replies {
       expect reply.lines()[0] == `{"type":"subscribed","ignored":["..."]}`
     }

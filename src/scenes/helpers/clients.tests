@@ -1,7 +1,7 @@
 // What people do on their connections.
 import server/scenarios { write_bytes }
 import ../../main { demo_words, token_of, with_server }
-import ./replies { gist, notices, published, reading, readings, subscribed }
+import ./replies { gists, published, readings, resumed, subscribed }
 import ./requests { beginner, publish_line, resume, sign_in_line, Student, subscribe_line }
 
 // Sends a line on the named connection, which stays open, and returns the lines that arrive.
@@ -30,16 +30,12 @@ pub fn reconnect(name: Str) {
   sign_in(name)
 }
 
-// Returns the notices that a new connection gets.
-pub fn come_back(connection: Str) -> List<Text> {
+// Resumes on a new connection, and returns the lines that follow the reply.
+pub fn come_back(connection: Str) -> Text {
   sign_in(connection)
-  notices(send(connection, resume))
-}
-
-// Returns those of the notices that a new connection gets.
-pub fn catch_up(connection: Str) -> List<Text> {
-  sign_in(connection)
-  readings(send(connection, resume))
+  (reply, rest) = send(connection, resume).cut('\n')
+  expect reply == resumed
+  rest else ""
 }
 
 // Ada publishes the notices from `first` to `last`, of which those in `alarms` are urgent.
@@ -51,10 +47,11 @@ pub fn publish_range(first: Int, last: Int, alarms: [Int] = []) {
   }
 }
 
-// Ada publishes, and this returns the reading that Bo gets.
+// Ada publishes, and this returns the one notice that Bo gets, as `readings` gives it.
 pub fn reading_of(line: Str) -> Text {
-  expect gist(send("ada", line)) == "published"
-  reading(receive("bo"))
+  expect gists(send("ada", line)) == ["published"]
+  [only] = readings(receive("bo")) else panic("Bo should get one notice")
+  only
 }
 
 // Ada and Bo are signed in, and Bo is subscribed. The table is demo/words.csv and these rows.
