@@ -42,6 +42,11 @@ pub fn with_server(staff: Str = people_file(), words: Str = demo_words, scenario
   )
 }
 
+// Unlike a disk fault, this leaves the store the space that it has set aside.
+pub fn set_free_space(bytes: Int) {
+  scenarios.main_host().edit_disk(disk => disk.free_bytes = bytes)
+}
+
 pub fn restart_with(words: Str) {
   send_sigterm()
   scenarios.write_file("words.csv", words)
@@ -1311,8 +1316,11 @@ type Action =
   | repeat_first_publish
   | act(Learner, Deed)
   | lose_power
+  | fill_disk
+  | free_disk
 
-type Actions = List<Action> where it.size <= 16
+type ActionWithRoom = Action where it is not :fill_disk | :free_disk
+type Actions = List<ActionWithRoom> where it.size <= 16
 
 // Both learners are subscribed, and are owed one notice. Bo has been sent it, and Cy hasn't.
 const opening: List<Action> = [
@@ -1324,8 +1332,9 @@ const opening: List<Action> = [
 
 const everyone: List<Text> = ["ada", "bo", "cy"]
 
-// Returns the lines that each person is sent as a result, by their name. A notice's key is its id.
-fn perform(action: Action, latest: Int) -> Map<Text, List<Text>> {
+// Returns the lines that each person is sent as a result, by their name, after the pause and half a
+// second of listening. A notice's key is its id.
+fn perform(action: Action, latest: Int, pause: Duration = 0s) -> Map<Text, Text> {
   var heard = Map<Text, Text>()
   match action {
     :publish(urgent) => heard["ada"] = send("ada", publish_line("{latest + 1}", urgent))
@@ -1343,11 +1352,16 @@ fn perform(action: Action, latest: Int) -> Map<Text, List<Text>> {
       start([])
       for name in everyone { reconnect(name) }
     }
+    :fill_disk => set_free_space(0)
+    :free_disk => set_free_space(1 << 30)
   }
 
+  if is_error(heard.get("ada") else "", "unavailable") { reconnect("ada") }
+  wait(pause)
   Map.of(everyone, name => {
-    later = write_bytes(name, "", 500ms).bytes().utf8_lossy()
-    (copy name, "{heard.get(name) else ""}\n{later}".trim().lines().map(line => copy line))
+    later = write_bytes(name, "", 500ms)
+    expect not later.is_closed()
+    (copy name, copy "{heard.get(name) else ""}\n{later.bytes().utf8_lossy()}".trim())
   })
 }
 
@@ -1393,7 +1407,7 @@ fn Inbox.act(edit self, deed: Deed, latest: Int) -> Text? {
   }
 }
 
-fn Inbox.deliver(edit self, has_room: Bool = true) -> List<Text> {
+fn Inbox.deliver(edit self, has_room: Bool) -> List<Text> {
   var sent = List<Text>()
   skill = @skill else return []
   for edit it in @owed {
@@ -1409,54 +1423,110 @@ fn Inbox.deliver(edit self, has_room: Bool = true) -> List<Text> {
   sent
 }
 
-test "what each learner is sent agrees with a plain list of what they're owed" (actions: Actions) {
-  set_time_limit(120s)
+// Returns the gists of what this inbox's owner is sent. `latest` counts a notice that the action
+// has published.
+fn Inbox.follow(
+  edit self,
+  owner: Learner,
+  action: Action,
+  latest: Int,
+  has_room: Bool,
+) -> List<Text> {
+  var replies = List<Text>()
+  match action {
+    :publish(urgent) => if has_room and @skill is not none {
+      @owed.push(Owed { id: latest, urgent })
+    }
+    :correct(id, edition) => if edit @owed.first_where(it => it.id == id) is some(owed) {
+      owed.edition = edition
+    }
+    :act(who, deed) => if who == owner and @act(deed, latest) is some(reply) { replies.push(reply) }
+    :lose_power => _ = @act(:reconnect, latest)
+    :repeat_first_publish | :fill_disk | :free_disk => {}
+  }
+
+  replies + @deliver(has_room)
+}
+
+// Takes each action in a new broker and in the model, and compares what everyone is sent.
+fn expect_agreement(actions: [Action], pause: Duration = 0s) {
   with_server(() => {
     for name in everyone { sign_in(name) }
-    var inboxes = [Inbox {}, Inbox {}], latest = 0
-    for action in opening + actions {
-      heard = perform(action, latest)
-      if action is :publish(_) { latest += 1 }
+    var inboxes = [Inbox {}, Inbox {}], latest = 0, has_room = true
+    for action in actions {
+      heard = perform(action, latest, pause)
+      if action is :fill_disk | :free_disk { has_room = action is :free_disk }
+      if action is :publish(_) and has_room { latest += 1 }
       match action {
-        :publish(_) => expect heard["ada"] == [published(latest)]
-        :repeat_first_publish => expect heard["ada"] == [published(1)]
-        :correct(id, _) if 1 <= id <= latest => expect heard["ada"] == [corrected(id)]
-        :correct(_, _) => expect gists(heard["ada"].join("\n")) == ["no_such_notice"]
-        :act(_, _) | :lose_power => expect heard["ada"].is_empty()
+        :publish(_) if has_room => expect heard["ada"] == published(latest)
+        :publish(_) => expect is_error(heard["ada"], "unavailable")
+        :repeat_first_publish => expect heard["ada"] == published(1)
+        :correct(id, _) if 1 <= id <= latest => expect heard["ada"] == corrected(id)
+        :correct(_, _) => expect is_error(heard["ada"], "no_such_notice")
+        :act(_, _) | :lose_power | :fill_disk | :free_disk => expect heard["ada"] == ""
       }
 
       for learner in Learner.all {
-        edit inbox = inboxes[Int(learner)]
-        var expected = List<Text>()
-        match action {
-          :publish(urgent) => if inbox.skill is not none {
-            inbox.owed.push(Owed { id: latest, urgent })
-          }
-          :correct(id, edition) => if edit inbox.owed.first_where(it => it.id == id) is some(owed) {
-            owed.edition = edition
-          }
-          :repeat_first_publish => {}
-          :act(who, deed) => if who == learner and inbox.act(deed, latest) is some(reply) {
-            expected.push(reply)
-          }
-          :lose_power => _ = inbox.act(:reconnect, latest)
-        }
-
-        expect gists(heard[learner.name].join("\n")) == expected + inbox.deliver()
+        expected = inboxes[Int(learner)].follow(learner, action, latest, has_room)
+        expect gists(heard[learner.name]) == expected
       }
     }
   })
 }
 
+test "what each learner is sent agrees with a plain list of what they're owed" (actions: Actions) {
+  set_time_limit(120s)
+  expect_agreement(opening + actions)
+}
+
+// A deed that adds no data, and so has to work in a full broker.
+type Modest = Deed where it is not :subscribe(_)
+
+// The actions that the model can follow while the disk is full.
+type Episode = act(Learner, Modest) | publish | fill_disk | free_disk
+type Episodes = List<Episode> where it.size <= 12
+
+fn Episode.action(self) -> Action {
+  match self {
+    :act(who, deed) => :act(who, deed)
+    :publish => :publish(urgent: false)
+    :fill_disk => :fill_disk
+    :free_disk => :free_disk
+  }
+}
+
+test "a full disk refuses only what adds data, and delays only what has never been sent" (
+  episodes: Episodes,
+) {
+  set_time_limit(120s)
+
+  // Bo has been sent two notices and Cy one, and each has more waiting when the disk fills.
+  script: List<Action> = [
+    :act(:bo, :subscribe(:learning)),
+    :act(:cy, :subscribe(:learning)),
+    :publish(urgent: false),
+    :act(:cy, :reconnect),
+    :publish(urgent: false),
+    :act(:bo, :reconnect),
+    :publish(urgent: false),
+    :fill_disk,
+    :act(:bo, :resume),
+  ]
+  ending: List<Action> = [:free_disk, :act(:bo, :resume), :act(:cy, :resume)]
+
+  // The pause gives a listener who's waiting for room time to try again.
+  expect_agreement(script + episodes.map(it => it.action()) + ending, pause: 2500ms)
+}
+
 // Returns every line that Ada and Bo are sent, by a broker that starts with a new folder of data.
-fn transcript(actions: [Action], has_cy: Bool) -> List<(List<Text>, List<Text>)> {
+fn transcript(actions: [Action], has_cy: Bool) -> List<(Text, Text)> {
   start(arguments.replace("--data data", "--data data-{has_cy}").words().map(word => copy word))
   for name in everyone { sign_in(name) }
 
-  var lines = List<(List<Text>, List<Text>)>()
+  var lines = List<(Text, Text)>()
   for step, action in actions {
     if action is :act(:cy, _) and not has_cy {
-      lines.push(([], []))
+      lines.push(("", ""))
     } else {
       heard = perform(action, actions[..step].count(it => it is :publish(_)))
       lines.push((heard["ada"], heard["bo"]))
@@ -1657,11 +1727,6 @@ test "a full disk holds back only the notices that have never been sent" (
   })
 }
 
-// Unlike a disk fault, this leaves the store the space that it has set aside.
-fn set_free_space(bytes: Int) {
-  scenarios.main_host().edit_disk(disk => disk.free_bytes = bytes)
-}
-
 // Bo has come back to three notices that he hasn't acknowledged, and there's no room for the next.
 fn with_full_disk(scenario: fn()) {
   with_subscriber(() => {
@@ -1782,73 +1847,6 @@ test "a listener whose choices never fit doesn't keep another from trying" {
 
     set_disk_fault(:ok)
     expect gists(receive("cy")).first() == "1 fallback de a1" and receive("bo") == ""
-  })
-}
-
-// A deed that adds no data, and so has to work in a full broker.
-type Modest = Deed where it is not :subscribe(_)
-
-type Episode = act(Learner, Modest) | publish | fill_disk | free_disk
-type Episodes = List<Episode> where it.size <= 12
-
-test "a full disk refuses only what adds data, and delays only what has never been sent" (
-  episodes: Episodes,
-) {
-  set_time_limit(120s)
-  with_server(() => {
-    for name in everyone { sign_in(name) }
-    for learner in Learner.all { subscribe(learner.name, beginner) }
-
-    var inboxes = List.filled(2, Inbox { skill: :learning, is_receiving: true })
-    var latest = 0, has_room = true
-
-    // Bo has been sent two notices and Cy one, and each has more waiting when the disk fills.
-    script: List<Episode> = [
-      :publish,
-      :act(:cy, :reconnect),
-      :publish,
-      :act(:bo, :reconnect),
-      :publish,
-      :fill_disk,
-      :act(:bo, :resume),
-    ]
-    ending: List<Episode> = [:free_disk, :act(:bo, :resume), :act(:cy, :resume)]
-    for episode in script + episodes + ending {
-      var heard = Map<Text, List<Text>>()
-      match episode {
-        :act(who, deed) => heard = perform(:act(who, deed), latest)
-        :publish => {
-          reconnect("ada")
-          reply = send("ada", publish_line("{latest + 1}"))
-          expect gists(reply) == [if has_room { "published" } else { "unavailable" }]
-          if has_room {
-            latest += 1
-            for edit inbox in inboxes {
-              if inbox.skill is not none { inbox.owed.push(Owed { id: latest, urgent: false }) }
-            }
-          }
-        }
-        :fill_disk | :free_disk => {
-          has_room = episode is :free_disk
-          set_free_space(if has_room { 1 << 30 } else { 0 })
-        }
-      }
-
-      wait(3s)
-      for learner in Learner.all {
-        edit inbox = inboxes[Int(learner)]
-        var expected = List<Text>()
-        if episode is :act(who, deed)
-            and who == learner
-            and inbox.act(deed, latest) is some(reply) {
-          expected.push(reply)
-        }
-
-        later = write_bytes(learner.name, "", 100ms)
-        lines = "{(heard.get(learner.name) else []).join("\n")}\n{later.bytes().utf8_lossy()}"
-        expect gists(lines.trim()) == expected + inbox.deliver(has_room) and not later.is_closed()
-      }
-    }
   })
 }
 
