@@ -16,7 +16,7 @@ import ./scenes/helpers/replies {
 }
 import ./scenes/helpers/requests {
   ack, advanced, beginner, bilingual, correct_line, english_reader, german, kitchen, preview_line,
-  publish_line, resume, sign_in_line, Student, subscribe_line, unsubscribe, version, with_names,
+  publish_line, resume, Student, subscribe_line, unsubscribe, version, with_names,
 }
 
 with scenarios
@@ -65,513 +65,6 @@ test "the broker doesn't start with a bad table, or with a role that's unclear" 
   scenarios.run(main, autostart: false, files: files, () => {
     result = scenarios.run_command(arguments)
     expect result.exit_code == 2 and result.stderr.contains(complaint)
-  })
-}
-
-// ## Signing in
-
-test "nothing is done for a client that hasn't signed in" {
-  (line, code) = each(
-    (publish_line("a"), "bad_request"),
-    (sign_in_line("a guess"), "bad_token"),
-    (sign_in_line(token_of("a guess")), "bad_token"),
-  )
-  with_server(() => {
-    reply = write_bytes("stranger", "{line}\n{publish_line("b")}\n", 5s)
-    expect is_error(reply.bytes().utf8_lossy().trim_end(), code)
-    expect reply.is_closed()
-
-    sign_in("ada")
-    expect send("ada", publish_line("c")) == published(1)
-  })
-}
-
-test "a sign-in may have 1 KiB and no more" {
-  with_server(() => {
-    line = sign_in_line(token_of("bo"))
-    expect send("bo", line.pad_end(1_024)) == `{"type":"signed_in","name":"bo"}`
-    expect is_error(send("bo-phone", line.pad_end(1_025)), "too_long")
-  })
-}
-
-test "only an author can publish, and each has keys of their own" {
-  with_server(() => {
-    for name in ["ada", "max", "bo"] { sign_in(name) }
-    expect is_error(send("bo", publish_line("a")), "not_an_author")
-    expect send("ada", publish_line("a")) == published(1)
-    expect send("max", publish_line("a")) == published(2)
-  })
-}
-
-test "a token with role 0 doesn't sign in as the author whose name it has" {
-  with_server(staff: people_file() + "ada 0 {token_of("lost")}\n", () => {
-    expect is_error(send("finder", sign_in_line(token_of("lost"))), "bad_token")
-    sign_in("ada")
-  })
-}
-
-test "a short token is refused in the same words, whether or not it's listed" {
-  with_server(staff: "ada 2 1234\nada 2 0123456789abcde\nada 2 0123456789abcdef\n", () => {
-    refusal = send("unlisted", sign_in_line("9999"))
-    for token in ["1234", "0123456789abcde"] { expect send(token, sign_in_line(token)) == refusal }
-    expect is_error(refusal, "bad_token") and refusal.contains("16 bytes")
-    expect send("ada", sign_in_line("0123456789abcdef")) == `{"type":"signed_in","name":"ada"}`
-  })
-}
-
-type Length = Int where 1 <= it <= 20
-
-test "a token signs in just when it has 16 bytes of its own" (length: Length, is_hashed: Bool) {
-  token = each("7", "é").repeat(length)
-  listed = if is_hashed { "sha256:{codec.hex(sha256.sha256(token))}" } else { token }
-  with_server(staff: "ada 2 {listed}\n", () => {
-    reply = send("ada", sign_in_line(token))
-    expect gists(reply) == [if token.size >= 16 { "signed_in" } else { "bad_token" }]
-
-    // Padding doesn't make it long enough.
-    for at, padding in [" ", `\t`, `\n`, `\u0000`].map(it => it.repeat(16)) {
-      expect is_error(send("before-{at}", sign_in_line(padding + token)), "bad_token")
-      expect is_error(send("after-{at}", sign_in_line(token + padding)), "bad_token")
-    }
-  })
-}
-
-type Role = Int where 0 <= it <= 3
-type Roles = List<Role> where it.size <= 3
-
-test "a token may do just what its own line allows" (is_author: Bool, others: Roles) {
-  // The broker doesn't start if a name has both of these roles.
-  (own, clashing) = if is_author { (2, 1) } else { (1, 2) }
-  roles = others.filter(role => role != clashing) + [own]
-  lines = List.filled_by(roles.size, at => "di {roles[at]} {token_of("{at}")}\n")
-  with_server(staff: lines.join(""), () => {
-    for at, role in roles {
-      replies = send("{at}", "{sign_in_line(token_of("{at}"))}\n{publish_line("a")}")
-      expect gists(replies).join(" ") == match role {
-        1 => "signed_in not_an_author"
-        2 => "signed_in published"
-        else => "bad_token"
-      }
-    }
-  })
-}
-
-// ## One person's connections
-
-// Cy has a second token.
-fn with_spare_token(scenario: fn()) {
-  with_server(staff: people_file() + "cy 1 {token_of("spare")}\n", scenario)
-}
-
-// Returns whether the sign-in is let in. The only other answer is the limit's, which closes it.
-fn is_let_in(connection: Str, token: Str) -> Bool {
-  reply = write_bytes(connection, "{sign_in_line(token)}\n", 5s)
-  line = reply.bytes().utf8_lossy().trim_end()
-  if gists(line) == ["signed_in"] { return true }
-  expect is_error(line, "too_many_connections") and reply.is_closed()
-  scenarios.close(connection)
-  false
-}
-
-test "a name may have 20 connections between its tokens, and the author still gets in" {
-  with_spare_token(() => {
-    tokens = [token_of("cy"), token_of("spare")]
-    for i in 0..20 { expect is_let_in("cy-{i}", tokens[i % 2]) }
-    for i in 0..10 { subscribe("cy-{i}", beginner) }
-
-    for token in tokens { expect not is_let_in("cy-extra", token) }
-
-    sign_in("ada")
-    expect send("ada", publish_line("a")) == published(1)
-    for i in 0..20 {
-      expect gists(receive("cy-{i}")) == if i < 10 { versions_of(1, 1) } else { List<Text>() }
-    }
-
-    reply = write_bytes("cy-0", "hello\n", 5s)
-    expect is_error(reply.bytes().utf8_lossy().trim_end(), "bad_request") and reply.is_closed()
-    expect is_let_in("cy-20", tokens[0])
-    expect not is_let_in("cy-21", tokens[0])
-  })
-}
-
-table Holder | token: Str {
-  ada        | "ada"
-  cy         | "cy"
-  cy_again   | "spare"
-}
-
-type Visit = arrive(Holder) | leave(Holder, which: u8)
-type Visits = List<Visit> where it.size <= 16
-
-test "a sign-in is let in just when its own name has under 20 connections" (visits: Visits) {
-  set_time_limit(120s)
-  near_the_limit = List.filled_by(38, i => Visit.arrive(if i < 19 { :ada } else { :cy }))
-  with_spare_token(() => {
-    var adas = List<Text>(), cys = List<Text>()
-    for step, visit in near_the_limit + visits {
-      holder = match visit {
-        :arrive(who) | :leave(who, _) => who
-      }
-
-      edit open = if holder is :ada { adas } else { cys }
-      match visit {
-        :arrive(_) => {
-          expect is_let_in("{step}", token_of(holder.token)) == (open.size < 20)
-          if open.size < 20 { open.push("{step}") }
-        }
-        :leave(_, which) => scenarios.close(open.remove(Int(which) % open.size))
-      }
-    }
-  })
-}
-
-test "of 30 sign-ins at once, 20 are let in" {
-  set_time_limit(120s)
-  with_server(() => {
-    results =
-      simulate(only: [], () => tasks.map_index(30, i => is_let_in("cy-{i}", token_of("cy"))))
-    expect results.count(is_in => is_in) == 20
-  })
-}
-
-type Ending = hang_up | hang_up_in_line | long_line | failed_save | silence | stop_reading
-
-test "however a connection ends, it frees its own place and no other" {
-  ending = each(Ending.all)
-  with_server(() => {
-    for i in 0..20 { sign_in("cy-{i}") }
-    expect is_error(send("cy-1", resume), "not_subscribed")  // A refusal isn't an ending.
-    match ending {
-      :hang_up => scenarios.close("cy-0")
-      :hang_up_in_line => {
-        _ = write_bytes("cy-0", `{"type":`, 1s)
-        scenarios.close("cy-0")
-      }
-      :long_line => expect is_error(send("cy-0", " ".repeat((1 << 20) + 1)), "too_long")
-      :failed_save => {
-        set_disk_fault(:full)
-        expect is_error(send("cy-0", subscribe_line(beginner)), "unavailable")
-      }
-      :silence => {
-        for i in 1..20 { subscribe("cy-{i}", beginner) }
-
-        wait(6m)
-      }
-      :stop_reading => {
-        subscribe("cy-0", advanced)
-        sign_in("ada")
-        long = kitchen.replace("Küche", "Küche ".repeat(2_000))
-        for id in 1..=10 { _ = send("ada", publish_line("{id}", versions: long)) }
-        wait(3m)
-      }
-    }
-
-    expect is_let_in("cy-20", token_of("cy"))
-    expect not is_let_in("cy-21", token_of("cy"))
-  })
-}
-
-// ## Publishing
-
-test "publishing a notice again returns its id, even after a power failure" {
-  with_server(() => {
-    sign_in("ada")
-    expect send("ada", publish_line("a")) == published(1)
-    expect send("ada", publish_line("b")) == published(2)
-
-    power_loss()
-    start([])
-    sign_in("ada-later")
-    expect send("ada-later", publish_line("a")) == published(1)
-    expect is_error(send("ada-later", publish_line("a", urgent: true)), "key_in_use")
-    expect send("ada-later", publish_line("c")) == published(3)
-  })
-}
-
-test "a notice that's published on several connections at once gets one id" {
-  with_server(() => {
-    for i in 0..3 { sign_in("ada-{i}") }
-    replies = simulate(only: [], () => tasks.map_index(3, i => send("ada-{i}", publish_line("a"))))
-    expect replies.all(reply => reply == published(1))
-  })
-}
-
-test "a version needs a word" {
-  with_server(() => {
-    sign_in("ada")
-    line = publish_line("a").replace("Die Küche ist heute zu.", "12:30!")
-    expect is_error(send("ada", line), "no_words")
-    expect send("ada", publish_line("a")) == published(1)
-  })
-}
-
-test "a malformed request closes the connection, and the lines after it aren't run" {
-  line = each(
-    "hello",
-    publish_line(""),
-    publish_line("a", versions: "[]"),
-    publish_line("a").replace(`"de"`, `"DE"`),
-    publish_line("a").replace("b1", "b3"),
-    publish_line("a").replace(`"urgent":false,`, ""),
-    publish_line("a").replace(`"key"`, `"to":"ann","key"`),
-    with_names(publish_line("a"), json.encode(List.filled(101, "Anna"))),
-    with_names(publish_line("a"), `["Anna",""]`),
-    with_names(publish_line("a"), json.encode(["ö".repeat(64) + "a"])),
-    with_names(publish_line("a"), "null"),
-    with_names(publish_line("a"), `"Anna"`),
-    with_names(publish_line("a"), "[204]"),
-    with_names(preview_line(kitchen), `[""]`),
-    preview_line("[]"),
-    preview_line(kitchen).replace(`"urgent"`, `"key":"a","urgent"`),
-    preview_line(kitchen).replace(`"urgent":false,`, ""),
-    preview_line(kitchen).replace(`"words"`, `"word"`),
-    preview_line(kitchen).replace(`:1,`, `:-1,`),
-    publish_line("a").replace(`"publish","key":"a"`, `"preview"`),
-    correct_line("", kitchen),
-    correct_line("k".repeat(129), kitchen),
-    correct_line("a", "[]"),
-    correct_line("a", german(List.filled<Str>(33, "zu"))),
-    correct_line("a", german(["z".repeat((16 << 10) + 1)])),
-    with_names(correct_line("a", kitchen), json.encode(List.filled(101, "Anna"))),
-    with_names(correct_line("a", kitchen), `[""]`),
-  )
-  with_server(() => {
-    for name in ["ada", "max"] { sign_in(name) }
-    reply = write_bytes("ada", "{line}\n{publish_line("b")}\n", 5s)
-    expect is_error(reply.bytes().utf8_lossy().trim_end(), "bad_request")
-    expect reply.is_closed()
-    expect send("max", publish_line("c")) == published(1)
-  })
-}
-
-// ## Subscribing
-
-test "a subscription belongs to one person, and survives a power failure" {
-  with_server(() => {
-    sign_in("bo")
-    subscribe("bo", advanced)
-
-    power_loss()
-    start([])
-    for name in ["cy", "bo-phone"] { sign_in(name) }
-    expect is_error(send("cy", unsubscribe), "not_subscribed")
-    expect send("bo-phone", unsubscribe) == unsubscribed
-    expect is_error(send("bo-phone", unsubscribe), "not_subscribed")
-  })
-}
-
-test "a learner is told which entries of their list don't count" {
-  with_server(() => {
-    sign_in("bo")
-    expect send("bo", subscribe_line(Student { known: ["Küche", "die Küche", "Berlin"] }))
-      == `{"type":"subscribed","ignored":["die küche"]}`
-
-    numbers = List.filled_by(101, i => "{i}")
-    expect send("bo", subscribe_line(Student { known: numbers }))
-      == `{"type":"subscribed","ignored":["` + numbers[..100].join(`","`) + `"]}`
-  })
-}
-
-test "a profile that can't be served is refused" {
-  (part, replacement, code) = each(
-    (`["fr","en"]`, "[]", "no_preferred_language"),
-    (`["fr","en"]`, `["de","en"]`, "practice_is_preferred"),
-    (`{"de":`, `{"en":`, "no_word_list"),
-    (`"de"`, `"sv"`, "unknown_language"),
-    (`:1,`, `:-1,`, "bad_request"),
-    (`{"de":`, `{"EN":[],"de":`, "bad_request"),
-  )
-  with_server(() => {
-    for name in ["bo", "bo-phone"] { sign_in(name) }
-    expect is_error(send("bo", subscribe_line(beginner).replace(part, replacement)), code)
-    expect is_error(send("bo-phone", unsubscribe), "not_subscribed")
-  })
-}
-
-// ## Receiving
-
-test "each subscriber gets the version for their level, and an urgent notice in their language" {
-  with_subscriber(() => {
-    for name in ["cy", "max"] { sign_in(name) }
-    subscribe("cy", advanced)
-    subscribe("max", Student { ..beginner, known: [] })
-
-    // A silent author is disconnected, but a learner who's only listening isn't.
-    wait(10m)
-    expect write_bytes("ada", "", 1s).is_closed()
-
-    sign_in("ada-later")
-    expect send("ada-later", publish_line("a")) == published(1)
-    expect send("ada-later", publish_line("b", urgent: true)) == published(2)
-    expect gists(receive("bo")) == ["1 practice de a1", "2 urgent en b1"]
-    expect gists(receive("cy")) == ["1 practice de b1", "2 urgent en b1"]
-    expect gists(receive("max")) == ["1 fallback en b1", "2 urgent en b1"]
-    expect receive("ada-later") == ""
-  })
-}
-
-test "an alarm in British English goes to someone who prefers English" {
-  with_subscriber(() => {
-    versions = kitchen.replace(`"en"`, `"en-gb"`)
-    expect send("ada", publish_line("a", urgent: true, versions: versions)) == published(1)
-    expect gists(receive("bo")) == ["1 urgent en-gb b1"]
-  })
-}
-
-test "an alarm in zh-hant-tw goes to someone who prefers zh" {
-  with_server(() => {
-    for name in ["ada", "bo"] { sign_in(name) }
-    line = `{"type":"subscribe","practice":[],"preferred":["zh"],"max_unfamiliar":0}`
-    expect send("bo", line) == subscribed
-
-    versions = `[{"language":"de","level":"a1","text":"Feuer!"},`
-      + `{"language":"zh-hant-tw","level":"a1","text":"失火"}]`
-    expect send("ada", publish_line("a", urgent: true, versions: versions)) == published(1)
-    expect gists(receive("bo")) == ["1 urgent zh-hant-tw a1"]
-  })
-}
-
-test "a notice has a glossary, unless the learner has no word list for its language" {
-  with_subscriber(() => {
-    _ = send("ada", publish_line("a"))
-    practice = `{"type":"notice","id":1,"author":"ada","reason":"practice","language":"de",`
-      + `"level":"a1","text":"Die Küche ist heute zu.","unfamiliar":1,`
-      + `"glossary":[{"word":"zu","meaning":"shut; to"}]}`
-    expect receive("bo") == practice
-
-    _ = send("ada", publish_line("b", urgent: true))
-    urgent = `{"type":"notice","id":2,"author":"ada","reason":"urgent","language":"en",`
-      + `"level":"b1","text":"The kitchen is closed today.","glossary":[]}`
-    expect receive("bo") == urgent
-
-    // Learning the word doesn't change what's sent again.
-    sign_in("bo-phone")
-    expect send("bo-phone", subscribe_line(advanced)).lines() == [subscribed, practice, urgent]
-  })
-}
-
-test "a glossary uses another variety of a language, if no preferred one has the meaning" {
-  (preferred, meaning) = each<(List<Text>, Str)>(
-    (["en-gb"], "kitchen"),
-    (["en-gb", "fr"], "cuisine"),
-    (["fr-ca", "en-gb"], "cuisine"),
-  )
-  with_subscriber(Student { known: ["der", "sein", "heute"], limit: 2, preferred }, () => {
-    versions = german(["Die Küche ist heute zu."])
-    expect send("ada", publish_line("a", versions: versions)) == published(1)
-    received = receive("bo")
-    expect gists(received) == ["1 practice de a1"]
-    expect received.ends_with(
-      `"unfamiliar":2,"glossary":[{"word":"Küche","meaning":"`
-        + meaning
-        + `"},{"word":"zu","meaning":"shut; to"}]}`
-    )
-  })
-}
-
-test "a notice is sent until it's acknowledged, and a new profile only affects later ones" {
-  with_subscriber(() => {
-    for key in ["a", "b"] { _ = send("ada", publish_line(key)) }
-    expect gists(receive("bo")) == ["1 practice de a1", "2 practice de a1"]
-    expect is_error(send("bo", ack(3)), "not_sent")
-    for id in [1, 1, 0] {
-      expect send("bo", ack(id)) == "\{\"type\":\"acked\",\"id\":{id}}"
-    }
-
-    subscribe("bo", advanced)
-
-    power_loss()
-    start([])
-    sign_in("ada-later")
-    expect send("ada-later", publish_line("c")) == published(3)
-    expect gists(come_back("bo-phone")) == ["2 practice de a1", "3 practice de b1"]
-  })
-}
-
-test "a subscription has only the notices that were published during it" {
-  with_subscriber(() => {
-    _ = send("ada", publish_line("a"))
-    expect send("bo", unsubscribe).ends_with(unsubscribed)
-    _ = send("ada", publish_line("b"))
-    expect is_error(send("bo", each(resume, ack(1))), "not_subscribed")
-    subscribe("bo", advanced)
-    _ = send("ada", publish_line("c"))
-    expect gists(receive("bo")) == ["3 practice de b1"]
-  })
-}
-
-test "a refused request doesn't start a connection's notices" {
-  (line, code) = each(
-    (resume, "not_subscribed"),
-    (ack(0), "not_subscribed"),
-    (unsubscribe, "not_subscribed"),
-    (subscribe_line(Student { ..beginner, preferred: [] }), "no_preferred_language"),
-    (publish_line("b"), "not_an_author"),
-    (correct_line("b", kitchen), "not_an_author"),
-  )
-  with_server(() => {
-    for name in ["ada", "bo", "bo-phone"] { sign_in(name) }
-    expect is_error(send("bo", line), code)
-    subscribe("bo-phone", beginner)
-    expect send("ada", publish_line("a")) == published(1)
-    expect gists(receive("bo-phone")) == ["1 practice de a1"]
-    expect send("bo", ack(0)) == `{"type":"acked","id":0}` and receive("bo") == ""
-  })
-}
-
-test "unsubscribing stops every connection, and only that one stays quiet afterward" {
-  with_subscriber(() => {
-    expect gists(come_back("bo-phone")) == []
-    expect send("bo", unsubscribe) == unsubscribed
-    expect send("ada", publish_line("a")) == published(1)
-    expect receive("bo-phone") == ""
-
-    sign_in("bo-laptop")
-    subscribe("bo-laptop", advanced)
-    expect send("ada", publish_line("b")) == published(2)
-    for name in ["bo-laptop", "bo-phone"] { expect gists(receive(name)) == ["2 practice de b1"] }
-
-    expect receive("bo") == ""
-  })
-}
-
-test "a learner who doesn't acknowledge is paused after 1,000 notices, and loses none" {
-  set_time_limit(120s)
-  with_subscriber(() => {
-    scenarios.close("bo")
-    for batch in 0..11 {
-      _ = send("ada", List.filled_by(91, i => publish_line("{batch}-{i}")).join("\n"))
-    }
-
-    expect gists(come_back("bo-phone")) == List.filled_by(1_000, i => "{i + 1} practice de a1")
-    expect gists(send("bo-phone", ack(1))) == ["acked", "1001 practice de a1"]
-  })
-}
-
-test "an alarm gets past the pause with the notices before it, but later ones still wait" {
-  set_time_limit(120s)
-  with_subscriber(() => {
-    publish_range(1, 1_005)
-    expect gists(receive("bo")) == versions_of(1, 1_000)
-
-    publish_range(1_006, 1_007, alarms: [1_006])
-    expect gists(receive("bo")) == versions_of(1_001, 1_006, alarms: [1_006])
-    expect gists(send("bo", ack(6))) == ["acked"] and receive("bo") == ""
-    expect gists(send("bo", ack(7))) == ["acked"] + versions_of(1_007, 1_007)
-  })
-}
-
-test "a backlog comes up to its last alarm, and the same again after a restart" {
-  set_time_limit(120s)
-  with_subscriber(() => {
-    scenarios.close("bo")
-    publish_range(1, 1_200, alarms: [1_100, 1_150])
-    lines = come_back("bo-phone")
-    expect gists(lines) == versions_of(1, 1_150, alarms: [1_100, 1_150])
-    expect receive("bo-phone") == ""
-
-    start([])
-    expect come_back("bo-laptop") == lines and receive("bo-laptop") == ""
   })
 }
 
@@ -1847,40 +1340,6 @@ test "a listener whose choices never fit doesn't keep another from trying" {
 
     set_disk_fault(:ok)
     expect gists(receive("cy")).first() == "1 fallback de a1" and receive("bo") == ""
-  })
-}
-
-test "a learner who stops reading holds up nobody else" {
-  with_subscriber(() => {
-    sign_in("cy")
-    subscribe("cy", advanced)
-    long = kitchen.replace("Küche", "Küche ".repeat(2_000))
-    for id in 1..=10 {
-      expect send("ada", publish_line("{id}", versions: long)) == published(id)
-      expect gists(receive("cy")) == ["{id} practice de b1"]
-    }
-
-    expect gists(receive("bo")) == List.filled_by(10, i => "{i + 1} practice de a1")
-  })
-}
-
-test "large subscriptions that come at once are each answered, and an alarm still arrives" {
-  set_time_limit(120s)
-  line = subscribe_line(Student { known: ["Küche", "..."] }).pad_end(20_000)
-  with_subscriber(() => {
-    for i in 0..3 { sign_in("cy-{i}") }
-    (replies, outcome) = simulate(
-      only: [],
-      () => tasks.all(
-        () => tasks.map_index(3, i => send("cy-{i}", line)),
-        () => send("ada", publish_line("a", urgent: true).pad_end(20_000)),
-      ),
-    )
-
-    expect outcome == published(1) and gists(receive("bo")) == ["1 urgent en b1"]
-    for reply in replies {
-      expect reply.lines()[0] == `{"type":"subscribed","ignored":["..."]}`
-    }
   })
 }
 

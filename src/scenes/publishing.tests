@@ -1,0 +1,50 @@
+// Publishing a notice, and retrying it.
+import tasks
+import server/scenarios { power_loss, start }
+import ../main { with_server }
+import ./helpers/clients { send, sign_in }
+import ./helpers/replies { is_error, published }
+import ./helpers/requests { publish_line }
+
+with scenarios
+
+test "only an author can publish, and each has keys of their own" {
+  with_server(() => {
+    for name in ["ada", "max", "bo"] { sign_in(name) }
+    expect is_error(send("bo", publish_line("a")), "not_an_author")
+    expect send("ada", publish_line("a")) == published(1)
+    expect send("max", publish_line("a")) == published(2)
+  })
+}
+
+test "publishing a notice again returns its id, even after a power failure" {
+  with_server(() => {
+    sign_in("ada")
+    expect send("ada", publish_line("a")) == published(1)
+    expect send("ada", publish_line("b")) == published(2)
+
+    power_loss()
+    start([])
+    sign_in("ada-later")
+    expect send("ada-later", publish_line("a")) == published(1)
+    expect is_error(send("ada-later", publish_line("a", urgent: true)), "key_in_use")
+    expect send("ada-later", publish_line("c")) == published(3)
+  })
+}
+
+test "a notice that's published on several connections at once gets one id" {
+  with_server(() => {
+    for i in 0..3 { sign_in("ada-{i}") }
+    replies = simulate(only: [], () => tasks.map_index(3, i => send("ada-{i}", publish_line("a"))))
+    expect replies.all(reply => reply == published(1))
+  })
+}
+
+test "a version needs a word" {
+  with_server(() => {
+    sign_in("ada")
+    line = publish_line("a").replace("Die Küche ist heute zu.", "12:30!")
+    expect is_error(send("ada", line), "no_words")
+    expect send("ada", publish_line("a")) == published(1)
+  })
+}
