@@ -1,22 +1,17 @@
 // These tests run the real main on a simulated network, disk and clock.
-import codec
-import json
-import sha256
 import tasks
 import server/scenarios {
   checkpoint, power_loss, send_sigterm, set_disk_fault, start, wait, write_bytes,
 }
-import ./protocol { Reply }
 import ./scenes/helpers/clients {
-  come_back, publish_range, reading_of, receive, reconnect, send, sign_in, subscribe,
-  with_subscriber,
+  come_back, publish_range, receive, reconnect, send, sign_in, subscribe, with_subscriber,
 }
 import ./scenes/helpers/replies {
-  corrected, gists, is_error, previewed, published, readings, subscribed, unsubscribed, versions_of,
+  corrected, gists, is_error, published, readings, subscribed, unsubscribed, versions_of,
 }
 import ./scenes/helpers/requests {
-  ack, advanced, beginner, bilingual, correct_line, english_reader, german, kitchen, preview_line,
-  publish_line, resume, Student, subscribe_line, unsubscribe, version, with_names,
+  ack, advanced, beginner, correct_line, english_reader, german, kitchen, kitchen_shut, mended,
+  misspelled, publish_line, resume, shut_today, Student, subscribe_line, unsubscribe, version,
 }
 
 with scenarios
@@ -65,715 +60,6 @@ test "the broker doesn't start with a bad table, or with a role that's unclear" 
   scenarios.run(main, autostart: false, files: files, () => {
     result = scenarios.run_command(arguments)
     expect result.exit_code == 2 and result.stderr.contains(complaint)
-  })
-}
-
-// ## Names and addresses
-
-const anna_and_room = `["Anna Özdemir","B204"]`
-const signed_text = "Die Küche B204 ist heute zu. Anna ÖZDEMIR"
-
-fn signed_versions() -> Text {
-  "[{version(signed_text)},{version("Kitchen B204 is closed today.", "en")}]"
-}
-
-test "a name doesn't count against the limit, if the author lists it" {
-  with_subscriber(english_reader, () => {
-    expect reading_of(with_names(publish_line("a", versions: signed_versions()), anna_and_room))
-      == "1 practice 1 [zu] {signed_text}"
-    expect reading_of(publish_line("b", versions: signed_versions()))
-      == "2 fallback - [] Kitchen B204 is closed today."
-  })
-}
-
-test "links and mail addresses don't count, without being listed" {
-  (text, expected) = each(
-    (
-      "Die Küche ist zu: https://firma.de/plan?tag=3, WWW.firma.de, it-hilfe@firma.de.",
-      "practice 1 [zu]",
-    ),
-    ("Heute https://firma.de/küche", "practice 1 [üche]"),
-    ("Heute 看https://firma.de了", "fallback 2 [看 了]"),
-    ("Die Küche ist tod@s zu.", "fallback 3 [zu tod s]"),
-  )
-  with_subscriber(english_reader, () => {
-    expect reading_of(publish_line("a", versions: german([text]))) == "1 {expected} {text}"
-  })
-}
-
-test "a word of the table counts even in a name, and so does another form of the name" {
-  text = "Annas Küche ist zu. Anna Reinigung"
-  with_subscriber(english_reader, () => {
-    expect reading_of(with_names(publish_line("a", versions: german([text])), `["Anna Reinigung"]`))
-      == "1 fallback 3 [zu Reinigung annas] {text}"
-  })
-}
-
-test "a name makes a version neither harder nor easier" {
-  with_subscriber(english_reader, () => {
-    ordinary = publish_line("a", false, german(["Anna ist heute.", "Die Küche ist zu."]))
-    expect reading_of(with_names(ordinary, anna_and_room)) == "1 practice 1 [zu] Die Küche ist zu."
-
-    alarm = publish_line("b", true, german(["Anna Özdemir: B204 zu!", "Die Küche ist zu!"]))
-    expect reading_of(with_names(alarm, anna_and_room)) == "2 urgent 1 [zu] Die Küche ist zu!"
-  })
-}
-
-test "a draft with no word left, or with bad names, is sent to nobody and uses no id" {
-  (text, names, code) = each(
-    ("https://firma.de", "[]", "no_words"),
-    ("Anna!", `["Anna"]`, "no_words"),
-    ("Heute zu.", json.encode(List.filled(101, "Anna")), "bad_request"),
-    ("Heute zu.", `[""]`, "bad_request"),
-  )
-  with_subscriber(english_reader, () => {
-    expect is_error(
-      send("ada", with_names(publish_line("a", versions: german([text])), names)),
-      code,
-    )
-    expect receive("bo") == ""
-
-    sign_in("ada-later")
-    most = json.encode(List.filled(100, "ö".repeat(64)))
-    expect send("ada-later", with_names(publish_line("a"), most)) == published(1)
-  })
-}
-
-test "the names are part of a notice, even after a restart" {
-  first = publish_line("a", versions: signed_versions())
-  second = publish_line("b", versions: german(["Heute zu."]))
-  with_subscriber(english_reader, () => {
-    scenarios.close("bo")
-    expect send("ada", with_names(first, anna_and_room)) == published(1)
-    expect send("ada", second) == published(2)
-
-    start([])
-    sign_in("ada-later")
-    expect send("ada-later", with_names(first, anna_and_room)) == published(1)
-    for line in [
-      with_names(first, `["B204","Anna Özdemir"]`),
-      first,
-      with_names(second, `["Bo"]`),
-    ] {
-      expect is_error(send("ada-later", line), "key_in_use")
-    }
-
-    expect send("ada-later", with_names(second, "[]")) == published(2)
-    expect readings(come_back("bo-phone"))[0] == "1 practice 1 [zu] {signed_text}"
-  })
-}
-
-// ## Previews
-
-fn room_versions() -> Text {
-  versions = [
-    version("Die Küche B204 ist zu."),
-    version("B204 bleibt wegen Umbau geschlossen. Anna", level: "b1"),
-    version("Kitchen B204 is shut.", "en"),
-  ]
-  "[{versions.join(",")}]"
-}
-
-const room = `["B204"]`
-
-test "a preview shows the choice, and the words that count in each version" {
-  reports = `"versions":[{"unfamiliar":1,"new_words":["zu"],"unlisted":[]},`
-    + `{"unfamiliar":5,"new_words":["bleiben","wegen","umbau","schließen","anna"],`
-    + `"unlisted":["umbau","anna"]},{"new_words":[],"unlisted":["shut"]}]}`
-  with_subscriber(english_reader, () => {
-    expect send("ada", with_names(preview_line(room_versions()), room))
-      == `{"type":"previewed","chosen":1,"reason":"practice",`
-        + `"glossary":[{"word":"zu","meaning":"shut; to"}],`
-        + reports
-    expect send("ada", with_names(preview_line(room_versions(), urgent: true), room))
-      == `{"type":"previewed","chosen":3,"reason":"urgent","glossary":[],` + reports
-
-    bolder = preview_line(room_versions(), learner: Student { ..english_reader, limit: 4 })
-    expect previewed(send("ada", with_names(bolder, `["B204","Anna"]`))).chosen == 2
-  })
-}
-
-test "a preview's lists stop at 100 words, and a known word may be unlisted" {
-  words = List.filled_by(102, i => "w{i}")
-  versions = german(["Reinigungen {words.join(" ").upper_ascii()}"])
-  with_subscriber(english_reader, () => {
-    reply =
-      previewed(send("ada", preview_line(versions, learner: Student { ..beginner, known: ["w0"] })))
-    expect reply.versions[0].unfamiliar == 102 and reply.glossary.size == 10
-    expect reply.versions[0].new_words == ["Reinigung"] + words[1..100]
-    expect reply.versions[0].unlisted == words[..100]
-  })
-}
-
-test "a preview is refused for its sender, then its draft and then its learner, and leaves no trace" {
-  line = with_names(preview_line(room_versions()), room)
-  unreadable = line.replace(`["en"]`, "[]")
-  wordless = unreadable.replace(room_versions(), german(["B204"]))
-  with_subscriber(english_reader, () => {
-    for it in [line, wordless] { expect is_error(send("bo", it), "not_an_author") }
-    expect is_error(send("ada", unreadable), "no_preferred_language")
-    expect is_error(send("ada", wordless), "no_words")
-    expect is_error(send("ada", line.replace(`["en"]`, `["de"]`)), "practice_is_preferred")
-    expect is_error(send("ada", line.replace(`{"de":`, `{"en":`)), "no_word_list")
-    expect is_error(send("ada", line.replace(`{"de":`, `{"sv":[],"de":`)), "unknown_language")
-    expect gists(send("ada", line)) == ["previewed"]
-    expect is_error(send("ada", resume), "not_subscribed")
-
-    expect send("ada", with_names(publish_line("a", versions: room_versions()), room))
-      == published(1)
-    expect readings(receive("bo")) == ["1 practice 1 [zu] Die Küche B204 ist zu."]
-  })
-}
-
-test "a preview needs no disk, and it and the author's own subscription ignore each other" {
-  line = preview_line(kitchen)
-  with_server(() => {
-    for name in ["ada", "ada-desk", "max"] { sign_in(name) }
-    reply = send("ada", line)
-    expect previewed(reply).chosen == 1
-    subscribe("ada", advanced)
-
-    set_disk_fault(:full, optional: true)
-    for name in ["ada", "ada-desk"] { expect send(name, line) == reply }
-
-    set_disk_fault(:ok)
-    expect send("max", publish_line("a")) == published(1)
-    expect gists(receive("ada")) == ["1 practice de b1"] and receive("ada-desk") == ""
-  })
-}
-
-// Besides a link, each is a form in demo/words.csv or a word that it lacks.
-table Scrap | text: Str {
-  kitchen   | "Küchen"
-  be        | "ist"
-  shut      | "ZU"
-  today     | "today"
-  anna      | "Anna"
-  room      | "B204"
-  link      | "www.firma.de/zu"
-}
-
-type Scraps = List<Scrap> where it.size <= 3
-type Tongue = de | en | fr
-data Sketch { tongue: Tongue, is_hard: Bool, first: Scrap, rest: Scraps }
-type Sketches = List<Sketch> where 1 <= it.size <= 3
-type Limit = Int where 0 <= it <= 4
-
-fn texts_of(scraps: [Scrap]) -> List<Text> { scraps.map(it => copy it.text) }
-
-fn Sketch.text(self) -> Text { texts_of([@first] + @rest).join(" ") }
-
-fn Sketch.version(self) -> Text {
-  version(@text(), @tongue.name, if @is_hard { "b1" } else { "a1" })
-}
-
-test "a preview agrees with what its learner gets once the draft is published" (
-  sketches: Sketches,
-  named: Scraps,
-  known: Scraps,
-  limit: Limit,
-  urgent: Bool,
-) {
-  set_time_limit(120s)
-  versions = "[{sketches.map(it => it.version()).join(",")}]"
-  names = json.encode(texts_of(named))
-  bo = Student { ..beginner, known: texts_of(known), limit }
-  with_server(() => {
-    for name in ["ada", "bo"] { sign_in(name) }
-    line = with_names(preview_line(versions, urgent, bo), names)
-    reply = send("ada", line)
-    expect gists(send("bo", subscribe_line(bo))) == ["subscribed"] and send("ada", line) == reply
-
-    outcome = send("ada", with_names(publish_line("a", urgent, versions), names))
-    if is_error(reply, "no_words") {
-      expect outcome == reply
-      return
-    }
-
-    expect outcome == published(1)
-    :notice(sent) = json.decode<Reply>(receive("bo")) else panic("Bo should get a notice")
-    shown = previewed(reply)
-    expect version(sent.text, sent.language, sent.level.name)
-      == sketches[shown.chosen - 1].version()
-    expect (sent.reason, sent.glossary) == (shown.reason, shown.glossary)
-    expect sent.unfamiliar == shown.versions[shown.chosen - 1].unfamiliar
-
-    // What's unlisted is what the table lacks in that language, less the names and the link.
-    for at, sketch in sketches {
-      lacked = Set.of([sketch.first] + sketch.rest).keys().filter(scrap => match scrap {
-        :link => false
-        :anna | :room => true
-        :today => sketch.tongue is not :en
-        :kitchen | :be | :shut => sketch.tongue is not :de
-      })
-
-      expect shown.versions[at].unlisted
-        == lacked.filter(scrap => not named.has(scrap)).map(scrap => scrap.text.lower_ascii())
-    }
-  })
-}
-
-// ## Corrections
-
-const misspelled: Text = bilingual("Die Küche ist huete zu.", "The kitchen is closed today.")
-const mended: Text = misspelled.replace("huete", "heute")
-const kitchen_shut: Text = german(["Die Küche ist zu."])
-const shut_today: Text = german(["Heute zu."])
-
-test "a learner who was away gets just the corrected notice, with no mark on it" {
-  with_subscriber(english_reader, () => {
-    scenarios.close("bo")
-    expect send("ada", publish_line("k", versions: misspelled)) == published(1)
-    expect send("ada", correct_line("k", mended)) == corrected(1)
-
-    expect come_back("bo")
-      == `{"type":"notice","id":1,"author":"ada","reason":"practice","language":"de","level":"a1",`
-        + `"text":"Die Küche ist heute zu.","unfamiliar":1,`
-        + `"glossary":[{"word":"zu","meaning":"shut; to"}]}`
-  })
-}
-
-test "a corrected notice keeps its place, and uses no new id" {
-  harder = bilingual("Die Küche bleibt wegen Reinigung geschlossen.", "The kitchen is closed.")
-  with_subscriber(english_reader, () => {
-    scenarios.close("bo")
-    expect send("ada", publish_line("k", versions: kitchen_shut)) == published(1)
-    expect send("ada", publish_line("m", versions: shut_today)) == published(2)
-    expect send("ada", correct_line("k", harder)) == corrected(1)
-    expect readings(come_back("bo"))
-      == ["1 fallback - [] The kitchen is closed.", "2 practice 1 [zu] Heute zu."]
-    expect send("ada", publish_line("n")) == published(3)
-  })
-}
-
-test "a correction replaces the names, and leaving them out means none" {
-  with_subscriber(english_reader, () => {
-    scenarios.close("bo")
-    for at, key in ["k", "m"] {
-      line = publish_line(key, versions: german(["Die Küche B204 ist zu."]))
-      expect send("ada", with_names(line, room)) == published(at + 1)
-    }
-
-    moved = with_names(correct_line("k", german(["Die Küche B205 ist zu."])), `["B205"]`)
-    expect send("ada", moved) == corrected(1)
-    expect send("ada", correct_line("m", german(["B204 ist zu."]))) == corrected(2)
-    expect readings(come_back("bo"))
-      == ["1 practice 1 [zu] Die Küche B205 ist zu.", "2 fallback 2 [zu b204] B204 ist zu."]
-  })
-}
-
-test "a corrected notice keeps its urgency, which a correction can't give" {
-  line = correct_line("k", bilingual("Die Küche ist zu.", "The kitchen is closed."))
-  with_subscriber(english_reader, () => {
-    scenarios.close("bo")
-    expect send("ada", publish_line("k", true, kitchen_shut)) == published(1)
-    expect send("ada", line) == corrected(1)
-    expect readings(come_back("bo")) == ["1 urgent - [] The kitchen is closed."]
-
-    urgency = "\"urgent\":{each(true, false)},\"key\""
-    expect is_error(send("ada", line.replace(`"key"`, urgency)), "bad_request")
-  })
-}
-
-test "a correction is refused for its sender, then its key and then its words, and leaves no trace" {
-  link = german(["https://firma.de"])
-  with_subscriber(english_reader, () => {
-    scenarios.close("bo")
-    for name in ["bo", "max"] { sign_in(name) }
-    expect send("ada", publish_line("k", versions: kitchen_shut)) == published(1)
-    for versions in [shut_today, link] {
-      expect is_error(send("bo", correct_line("k", versions)), "not_an_author")
-      expect is_error(send("max", correct_line("k", versions)), "no_such_notice")
-      expect is_error(send("ada", correct_line("m", versions)), "no_such_notice")
-    }
-
-    expect is_error(send("ada", correct_line("k", link)), "no_words")
-    expect send("max", publish_line("k", versions: shut_today)) == published(2)
-    expect send("max", correct_line("k", german(["Küche zu."]))) == corrected(2)
-    expect readings(send("bo", resume))
-      == ["resumed", "1 practice 1 [zu] Die Küche ist zu.", "2 practice 1 [zu] Küche zu."]
-    expect send("ada", publish_line("m")) == published(3)
-  })
-}
-
-test "a correction brings nothing to someone who has acknowledged the notice, or subscribed since" {
-  with_subscriber(english_reader, () => {
-    scenarios.close("bo")
-    expect send("ada", publish_line("k", versions: kitchen_shut)) == published(1)
-    expect readings(come_back("bo")) == ["1 practice 1 [zu] Die Küche ist zu."]
-    expect gists(send("bo", ack(1))) == ["acked"]
-    sign_in("cy")
-    subscribe("cy", english_reader)
-
-    expect send("ada", correct_line("k", german(["Die Küche ist heute zu."]))) == corrected(1)
-    expect send("ada", publish_line("m", versions: shut_today)) == published(2)
-    for name in ["bo", "cy"] {
-      expect readings(receive(name)) == ["2 practice 1 [zu] Heute zu."]
-    }
-  })
-}
-
-test "a learner who has been sent a notice keeps that version, however it's corrected" {
-  with_subscriber(english_reader, () => {
-    sign_in("cy")
-    subscribe("cy", english_reader)
-    scenarios.close("cy")
-
-    // Bo and Cy are each sent the second version of a revision, and the last has no second.
-    expect send("ada", publish_line("k", versions: misspelled)) == published(1)
-    first = receive("bo")
-    expect readings(first) == ["1 fallback - [] The kitchen is closed today."]
-    expect send("ada", correct_line("k", bilingual("Reinigung bleibt.", "Shut."))) == corrected(1)
-    expect readings(come_back("cy")) == ["1 fallback - [] Shut."]
-    expect send("ada", correct_line("k", shut_today)) == corrected(1)
-    for name in ["bo", "cy"] { expect receive(name) == "" }
-
-    start([])
-    expect come_back("bo-phone") == first
-    expect readings(come_back("cy-phone")) == ["1 fallback - [] Shut."]
-  })
-}
-
-test "the latest correction stands, and only the first publish can be repeated" {
-  reworded = german(["Heute ist die Küche zu."])
-  with_subscriber(english_reader, () => {
-    scenarios.close("bo")
-    expect send("ada", publish_line("k", versions: misspelled)) == published(1)
-    for versions in [mended, reworded, reworded] {
-      expect send("ada", correct_line("k", versions)) == corrected(1)
-    }
-
-    start([])
-    sign_in("ada-later")
-    expect send("ada-later", publish_line("k", versions: misspelled)) == published(1)
-    for versions in [mended, reworded] {
-      expect is_error(send("ada-later", publish_line("k", versions: versions)), "key_in_use")
-    }
-
-    expect readings(come_back("bo")) == ["1 practice 1 [zu] Heute ist die Küche zu."]
-  })
-}
-
-test "a correction may go back to an earlier text, or change only the names" {
-  (text, expected) = each(
-    ("Heute zu.", "practice 1 [zu]"),
-    ("Küche zu.", "practice 1 [zu]"),
-    ("B204 zu.", "fallback 2 [zu b204]"),
-  )
-  with_subscriber(english_reader, () => {
-    scenarios.close("bo")
-    expect send("ada", publish_line("k", versions: shut_today)) == published(1)
-    expect send("ada", correct_line("k", german(["Küche zu."]))) == corrected(1)
-    expect send("ada", with_names(correct_line("k", german(["B204 zu."])), room)) == corrected(1)
-    expect send("ada", correct_line("k", german([text]))) == corrected(1)
-    expect readings(come_back("bo")) == ["1 {expected} {text}"]
-  })
-}
-
-test "a repeated correction needs no disk, and one that can't be saved changes nothing" {
-  with_subscriber(english_reader, () => {
-    scenarios.close("bo")
-    expect send("ada", publish_line("k", versions: misspelled)) == published(1)
-    expect send("ada", correct_line("k", mended)) == corrected(1)
-
-    set_disk_fault(:full)
-    expect send("ada", correct_line("k", mended)) == corrected(1)
-    expect is_error(send("ada", correct_line("k", shut_today)), "unavailable")
-
-    set_disk_fault(:ok)
-    expect readings(come_back("bo")) == ["1 practice 1 [zu] Die Küche ist heute zu."]
-  })
-}
-
-// ## Other scripts
-
-const the_english = "fallback - [] In English."
-
-// Ada publishes a text, and this returns the reading that Bo, who is this student, gets.
-fn Student.gets(self, text: Str, names: [Text] = []) -> Text {
-  key = codec.hex(sha256.sha256(text))
-  reading_of(with_names(publish_line(key, versions: @versions(text)), json.encode(names)))
-}
-
-// Shortens the preview of a text to the form "2 [new words] [unlisted words]".
-fn Student.preview(self, text: Str, names: [Text] = []) -> Text {
-  line = preview_line(@versions(text), learner: self)
-  report = previewed(send("ada", with_names(line, json.encode(names)))).versions[0]
-  count = report.unfamiliar else panic("a student has a word list")
-  "{count} [{report.new_words.join(" ")}] [{report.unlisted.join(" ")}]"
-}
-
-test "a Chinese name hides its letters only where they're written together" {
-  bo = Student { language: "zh", known: ["今天", "很"] }
-  with_subscriber(bo, ["zh,今天,,today,", "zh,很,,very,"], () => {
-    expect bo.gets("王高明今天很高", ["王高明"]) == "1 {the_english}"
-    expect bo.preview("王高明今天很高", ["王高明"]) == "1 [高] [高]"
-    expect bo.gets("今天王高明", ["王高明"]) == "2 practice 0 [] 今天王高明"
-    expect bo.preview("高明今天", ["王高明"]) == "2 [高 明] [高 明]"
-    expect bo.preview("高明今天", ["王 高明"]) == "0 [] []"
-  })
-}
-
-test "a word of the table counts inside a Chinese name, or across its end" {
-  bo = Student { language: "zh", known: ["今天", "明天"] }
-  with_subscriber(
-    bo,
-    ["zh,今天,,today,", "zh,很,,very,", "zh,高,,tall,", "zh,明天,,tomorrow,"],
-    () => {
-      for text in ["王高明今天", "王高明天"] { expect bo.preview(text, ["王高明"]) == "1 [高] []" }
-    },
-  )
-}
-
-const thai_and_japanese: List<Text> = ["th,วันนี้,,today,", "ja,です,,to be,"]
-
-test "a Thai name doesn't hide other words that have its letters" {
-  bo = Student { language: "th", known: ["วันนี้"] }
-  with_subscriber(bo, thai_and_japanese, () => {
-    expect bo.gets("วันนี้ยามสมชายมาสาย", ["สมชาย"]) == "1 {the_english}"
-    expect bo.preview("วันนี้ยามสมชายมาสาย", ["สมชาย"]) == "4 [ย า ม ส] [ย า ม ส]"
-    expect bo.gets("วันนี้สมชาย", ["สมชาย"]) == "2 practice 0 [] วันนี้สมชาย"
-  })
-}
-
-test "a hiragana name doesn't hide another word, in a preview or a correction" {
-  bo = Student { language: "ja", known: ["です"] }
-  with_subscriber(bo, thai_and_japanese, () => {
-    expect bo.preview("さくら さら です", ["さくら"]) == "2 [さ ら] [さ ら]"
-
-    scenarios.close("bo")
-    expect send("ada", publish_line("k", versions: bo.versions("です"))) == published(1)
-    line = with_names(correct_line("k", bo.versions("さくら さら です")), `["さくら"]`)
-    expect send("ada", line) == corrected(1)
-    expect readings(come_back("bo")) == ["1 {the_english}"]
-  })
-}
-
-test "a Greek word that the table lacks keeps its final sigma" {
-  bo = Student { language: "el", known: ["και"], limit: 2 }
-  with_subscriber(bo, ["el,και,,and,"], () => {
-    expect bo.gets("Καφές και χυμός") == "1 practice 2 [καφές χυμός] Καφές και χυμός"
-    expect bo.preview("Καφές και χυμός") == "2 [καφές χυμός] [καφές χυμός]"
-    expect bo.preview("ΚΑΦΈΣ και καφές") == "1 [καφές] [καφές]"
-    expect Student { ..bo, known: ["και", "καφέσ"] }.preview("ΚΑΦΈΣ και καφές") == "0 [] [καφές]"
-  })
-}
-
-test "an ignored entry is spelled as it was first listed, in lower case" {
-  (known, ignored) = each<(List<Text>, Str)>(
-    (["και", "καλός φίλος"], "καλός φίλος"),
-    (["ΚΑΛΌΣ  ΦΊΛΟΣ", "καλόσ φίλοσ"], "καλός φίλος"),
-    (["καλόσ φίλοσ", "καλός φίλος"], "καλόσ φίλοσ"),
-    (["خانه\u{200c}ها و"], "خانه\u{200c}ها و"),
-  )
-  with_subscriber(rows: ["el,και,,and,"], () => {
-    expect send("bo", subscribe_line(Student { language: "el", known }))
-      == "\{\"type\":\"subscribed\",\"ignored\":[{json.quote(ignored)}]}"
-  })
-}
-
-test "a Persian word that the table lacks keeps its letters apart" {
-  houses = "خانه\u{200c}ها"
-  bo = Student { language: "fa", known: ["و"], limit: 1 }
-  with_subscriber(bo, ["fa,و,,and,"], () => {
-    expect bo.gets(houses) == "1 practice 1 [{houses}] {houses}"
-    for entry in [houses, "خانهها"] {
-      expect Student { ..bo, known: ["و", entry] }.preview(houses) == "0 [] [{houses}]"
-    }
-
-    expect Student {}.preview("B204 Straße") == "2 [b204 straße] [b204 straße]"
-  })
-}
-
-// A part of a word: how it's typed, how it's shown, and what makes two spellings one word. Several
-// change their size between those.
-table Glyph     | typed: Str         | shown: Str | key: Str | is_letter: Bool {
-  capital_sigma | "Σ"                | "σ"        | "σ"      | true
-  sigma         | "σ"                | "σ"        | "σ"      | true
-  final_sigma   | "ς"                | "ς"        | "σ"      | true
-  accented      | "Α\u{301}"         | "ά"        | "ά"      | true
-  dotted        | "İ"                | "i"        | "i"      | true
-  sharp_s       | "ẞ"                | "ß"        | "ß"      | true
-  hangul        | "\u{1112}\u{1161}" | "하"       | "하"     | true
-  persian       | "ه"                | "ه"        | "ه"      | true
-  digit         | "2"                | "2"        | "2"      | false
-  non_joiner    | "\u{200c}"         | "\u{200c}" | ""       | false
-  joiner        | "\u{200d}"         | "\u{200d}" | ""       | false
-  soft_hyphen   | "\u{ad}"           | ""         | ""       | false
-}
-
-// What comes after a word. None of it is a word, or a part of one.
-table Break       | typed: Str {
-  spaces          | " \t "
-  stop            | "."
-  stray_joiner    | " \u{200c} "
-  joiner_in_front | "-\u{200d}"
-  emoji           | "👩🏽\u{200d}🍳"
-  link            | " www.firma.de "
-}
-
-type Glyphs = List<Glyph> where it.size <= 3
-data Scribble { first: Glyph, rest: Glyphs, after: Break } where first.is_letter
-type Scribbles = List<Scribble> where 1 <= it.size <= 5
-
-fn Scribble.glyphs(self) -> List<Glyph> { [@first] + @rest }
-fn Scribble.typed(self) -> Text { @glyphs().map(it => it.typed).join("") }
-fn Scribble.key(self) -> Text { @glyphs().map(it => it.key).join("") }
-
-fn Scribble.shown(self) -> Text {
-  glyphs = @glyphs()
-  last = glyphs.find_last_where(it => not it.key.is_empty()) else panic("it begins with a letter")
-  var parts = glyphs.map(it => copy it.shown)
-  if glyphs[last] is :capital_sigma and glyphs.count(it => it.is_letter) > 1 { parts[last] = "ς" }
-  parts.join("")
-}
-
-test "every list shows a word in lower case, but otherwise as it's first written" (
-  scribbles: Scribbles,
-) {
-  set_time_limit(120s)
-  var firsts = Map<Text, Text>()
-  for it in scribbles { _ = firsts.get_or_insert(it.key(), it.shown()) }
-  shown = firsts.values().join(" ")
-  text = scribbles.map(it => it.typed() + it.after.typed).join("")
-
-  bo = Student { limit: 5 }
-  with_subscriber(bo, () => {
-    expect bo.preview(text) == "{firsts.size} [{shown}] [{shown}]"
-    expect bo.gets(text) == "1 practice {firsts.size} [{shown}] {text}"
-
-    phrases = Student { ..bo, known: scribbles.map(it => "{it.typed()} ZU") }
-    :subscribed(reply) =
-      json.decode<Reply>(send("bo", subscribe_line(phrases))) else panic("Bo should be subscribed")
-    expect reply.ignored == firsts.values().map(word => "{word} zu")
-  })
-}
-
-// ## A changed word table
-
-// Here "dicht" is a form of "zu", which has a new meaning, and "ist heute" is one word.
-fn edited_words() -> Text {
-  demo_words.replace("de,zu,,shut; to,", "de,zu,dicht,closed,") + "de,ist heute,,is today,\n"
-}
-
-test "a new table doesn't change a version that has been chosen, or its glossary" {
-  with_subscriber(() => {
-    expect send("ada", publish_line("a")) == published(1)
-    first = receive("bo")
-    expect first.contains("shut; to")
-
-    restart_with(each(edited_words(), "language,word,forms\n"))
-    sign_in("ada-later")
-    expect send("ada-later", publish_line("a")) == published(1)
-    expect come_back("bo-phone") == first
-  })
-}
-
-test "a new table splits only later notices, but it reads the lists and explains the words" {
-  with_subscriber(() => {
-    sign_in("cy")
-    subscribe("cy", Student { ..beginner, known: beginner.known + ["dicht"], limit: 0 })
-    for name in ["bo", "cy"] { scenarios.close(name) }
-    expect send("ada", publish_line("a")) == published(1)
-
-    restart_with(edited_words())
-    sign_in("ada-later")
-    expect send("ada-later", publish_line("b")) == published(2)
-
-    // The two have the same text, but only the second has the word "ist heute".
-    lines = come_back("bo-phone")
-    expect gists(lines) == ["1 practice de a1", "2 fallback en b1"]
-    expect lines.contains(`"unfamiliar":1,"glossary":[{"word":"zu","meaning":"closed"}]`)
-
-    // By the old table, Cy didn't know "zu".
-    expect gists(come_back("cy-phone")) == ["1 practice de a1", "2 fallback en b1"]
-  })
-}
-
-test "a retry gets its id, even if a new table leaves it no word" {
-  line = with_names(publish_line("a", versions: german(["Reinigung!"])), `["Anna Reinigung"]`)
-  with_subscriber(english_reader, () => {
-    scenarios.close("bo")
-    expect send("ada", line) == published(1)
-
-    restart_with(demo_words.replace("de,Reinigung,Reinigungen,cleaning,nettoyage\n", ""))
-    for name in ["ada-later", "max"] { sign_in(name) }
-    expect send("ada-later", line) == published(1)
-
-    // None of these is a retry.
-    expect is_error(send("max", line), "no_words")
-    for was, now in Map.of_pairs([(`"a"`, `"b"`), ("false", "true"), ("!", "?"), ("Anna", "Bo")]) {
-      expect is_error(send("ada-later", line.replace(was, now)), "no_words")
-    }
-
-    expect readings(come_back("bo-phone")) == ["1 practice 1 [reinigung] Reinigung!"]
-  })
-}
-
-test "a repeated correction gets the same reply, even if a new table leaves it no word" {
-  names = `["Anna Reinigung"]`
-  line = with_names(correct_line("k", german(["Reinigung!"])), names)
-  with_subscriber(english_reader, () => {
-    scenarios.close("bo")
-    expect send("ada", publish_line("k")) == published(1)
-    expect send("ada", line) == corrected(1)
-
-    restart_with(demo_words.replace("de,Reinigung,Reinigungen,cleaning,nettoyage\n", ""))
-    sign_in("ada-later")
-    expect send("ada-later", line) == corrected(1)
-
-    // None of these is a retry.
-    for was, now in Map.of_pairs([
-      ("!", "?"),
-      ("Anna", "Bo"),
-      (`"correct"`, `"publish","urgent":false`),
-    ]) {
-      expect is_error(send("ada-later", line.replace(was, now)), "no_words")
-    }
-
-    expect readings(come_back("bo")) == ["1 practice 1 [reinigung] Reinigung!"]
-  })
-}
-
-test "a new table splits a new correction, even to the same text, but not a repeated one" {
-  with_subscriber(english_reader, () => {
-    scenarios.close("bo")
-    for key in ["k", "m"] { _ = send("ada", publish_line(key, versions: mended)) }
-    expect send("ada", correct_line("k", mended)) == corrected(1)
-
-    restart_with(edited_words())
-    sign_in("ada-later")
-    expect send("ada-later", correct_line("k", mended)) == corrected(1)
-    expect send("ada-later", correct_line("m", mended)) == corrected(2)
-
-    // Only the second has the word "ist heute".
-    expect gists(come_back("bo")) == ["1 practice de a1", "2 fallback en a1"]
-  })
-}
-
-test "a corrected notice's words keep their spelling, even those that a new table has lost" {
-  bo = Student { language: "el", limit: 3 }
-  with_subscriber(bo, ["el,Καφές,καφέδες,coffee,", "el,χυμός,,juice,"], () => {
-    scenarios.close("bo")
-    expect send("ada", publish_line("k")) == published(1)
-    expect send("ada", correct_line("k", bo.versions("Καφέδες, ΧΥΜΌΣ, πάγος"))) == corrected(1)
-
-    restart_with(demo_words)
-    expect readings(come_back("bo")) == ["1 practice 3 [καφές χυμός πάγος] Καφέδες, ΧΥΜΌΣ, πάγος"]
-  })
-}
-
-test "a learner still gets their notices if the table loses their language" {
-  with_subscriber(() => {
-    scenarios.close("bo")
-    expect send("ada", publish_line("a")) == published(1)
-
-    // Without the table, "die" and "ist" aren't forms of the words that Bo listed.
-    restart_with("language,word,forms\n")
-    sign_in("ada-later")
-    expect send("ada-later", publish_line("b")) == published(2)
-    expect gists(come_back("bo-phone")) == ["1 practice de a1", "2 fallback en b1"]
-    expect is_error(send("bo-phone", subscribe_line(beginner)), "unknown_language")
   })
 }
 

@@ -19,6 +19,11 @@ pub const kitchen = `[{"language":"de","level":"a1","text":"Die Küche ist heute
   + `{"language":"de","level":"b1","text":"Die Küche bleibt wegen Reinigung geschlossen."},`
   + `{"language":"en","level":"b1","text":"The kitchen is closed today."}]`
 
+pub const misspelled: Text = bilingual("Die Küche ist huete zu.", "The kitchen is closed today.")
+pub const mended: Text = misspelled.replace("huete", "heute")
+pub const kitchen_shut: Text = german(["Die Küche ist zu."])
+pub const shut_today: Text = german(["Heute zu."])
+
 // ## Learners
 
 // What a learner who practices one language subscribes with.
