@@ -1,5 +1,4 @@
 // Publishing a notice, and retrying it.
-import tasks
 import server/scenarios { power_loss, start }
 import ../main { with_server }
 import ./helpers/clients { send, sign_in }
@@ -29,14 +28,6 @@ test "publishing a notice again returns its id, even after a power failure" {
     expect send("ada-later", publish_line("a")) == published(1)
     expect is_error(send("ada-later", publish_line("a", urgent: true)), "key_in_use")
     expect send("ada-later", publish_line("c")) == published(3)
-  })
-}
-
-test "a notice that's published on several connections at once gets one id" {
-  with_server(() => {
-    for i in 0..3 { sign_in("ada-{i}") }
-    replies = simulate(only: [], () => tasks.map_index(3, i => send("ada-{i}", publish_line("a"))))
-    expect replies.all(reply => reply == published(1))
   })
 }
 

@@ -1,7 +1,7 @@
 // What people do on their connections.
-import server/scenarios { write_bytes }
-import ../../main { demo_words, token_of, with_server }
-import ./replies { gists, published, readings, resumed, subscribed }
+import server/scenarios { wait, write_bytes }
+import ../../main { demo_words, set_free_space, token_of, with_server }
+import ./replies { gists, published, readings, resumed, subscribed, versions_of }
 import ./requests { beginner, publish_line, resume, sign_in_line, Student, subscribe_line }
 
 // Sends a line on the named connection, which stays open, and returns the lines that arrive.
@@ -59,6 +59,21 @@ pub fn with_subscriber(bo: Student = beginner, rows: [Str] = [], scenario: fn())
   with_server(words: demo_words + rows.map(row => "{row}\n").join(""), () => {
     for name in ["ada", "bo"] { sign_in(name) }
     subscribe("bo", bo)
+    scenario()
+  })
+}
+
+// Bo has come back to three notices that he hasn't acknowledged, and there's no room for the next.
+pub fn with_full_disk(scenario: fn()) {
+  with_subscriber(() => {
+    publish_range(1, 3)
+    expect gists(receive("bo")) == versions_of(1, 3)
+    reconnect("bo")
+    publish_range(4, 5)
+
+    set_free_space(0)
+    expect gists(send("bo", resume)) == ["resumed"] + versions_of(1, 3)
+    wait(1s)
     scenario()
   })
 }
