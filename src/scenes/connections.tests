@@ -3,8 +3,8 @@ import json
 import tasks
 import server/scenarios { set_disk_fault, wait, write_bytes }
 import ../main { people_file, token_of, with_server }
-import ./helpers/clients { receive, send, sign_in, subscribe, with_subscriber }
-import ./helpers/replies { gists, is_error, published, versions_of }
+import ./helpers/clients { is_cut_off, receive, send, sign_in, subscribe, with_subscriber }
+import ./helpers/replies { gists, is_error, published, subscribed, versions_of }
 import ./helpers/requests {
   advanced, beginner, correct_line, german, kitchen, preview_line, publish_line, resume,
   sign_in_line, Student, subscribe_line, with_names,
@@ -43,8 +43,7 @@ test "a name may have 20 connections between its tokens, and the author still ge
       expect gists(receive("cy-{i}")) == if i < 10 { versions_of(1, 1) } else { List<Text>() }
     }
 
-    reply = write_bytes("cy-0", "hello\n", 5s)
-    expect is_error(reply.bytes().utf8_lossy().trim_end(), "bad_request") and reply.is_closed()
+    expect is_cut_off("cy-0", "hello", "bad_request")
     expect is_let_in("cy-20", tokens[0])
     expect not is_let_in("cy-21", tokens[0])
   })
@@ -161,9 +160,7 @@ test "a malformed request closes the connection, and the lines after it aren't r
   )
   with_server(() => {
     for name in ["ada", "max"] { sign_in(name) }
-    reply = write_bytes("ada", "{line}\n{publish_line("b")}\n", 5s)
-    expect is_error(reply.bytes().utf8_lossy().trim_end(), "bad_request")
-    expect reply.is_closed()
+    expect is_cut_off("ada", "{line}\n{publish_line("b")}", "bad_request")
     expect send("max", publish_line("c")) == published(1)
   })
 }
@@ -199,5 +196,14 @@ test "large subscriptions that come at once are each answered, and an alarm stil
     for reply in replies {
       expect reply.lines()[0] == `{"type":"subscribed","ignored":["..."]}`
     }
+  })
+}
+
+test "a large request that's malformed doesn't hold up its sender's next one" {
+  line = subscribe_line(Student {})
+  with_server(() => {
+    for name in ["bo", "bo-phone"] { sign_in(name) }
+    expect is_cut_off("bo", line.replace(`"words"`, `"word"`).pad_end(20_000), "bad_request")
+    expect send("bo-phone", line.pad_end(20_000)) == subscribed
   })
 }

@@ -1,18 +1,31 @@
-// What still works when there is no room to save, and what waits.
+// What still works when there's no room to save, and what waits.
 import tasks
 import server/scenarios { power_loss, set_disk_fault, start, wait, write_bytes }
 import ../main { set_free_space, with_server }
 import ./helpers/clients {
-  come_back, publish_range, receive, reconnect, send, sign_in, subscribe, with_full_disk,
-  with_subscriber,
+  come_back, is_cut_off, publish_range, receive, reconnect, send, sign_in, subscribe,
+  with_full_disk, with_subscriber,
 }
 import ./helpers/replies { gists, is_error, published, subscribed, unsubscribed, versions_of }
 import ./helpers/requests {
-  ack, advanced, beginner, english_reader, german, publish_line, resume, subscribe_line,
+  ack, advanced, beginner, english_reader, german, publish_line, resume, shut_today, subscribe_line,
   unsubscribe,
 }
 
 with scenarios
+
+test "a full broker answers a retry and gives its refusals, but takes no new notice" {
+  with_server(() => {
+    sign_in("ada")
+    expect send("ada", publish_line("k", versions: shut_today)) == published(1)
+
+    set_disk_fault(:full)
+    expect send("ada", publish_line("k", versions: shut_today)) == published(1)
+    expect is_error(send("ada", publish_line("k", versions: german(["Küche zu."]))), "key_in_use")
+    expect is_error(send("ada", publish_line("k", versions: german(["12:30"]))), "no_words")
+    expect is_cut_off("ada", publish_line("m", versions: shut_today), "unavailable")
+  })
+}
 
 test "a choice that can't be saved isn't sent, and the notice comes once it can be" {
   with_subscriber(() => {
@@ -87,8 +100,7 @@ test "a listener who's waiting for room still gets `unavailable` for what can't 
   with_full_disk(() => {
     set_disk_fault(:full)
     line = each(ack(3), unsubscribe, subscribe_line(advanced))
-    reply = write_bytes("bo", "{line}\n", 5s)
-    expect gists(reply.bytes().utf8_lossy()) == ["unavailable"] and reply.is_closed()
+    expect is_cut_off("bo", line, "unavailable")
   })
 }
 

@@ -6,7 +6,7 @@ import ./helpers/clients {
 }
 import ./helpers/replies { gists, is_error, published, subscribed, versions_of }
 import ./helpers/requests {
-  ack, advanced, beginner, german, kitchen, publish_line, Student, subscribe_line,
+  ack, advanced, beginner, bilingual, german, kitchen, publish_line, Student, subscribe_line,
 }
 
 with scenarios
@@ -68,6 +68,21 @@ test "a notice has a glossary, unless the learner has no word list for its langu
     // Learning the word doesn't change what's sent again.
     sign_in("bo-phone")
     expect send("bo-phone", subscribe_line(advanced)).lines() == [subscribed, practice, urgent]
+  })
+}
+
+test "an alarm has a glossary, if the learner has a word list for their own language" {
+  line = `{"type":"subscribe","practice":["de"],"preferred":["en","fr"],"max_unfamiliar":0,`
+    + `"words":{"de":[],"en":["the","be"]}}`
+  versions = bilingual("Die Küche ist zu.", "The kitchen is closed.")
+  with_server(() => {
+    for name in ["ada", "bo"] { sign_in(name) }
+    expect send("bo", line) == subscribed
+    expect send("ada", publish_line("a", true, versions)) == published(1)
+    expect receive("bo")
+      == `{"type":"notice","id":1,"author":"ada","reason":"urgent",`
+        + `"language":"en","level":"a1","text":"The kitchen is closed.","unfamiliar":2,`
+        + `"glossary":[{"word":"kitchen","meaning":"cuisine"},{"word":"close","meaning":"fermer"}]}`
   })
 }
 

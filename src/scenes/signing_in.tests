@@ -1,9 +1,9 @@
 // Who may sign in, and as what.
 import codec
 import sha256
-import server/scenarios { write_bytes }
+import server/scenarios
 import ../main { people_file, token_of, with_server }
-import ./helpers/clients { send, sign_in }
+import ./helpers/clients { is_cut_off, send, sign_in }
 import ./helpers/replies { gists, is_error, published }
 import ./helpers/requests { publish_line, sign_in_line }
 
@@ -16,9 +16,7 @@ test "nothing is done for a client that hasn't signed in" {
     (sign_in_line(token_of("a guess")), "bad_token"),
   )
   with_server(() => {
-    reply = write_bytes("stranger", "{line}\n{publish_line("b")}\n", 5s)
-    expect is_error(reply.bytes().utf8_lossy().trim_end(), code)
-    expect reply.is_closed()
+    expect is_cut_off("stranger", "{line}\n{publish_line("b")}", code)
 
     sign_in("ada")
     expect send("ada", publish_line("c")) == published(1)

@@ -1,4 +1,5 @@
 // Starting, changing and ending a subscription.
+import json
 import server/scenarios { power_loss, start }
 import ../main { with_server }
 import ./helpers/clients { come_back, receive, send, sign_in, subscribe, with_subscriber }
@@ -49,6 +50,16 @@ test "a profile that can't be served is refused" {
     for name in ["bo", "bo-phone"] { sign_in(name) }
     expect is_error(send("bo", subscribe_line(beginner).replace(part, replacement)), code)
     expect is_error(send("bo-phone", unsubscribe), "not_subscribed")
+  })
+}
+
+test "a learner may prefer 32 languages and no more" {
+  (count, reply) = each((32, "subscribed"), (33, "bad_request"))
+  line = `{"type":"subscribe","practice":[],"max_unfamiliar":0,"preferred":`
+    + "{json.encode(List.filled_by(count, i => "x{i}"))}}"
+  with_server(() => {
+    sign_in("bo")
+    expect gists(send("bo", line)) == [reply]
   })
 }
 

@@ -1,4 +1,4 @@
-// Which words count in other scripts, and how they are spelled.
+// Which words count in compounds and in other scripts, and how they're spelled.
 import codec
 import json
 import sha256
@@ -26,6 +26,36 @@ fn Student.preview(self, text: Str, names: [Text] = []) -> Text {
   report = previewed(send("ada", with_names(line, json.encode(names)))).versions[0]
   count = report.unfamiliar else panic("a student has a word list")
   "{count} [{report.new_words.join(" ")}] [{report.unlisted.join(" ")}]"
+}
+
+// ## Compounds
+
+const password_parts: List<Text> = ["heute", "WLAN", "Passwort"]
+const password_whole: List<Text> = ["heute", "WLAN-Passwort"]
+
+test "a word with a hyphen counts as its parts, if the table lacks it" {
+  (parts, whole) = (Student { known: password_parts }, Student { known: password_whole })
+  with_subscriber(() => {
+    expect send("bo", subscribe_line(whole)) == `{"type":"subscribed","ignored":["wlan-passwort"]}`
+    expect whole.preview("Heute WLAN-Passwort") == "2 [wlan passwort] [wlan passwort]"
+    expect parts.preview("Heute WLAN-Passwort") == "0 [] [wlan passwort]"
+  })
+}
+
+test "a word with a hyphen counts as one, if the table has it" {
+  (parts, whole) = (Student { known: password_parts }, Student { known: password_whole })
+  with_subscriber(whole, ["de,WLAN-Passwort,,wifi password,"], () => {
+    expect whole.preview("Heute WLAN-Passwort") == "0 [] []"
+    expect parts.preview("Heute WLAN-Passwort") == "1 [WLAN-Passwort] []"
+  })
+}
+
+test "a run of katakana is one word, even if the table has its parts" {
+  bo = Student { language: "ja", known: ["コピー", "ルーム"] }
+  with_subscriber(bo, ["ja,コピー,,copy,", "ja,ルーム,,room,"], () => {
+    expect bo.preview("コピールーム") == "1 [コピールーム] [コピールーム]"
+    expect bo.preview("コピー・ルーム") == "0 [] []"
+  })
 }
 
 // ## Names in scripts without spaces
@@ -73,6 +103,16 @@ test "a hiragana name doesn't hide another word, in a preview or a correction" {
     line = with_names(correct_line("k", bo.versions("さくら さら です")), `["さくら"]`)
     expect send("ada", line) == corrected(1)
     expect readings(come_back("bo")) == ["1 {the_english}"]
+  })
+}
+
+test "names and spellings keep their places after an address, and letters that change their size" {
+  text = "İSA ẞ www.firma.de/x 王高明高 Νίκος ΧΥΜΌΣ"
+  names: List<Text> = ["王高明", "ΝΊΚΟΣ"]
+  bo = Student {}
+  with_subscriber(bo, () => {
+    expect bo.preview(text, names) == "4 [isa ß 高 χυμός] [isa ß 高 χυμός]"
+    expect bo.preview(text.replace("明高", "明"), names) == "3 [isa ß χυμός] [isa ß χυμός]"
   })
 }
 

@@ -1,7 +1,7 @@
 // What people do on their connections.
 import server/scenarios { wait, write_bytes }
 import ../../main { demo_words, set_free_space, token_of, with_server }
-import ./replies { gists, published, readings, resumed, subscribed, versions_of }
+import ./replies { gists, is_error, published, readings, resumed, subscribed, versions_of }
 import ./requests { beginner, publish_line, resume, sign_in_line, Student, subscribe_line }
 
 // Sends a line on the named connection, which stays open, and returns the lines that arrive.
@@ -11,6 +11,12 @@ pub fn send(connection: Str, line: Str) -> Text {
 
 pub fn receive(connection: Str) -> Text {
   write_bytes(connection, "", 5s).bytes().utf8_lossy().trim_end()
+}
+
+// Sends some lines, and returns whether they get just this error and the connection closes.
+pub fn is_cut_off(connection: Str, lines: Str, code: Str) -> Bool {
+  reply = write_bytes(connection, "{lines}\n", 5s)
+  is_error(reply.bytes().utf8_lossy().trim_end(), code) and reply.is_closed()
 }
 
 // Opens a connection whose name is a person's, or a person's with a suffix, as in "bo-phone".
