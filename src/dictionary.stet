@@ -119,7 +119,7 @@ pub fn Dictionary.is_known(self, word: Text, list: Set<Text>) -> Bool {
 
   if list.has(word) { return true }
   forms = @forms_by_word.get(word) else return false
-  forms.any(form => list.has(form) and @readings(form).size == 1)
+  forms.any(form => list.has(form) and @words_by_form[form].size == 1)
 }
 
 // Returns whether an entry in a learner's list could make any word known.
