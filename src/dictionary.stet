@@ -1,6 +1,6 @@
 // One language's words and their forms. A word is identified by its folded headword, and every
 // form here is folded too.
-import ./spelling { Form }
+import ./splitting { Form }
 
 // What a notice's names cover in one text.
 pub data Named {
@@ -78,7 +78,7 @@ pub fn Dictionary.is_listed(self, form: Text) -> Bool {
 }
 
 pub fn Dictionary.forms_in(self, folded: Str) -> List<Form> {
-  spelling.split(folded, @longest_form, form => @words_by_form.has(form))
+  splitting.split(folded, @longest_form, form => @words_by_form.has(form))
 }
 
 // The words that a form may stand for. A form that isn't listed is a word of its own.
@@ -131,7 +131,7 @@ pub fn Dictionary.can_credit(self, entry: Text) -> Bool {
 
   if @forms_by_word.has(entry) { return true }
   words = @words_by_form.get(entry)
-    else return spelling.is_one_form(entry, @longest_form, form => @words_by_form.has(form))
+    else return splitting.is_one_form(entry, @longest_form, form => @words_by_form.has(form))
   words.size == 1
 }
 

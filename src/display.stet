@@ -1,8 +1,9 @@
 // Spells words for a reader. That's as they're folded, except that folding loses a Greek word's
 // final "ς", and the joiners that scripts such as Persian are spelled with.
 import unicode
+import ./folding { is_zero_width_joiner }
 import ./language { Language }
-import ./spelling { Form, is_zero_width_joiner }
+import ./splitting { Form }
 
 // How to show a word that folding would misspell.
 pub data Spelling { word: Text, shown: Text }
@@ -21,11 +22,11 @@ pub fn may_differ(text: Str) -> Bool {
 
 pub fn spell(language: Language, text: Str) -> Text { finish(fold_lightly(language, text)) }
 
-// Returns what `spelling.fold` would, but with "Σ", "ς" and the joiners left in, and with each
+// Returns what `folding.fold` would, but with "Σ", "ς" and the joiners left in, and with each
 // accent apart from its letter. A joiner between two spaces is in no word, and is dropped.
 pub fn fold_lightly(language: Language, text: Str) -> Text {
   var folded = ""
-  for char in spelling.simplify(language, text, keeps_joiners: true).chars {
+  for char in folding.simplify(language, text, keeps_joiners: true).chars {
     folded.push_char(if char is 'Σ' | 'ς' { char } else { unicode.fold_char(char) })
   }
 
@@ -58,16 +59,17 @@ fn skip_over(light: Str, from: Size, part: Str) -> Size {
   at
 }
 
-// Puts accents back on their letters, and lowers each "Σ".
+// Puts accents back on their letters, and lowers each "Σ". One that ends a word becomes "ς", even
+// inside a phrase that the table lists, so the table has no say in where these words end.
 fn finish(light: Str) -> Text {
   text = unicode.nfc(light)
   if not text.contains("Σ") { return text }
 
   var lowered = "", done = 0
-  for word in spelling.split(text, 0, _ => false) {
+  for word in splitting.split_at_word_breaks(text) {
     last = unicode.graphemes(word.text).last() else panic("a form isn't empty")
     stem = word.text[..word.text.size - last.size]
-    if last.starts_with("Σ") and stem.chars.any(spelling.is_letter) {
+    if last.starts_with("Σ") and stem.chars.any(splitting.is_letter) {
       lowered.add("{text[done..word.start + stem.size]}ς")
       done = word.start + stem.size + "Σ".size
     }

@@ -1,9 +1,11 @@
+import ./folding
+
 expect spell("el", "ΟΔΟΣ.ΚΑΙ Σ 2Σ ΑΣ2 ΚΑΦΕΣ-ΜΠΑΡ 中Σ ς") == "οδος.και σ 2σ ασ2 καφες-μπαρ 中σ ς"
 expect spell("tr", " IŞIK\u{ad} \u{200c} L\u{2019}") == "ışık l'"
 
 fn spelled_forms(text: Str, listed: [Str] = []) -> List<Text> {
-  folded = spelling.fold("en", text)
-  forms = spelling.split(folded, 9, form => listed.has(form))
+  folded = folding.fold("en", text)
+  forms = splitting.split(folded, 9, form => listed.has(form))
   spell_forms(forms, folded, fold_lightly("en", text))
 }
 
@@ -19,15 +21,13 @@ fn plain(spelled: Str) -> Text {
 test "a spelling differs from its form only in sigmas and joiners" (parts: List<(Text, u8)>) {
   inserts = ["Σ", "ς", "\u{200c}", "\u{200d}", "\u{200d}\u{301}", "\u{200c}\u{345}", " "]
   text = parts.map(((part, which)) => part + inserts[Int(which) % inserts.size]).join("")
-  folded = spelling.fold("en", text)
+  folded = folding.fold("en", text)
   expect plain(spell("en", text)) == folded
   expect spelled_forms(text).map(it => plain(it))
-    == spelling.split(folded, 0, _ => false).map(form => form.text)
+    == splitting.split_at_word_breaks(folded).map(form => form.text)
 }
 
 test "a text with no sigma or joiner is spelled as it's folded" (text: Text) {
   language = each<Language>("en", "tr")
-  if not may_differ(text) {
-    expect spell(language, text) == spelling.fold(language, text)
-  }
+  if not may_differ(text) { expect spell(language, text) == folding.fold(language, text) }
 }

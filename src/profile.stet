@@ -1,8 +1,8 @@
 // What a learner subscribes with.
 import ./display
+import ./folding
 import ./language { Language }
 import ./refusal { Refusal }
-import ./spelling
 import ./word_table { WordTable }
 
 const max_languages = 32
@@ -47,7 +47,7 @@ pub fn Profile.new(wanted: Preferences, table: WordTable) -> Profile fails Refus
 
   claim if succeeds {
     every tag, entries in wanted.words {
-      result.word_lists[tag] == Set.of(entries.map(entry => spelling.fold(tag, entry)))
+      result.word_lists[tag] == Set.of(entries.map(entry => folding.fold(tag, entry)))
     }
   }
 
@@ -61,7 +61,7 @@ pub fn Profile.new(wanted: Preferences, table: WordTable) -> Profile fails Refus
   var word_lists = Map<Language, Set<Text>>()
   for tag, entries in wanted.words {
     if not table.covers(tag) { fail Refusal.unknown_language }
-    word_lists[tag] = Set.of(entries.map(entry => spelling.fold(tag, entry)))
+    word_lists[tag] = Set.of(entries.map(entry => folding.fold(tag, entry)))
   }
 
   Profile {
@@ -80,7 +80,7 @@ pub fn Profile.ignored_entries(self, wanted: Preferences, table: WordTable) -> L
     var unshown = list.filter(entry => not table.dictionary(tag).can_credit(entry))
     for entry in wanted.words[tag] {
       if unshown.is_empty() { break }
-      if unshown.swap_remove(spelling.fold(tag, entry)) { ignored.push(display.spell(tag, entry)) }
+      if unshown.swap_remove(folding.fold(tag, entry)) { ignored.push(display.spell(tag, entry)) }
       if ignored.size == max_ignored_shown { return ignored }
     }
   }

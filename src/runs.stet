@@ -2,7 +2,7 @@
 // letters there, so a name is matched by its runs of them, and not letter by letter. All the text
 // here is folded.
 import unicode
-import ./spelling
+import ./splitting
 
 // Returns each unbroken run of such letters.
 pub fn all_in(name: Str) -> List<Text> {
@@ -40,7 +40,7 @@ pub fn letters_covered(text: Str, runs: Set<Text>) -> Set<Size> {
 fn letter_bounds(text: Str) -> List<List<Size>> {
   var found = List<List<Size>>(), offset = 0
   for grapheme in unicode.graphemes(text) {
-    if spelling.begins_with_lone_letter(grapheme) {
+    if splitting.begins_with_lone_letter(grapheme) {
       if found.last()?.last() != offset { found.push([offset]) }
       found[found.size - 1].push(offset + grapheme.size)
     }

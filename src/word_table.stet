@@ -8,10 +8,11 @@ import unicode
 import ./address
 import ./dictionary { Dictionary, Named }
 import ./display { Spelling }
+import ./folding
 import ./language { are_related, Language }
 import ./runs
 import ./senses { Senses }
-import ./spelling { Form }
+import ./splitting { Form }
 
 // A word as the table spells it, and its meaning in each language that the table has one for.
 data Entry { headword: Text, meanings: Map<Text, Text> = Map() }
@@ -52,12 +53,12 @@ fn read_rows(text: Str) -> WordTable {
     [tag, headword, forms, ..] = reader.row else panic("a row has as many cells as the header")
     language = Language.of(tag)
       else fail BadTable { line: reader.line, reason: "the language isn't a lower-case tag" }
-    word = spelling.fold(language, headword)
+    word = folding.fold(language, headword)
     if word.is_empty() {
       fail BadTable { line: reader.line, reason: "the word is missing" }
     }
 
-    folded_forms = forms.split('|').map(form => spelling.fold(language, form))
+    folded_forms = forms.split('|').map(form => folding.fold(language, form))
     edit dictionary = table.dictionaries.get_or_insert(language, Dictionary())
     dictionary.add(word, folded_forms.filter(form => not form.is_empty()))
 
@@ -101,7 +102,7 @@ pub fn WordTable.named_in(self, language: Language, text: Str, names: [Text]) ->
     runs.letters_covered(fold_outside_addresses(language, text), named_runs)
   }
 
-  Named { forms: forms.filter(form => not spelling.begins_with_lone_letter(form)), letters }
+  Named { forms: forms.filter(form => not splitting.begins_with_lone_letter(form)), letters }
 }
 
 // Returns how to show a text's words without the table, for those that aren't shown as they're
@@ -142,7 +143,7 @@ fn WordTable.spell_headword(self, language: Language, word: Text) -> Text? {
 fn fold_outside_addresses(
   language: Language,
   text: Str,
-  fold: fn(Language, Str) -> Text = spelling.fold,
+  fold: fn(Language, Str) -> Text = folding.fold,
 ) -> Text {
   address.parts_outside(text).map(part => fold(language, part)).join("\n")
 }

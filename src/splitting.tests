@@ -1,10 +1,4 @@
-expect fold("de", "  Die KÜCHE\n\tist ") == "die küche ist"
-expect fold("de", "Ku\u{308}\u{ad}che") == "küche"
-expect fold("de", "Maße") != fold("de", "Masse")
-expect fold("fr", "L\u{2019}eau") == "l'eau"
-expect fold("tr", "IŞIK İyi") == "ışık iyi"
-expect fold("en", "IT") == "it"
-expect fold("en", "fire\u{200b}drill") == "fire drill"
+import ./folding
 
 fn forms(text: Str, listed: [Str] = []) -> Text {
   longest = listed.map(form => form.size).max() else 0
@@ -27,7 +21,7 @@ expect forms("ห้องปิด", ["ห้อง", "ปิด"]) == "ห้�
 expect forms("रसोई बंद है, 주방 닫힘") == "रसोई|बंद|है|주방|닫힘"
 
 test "the information sign and a keycap aren't words, or parts of one" {
-  expect forms(fold("de", each("ℹ️ Küche", "ℹ️Küche", "1️⃣Küche"))) == "küche"
+  expect forms(folding.fold("de", each("ℹ️ Küche", "ℹ️Küche", "1️⃣Küche"))) == "küche"
 }
 
 // Returns each character that Unicode lists as an emoji. "#", "*" and the digits are only emoji
@@ -47,12 +41,12 @@ fn all_emoji() -> List<Text> {
 
 test "no emoji is a word, or changes the words beside it" {
   for it in all_emoji() {
-    expect forms(fold("de", "{it} Küche{it}zu {it}{it}コーヒー{it}")) == "küche|zu|コーヒー"
+    expect forms(folding.fold("de", "{it} Küche{it}zu {it}{it}コーヒー{it}")) == "küche|zu|コーヒー"
   }
 }
 
 test "every letter of a text is in exactly one form" (text: Text, listed: List<Text>) {
-  folded = fold("en", text)
+  folded = folding.fold("en", text)
   longest = listed.map(form => form.size).max() else 0
   found = split(folded, longest, form => listed.has(form))
   expect letters(found.map(form => form.text).join("")) == letters(folded)

@@ -1,37 +1,5 @@
-// Turns text into the forms that the word table and learners' lists are looked up by.
+// Splits folded text into the forms that the word table is looked up by.
 import unicode
-import ./language { Language }
-
-// Returns a spelling that ignores case, invisible characters, the amount of whitespace, and the
-// different ways to type an accent, an apostrophe or a hyphen. Accents themselves still count.
-pub fn fold(language: Language, text: Str) -> Text {
-  plain = simplify(language, text, keeps_joiners: false)
-  unicode.words(unicode.nfc(unicode.fold_simple(plain))).join(" ")
-}
-
-// The first step of folding, which leaves whitespace and most capitals as they are.
-pub fn simplify(language: Language, text: Str, keeps_joiners: Bool) -> Text {
-  has_dotless_i = language.cut('-').0 is "tr" | "az"
-  var plain = ""
-  for char in unicode.nfc(text).chars {
-    match char {
-      '\u{2019}' | '\u{2bc}' => plain.push('\'')
-      '\u{2010}' | '\u{2011}' => plain.push('-')
-      '\u{200b}' => plain.push(' ')  // A zero-width space separates words.
-      // A skin tone would cling to a letter before it.
-      '\u{1f3fb}'..='\u{1f3ff}' => plain.push(' ')
-      'I' if has_dotless_i => plain.push_char('ı')
-      'İ' => plain.push('i')
-      _ if keeps_joiners and is_zero_width_joiner(char) => plain.push_char(char)
-      else => if not unicode.is_default_ignorable(char) { plain.push_char(char) }
-    }
-  }
-
-  plain
-}
-
-// One of these keeps two letters apart, and the other joins them.
-pub fn is_zero_width_joiner(char: Char) -> Bool { char is '\u{200c}' | '\u{200d}' }
 
 // A form, and its offset in the folded text that it was found in.
 pub data Form { text: Text, start: Size }
@@ -54,6 +22,9 @@ pub fn split(folded: Str, longest: Size, is_listed: fn(Str) -> Bool) -> List<For
 
   forms
 }
+
+// Splits a text as if no form were listed.
+pub fn split_at_word_breaks(text: Str) -> List<Form> { split(text, 0, _ => false) }
 
 // Returns whether `split` would give the whole text as its only form. It stops after the first,
 // since a learner may list a megabyte of text.
