@@ -1,8 +1,8 @@
 // Notices, as authors write them and as the broker keeps them.
-import ./display { Spelling }
 import ./language { Language, Level }
 import ./people { Author }
 import ./refusal { Refusal }
+import ./spelling { Spelling }
 import ./word_table { Gloss, WordTable }
 
 const max_versions = 32

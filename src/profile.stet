@@ -1,8 +1,8 @@
 // What a learner subscribes with.
-import ./display
 import ./folding
 import ./language { Language }
 import ./refusal { Refusal }
+import ./spelling
 import ./word_table { WordTable }
 
 const max_languages = 32
@@ -80,7 +80,7 @@ pub fn Profile.ignored_entries(self, wanted: Preferences, table: WordTable) -> L
     var unshown = list.filter(entry => not table.dictionary(tag).can_credit(entry))
     for entry in wanted.words[tag] {
       if unshown.is_empty() { break }
-      if unshown.swap_remove(folding.fold(tag, entry)) { ignored.push(display.spell(tag, entry)) }
+      if unshown.swap_remove(folding.fold(tag, entry)) { ignored.push(spelling.spell(tag, entry)) }
       if ignored.size == max_ignored_shown { return ignored }
     }
   }

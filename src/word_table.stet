@@ -7,11 +7,11 @@ import csv
 import unicode
 import ./address
 import ./dictionary { Dictionary, Named }
-import ./display { Spelling }
 import ./folding
 import ./language { are_related, Language }
 import ./runs
 import ./senses { Senses }
+import ./spelling { Spelling }
 import ./splitting { Form }
 
 // A word as the table spells it, and its meaning in each language that the table has one for.
@@ -115,11 +115,11 @@ pub fn WordTable.spellings_in(
   words: [Text],
 ) -> List<Spelling> {
   var firsts = Map<Text, Text>()
-  if display.may_differ(text) {
+  if spelling.may_differ(text) {
     folded = fold_outside_addresses(language, text)
-    light = fold_outside_addresses(language, text, display.fold_lightly)
+    light = fold_outside_addresses(language, text, spelling.fold_lightly)
     forms = @dictionary(language).forms_in(folded)
-    for at, spelled in display.spell_forms(forms, folded, light) {
+    for at, spelled in spelling.spell_forms(forms, folded, light) {
       _ = firsts.get_or_insert(forms[at].text, spelled)
     }
   }
@@ -135,7 +135,7 @@ pub fn WordTable.spellings_in(
 // Returns none if the table lacks the word, or it's sure to be shown as it's folded.
 fn WordTable.spell_headword(self, language: Language, word: Text) -> Text? {
   entry = try @entries.get((language, word))
-  if display.may_differ(entry.headword) { display.spell(language, entry.headword) } else { none }
+  if spelling.may_differ(entry.headword) { spelling.spell(language, entry.headword) } else { none }
 }
 
 // A line break stands for each address. Nothing that's folded has one, so no phrase or name matches
@@ -165,7 +165,7 @@ pub fn WordTable.gloss(
   spellings: [Spelling],
 ) -> Gloss {
   entry = @entries.get((language, word))
-    else return Gloss { word: display.show(word, spellings), meaning: none }
+    else return Gloss { word: spelling.show(word, spellings), meaning: none }
   for tag in readable {
     if entry.meanings.get(tag) is some(meaning) { return Gloss { word: entry.headword, meaning } }
   }
