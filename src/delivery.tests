@@ -1,6 +1,7 @@
 import ./language { Language, Level }
 import ./notice { Version }
 import ./profile { Preferences }
+import ./table_csv
 
 fn indexed_by(table: WordTable, versions: [Version], names: [Text] = []) -> List<IndexedVersion> {
   versions.map(it => IndexedVersion {
@@ -18,7 +19,7 @@ fn learner_of(table: WordTable, limit: Size, german: List<Text>) -> Profile {
 }
 
 test "a glossary has ten words at most, and prefers those with a meaning" {
-  table = word_table.parse("language,word,forms,en\nde,Haus,Häuser,house\nde,rot,rote,red\n")
+  table = table_csv.parse("language,word,forms,en\nde,Haus,Häuser,house\nde,rot,rote,red\n")
   version = Version { language: "de", level: :a1, text: "a b c d e f g h i j k rote Häuser, Haus" }
   delivery = prepare(indexed_by(table, [version]), false, learner_of(table, 99, ["b"]), table)
   expect delivery.unfamiliar == 12
@@ -26,7 +27,7 @@ test "a glossary has ten words at most, and prefers those with a meaning" {
 }
 
 test "between varieties, the leftmost column with a meaning wins, whichever row it's in" {
-  table = word_table.parse("""
+  table = table_csv.parse("""
     language,word,forms,en-us,en,en-gb
     de,Lift,,,lift or elevator,
     de,Lift,Lifte,elevator,,
@@ -222,7 +223,7 @@ fn World.table(self) -> WordTable {
     }
   }
 
-  word_table.parse(csv)
+  table_csv.parse(csv)
 }
 
 fn World.preferences(self) -> Preferences {

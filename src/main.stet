@@ -12,6 +12,7 @@ import ./people { People }
 import ./places { Places, Register }
 import ./shortage { Pacer, Shortage }
 import ./state { database, State }
+import ./table_csv
 import ./talk
 import ./word_table { WordTable }
 
@@ -30,7 +31,7 @@ data Options is cli.Cli {
 }
 
 fn load_table(file: Path) -> WordTable {
-  word_table.parse(io.read_text(file)) catch word_table.BadTable(fault) {
+  table_csv.parse(io.read_text(file)) catch table_csv.BadTable(fault) {
     fail config.exit_error(2, "line {fault.line} of the word table: {fault.reason}")
   }
 }

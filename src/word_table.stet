@@ -1,87 +1,38 @@
-// The operator's table of word forms. It's a CSV file with a row for each word. Any columns after
-// the third are named for a language, and give the word's meaning in it:
-//
-//     language,word,forms,en,fr
-//     de,gehen,geht|ging|gegangen,to go,aller
-import csv
-import unicode
+// The operator's table of words, with their forms and meanings. table_csv.stet reads it.
 import ./address
 import ./dictionary { Dictionary, Named }
 import ./folding
 import ./language { are_related, Language }
 import ./runs
-import ./senses { Senses }
 import ./spelling { Spelling }
 import ./splitting { Form }
 
 // A word as the table spells it, and its meaning in each language that the table has one for.
-data Entry { headword: Text, meanings: Map<Text, Text> = Map() }
+pub data Entry { headword: Text, meanings: Map<Text, Text> = Map() }
 
 // One line of a glossary.
 pub data Gloss { word: Text, meaning: Text? }
 
 pub type WordTable {
-  dictionaries: Map<Text, Dictionary> = Map(),
-  entries: Map<(Text, Text), Entry> = Map(),  // by language and word
-  meaning_languages: List<Language> = [],     // from left to right
-  no_words: Dictionary = Dictionary(),
+  dictionaries: Map<Text, Dictionary>,
+  entries: Map<(Text, Text), Entry>,  // by language and word
+  meaning_languages: List<Language>,  // from left to right
+  empty_dictionary: Dictionary = Dictionary(),
 }
 
-pub data BadTable { line: Size, reason: Text }
-
-pub fn parse(text: Str) -> WordTable fails BadTable {
-  read_rows(text) catch csv.ParseError(fault) {
-    fail BadTable { line: fault.line, reason: "{fault.kind.message()}" }
-  }
-}
-
-fn read_rows(text: Str) -> WordTable {
-  var table = WordTable {}, reader = csv.named_reader(text, ',')
-  if reader.names.first_items(3) != ["language", "word", "forms"] {
-    fail BadTable { line: 1, reason: "the columns have to begin with language, word and forms" }
-  }
-
-  table.meaning_languages = reader.names[3..].map(name => Language.of(name) else fail BadTable {
-    line: 1,
-    reason: "each column of meanings has to be named by a lower-case tag",
-  })
-
-  // Rows with the same headword are one word, so it may have several meanings. This has just those
-  // that do, by their language, word and column.
-  var senses_so_far = Map<(Text, Text, Size), Senses>()
-  while reader.next() {
-    [tag, headword, forms, ..] = reader.row else panic("a row has as many cells as the header")
-    language = Language.of(tag)
-      else fail BadTable { line: reader.line, reason: "the language isn't a lower-case tag" }
-    word = folding.fold(language, headword)
-    if word.is_empty() {
-      fail BadTable { line: reader.line, reason: "the word is missing" }
-    }
-
-    folded_forms = forms.split('|').map(form => folding.fold(language, form))
-    edit dictionary = table.dictionaries.get_or_insert(language, Dictionary())
-    dictionary.add(word, folded_forms.filter(form => not form.is_empty()))
-
-    edit entry =
-      table.entries.get_or_insert((language, word), Entry { headword: unicode.trim(headword) })
-    for at, name in table.meaning_languages {
-      meaning = unicode.trim(reader.row[3 + at])
-      if meaning.is_empty() { continue }
-      edit joined = entry.meanings.get_or_insert(name, meaning)
-      if joined == meaning { continue }
-      edit known = senses_so_far.get_or_insert_by((language, word, at), () => Senses(joined))
-      if known.add(meaning) { joined.add("{senses.separator}{meaning}") }
-    }
-  }
-
-  table
+pub fn WordTable.new(
+  take dictionaries: Map<Text, Dictionary>,
+  take entries: Map<(Text, Text), Entry>,
+  take meaning_languages: List<Language>,
+) -> WordTable {
+  WordTable { dictionaries, entries, meaning_languages }
 }
 
 pub fn WordTable.covers(self, language: Language) -> Bool { @dictionaries.has(language) }
 
 // A language that the table doesn't cover has an empty dictionary.
 pub fn WordTable.dictionary(self, language: Language) -> read Dictionary {
-  @dictionaries.get(language) else @no_words
+  @dictionaries.get(language) else @empty_dictionary
 }
 
 // Returns the different words that count in a text, in the order that they first appear.
