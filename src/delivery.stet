@@ -1,10 +1,9 @@
 // Measures a notice against one learner, and records what they get.
 import ./choice { Measure, Reason }
+import ./glossary { Gloss }
 import ./notice { IndexedVersion }
 import ./profile { Profile }
-import ./word_table { Gloss, WordTable }
-
-const max_glossary_size = 10
+import ./word_table { WordTable }
 
 pub data Delivery {
   index: Size,  // The version's position in its notice.
@@ -41,11 +40,12 @@ pub fn prepare(
   measures = versions.map(version => measure(version, learner, table))
   picked = choice.choose(measures, is_urgent, learner)
   sent = measures[picked.index]
+  to_explain = new_words(versions[picked.index], learner, table) else []
   Delivery {
     index: picked.index,
     reason: picked.reason,
     unfamiliar: if learner.word_lists.has(sent.language) { sent.unfamiliar } else { none },
-    glossary: glossary(versions[picked.index], learner, table),
+    glossary: glossary.explain(to_explain, versions[picked.index], learner.preferred, table),
   }
 }
 
@@ -90,16 +90,6 @@ pub fn new_words(indexed: IndexedVersion, learner: Profile, table: WordTable) ->
   language = indexed.version.language
   list = try learner.word_lists.get(language)
   indexed.words.filter(word => not table.dictionary(language).is_known(word, list))
-}
-
-// Lists the unfamiliar words in the order that they appear. Those without a meaning, such as names,
-// go last, so that they're the first to be left out.
-fn glossary(indexed: IndexedVersion, learner: Profile, table: WordTable) -> List<Gloss> {
-  words = new_words(indexed, learner, table) else return []
-  readable = table.readable_languages(learner.preferred)
-  var glosses = words.map(word => indexed.gloss(word, readable, table))
-  glosses.sort_by(gloss => gloss.meaning is none)
-  copy glosses.first_items(max_glossary_size)
 }
 
 // ## The claims' terms, which are about a notice's own versions and their words

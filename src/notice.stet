@@ -3,7 +3,7 @@ import ./language { Language, Level }
 import ./people { Author }
 import ./refusal { Refusal }
 import ./spelling { Spelling }
-import ./word_table { Gloss, WordTable }
+import ./word_table { WordTable }
 
 const max_versions = 32
 const max_text_size = 16 << 10
@@ -102,8 +102,9 @@ pub fn index(versions: Versions, names: Names, table: WordTable) -> List<Indexed
   })
 }
 
-pub fn IndexedVersion.gloss(self, word: Text, readable: [Language], table: WordTable) -> Gloss {
-  table.gloss(@version.language, word, readable, @spellings)
+// Spells one of its words for a reader, as the table does if it has it.
+pub fn IndexedVersion.show(self, word: Text, table: WordTable) -> Text {
+  table.entry(@version.language, word)?.headword else spelling.show(word, @spellings)
 }
 
 // This ignores the words, which depend on the table that was in use.

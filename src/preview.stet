@@ -2,11 +2,12 @@
 // state, or any other port.
 import ./choice { Reason }
 import ./delivery
+import ./glossary { Gloss }
 import ./notice { Draft, IndexedVersion, Names, Notice, NoticeKey, Versions }
 import ./people { Author }
 import ./profile { Preferences, Profile }
 import ./refusal { Refusal }
-import ./word_table { Gloss, WordTable }
+import ./word_table { WordTable }
 
 // The most words in each of a version's lists.
 const max_words_shown = 100
@@ -53,7 +54,7 @@ fn report(indexed: IndexedVersion, learner: Profile, table: WordTable) -> Versio
 
 // Returns the first few words, as a glossary spells them.
 fn shown(words: [Text], indexed: IndexedVersion, table: WordTable) -> List<Text> {
-  words.first_items(max_words_shown).map(word => indexed.gloss(word, [], table).word)
+  words.first_items(max_words_shown).map(word => indexed.show(word, table))
 }
 
 // A preview shows what the broker would save for that learner, if the draft were published under

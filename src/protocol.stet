@@ -1,12 +1,12 @@
 // The messages on the wire. Each is one line of JSON, whose "type" says which it is.
 import json { Json }
 import ./choice { Reason }
+import ./glossary { Gloss }
 import ./language { Language, Level }
 import ./notice { Correction, Draft }
 import ./preview { Preview, Trial }
 import ./profile { Preferences }
 import ./state { Outgoing }
-import ./word_table { Gloss }
 
 pub const max_sign_in_size = 1 << 10
 pub const max_line_size = 1 << 20

@@ -1,10 +1,9 @@
-import ./word_table { Gloss }
-
 const header = "language,word,forms\n"
 
 test "a meaning with two senses is given once, though each form has its own row" {
   table = parse("language,word,forms,en\nde,zu,zum,shut; to\nde,zu,zur,shut; to\n")
-  expect table.gloss("de", "zu", ["en"], []) == Gloss { word: "zu", meaning: "shut; to" }
+  expect table.entry("de", "zu")
+    == Entry { headword: "zu", meanings: Map.of_pairs<Text, Text>([("en", "shut; to")]) }
 }
 
 // "to" is a part of two of the others.
@@ -20,7 +19,8 @@ type Meanings = List<Meaning> where 1 <= it.size <= 4
 
 fn gloss_from(rows: [Meaning]) -> Text {
   lines = rows.map(senses => "de,zu,,{senses.map(sense => sense.text).join("; ")}\n")
-  parse("language,word,forms,en\n" + lines.join("")).gloss("de", "zu", ["en"], []).meaning else ""
+  table = parse("language,word,forms,en\n" + lines.join(""))
+  table.entry("de", "zu")?.meanings.get("en") else ""
 }
 
 test "a gloss has the senses of all its rows, and repeating a row adds nothing" (rows: Meanings) {

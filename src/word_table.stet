@@ -2,7 +2,7 @@
 import ./address
 import ./dictionary { Dictionary, Named }
 import ./folding
-import ./language { are_related, Language }
+import ./language { Language }
 import ./runs
 import ./spelling { Spelling }
 import ./splitting { Form }
@@ -10,13 +10,10 @@ import ./splitting { Form }
 // A word as the table spells it, and its meaning in each language that the table has one for.
 pub data Entry { headword: Text, meanings: Map<Text, Text> = Map() }
 
-// One line of a glossary.
-pub data Gloss { word: Text, meaning: Text? }
-
 pub type WordTable {
   dictionaries: Map<Text, Dictionary>,
-  entries: Map<(Text, Text), Entry>,  // by language and word
-  meaning_languages: List<Language>,  // from left to right
+  entries: Map<(Text, Text), Entry>,               // by language and word
+  pub readonly meaning_languages: List<Language>,  // from left to right
   empty_dictionary: Dictionary = Dictionary(),
 }
 
@@ -33,6 +30,10 @@ pub fn WordTable.covers(self, language: Language) -> Bool { @dictionaries.has(la
 // A language that the table doesn't cover has an empty dictionary.
 pub fn WordTable.dictionary(self, language: Language) -> read Dictionary {
   @dictionaries.get(language) else @empty_dictionary
+}
+
+pub fn WordTable.entry(self, language: Language, word: Text) -> read Entry? {
+  @entries.get((language, word))
 }
 
 // Returns the different words that count in a text, in the order that they first appear.
@@ -97,29 +98,4 @@ fn fold_outside_addresses(
   fold: fn(Language, Str) -> Text = folding.fold,
 ) -> Text {
   address.parts_outside(text).map(part => fold(language, part)).join("\n")
-}
-
-// Returns the languages to look for a meaning in, best first. After the preferred ones come the
-// table's other varieties of each, from left to right.
-pub fn WordTable.readable_languages(self, preferred: [Language]) -> List<Language> {
-  varieties = preferred.flat_map(tag => @meaning_languages.filter(it => are_related(tag, it)))
-  Set.of(preferred + varieties).keys()
-}
-
-// Explains a word in the first of `readable` that the table has a meaning in. One that the table
-// lacks is shown as `spellings` has it.
-pub fn WordTable.gloss(
-  self,
-  language: Language,
-  word: Text,
-  readable: [Language],
-  spellings: [Spelling],
-) -> Gloss {
-  entry = @entries.get((language, word))
-    else return Gloss { word: spelling.show(word, spellings), meaning: none }
-  for tag in readable {
-    if entry.meanings.get(tag) is some(meaning) { return Gloss { word: entry.headword, meaning } }
-  }
-
-  Gloss { word: entry.headword, meaning: none }
 }

@@ -44,22 +44,6 @@ test "addresses are found before the text is folded" {
   expect table.words_in("de", "www.firma.de\u{ad}zu") == ["zu"]
 }
 
-test "a word is explained in the best language that has its meaning" {
-  table = parse("""
-    language,word,forms,en,fr
-    de,Bank,Bänke,bench,
-    de,Bank,Banken,bank,
-    de,Bank,,bank,
-    de,Tag,Tage,day,jour
-    """)
-  expect table.words_in("de", "Bänke, Banken") == ["bank"]
-  expect table.gloss("de", "tag", ["es", "fr", "en"], []) == Gloss { word: "Tag", meaning: "jour" }
-  expect table.gloss("de", "bank", ["fr", "en"], [])
-    == Gloss { word: "Bank", meaning: "bench; bank" }
-  expect table.gloss("de", "tag", ["es"], []) == Gloss { word: "Tag", meaning: none }
-  expect table.gloss("fr", "tag", ["en"], []) == Gloss { word: "tag", meaning: none }
-}
-
 // ## Names in scripts where each unlisted letter is a word
 
 // A `mark` joins the letter before it to make a different one.
