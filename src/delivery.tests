@@ -1,12 +1,14 @@
+import ./counting
 import ./language { Language, Level }
 import ./notice { Version }
+import ./passage { Passage }
 import ./profile { Preferences }
 import ./table_csv
 
 fn indexed_by(table: WordTable, versions: [Version], names: [Text] = []) -> List<IndexedVersion> {
   versions.map(it => IndexedVersion {
     version: it,
-    words: table.words_in(it.language, it.text, names),
+    words: counting.words_in(Passage(it.language, it.text, table), names, table),
   })
 }
 
@@ -258,7 +260,7 @@ test "a delivery agrees with the model, from the text onward" (
   world = World { ..drawn, names: each<Forms>([], drawn.names) }
   names = world.names.map(form => copy form.text)
   for at, it in versions {
-    expect table.words_in(it.language, it.text, names)
+    expect counting.words_in(Passage(it.language, it.text, table), names, table)
       == world.words(samples[at]).map(word => copy word.text)
   }
 

@@ -2,12 +2,6 @@
 // form here is folded too.
 import ./splitting { Form }
 
-// What a notice's names cover in one text.
-pub data Named {
-  forms: List<Text>,   // These are covered wherever they appear.
-  letters: Set<Size>,  // The offsets of letters that are covered just where they stand.
-}
-
 pub type Dictionary {
   // Most forms belong to one word, but "saw" is both a tool and a form of "see".
   words_by_form: Map<Text, List<Text>> = Map(),
@@ -82,29 +76,10 @@ pub fn Dictionary.forms_in(self, folded: Str) -> List<Form> {
 }
 
 // The words that a form may stand for. A form that isn't listed is a word of its own.
-fn Dictionary.readings(self, form: Text) -> List<Text> {
+pub fn Dictionary.readings(self, form: Text) -> List<Text> {
   claim every word: Text { result.has(word) == @may_stand_for(form, word) }
 
   @words_by_form.get(form) else [form]
-}
-
-// Returns the different words of a text's forms, in the order that they first appear. A form that
-// its names cover is left out, unless it's listed.
-pub fn Dictionary.words_for(self, forms: [Form], named: Named) -> List<Text> {
-  claim @are_words_for(result, forms, named)
-
-  named_forms = Set.of(named.forms)
-  var words = Set<Text>()
-  for at, form in forms {
-    invariant every word: Text {
-      words.has(word) == any done in forms[..at] { @counts_as(done, word, named) }
-    }
-
-    is_named = named_forms.has(form.text) or named.letters.has(form.start)
-    if not is_named or @is_listed(form.text) { words.extend(@readings(form.text)) }
-  }
-
-  words.keys()
 }
 
 // Returns whether a learner's list shows that they know a word. It has to have the headword, or a
@@ -142,26 +117,8 @@ pub spec fn Dictionary.is_form_of(self, form: Text, word: Text) -> Bool {
   @words_by_form.get(form) is some(words) and words.has(word)
 }
 
-spec fn Dictionary.may_stand_for(self, form: Text, word: Text) -> Bool {
+pub spec fn Dictionary.may_stand_for(self, form: Text, word: Text) -> Bool {
   @is_form_of(form, word) or (form == word and not @words_by_form.has(form))
-}
-
-spec fn Dictionary.counts_as(self, form: Form, word: Text, named: Named) -> Bool {
-  is_covered = named.forms.has(form.text) or named.letters.has(form.start)
-  @is_form_of(form.text, word) or (@may_stand_for(form.text, word) and not is_covered)
-}
-
-// However an ambiguous form was meant, its word is counted. Nothing else is, and a word is counted
-// once, however many of its forms appear.
-pub spec fn Dictionary.are_words_for(self, words: [Text], forms: [Form], named: Named) -> Bool {
-  (every form in forms {
-    every word: Text {
-      if @counts_as(form, word, named) { words.has(word) }
-    }
-  })
-    and every word in words {
-      words.count_of(word) == 1 and any form in forms { @counts_as(form, word, named) }
-    }
 }
 
 spec fn Dictionary.belongs_only_to(self, form: Text, word: Text) -> Bool {

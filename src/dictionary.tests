@@ -1,4 +1,4 @@
-fn english() -> Dictionary {
+pub fn english() -> Dictionary {
   var dictionary = Dictionary()
   dictionary.add("see", ["sees", "saw", "seen"])
   dictionary.add("saw", ["saws"])
@@ -9,26 +9,7 @@ fn english() -> Dictionary {
   dictionary
 }
 
-fn Dictionary.words_in(self, folded: Str, named: [Text] = []) -> List<Text> {
-  @words_for(@forms_in(folded), Named { forms: named, letters: Set() })
-}
-
 fn knows(word: Text, list: [Text]) -> Bool { english().is_known(word, Set.of(list)) }
-
-test "the forms of a word count once" {
-  expect english().words_in("seeing, sees, see and seen and") == ["see", "and"]
-  expect english().words_in("fire drill, fire") == ["fire drill", "fire"]
-}
-
-test "an ambiguous form counts as each word that it may be" {
-  expect english().words_in("saw") == ["see", "saw"]
-  expect english().words_in("left leaves") == ["leave", "leaf"]
-}
-
-test "a form in a name is left out only if it isn't listed" {
-  expect english().words_in("anna saw annas leaf, anna", ["anna", "saw", "leaf", "bo"])
-    == ["see", "saw", "annas", "leaf"]
-}
 
 test "listing any form that's only one word's makes that word known" {
   expect knows("see", [each("see", "seen", "seeing")])

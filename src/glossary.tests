@@ -1,4 +1,6 @@
+import ./counting
 import ./notice { Version }
+import ./passage { Passage }
 import ./table_csv
 
 fn gloss(language: Language, word: Text, preferred: [Language], table: WordTable) -> Gloss {
@@ -14,7 +16,7 @@ test "a word is explained in the best language that has its meaning" {
     de,Bank,,bank,
     de,Tag,Tage,day,jour
     """)
-  expect table.words_in("de", "Bänke, Banken") == ["bank"]
+  expect counting.words_in(Passage("de", "Bänke, Banken", table), [], table) == ["bank"]
   expect gloss("de", "tag", ["es", "fr", "en"], table) == Gloss { word: "Tag", meaning: "jour" }
   expect gloss("de", "bank", ["fr", "en"], table) == Gloss { word: "Bank", meaning: "bench; bank" }
   expect gloss("de", "tag", ["es"], table) == Gloss { word: "Tag", meaning: none }

@@ -1,5 +1,8 @@
 // Notices, as authors write them and as the broker keeps them.
+import ./counting
 import ./language { Language, Level }
+import ./names { Cover }
+import ./passage { Passage }
 import ./people { Author }
 import ./refusal { Refusal }
 import ./spelling { Spelling }
@@ -47,8 +50,7 @@ pub data Notice {
 pub data Revision { versions: List<IndexedVersion>, names: Names } where versions.size >= 1
 
 pub fn Notice.new(author: Author, draft: Draft, table: WordTable) -> Notice fails Refusal {
-  claim fails
-    == any it in draft.versions { table.words_in(it.language, it.text, draft.names).is_empty() }
+  claim fails == any it in draft.versions { it.has_no_words(draft.names, table) }
   claim if succeeds {
     result.author == author.name
       and result.key == draft.key
@@ -67,22 +69,22 @@ pub fn Notice.new(author: Author, draft: Draft, table: WordTable) -> Notice fail
 
 pub fn index(versions: Versions, names: Names, table: WordTable) -> List<IndexedVersion>
     fails Refusal {
-  claim fails == any it in versions { table.words_in(it.language, it.text, names).is_empty() }
+  claim fails == any it in versions { it.has_no_words(names, table) }
   claim if succeeds { result.map(it => it.version) == versions }
 
   // Each version has the words of its own text, by its own language's table.
   claim if succeeds {
     every it in result {
-      forms = table.forms_in(it.version.language, it.version.text)
-      named = table.named_in(it.version.language, it.version.text, names)
-      table.dictionary(it.version.language).are_words_for(it.words, forms, named)
+      passage = Passage(it.version.language, it.version.text, table)
+      cover = Cover(passage, names, table)
+      counting.are_words_for(it.words, passage.forms, cover, table.dictionary(it.version.language))
     }
   }
 
   // **The harm:** whatever the author calls a name, no word of the table goes missing.
   claim if succeeds {
     every it in result {
-      every form in table.forms_in(it.version.language, it.version.text) {
+      every form in Passage(it.version.language, it.version.text, table).forms {
         every word: Text {
           if table.dictionary(it.version.language).is_form_of(form.text, word) {
             it.words.has(word)
@@ -93,13 +95,17 @@ pub fn index(versions: Versions, names: Names, table: WordTable) -> List<Indexed
   }
 
   versions.map(version => {
-    words = table.words_in(version.language, version.text, names)
+    passage = Passage(version.language, version.text, table)
+    words = counting.words_in(passage, names, table)
 
     // A version with no words would suit every learner, and tell them nothing.
     if words.is_empty() { fail Refusal.no_words }
-    spellings = table.spellings_in(version.language, version.text, words)
-    IndexedVersion { version, words, spellings }
+    IndexedVersion { version, words, spellings: spelling.of_words(words, passage, table) }
   })
+}
+
+pub spec fn Version.has_no_words(self, names: [Text], table: WordTable) -> Bool {
+  counting.words_in(Passage(@language, @text, table), names, table).is_empty()
 }
 
 // Spells one of its words for a reader, as the table does if it has it.

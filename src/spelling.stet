@@ -3,7 +3,9 @@
 import unicode
 import ./folding { is_zero_width_joiner }
 import ./language { Language }
+import ./passage { Passage }
 import ./splitting { Form }
+import ./word_table { WordTable }
 
 // How to show a word that folding would misspell.
 pub data Spelling { word: Text, shown: Text }
@@ -15,8 +17,34 @@ pub fn show(word: Text, spellings: [Spelling]) -> Text {
   if found.word == word { found.shown } else { word }
 }
 
+// Returns how to show a passage's words without the table, for those that aren't shown as they're
+// folded. That's as each first appears, or else as its headword is written, since a later table
+// may lack it.
+pub fn of_words(words: [Text], passage: Passage, table: WordTable) -> List<Spelling> {
+  var firsts = Map<Text, Text>()
+  if passage.parts.any(may_differ) {
+    light = passage.folded_by(fold_lightly)
+    for at, spelled in spell_forms(passage.forms, passage.folded, light) {
+      _ = firsts.get_or_insert(passage.forms[at].text, spelled)
+    }
+  }
+
+  words
+    .filter_map(word => {
+      shown = firsts.get(word) else try spell_headword(passage.language, word, table)
+      if shown == word { none } else { Spelling { word, shown } }
+    })
+    .sorted_by(it => it.word[..])
+}
+
+// Returns none if the table lacks the word, or it's sure to be shown as it's folded.
+fn spell_headword(language: Language, word: Text, table: WordTable) -> Text? {
+  entry = try table.entry(language, word)
+  if may_differ(entry.headword) { spell(language, entry.headword) } else { none }
+}
+
 // Returns false if all of a text's words are shown just as they're folded.
-pub fn may_differ(text: Str) -> Bool {
+fn may_differ(text: Str) -> Bool {
   text.chars.any(char => char is 'Σ' | 'ς' or is_zero_width_joiner(char))
 }
 
@@ -24,7 +52,7 @@ pub fn spell(language: Language, text: Str) -> Text { finish(fold_lightly(langua
 
 // Returns what `folding.fold` would, but with "Σ", "ς" and the joiners left in, and with each
 // accent apart from its letter. A joiner between two spaces is in no word, and is dropped.
-pub fn fold_lightly(language: Language, text: Str) -> Text {
+fn fold_lightly(language: Language, text: Str) -> Text {
   var folded = ""
   for char in folding.simplify(language, text, keeps_joiners: true).chars {
     folded.push_char(if char is 'Σ' | 'ς' { char } else { unicode.fold_char(char) })
@@ -35,7 +63,7 @@ pub fn fold_lightly(language: Language, text: Str) -> Text {
 
 // Spells each of the forms that `folded` was split into. `light` is the same text, folded lightly.
 // A joiner belongs to the letter before it.
-pub fn spell_forms(forms: [Form], folded: Str, light: Str) -> List<Text> {
+fn spell_forms(forms: [Form], folded: Str, light: Str) -> List<Text> {
   var spelled = List<Text>(), folded_end = 0, end = 0
   for form in forms {
     start = skip_over(light, end, folded[folded_end..form.start])

@@ -219,9 +219,7 @@ pub fn State.correct(
     if @has_key(id, author.name, correction.key) {
       if (old self).was_last_corrected_as(id, correction) {
         succeeds and result == id and identical(self, old self)
-      } else if any it in correction.versions {
-        table.words_in(it.language, it.text, correction.names).is_empty()
-      } {
+      } else if any it in correction.versions { it.has_no_words(correction.names, table) } {
         fails Refusal.no_words
       } else {
         succeeds

@@ -1,6 +1,35 @@
+import ./dictionary { english }
+import ./language { Language }
 import ./table_csv { parse }
 
 const header = "language,word,forms\n"
+
+// ## From forms to words
+
+fn Dictionary.words_in(self, folded: Str, named: [Text] = []) -> List<Text> {
+  words_for(@forms_in(folded), Cover { forms: Set.of(named), letters: Set() }, self)
+}
+
+test "the forms of a word count once" {
+  expect english().words_in("seeing, sees, see and seen and") == ["see", "and"]
+  expect english().words_in("fire drill, fire") == ["fire drill", "fire"]
+}
+
+test "an ambiguous form counts as each word that it may be" {
+  expect english().words_in("saw") == ["see", "saw"]
+  expect english().words_in("left leaves") == ["leave", "leaf"]
+}
+
+test "a form in a name is left out only if it isn't listed" {
+  expect english().words_in("anna saw annas leaf, anna", ["anna", "saw", "leaf", "bo"])
+    == ["see", "saw", "annas", "leaf"]
+}
+
+// ## From the text as it's written
+
+fn WordTable.words_in(self, language: Language, text: Str, names: [Text] = []) -> List<Text> {
+  words_in(Passage(language, text, self), names, self)
+}
 
 test "a table groups forms within each language, whatever their case" {
   table = parse("\u{feff}{header}de,Gehen,geht | GING|\r\n\nen,gift,gifts\n")
