@@ -1,5 +1,4 @@
 // Handles one connection. A request gets its reply only once its change is safely on disk.
-import backoff
 import error
 import json
 import net
@@ -7,6 +6,7 @@ import tasks
 import server/listener
 import server/rules
 import server/saved_state
+import ./feed { Feed }
 import ./notice { Notice }
 import ./people { People, Person }
 import ./places { Places }
@@ -14,7 +14,7 @@ import ./preview { Preview }
 import ./profile { Profile }
 import ./protocol { NoticeRef, problem, Reply, Request, Subscribed, Welcome }
 import ./refusal { Refusal }
-import ./shortage { Shortage }
+import ./shortage
 import ./state { database, NoticeId, State }
 import ./word_table { WordTable }
 import ./workload { in_turn, off_core }
@@ -39,8 +39,7 @@ type Session {
   person: Person,
   table: read WordTable,
   is_receiving: Bool = false,
-  sent: NoticeId = 0,        // The latest notice that was sent on this connection.
-  lacks_room: Bool = false,  // Whether its next notice is waiting for room to save the choice.
+  feed: Feed = Feed(),
 }
 
 pub fn handle_connection(edit connection: listener.Connection, people: People, table: WordTable) {
@@ -84,7 +83,7 @@ fn Session.serve(edit self, edit connection: listener.Connection) fails listener
 
 // Sends some of the notices that are due, and answers a request if one comes before more are due.
 fn Session.take_turn(edit self, edit connection: listener.Connection) {
-  if @is_receiving { @send_notices(edit connection) }
+  if @is_receiving { @feed.send_due(edit connection, @person, @table) }
 
   connection.mark_idle()  // A shutdown doesn't wait for a connection that is between requests.
   line = @next_line(edit connection) else return
@@ -97,75 +96,12 @@ fn Session.take_turn(edit self, edit connection: listener.Connection) {
   connection.send(reply.line())
 }
 
-fn Session.send_notices(edit self, edit connection: listener.Connection) {
-  // This reads only what's on disk, so a crash can't undo a choice that has been sent.
-  var due = database.state().outgoing(@person, @sent)
-
-  // Saved choices go out first, since there may be no room to save any more.
-  if due.is_empty() and database.state().needs_choices(@person) {
-    if @lacks_room and not Shortage.may_try(Clock.monotonic()) { return }
-    @lacks_room = not @save_choices()
-    Shortage.record(Clock.monotonic(), had_room: not @lacks_room)
-    if @lacks_room { return }
-    due = database.state().outgoing(@person, @sent)
-  }
-
-  @lacks_room = false
-  for outgoing in due {
-    connection.send(protocol.announce(outgoing).line())
-    connection.mark_idle()
-    @sent = outgoing.id
-  }
-}
-
-// Returns false if memory or the disk is full. The work is isolated because, once memory is full,
-// even measuring a long notice can get its task stopped.
-fn Session.save_choices(self) -> Bool {
-  tasks.isolated(() => {
-    database.change(rules.no_caller(), (state, _) => state.make_choices(@person, @table))
-  }) catch e {
-    match e {
-      error.Error(failure) => if not is_for_lack_of_room(failure) { fail failure }
-      tasks.StopReport(stop) => if not stop.out_of_shared_memory {
-        fail listener.EndReason.stopped(stop.reason)
-      }
-    }
-
-    return false
-  }
-
-  true
-}
-
-fn is_for_lack_of_room(failure: error.Error) -> Bool {
-  failure.status == 507 and failure.had_no_effect()
-}
-
-// Returns none if a notice is due first, or it's time to look for room again.
+// Returns none if it's time to send notices instead.
 fn Session.next_line(self, edit connection: listener.Connection) -> List<u8>? {
   // A learner may only listen. TCP keepalive drops one that has gone.
   connection.idle_timeout = if @is_receiving { forever } else { options.idle_timeout }
-  if not @is_receiving { return connection.read_line(protocol.max_line_size) }
-  if @lacks_room {
-    return read_line_within(edit connection, shortage.next_wait())
-  }
-
-  news = database.watch(state => state.has_news(@person, @sent))
-  connection.read_line_or(protocol.max_line_size, news.key, () => news.is_due())
-}
-
-// Returns none if the time passes first. Any part of a line is kept for the next read.
-fn read_line_within(edit connection: listener.Connection, time: Duration) -> List<u8>? {
-  timer = tasks.Notify.new()
-  deadline = Clock.monotonic() + time
-  tasks.cancel_when(
-    () => connection.read_line_or(
-      protocol.max_line_size,
-      timer,
-      () => Clock.monotonic() >= deadline,
-    ),
-    () => while tasks.sleep(time) is :woke { timer.wake_all() },
-  )
+  if @is_receiving { return @feed.read_line_until_due(edit connection, @person) }
+  connection.read_line(protocol.max_line_size)
 }
 
 fn Session.respond(edit self, request: Request) -> Reply {
@@ -280,7 +216,7 @@ fn Session.respond(edit self, request: Request) -> Reply {
     }
     :unsubscribe => {
       @shorten_backlog(none)
-      save_removal(state => state.unsubscribe(@person))
+      shortage.save_removal(state => state.unsubscribe(@person))
       @is_receiving = false
       :unsubscribed
     }
@@ -299,22 +235,7 @@ fn Session.shorten_backlog(self, id: NoticeId?) {
 fn Session.acknowledge(self, id: NoticeId) {
   claim before State.acknowledge(_, learner, saved) { learner == @person and saved == id }
 
-  save_removal(state => state.acknowledge(@person, id))
-}
-
-// Saves a change that frees room, and so may use the store's reserve. It's tried a few times, since
-// it fails along with any other change in the same write that doesn't fit.
-fn save_removal(remove: pure fn(edit State) fails Refusal) {
-  var retries = backoff.Backoff.new()
-  loop {
-    return database.change(rules.no_caller(), (state, tx) => {
-      tx.allow_when_full()
-      remove(edit state)
-    }) catch error.Error(failure) {
-      if is_for_lack_of_room(failure) and retries.wait() { continue }
-      fail failure
-    }
-  }
+  shortage.save_removal(state => state.acknowledge(@person, id))
 }
 
 // The listener calls this whenever a connection ends, unless handle_connection returned normally.
