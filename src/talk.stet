@@ -7,11 +7,11 @@ import server/listener
 import server/rules
 import server/saved_state
 import ./feed { Feed }
-import ./notice { Notice }
-import ./people { People, Person }
+import ./notice { Correction, Draft, Notice }
+import ./people { Author, People, Person }
 import ./places { Places }
-import ./preview { Preview }
-import ./profile { Profile }
+import ./preview { Preview, Trial }
+import ./profile { Preferences, Profile }
 import ./protocol { NoticeRef, problem, Reply, Request, Subscribed, Welcome }
 import ./refusal { Refusal }
 import ./shortage
@@ -104,6 +104,19 @@ fn Session.next_line(self, edit connection: listener.Connection) -> List<u8>? {
   connection.read_line(protocol.max_line_size)
 }
 
+// The listener calls this whenever a connection ends, unless handle_connection returned normally.
+pub fn send_goodbye(socket: net.Conn, reason: listener.EndReason) {
+  goodbye = match reason {
+    :full => problem("unavailable", "the broker is full, so try again later")
+    :too_long => problem("too_long", "the line is too long")
+    :draining | :idle | :stopped(_) | :closed | :aborted => return
+  }
+
+  _ = Net.write(socket, goodbye.line())
+}
+
+// ## Requests
+
 fn Session.respond(edit self, request: Request) -> Reply {
   // What's saved is what this request asked for, and it's saved for the person who signed in.
   claim before State.publish(_, notice) {
@@ -141,9 +154,7 @@ fn Session.respond(edit self, request: Request) -> Reply {
   }
 
   // A large ack may take several steps, but it's only confirmed once it has been made in full.
-  claim if succeeds and request is :ack(received) {
-    Session.acknowledge(id: received.id) returned _
-  }
+  claim if succeeds and request is :ack(received) { Session.save_ack(id: received.id) returned _ }
 
   // Only an author gets a preview, and it's of what they sent.
   claim if succeeds and request is :preview(trial) {
@@ -170,57 +181,76 @@ fn Session.respond(edit self, request: Request) -> Reply {
   claim if fails { identical(self, old self) }
 
   match request {
-    :publish(draft) => {
-      author = @person.as_author() else fail Refusal.not_an_author
-      notice = Notice(author, draft, @table) catch refusal {
-        // A retry may have no word left now, although it had some when it was published.
-        earlier = database.state().published_id(@person, draft) else fail refusal
-        return :published(NoticeRef { id: earlier })
-      }
-
-      id = database.change(rules.no_caller(), (state, _) => state.publish(notice))
-      :published(NoticeRef { id })
-    }
-    :correct(correction) => {
-      author = @person.as_author() else fail Refusal.not_an_author
-      id = database.change(
-        rules.no_caller(),
-        (state, _) => state.correct(author, correction, @table),
-      )
-      :corrected(NoticeRef { id })
-    }
-    :preview(trial) => {
-      author = @person.as_author() else fail Refusal.not_an_author
-      :previewed(off_core(() => Preview(author, trial, @table)))
-    }
-    :subscribe(preferences) => {
-      (profile, ignored) = off_core(() => {
-        made = Profile(preferences, @table)
-        unused = made.ignored_entries(preferences, @table)
-        (made, unused)
-      })
-
-      database.change(rules.no_caller(), (state, _) => state.subscribe(@person, profile))
-      @is_receiving = true
-      :subscribed(Subscribed { ignored })
-    }
-    :resume => {
-      if not database.state().is_subscribed(@person) { fail Refusal.not_subscribed }
-      @is_receiving = true
-      :resumed
-    }
-    :ack(received) => {
-      @shorten_backlog(received.id)
-      @acknowledge(received.id)
-      :acked(received)
-    }
-    :unsubscribe => {
-      @shorten_backlog(none)
-      shortage.save_removal(state => state.unsubscribe(@person))
-      @is_receiving = false
-      :unsubscribed
-    }
+    :publish(draft) => @publish(draft)
+    :correct(correction) => @correct(correction)
+    :preview(trial) => @preview(trial)
+    :subscribe(preferences) => @subscribe(preferences)
+    :resume => @resume()
+    :ack(received) => @ack(received)
+    :unsubscribe => @unsubscribe()
   }
+}
+
+// ## Authors' requests
+
+fn Session.author(self) -> Author fails Refusal {
+  @person.as_author() else fail Refusal.not_an_author
+}
+
+fn Session.publish(self, draft: Draft) -> Reply {
+  author = @author()
+  notice = Notice(author, draft, @table) catch refusal {
+    // A retry may have no word left now, although it had some when it was published.
+    earlier = database.state().published_id(@person, draft) else fail refusal
+    return :published(NoticeRef { id: earlier })
+  }
+
+  id = database.change(rules.no_caller(), (state, _) => state.publish(notice))
+  :published(NoticeRef { id })
+}
+
+fn Session.correct(self, correction: Correction) -> Reply {
+  author = @author()
+  id = database.change(rules.no_caller(), (state, _) => state.correct(author, correction, @table))
+  :corrected(NoticeRef { id })
+}
+
+fn Session.preview(self, trial: Trial) -> Reply {
+  author = @author()
+  :previewed(off_core(() => Preview(author, trial, @table)))
+}
+
+// ## Learners' requests
+
+fn Session.subscribe(edit self, preferences: Preferences) -> Reply {
+  (profile, ignored) = off_core(() => {
+    made = Profile(preferences, @table)
+    unused = made.ignored_entries(preferences, @table)
+    (made, unused)
+  })
+
+  database.change(rules.no_caller(), (state, _) => state.subscribe(@person, profile))
+  @is_receiving = true
+  :subscribed(Subscribed { ignored })
+}
+
+fn Session.resume(edit self) -> Reply {
+  if not database.state().is_subscribed(@person) { fail Refusal.not_subscribed }
+  @is_receiving = true
+  :resumed
+}
+
+fn Session.ack(self, received: NoticeRef) -> Reply {
+  @shorten_backlog(received.id)
+  @save_ack(received.id)
+  :acked(received)
+}
+
+fn Session.unsubscribe(edit self) -> Reply {
+  @shorten_backlog(none)
+  shortage.save_removal(state => state.unsubscribe(@person))
+  @is_receiving = false
+  :unsubscribed
 }
 
 // Acknowledges the start of a backlog in steps, until the rest up to `id` fits in one change.
@@ -229,22 +259,11 @@ fn Session.shorten_backlog(self, id: NoticeId?) {
     learner == @person and (id is not some(last) or step < last)
   }
 
-  while database.state().partial_ack(@person, id) is some(step) { @acknowledge(step) }
+  while database.state().partial_ack(@person, id) is some(step) { @save_ack(step) }
 }
 
-fn Session.acknowledge(self, id: NoticeId) {
+fn Session.save_ack(self, id: NoticeId) {
   claim before State.acknowledge(_, learner, saved) { learner == @person and saved == id }
 
   shortage.save_removal(state => state.acknowledge(@person, id))
-}
-
-// The listener calls this whenever a connection ends, unless handle_connection returned normally.
-pub fn send_goodbye(socket: net.Conn, reason: listener.EndReason) {
-  goodbye = match reason {
-    :full => problem("unavailable", "the broker is full, so try again later")
-    :too_long => problem("too_long", "the line is too long")
-    :draining | :idle | :stopped(_) | :closed | :aborted => return
-  }
-
-  _ = Net.write(socket, goodbye.line())
 }
