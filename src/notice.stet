@@ -113,11 +113,14 @@ pub fn IndexedVersion.show(self, word: Text, table: WordTable) -> Text {
   table.entry(@version.language, word)?.headword else spelling.show(word, @spellings)
 }
 
-// This ignores the words, which depend on the table that was in use.
-pub fn Notice.says(self, urgent: Bool, versions: [Version], names: [Name]) -> Bool {
-  @urgent == urgent and @versions.map(it => it.version) == versions and @names == names
+// A request is a retry if it equals the one that was saved, as these two give it back. Neither has
+// the words that were found, which depend on the table that was in use.
+pub fn Notice.as_request(self) -> Draft {
+  Draft { key: @key, urgent: @urgent, versions: as_written(@versions), names: @names }
 }
 
-pub fn Revision.says(self, correction: Correction) -> Bool {
-  @versions.map(it => it.version) == correction.versions and @names == correction.names
+pub fn Revision.as_request(self, key: NoticeKey) -> Correction {
+  Correction { key, versions: as_written(@versions), names: @names }
 }
+
+fn as_written(versions: [IndexedVersion]) -> Versions { versions.map(it => it.version) }

@@ -23,7 +23,7 @@ fn State.answer(edit self, person: Person, step: Step, table: WordTable) -> Answ
   {
     match step {
       :publish(notice) => return :id(@publish(notice))
-      :published_id(draft) => return :id(@published_id(person, draft))
+      :published_id(draft) => return :id(@published_id(person.name, draft))
       :correct(correction) => {
         author = person.as_author() else fail Refusal.not_an_author
         return :id(@correct(author, correction, table))

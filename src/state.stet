@@ -160,10 +160,8 @@ pub fn State.publish(edit self, notice: Notice) -> NoticeId fails Refusal {
       and identical(@notices.row(result), some(notice))
   }
 
-  if @notices.find(it => it.key, (notice.author, notice.key)) is some((id, earlier)) {
-    versions = notice.versions.map(it => it.version)
-    if not earlier.says(notice.urgent, versions, notice.names) { fail Refusal.key_in_use }
-    return id
+  if @notices.count_by(it => it.key, (notice.author, notice.key)) > 0 {
+    return @published_id(notice.author, notice.as_request()) else fail Refusal.key_in_use
   }
 
   new_id = @latest_id() + 1
@@ -171,15 +169,15 @@ pub fn State.publish(edit self, notice: Notice) -> NoticeId fails Refusal {
   new_id
 }
 
-// Returns the id that a draft has, if this person has already published it.
-pub fn State.published_id(self, author: Person, draft: Draft) -> NoticeId? {
+// Returns the id that a draft has, if this author has already published it.
+pub fn State.published_id(self, author: Text, draft: Draft) -> NoticeId? {
   claim match result {
-    some(id) => @was_published_as(id, author.name, draft)
-    none => every id: NoticeId { not @was_published_as(id, author.name, draft) }
+    some(id) => @was_published_as(id, author, draft)
+    none => every id: NoticeId { not @was_published_as(id, author, draft) }
   }
 
-  (id, earlier) = try @notices.find(it => it.key, (author.name, draft.key))
-  if earlier.says(draft.urgent, draft.versions, draft.names) { id } else { none }
+  (id, earlier) = try @notices.find(it => it.key, (author, draft.key))
+  if earlier.as_request() == draft { id } else { none }
 }
 
 // ## Corrections
@@ -254,8 +252,11 @@ pub fn State.correct(
     @notices.find(it => it.key, (author.name, correction.key)) else fail Refusal.no_such_notice
   latest = @latest_revision(id)
 
-  // This comes before the words are found, since a new table may leave a retry none.
-  if @revisions.read((id, latest), it => it.says(correction)) else false { return id }
+  // This comes before the words are found, since a new table may leave a retry none. So unlike a
+  // draft's, they're found inside the change: which correction is the latest can differ until then.
+  if @revisions.read((id, latest), it => it.as_request(correction.key) == correction) else false {
+    return id
+  }
 
   versions = notice.index(correction.versions, correction.names, table)
   @revisions.insert((id, latest + 1), Revision { versions, names: correction.names })

@@ -197,11 +197,14 @@ fn Session.author(self) -> Author fails Refusal {
   @person.as_author() else fail Refusal.not_an_author
 }
 
+// A draft's words are found before the change, so that other saves don't wait for that, and so that
+// `no_words` doesn't depend on a working disk.
 fn Session.publish(self, draft: Draft) -> Reply {
   author = @author()
   notice = Notice(author, draft, @table) catch refusal {
-    // A retry may have no word left now, although it had some when it was published.
-    earlier = database.state().published_id(@person, draft) else fail refusal
+    // A new table may leave a retry no word, and then it never reaches `State.publish`. So this
+    // asks what that would have. The answer can't go stale, since a notice is never changed.
+    earlier = database.state().published_id(author.name, draft) else fail refusal
     return :published(NoticeRef { id: earlier })
   }
 
