@@ -14,8 +14,10 @@ pub data Delivery {
   revision: Size = 0,  // How many times the notice had been corrected when this was chosen.
 }
 
+// Chooses among the versions that a notice has in one revision.
 pub fn prepare(
   versions: [IndexedVersion],
+  revision: Size,
   is_urgent: Bool,
   learner: Profile,
   table: WordTable,
@@ -23,6 +25,7 @@ pub fn prepare(
   require versions.size >= 1
 
   claim result.index < versions.size
+  claim result.revision == revision
   claim (result.reason is :urgent) == is_urgent
   claim is_right(result, versions, is_urgent, learner, table)
   claim result.fits(versions, is_urgent, learner)
@@ -46,6 +49,7 @@ pub fn prepare(
     reason: picked.reason,
     unfamiliar: if learner.word_lists.has(sent.language) { sent.unfamiliar } else { none },
     glossary: glossary.explain(to_explain, versions[picked.index], learner.preferred, table),
+    revision,
   }
 }
 

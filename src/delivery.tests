@@ -1,6 +1,6 @@
 import ./counting
 import ./language { Language, Level }
-import ./notice { Version }
+import ./notice { as_published, Version }
 import ./passage { Passage }
 import ./profile { Preferences }
 import ./table_csv
@@ -23,7 +23,8 @@ fn learner_of(table: WordTable, limit: Size, german: List<Text>) -> Profile {
 test "a glossary has ten words at most, and prefers those with a meaning" {
   table = table_csv.parse("language,word,forms,en\nde,Haus,Häuser,house\nde,rot,rote,red\n")
   version = Version { language: "de", level: :a1, text: "a b c d e f g h i j k rote Häuser, Haus" }
-  delivery = prepare(indexed_by(table, [version]), false, learner_of(table, 99, ["b"]), table)
+  delivery =
+    prepare(indexed_by(table, [version]), as_published, false, learner_of(table, 99, ["b"]), table)
   expect delivery.unfamiliar == 12
   expect delivery.glossary.map(gloss => gloss.word).join(" ") == "rot Haus a c d e f g h i"
 }
@@ -38,7 +39,7 @@ test "between varieties, the leftmost column with a meaning wins, whichever row 
     """)
   version = Version { language: "de", level: :a1, text: "Bo: Lift, Keks, Tag" }
   learner = Profile { ..learner_of(table, 9, []), preferred: ["en-gb"] }
-  glossary = prepare(indexed_by(table, [version]), false, learner, table).glossary
+  glossary = prepare(indexed_by(table, [version]), as_published, false, learner, table).glossary
   expect glossary.map(gloss => gloss.meaning else gloss.word)
     == ["elevator", "biscuit", "day", "bo"]
 }
@@ -267,8 +268,13 @@ test "a delivery agrees with the model, from the text onward" (
   // Such a notice is refused.
   if samples.any(it => world.words(it).is_empty()) { return }
 
-  delivery =
-    prepare(indexed_by(table, versions, names), urgent, Profile(world.preferences(), table), table)
+  delivery = prepare(
+    indexed_by(table, versions, names),
+    as_published,
+    urgent,
+    Profile(world.preferences(), table),
+    table,
+  )
   expect (delivery.reason, Int(delivery.index)) == world.expected(samples, urgent)
 
   sent = samples[delivery.index]
@@ -290,7 +296,12 @@ test "a word's meaning agrees with the model, for any columns and preferred lang
 
   table = german.table()
   version = Version { language: "de", level: :a1, text: "red" }
-  delivery =
-    prepare(indexed_by(table, [version]), false, Profile(german.preferences(), table), table)
+  delivery = prepare(
+    indexed_by(table, [version]),
+    as_published,
+    false,
+    Profile(german.preferences(), table),
+    table,
+  )
   expect delivery.glossary == german.glossary(Sample { tag: :de, level: :a1, text: [:red] })
 }

@@ -46,6 +46,9 @@ pub data Notice {
   names: Names = [],
 } where versions.size >= 1
 
+// Each notice's revisions are numbered from 1, and this stands for the notice as it was published.
+pub const as_published = 0
+
 // A notice's versions and names after one of its corrections.
 pub data Revision { versions: List<IndexedVersion>, names: Names } where versions.size >= 1
 

@@ -3,7 +3,7 @@
 import ./choice { Reason }
 import ./delivery
 import ./glossary { Gloss }
-import ./notice { Draft, IndexedVersion, Names, Notice, NoticeKey, Versions }
+import ./notice { as_published, Draft, IndexedVersion, Names, Notice, NoticeKey, Versions }
 import ./people { Author }
 import ./profile { Preferences, Profile }
 import ./refusal { Refusal }
@@ -32,7 +32,7 @@ pub fn Preview.new(_author: Author, trial: Trial, table: WordTable) -> Preview f
     uses nothing {
   versions = notice.index(trial.versions, trial.names, table)
   learner = Profile(trial.learner, table)
-  sent = delivery.prepare(versions, trial.urgent, learner, table)
+  sent = delivery.prepare(versions, as_published, trial.urgent, learner, table)
   Preview {
     chosen: sent.index + 1,
     reason: sent.reason,
@@ -78,7 +78,7 @@ pub fn agrees_with_publishing(
   }
 
   shown = Preview(author, trial, table) catch _ { return proof_only(false) }
-  sent = delivery.prepare(item.versions, item.urgent, learner, table)
+  sent = delivery.prepare(item.versions, as_published, item.urgent, learner, table)
   proof_only(
     (shown.chosen - 1, shown.reason, shown.glossary) == (sent.index, sent.reason, sent.glossary)
       and shown.versions.size == item.versions.size

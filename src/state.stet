@@ -4,7 +4,7 @@ part privacy, state_terms
 import server/saved_state
 import server/store
 import ./delivery { Delivery }
-import ./notice { Correction, Draft, IndexedVersion, Notice, Revision, Version }
+import ./notice { as_published, Correction, Draft, IndexedVersion, Notice, Revision, Version }
 import ./people { Author, Person }
 import ./profile { Profile }
 import ./refusal { Refusal }
@@ -44,8 +44,7 @@ pub type State {
   profiles: store.Table<Text, Profile> = store.Table(),
   progress: store.Table<Text, Progress> = store.Table(),
   deliveries: store.Table<(Text, NoticeId), Delivery> = store.Table(),
-  // Each notice's revisions are numbered from 1, and 0 stands for the notice as it was published.
-  // The earlier ones are kept, since a learner who has been sent one may have to be sent it again.
+  // Earlier revisions are kept, since a learner who has been sent one may have to be sent it again.
   revisions: store.Table<(NoticeId, Int), Revision> = store.Table(),
 }
 
@@ -191,7 +190,7 @@ fn State.read_revision<R: Owned>(
   revision: Int,
   f: fn(Notice, [IndexedVersion]) -> R,
 ) -> R? {
-  if revision == 0 {
+  if revision == as_published {
     return @notices.read(id, notice => f(notice, notice.versions))
   }
 
@@ -338,7 +337,7 @@ fn State.prepare(self, learner: Person, id: NoticeId, table: WordTable) -> Deliv
   revision = @latest_revision(id)
   @profiles.read(learner.name, profile => {
     @read_revision(id, revision, (notice, versions) => {
-      Delivery { ..delivery.prepare(versions, notice.urgent, profile, table), revision }
+      delivery.prepare(versions, revision, notice.urgent, profile, table)
     }) else panic("ids and revisions have no gaps")
   }) else panic("a subscriber has a profile")
 }

@@ -91,10 +91,10 @@ spec fn State.has_right_choice(self, name: Text, id: NoticeId, table: WordTable)
   chosen.revision == @revision_count(id)
     and delivery.is_right(chosen, versions, notice.urgent, profile, table)
     and chosen.fits(versions, notice.urgent, profile)
-    and identical(chosen, Delivery {
-      ..delivery.prepare(versions, notice.urgent, profile, table),
-      revision: chosen.revision,
-    })
+    and identical(
+      chosen,
+      delivery.prepare(versions, chosen.revision, notice.urgent, profile, table),
+    )
 }
 
 spec fn State.was_published_as(self, id: NoticeId, author: Text, draft: Draft) -> Bool {
