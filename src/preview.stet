@@ -82,15 +82,23 @@ pub fn agrees_with_publishing(
   proof_only(
     (shown.chosen - 1, shown.reason, shown.glossary) == (sent.index, sent.reason, sent.glossary)
       and shown.versions.size == item.versions.size
-      and every at,
-    it in item.versions {
-      match shown.versions[at].unfamiliar {
-        some(count) => learner.word_lists.has(it.version.language)
-          and count == delivery.unfamiliar_count(it, learner, table)
-        none => not learner.word_lists.has(it.version.language)
+      and every at in 0..item.versions.size {
+        has_right_count(shown.versions[at], item.versions[at], learner, table)
       }
-    },
   )
+}
+
+spec fn has_right_count(
+  shown: VersionReport,
+  indexed: IndexedVersion,
+  learner: Profile,
+  table: WordTable,
+) -> Bool {
+  has_list = learner.word_lists.has(indexed.version.language)
+  match shown.unfamiliar {
+    some(count) => has_list and count == delivery.unfamiliar_count(indexed, learner, table)
+    none => not has_list
+  }
 }
 
 fn refusal_of(author: Author, trial: Trial, table: WordTable) -> Refusal? {
