@@ -251,8 +251,8 @@ pub fn State.correct(
     @notices.find(it => it.key, (author.name, correction.key)) else fail Refusal.no_such_notice
   latest = @latest_revision(id)
 
-  // This comes before the words are found, since a new table may leave a retry none. So unlike a
-  // draft's, they're found inside the change: which correction is the latest can differ until then.
+  // Only a change can tell a retry, since until then another correction could become the latest.
+  // The words are found afterward, unlike a draft's, because a new table may leave a retry none.
   if @revisions.read((id, latest), it => it.as_request(correction.key) == correction) else false {
     return id
   }
