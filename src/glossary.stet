@@ -1,7 +1,7 @@
 // Explains a version's unfamiliar words to a learner.
 import ./language { are_related, Language }
 import ./notice { IndexedVersion }
-import ./word_table { WordTable }
+import ./word_table { Entry, WordTable }
 
 const max_glossary_size = 10
 
@@ -18,13 +18,13 @@ pub fn explain(
 ) -> List<Gloss> {
   if words.is_empty() { return [] }
   readable = readable_languages(preferred, table)
-  var meanings = words.map(word => {
-    (copy word, best_meaning(indexed.version.language, word, readable, table))
+  var glosses = words.map(word => {
+    entry = table.entry(indexed.version.language, word)
+    Gloss { word: indexed.show(word, entry), meaning: best_meaning(entry, readable) }
   })
 
-  meanings.sort_by(((_, meaning)) => meaning is none)
-  meanings.first_items(max_glossary_size)
-    .map(((word, meaning)) => Gloss { word: indexed.show(word, table), meaning })
+  glosses.sort_by(gloss => gloss.meaning is none)
+  copy glosses.first_items(max_glossary_size)
 }
 
 // Returns the languages to look for a meaning in, best first. After the preferred ones come the
@@ -34,10 +34,10 @@ fn readable_languages(preferred: [Language], table: WordTable) -> List<Language>
   Set.of(preferred + varieties).keys()
 }
 
-fn best_meaning(language: Language, word: Text, readable: [Language], table: WordTable) -> Text? {
-  entry = try table.entry(language, word)
+fn best_meaning(entry: read Entry?, readable: [Language]) -> Text? {
+  listed = try entry
   for tag in readable {
-    if entry.meanings.get(tag) is some(meaning) { return meaning }
+    if listed.meanings.get(tag) is some(meaning) { return meaning }
   }
 
   none

@@ -6,7 +6,7 @@ import ./passage { Passage }
 import ./people { Author }
 import ./refusal { Refusal }
 import ./spelling { Spelling }
-import ./word_table { WordTable }
+import ./word_table { Entry, WordTable }
 
 const max_versions = 32
 const max_text_size = 16 << 10
@@ -111,9 +111,9 @@ pub spec fn Version.has_no_words(self, names: [Text], table: WordTable) -> Bool 
   counting.words_in(Passage(@language, @text, table), names, table).is_empty()
 }
 
-// Spells one of its words for a reader, as the table does if it has it.
-pub fn IndexedVersion.show(self, word: Text, table: WordTable) -> Text {
-  table.entry(@version.language, word)?.headword else spelling.show(word, @spellings)
+// Spells one of its words for a reader, as the word's entry in the table does if it has one.
+pub fn IndexedVersion.show(self, word: Text, entry: read Entry?) -> Text {
+  entry?.headword else spelling.show(word, @spellings)
 }
 
 // A request is a retry if it equals the one that was saved, as these two give it back. Neither has

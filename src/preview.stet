@@ -54,7 +54,8 @@ fn report(indexed: IndexedVersion, learner: Profile, table: WordTable) -> Versio
 
 // Returns the first few words, as a glossary spells them.
 fn shown(words: [Text], indexed: IndexedVersion, table: WordTable) -> List<Text> {
-  words.first_items(max_words_shown).map(word => indexed.show(word, table))
+  language = indexed.version.language
+  words.first_items(max_words_shown).map(word => indexed.show(word, table.entry(language, word)))
 }
 
 // A preview shows what the broker would save for that learner, if the draft were published under
